@@ -1,0 +1,32 @@
+// The stored data, and the rules that every change to it has to pass.
+import json { Json }
+import server/saved_state { Tx }
+import server/store
+
+// A job at the company. One person may have several, and none includes another.
+pub type Role = tester | engineer | manager
+pub Role is Json
+
+// The account library's own rank for whoever manages accounts. It brings no Role with it.
+pub const admin_rank = 1
+
+pub type State {
+  pub roles: store.Table<Text, List<Role>> = store.Table(),  // by member
+}
+
+pub State is store.Tables
+
+pub const database = saved_state.Database<State>.new()
+
+pub State is saved_state.Stored {
+  keeps_members = true
+
+  // The routes make their own refusals. These are for the day that one has a bug.
+  fn rules(before: State, after: State, edit tx: Tx) {
+    // A new table won't compile until it's listed here.
+    State { roles } = after
+
+    by_admin = roles.all_changes(before.roles, (_, _, _) => tx.role >= admin_rank)
+    tx.guard_rule("only an admin changes roles", by_admin)
+  }
+}

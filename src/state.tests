@@ -1,0 +1,24 @@
+// These tests break each rule in `State.rules` on purpose. The routes never do, so nothing else
+// would notice if a rule were weakened or removed.
+
+fn is_allowed(before: State, user_id: Str, make_edit: fn(edit State)) -> Bool {
+  rank = if user_id == "admin" { admin_rank } else { 0 }
+  var after = copy before, tx = saved_state.fake_tx(user_id, Moment.epoch(), rank)
+  make_edit(edit after)
+  saved_state.run_rules(before, after, edit tx)
+  tx.broken_rule is none
+}
+
+// Each person's id is the name of their one role.
+fn staffed() -> State {
+  var state = State {}
+  for role in Role.all { state.roles.put(role.name, [role]) }
+  state
+}
+
+test "only an admin changes roles" {
+  who = each("admin", "manager", "")
+  expect is_allowed(staffed(), who, state => state.roles.put("manager", [:tester]))
+    == (who == "admin")
+  expect is_allowed(staffed(), who, state => state.roles.remove("tester")) == (who == "admin")
+}

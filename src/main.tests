@@ -30,3 +30,35 @@ test "only an admin adds people, who can log in after a crash" with scenarios {
     expect add_person(anonymous(), "bo", []).status() == 401
   })
 }
+
+test "an admin lists people, changes their roles and removes them" with scenarios {
+  with_server(() => {
+    admin = log_in("admin")
+    id = add_person(admin, "tess", ["tester"]).text_at("id")
+    tess = log_in("tess")
+    expect tess.put("/staff/{id}/roles", `{"roles":["manager"]}`).status() == 403
+    expect admin.put("/staff/nobody/roles", `{"roles":[]}`).status() == 404
+    expect admin.put("/staff/{id}/roles", `{"roles":["engineer"]}`).status() == 200
+    expect admin.get("/staff").contains(`"name":"tess","roles":["engineer"]`)
+
+    first = admin.get("/staff?limit=1")
+    second = admin.get("/staff?limit=1&from={first.text_at("next")}")
+    expect first.text_at("items.0.id") != second.text_at("items.0.id")
+
+    expect admin.delete("/staff/{id}").status() == 204
+    expect admin.delete("/staff/{id}").status() == 404
+    expect tess.post("/logout", "").status() == 401
+    expect admin.delete("/staff/{admin.get("/staff").text_at("items.0.id")}").status() == 403
+  })
+}
+
+test "a new password replaces the one that the admin chose" with scenarios {
+  with_server(() => {
+    _ = add_person(log_in("admin"), "tess", [])
+    change = `{"old_password":"tess long password","new_password":"only hers now"}`
+    expect log_in("tess").put("/me/password", change).status() == 200
+    expect anonymous().post("/login", `{"name":"tess","password":"tess long password"}`).status()
+      == 401
+    expect anonymous().post("/login", `{"name":"tess","password":"only hers now"}`).status() == 200
+  })
+}

@@ -16,6 +16,8 @@ pub type State {
 
 pub State is store.Tables
 
+pub fn State.roles_of(self, member: Str) -> List<Role> { @roles.get(member) else [] }
+
 pub const database = saved_state.Database<State>.new()
 
 pub State is saved_state.Stored {

@@ -62,3 +62,38 @@ test "a new password replaces the one that the admin chose" with scenarios {
     expect anonymous().post("/login", `{"name":"tess","password":"only hers now"}`).status() == 200
   })
 }
+
+data Team { admin: TestClient, tester: TestClient, engineer: TestClient, manager: TestClient }
+
+// One person for each role, and a small catalog.
+fn set_up_team() -> Team {
+  admin = log_in("admin")
+  for role in ["tester", "engineer", "manager"] {
+    expect add_person(admin, role, [role]).status() == 201
+  }
+
+  team = Team {
+    admin,
+    tester: log_in("tester"),
+    engineer: log_in("engineer"),
+    manager: log_in("manager"),
+  }
+
+  versions = """
+    \{"hosts": ["ESXi 7", "ESXi 8", "KVM 6"], "guests": ["Ubuntu 22", "Ubuntu 24", "Windows 11"],
+     "products": ["3.9", "3.10"]}
+    """
+  expect team.engineer.post("/versions", versions).status() == 204
+  team
+}
+
+test "the catalog keeps one spelling of each version, in order" with scenarios {
+  with_server(() => {
+    Team { admin, tester, engineer, .. } = set_up_team()
+    expect engineer.post("/versions", `{"hosts":["esxi 8","ESXi 10"]}`).status() == 204
+    expect engineer.post("/versions", `{"hosts":["Xen","ESXi  9"]}`).status() == 400
+    expect tester.post("/versions", `{"hosts":["Xen"]}`).status() == 403
+    expect tester.get("/versions").json_at("hosts") == `["ESXi 7","ESXi 8","ESXi 10","KVM 6"]`
+    expect admin.get("/versions").status() == 403
+  })
+}

@@ -22,3 +22,22 @@ test "only an admin changes roles" {
     == (who == "admin")
   expect is_allowed(staffed(), who, state => state.roles.remove("tester")) == (who == "admin")
 }
+
+test "only an engineer adds a version, and it never changes" {
+  who = each("engineer", "tester", "admin", "")
+  var before = staffed()
+  before.versions.put(("host", "kvm"), "KVM")
+  expect is_allowed(before, who, state => state.versions.put(("host", "xen"), "Xen"))
+    == (who == "engineer")
+  expect not is_allowed(before, who, state => state.versions.put(("host", "kvm"), "kvm"))
+  expect not is_allowed(before, who, state => state.versions.remove(("host", "kvm")))
+}
+
+test "the quota of versions" {
+  count = each(2_000, 2_001)
+  expect is_allowed(
+    staffed(),
+    "engineer",
+    state => for i in 0..count { state.versions.put(("guest", "{i}"), "a") },
+  ) == (count == 2_000)
+}

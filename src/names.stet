@@ -1,0 +1,37 @@
+// The names of versions, such as "ESXi 8.0" or "3.2": how they're compared and ordered.
+import unicode
+
+pub type Name = Text where 1 <= it.size <= 100
+
+// A name that's fit to print in the public table.
+pub type TidyName = Name
+  where is_tidy(it), "must be printable, with single spaces between its words and none around them"
+
+fn is_tidy(name: Str) -> Bool {
+  name.split(' ').all(word => not word.is_empty())
+    and name.char_list().all(c => c == ' ' or not (c.is_space() or c.is_unsafe_to_print()))
+}
+
+// Two spellings name the same version if they differ only in case or spacing.
+pub fn key_of(name: Str) -> Text { unicode.name_key(name).words().list().join(" ") }
+
+// A key that sorts numbers by value, so that 3.9 comes before 3.10. A number is written as its
+// count of digits and then those digits, so it can be of any length. The spelling breaks a tie, as
+// between 22.04 and 22.4.
+pub fn order_of(name: Str) -> (List<Int>, Text) {
+  key = key_of(name)
+  var order = List<Int>()
+  for run in key.bytes.chunks_by(byte => byte.is_digit()) {
+    if run[0].is_digit() {
+      digits = run[run.skip(0, "0")..]
+      order.extend([Int('0'), digits.size])
+      order.append(digits.map(byte => Int(byte)))
+    } else {
+      order.append(run.map(byte => Int(byte)))
+    }
+  }
+
+  (order, key)
+}
+
+pub fn in_order(names: [Name]) -> List<Name> { names.sorted_by(name => order_of(name)) }

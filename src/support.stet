@@ -1,0 +1,93 @@
+// Which combinations have evidence. This is rules 1 and 2 of NOTES.md.
+import ./combination { Axis, Combination }
+import ./names { Name }
+
+// For each version, the versions on its axis that it stands in for.
+pub type Links = Map<(Axis, Name), List<Name>>
+
+// A combination that has both passed and failed is in both sets.
+pub data Evidence { passed: Set<Combination>, failed: Set<Combination>, links: Links }
+
+spec fn stands_in(links: Links, axis: Axis, tested: Name, covers: Name) -> Bool {
+  links.get((axis, tested)) is some(covered) and covered.has(covers)
+}
+
+// The two differ in one part at most, where the lender's version stands in for the borrower's.
+spec fn lends(links: Links, lender: Combination, c: Combination) -> Bool {
+  (stands_in(links, :host, lender.host, c.host)
+      and lender.guest == c.guest
+      and lender.product == c.product)
+    or (lender.host == c.host
+      and stands_in(links, :guest, lender.guest, c.guest)
+      and lender.product == c.product)
+    or (lender.host == c.host
+      and lender.guest == c.guest
+      and stands_in(links, :product, lender.product, c.product))
+}
+
+pub spec fn is_supported(evidence: Evidence, c: Combination) -> Bool {
+  not evidence.failed.has(c) and any pass in evidence.passed {
+    not evidence.failed.has(pass) and (pass == c or lends(evidence.links, pass, c))
+  }
+}
+
+fn borrowers_on(links: Links, pass: Combination, axis: Axis) -> List<Combination> {
+  claim every c: Combination {
+    result.has(c)
+      == (stands_in(links, axis, pass.part(axis), c.part(axis))
+        and c == pass.with_part(axis, c.part(axis)))
+  }
+
+  covered = links.get((axis, pass.part(axis))) else return []
+  covered.map(name => pass.with_part(axis, name))
+}
+
+fn borrowers(links: Links, pass: Combination) -> List<Combination> {
+  claim every c: Combination { result.has(c) == lends(links, pass, c) }
+
+  borrowers_on(links, pass, :host)
+    + borrowers_on(links, pass, :guest)
+    + borrowers_on(links, pass, :product)
+}
+
+pub data TooMany {}
+
+// Fails if there are more than `limit`, since a few stand-ins can multiply the passes.
+pub fn supported(evidence: Evidence, limit: Size) -> Set<Combination> {
+  claim if succeeds {
+    every c: Combination { result.has(c) == is_supported(evidence, c) }
+  }
+
+  var found = Set<Combination>()
+  for pass in evidence.passed {
+    invariant every c: Combination {
+      found.has(c)
+        == (not evidence.failed.has(c) and any done in evidence.passed {
+          not _rest.has(done)
+            and not evidence.failed.has(done)
+            and (done == c or lends(evidence.links, done, c))
+        })
+    }
+
+    if evidence.failed.has(pass) { continue }
+    found.add(pass)
+    found.extend(borrowers(evidence.links, pass).filter(c => not evidence.failed.has(c)))
+    if found.size > limit { fail TooMany {} }
+  }
+
+  found
+}
+
+spec fn differences(a: Combination, b: Combination) -> Int {
+  [a.host != b.host, a.guest != b.guest, a.product != b.product].count(differs => differs)
+}
+
+// The harms, said without the rule: whatever is declared, nothing that failed is supported, and
+// nothing is supported that's more than one part away from a real pass.
+pub proof fn support_is_never_far_from_a_pass(evidence: Evidence, c: Combination) {
+  require is_supported(evidence, c)
+  claim not evidence.failed.has(c)
+  claim any pass: Combination {
+    evidence.passed.has(pass) and not evidence.failed.has(pass) and differences(pass, c) <= 1
+  }
+}

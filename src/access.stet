@@ -1,13 +1,15 @@
 // Who may do what. Handlers call `permit`, and don't look at a caller's roles themselves.
 import error
-import ./state { Role, State }
+import server/saved_state { Tx }
+import ./state { Role, Stamp, State }
 
-pub type Action = see_evidence | add_versions
+pub type Action = see_evidence | add_versions | record_results
 
 table role_may(role: Role, action: Action) -> Bool {
-  _         | :see_evidence => true
-  :engineer | :add_versions => true
-  _         | _             => false
+  _         | :see_evidence   => true
+  :tester   | :record_results => true
+  :engineer | :add_versions   => true
+  _         | _               => false
 }
 
 // In a write, call this inside the change, so that a role that was just taken away can't be used.
@@ -15,4 +17,10 @@ pub fn permit(state: State, member: Str, action: Action) {
   if not state.roles_of(member).any(role => role_may(role, action)) {
     fail error.forbidden("your roles don't allow that", code: "not_allowed")
   }
+}
+
+// Says who is making this change, and when. It has their name, since their account may be removed.
+pub fn stamp(tx: Tx) -> Stamp {
+  member = tx.members.get(tx.user_id) else panic("a signed-in change is made by a member")
+  Stamp { by: member.name, at: tx.now }
 }

@@ -1,16 +1,33 @@
 // The hosts, guests and product versions that staff may name. Without this list, a failure that
 // was recorded under a misspelled name would outweigh nothing.
+import error
 import json { Json }
 import server/http { Request, Response, SignedIn }
 import server/verbs { Verbs }
 import ./access
-import ./combination { Axis }
+import ./combination { Axis, Selection }
 import ./names { Name, TidyName }
 import ./state { database, State }
 
 pub fn add_routes(edit router: http.Router<Text>) {
   router.read("GET /versions", list)
   router.write("POST /versions", add)
+}
+
+// Returns the catalog's spelling of a version. `field` says where the request had it.
+pub fn known(state: State, axis: Axis, name: Name, field: Str) -> Name {
+  state.spelling_of(axis, name) else fail error.with_field(
+    error.bad_request("that version isn't in the catalog", code: "unknown_version"),
+    field,
+  )
+}
+
+pub fn known_selection(state: State, given: Selection) -> Selection {
+  Selection {
+    host: given.host.map(name => known(state, :host, name, "host")),
+    guest: given.guest.map(name => known(state, :guest, name, "guest")),
+    product: given.product.map(name => known(state, :product, name, "product")),
+  }
 }
 
 data Catalog is Json { hosts: List<Name>, guests: List<Name>, products: List<Name> }

@@ -24,3 +24,15 @@ pub fn Combination.with_part(self, axis: Axis, name: Name) -> Combination {
     :product => Combination { ..self, product: name }
   }
 }
+
+// The combinations that have these parts. A part that's left out matches every version. A null or
+// a blank is refused, so that a form's empty box can't select everything.
+pub data Selection { host: Name? = none, guest: Name? = none, product: Name? = none }
+pub Selection is Json { null_is_none = false }
+pub Selection is http.Query { null_is_none = false }
+
+pub fn Selection.matches(self, c: Combination) -> Bool {
+  (@host is none or @host == c.host)
+    and (@guest is none or @guest == c.guest)
+    and (@product is none or @product == c.product)
+}

@@ -10,11 +10,13 @@ import server/members
 import server/saved_state
 import ./accounts
 import ./catalog
+import ./results
 import ./state { admin_rank, database }
 
 fn add_routes(edit router: http.Router<Text>) {
   accounts.add_routes(edit router)
   catalog.add_routes(edit router)
+  results.add_routes(edit router)
   router.health("/healthz", () => true)
 }
 

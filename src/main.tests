@@ -97,3 +97,55 @@ test "the catalog keeps one spelling of each version, in order" with scenarios {
     expect admin.get("/versions").status() == 403
   })
 }
+
+// Each line is a host, a guest, a product version and an outcome, as in "KVM 6/Ubuntu 22/3.9/pass".
+fn record(tester: TestClient, lines: List<Text>) -> Reply {
+  objects = lines.map(line => {
+    [host, guest, product, outcome] = line.split('/').list() else panic("a line has four parts")
+    json.object()
+      .put("host", host)
+      .put("guest", guest)
+      .put("product", product)
+      .put("outcome", outcome)
+      .finish()
+  })
+
+  tester.post("/results", "\{\"results\":[{objects.join(",")}]}")
+}
+
+fn retract(tester: TestClient, id: Str) -> Reply {
+  tester.post("/results/{id}/retraction", `{"reason":"the lab's disk was bad"}`)
+}
+
+test "results are saved under the catalog's spelling, all or none" with scenarios {
+  with_server(() => {
+    Team { tester, manager, .. } = set_up_team()
+    refused = record(tester, ["KVM 6/Ubuntu 22/3.9/pass", "KVM 6/Ubunto 24/3.9/fail"])
+    expect refused.status() == 400 and refused.text_at("field") == "results[1].guest"
+    expect record(tester, []).status() == 400
+    expect record(manager, ["KVM 6/Ubuntu 22/3.9/pass"]).status() == 403
+    expect record(tester, ["KVM 6/Ubuntu 22/3.9/pass", "esxi  8/ubuntu 22/3.9/fail"]).status()
+      == 201
+
+    listed = manager.get("/results")
+    expect listed.int_at("items.size") == 2 and listed.text_at("items.0.host") == "ESXi 8"
+    expect listed.text_at("items.0.outcome") == "fail"
+      and listed.text_at("items.0.recorded.by") == "tester"
+    expect manager.get("/results?host=kvm+6&product=3.9").int_at("items.size") == 1
+    expect manager.get("/results?host=kvm+6&product=3.10").int_at("items.size") == 0
+    expect manager.get("/results?host=Xen").status() == 400
+  })
+}
+
+test "a retracted result stays on record, with the reason" with scenarios {
+  with_server(() => {
+    Team { tester, manager, .. } = set_up_team()
+    id = record(tester, ["KVM 6/Ubuntu 22/3.9/fail"]).text_at("ids.0")
+    expect retract(manager, id).status() == 403
+    expect retract(tester, "nothing").status() == 404
+    expect tester.post("/results/{id}/retraction", `{"reason":" "}`).status() == 400
+    expect retract(tester, id).status() == 200
+    expect retract(tester, id).status() == 409
+    expect manager.get("/results").text_at("items.0.retraction.reason") == "the lab's disk was bad"
+  })
+}

@@ -2,7 +2,7 @@
 import json { Json }
 import server/saved_state { Tx }
 import server/store
-import ./combination { Axis }
+import ./combination { Axis, Combination }
 import ./names { Name }
 
 // A job at the company. One person may have several, and none includes another.
@@ -12,16 +12,40 @@ pub Role is Json
 // The account library's own rank for whoever manages accounts. It brings no Role with it.
 pub const admin_rank = 1
 
+pub type Note = Text where it.size <= 1_000
+pub type Reason = Note where not it.is_blank(), "can't be blank"
+
+pub data Stamp is Json { by: Text, at: Moment }
+
+pub type Outcome = pass | failure
+pub Outcome is Json { failure as "fail" }
+
+pub data Retraction is Json { reason: Reason, recorded: Stamp }
+
+pub data TestResult {
+  tested: Combination,
+  outcome: Outcome,
+  note: Note,
+  recorded: Stamp,
+  retraction: Retraction? = none,
+}
+
+const max_results = 500_000
 const max_versions = 2_000  // on each axis
 
 pub type State {
   pub roles: store.Table<Text, List<Role>> = store.Table(),       // by member
   pub versions: store.Table<(Text, Text), Name> = store.Table(),  // by axis and `names.key_of`
+  pub results: store.Table<Text, TestResult> = store.Table(),
 }
 
 pub State is store.Tables
 
 pub fn State.roles_of(self, member: Str) -> List<Role> { @roles.get(member) else [] }
+
+pub fn State.spelling_of(self, axis: Axis, name: Str) -> Name? {
+  @versions.get((axis.name, names.key_of(name)))
+}
 
 pub const database = saved_state.Database<State>.new()
 
@@ -31,7 +55,7 @@ pub State is saved_state.Stored {
   // The routes make their own refusals. These are for the day that one has a bug.
   fn rules(before: State, after: State, edit tx: Tx) {
     // A new table won't compile until it's listed here.
-    State { roles, versions } = after
+    State { roles, versions, results } = after
 
     by_admin = roles.all_changes(before.roles, (_, _, _) => tx.role >= admin_rank)
     tx.guard_rule("only an admin changes roles", by_admin)
@@ -40,11 +64,30 @@ pub State is saved_state.Stored {
     only_added = versions.all_changes(before.versions, (_, was, _) => is_engineer and was is none)
     tx.guard_rule("only an engineer adds a version, and it never changes", only_added)
 
+    is_tester = before.roles_of(tx.user_id).has(:tester)
+    tx.guard_rule(
+      "only a tester changes results",
+      results.all_changes(before.results, (_, _, _) => is_tester),
+    )
+
+    only_retracted = results.all_changes(before.results, (_, was, now) => {
+      was is not some(earlier)
+        or (now is some(later) and TestResult { ..later, retraction: none } == earlier)
+    })
+
+    tx.guard_rule("a result can only be retracted, and only once", only_retracted)
+
     // Quotas. A request may break these, and gets 409 with the message.
     tx.guard_rule(
       "the quota of versions",
       Axis.all.all(axis => versions.count_under(axis.name) <= max_versions),
       message: "There can be at most 2,000 hosts, 2,000 guests and 2,000 product versions.",
+    )
+
+    tx.guard_rule(
+      "the quota of results",
+      results.size() <= max_results,
+      message: "There can be at most 500,000 results.",
     )
   }
 }

@@ -41,3 +41,36 @@ test "the quota of versions" {
     state => for i in 0..count { state.versions.put(("guest", "{i}"), "a") },
   ) == (count == 2_000)
 }
+
+const some_stamp = Stamp { by: "tess", at: Moment.epoch() }
+
+fn a_result(outcome: Outcome) -> TestResult {
+  TestResult {
+    tested: Combination { host: "a", guest: "x", product: "1" },
+    outcome,
+    note: "",
+    recorded: some_stamp,
+  }
+}
+
+test "only a tester changes results" {
+  who = each("tester", "engineer", "manager", "admin", "")
+  expect is_allowed(staffed(), who, state => state.results.put("r", a_result(:pass)))
+    == (who == "tester")
+}
+
+test "a result can only be retracted, and only once" {
+  var before = staffed()
+  before.results.put("r", a_result(:failure))
+  retracted = TestResult {
+    ..a_result(:failure),
+    retraction: Retraction { reason: "bad disk", recorded: some_stamp },
+  }
+
+  expect is_allowed(before, "tester", state => state.results.put("r", retracted))
+  expect not is_allowed(before, "tester", state => state.results.put("r", a_result(:pass)))
+  expect not is_allowed(before, "tester", state => state.results.remove("r"))
+
+  before.results.put("r", retracted)
+  expect not is_allowed(before, "tester", state => state.results.put("r", a_result(:failure)))
+}

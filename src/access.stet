@@ -3,13 +3,13 @@ import error
 import server/saved_state { Tx }
 import ./state { Role, Stamp, State }
 
-pub type Action = see_evidence | add_versions | record_results
+pub type Action = see_evidence | add_versions | record_results | declare_stand_ins
 
 table role_may(role: Role, action: Action) -> Bool {
-  _         | :see_evidence   => true
-  :tester   | :record_results => true
-  :engineer | :add_versions   => true
-  _         | _               => false
+  _         | :see_evidence                       => true
+  :tester   | :record_results                     => true
+  :engineer | :add_versions or :declare_stand_ins => true
+  _         | _                                   => false
 }
 
 // In a write, call this inside the change, so that a role that was just taken away can't be used.

@@ -11,12 +11,14 @@ import server/saved_state
 import ./accounts
 import ./catalog
 import ./results
+import ./stand_ins
 import ./state { admin_rank, database }
 
 fn add_routes(edit router: http.Router<Text>) {
   accounts.add_routes(edit router)
   catalog.add_routes(edit router)
   results.add_routes(edit router)
+  stand_ins.add_routes(edit router)
   router.health("/healthz", () => true)
 }
 

@@ -149,3 +149,34 @@ test "a retracted result stays on record, with the reason" with scenarios {
     expect manager.get("/results").text_at("items.0.retraction.reason") == "the lab's disk was bad"
   })
 }
+
+fn declare(
+  engineer: TestClient,
+  axis: Str,
+  tested: Str,
+  covers: Str,
+  mutual: Bool = false,
+) -> Reply {
+  versions = json.object().put("axis", axis).put("tested", tested).put("covers", covers)
+  engineer.post("/stand-ins", versions.put("mutual", mutual).put("reason", "same kernel").finish())
+}
+
+test "an engineer declares each direction of a stand-in once, and can revoke it" with scenarios {
+  with_server(() => {
+    Team { tester, engineer, .. } = set_up_team()
+    expect declare(tester, "host", "ESXi 7", "ESXi 8").status() == 403
+    expect declare(engineer, "host", "ESXi 7", "esxi 7").text_at("error") == "same_version"
+    expect declare(engineer, "host", "ESXi 7", "Ubuntu 22").text_at("field") == "covers"
+
+    id = declare(engineer, "host", "ESXi 7", "ESXi 8").text_at("id")
+    expect declare(engineer, "host", "esxi 7", "ESXi 8").text_at("error") == "already_declared"
+    expect declare(engineer, "host", "ESXi 8", "ESXi 7", mutual: true).status() == 409
+    expect declare(engineer, "host", "ESXi 8", "ESXi 7").status() == 201
+
+    expect tester.delete("/stand-ins/{id}").status() == 403
+    expect engineer.delete("/stand-ins/{id}").status() == 204
+    expect engineer.delete("/stand-ins/{id}").status() == 404
+    left = tester.get("/stand-ins")
+    expect left.int_at("items.size") == 1 and left.text_at("items.0.tested") == "ESXi 8"
+  })
+}

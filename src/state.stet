@@ -30,6 +30,37 @@ pub data TestResult {
   retraction: Retraction? = none,
 }
 
+// A pass with the version `tested` also counts for `covers`, and the reverse too if it's mutual.
+pub data StandIn {
+  axis: Axis,
+  tested: Name,
+  covers: Name,
+  mutual: Bool,
+  reason: Reason,
+  recorded: Stamp,
+} where tested != covers
+
+// Each version that it lets lend a pass, with the one that may borrow it.
+pub fn StandIn.directions(self) -> List<(Name, Name)> {
+  if @mutual { [(@tested, @covers), (@covers, @tested)] } else { [(@tested, @covers)] }
+}
+
+pub data StandInIndexes {
+  direction: store.Index<(Text, Text, Text)>,
+  lender: store.Index<(Text, Text)>,
+}
+
+pub StandInIndexes is store.Indexes<Text, StandIn> {
+  fn add_keys(edit self, _id: Text, stand_in: StandIn) {
+    for (tested, covers) in stand_in.directions() {
+      // It's unique so that revoking a stand-in can't leave a twin in force.
+      @direction.add_unique((stand_in.axis.name, tested, covers))
+      @lender.add((stand_in.axis.name, tested))
+    }
+  }
+}
+
+const max_borrowers = 50  // for each version
 const max_results = 500_000
 const max_versions = 2_000  // on each axis
 
@@ -37,6 +68,7 @@ pub type State {
   pub roles: store.Table<Text, List<Role>> = store.Table(),       // by member
   pub versions: store.Table<(Text, Text), Name> = store.Table(),  // by axis and `names.key_of`
   pub results: store.Table<Text, TestResult> = store.Table(),
+  pub stand_ins: store.Table<Text, StandIn, store.InMemory, StandInIndexes> = store.Table(),
 }
 
 pub State is store.Tables
@@ -55,7 +87,7 @@ pub State is saved_state.Stored {
   // The routes make their own refusals. These are for the day that one has a bug.
   fn rules(before: State, after: State, edit tx: Tx) {
     // A new table won't compile until it's listed here.
-    State { roles, versions, results } = after
+    State { roles, versions, results, stand_ins } = after
 
     by_admin = roles.all_changes(before.roles, (_, _, _) => tx.role >= admin_rank)
     tx.guard_rule("only an admin changes roles", by_admin)
@@ -63,6 +95,11 @@ pub State is saved_state.Stored {
     is_engineer = before.roles_of(tx.user_id).has(:engineer)
     only_added = versions.all_changes(before.versions, (_, was, _) => is_engineer and was is none)
     tx.guard_rule("only an engineer adds a version, and it never changes", only_added)
+
+    tx.guard_rule(
+      "only an engineer changes stand-ins",
+      stand_ins.all_changes(before.stand_ins, (_, _, _) => is_engineer),
+    )
 
     is_tester = before.roles_of(tx.user_id).has(:tester)
     tx.guard_rule(
@@ -88,6 +125,18 @@ pub State is saved_state.Stored {
       "the quota of results",
       results.size() <= max_results,
       message: "There can be at most 500,000 results.",
+    )
+
+    few_borrowers = stand_ins.all_changes(before.stand_ins, (_, _, now) => {
+      now is not some(stand_in) or stand_in.directions().all(((tested, _)) => {
+        stand_ins.count_by(it => it.lender, (stand_in.axis.name, tested)) <= max_borrowers
+      })
+    })
+
+    tx.guard_rule(
+      "the quota of stand-ins",
+      few_borrowers,
+      message: "A version can stand in for at most 50 others.",
     )
   }
 }

@@ -74,3 +74,32 @@ test "a result can only be retracted, and only once" {
   before.results.put("r", retracted)
   expect not is_allowed(before, "tester", state => state.results.put("r", a_result(:failure)))
 }
+
+fn a_stand_in(tested: Str) -> StandIn {
+  StandIn {
+    axis: :host,
+    tested,
+    covers: "hub",
+    mutual: true,
+    reason: "same kernel",
+    recorded: some_stamp,
+  }
+}
+
+test "only an engineer changes stand-ins" {
+  who = each("engineer", "tester", "manager", "admin", "")
+  var before = staffed()
+  before.stand_ins.put("s", a_stand_in("a"))
+  expect is_allowed(before, who, state => state.stand_ins.put("t", a_stand_in("b")))
+    == (who == "engineer")
+  expect is_allowed(before, who, state => state.stand_ins.remove("s")) == (who == "engineer")
+}
+
+test "the quota of stand-ins counts both directions of a mutual one" {
+  count = each(50, 51)
+  expect is_allowed(
+    staffed(),
+    "engineer",
+    state => for i in 0..count { state.stand_ins.put("{i}", a_stand_in("{i}")) },
+  ) == (count == 50)
+}

@@ -3,12 +3,13 @@ import error
 import server/saved_state { Tx }
 import ./state { Role, Stamp, State }
 
-pub type Action = see_evidence | add_versions | record_results | declare_stand_ins
+pub type Action = see_evidence | add_versions | record_results | declare_stand_ins | approve
 
 table role_may(role: Role, action: Action) -> Bool {
   _         | :see_evidence                       => true
   :tester   | :record_results                     => true
   :engineer | :add_versions or :declare_stand_ins => true
+  :manager  | :approve                            => true
   _         | _                                   => false
 }
 

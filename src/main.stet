@@ -10,6 +10,7 @@ import server/members
 import server/saved_state
 import ./accounts
 import ./catalog
+import ./exclusions
 import ./results
 import ./stand_ins
 import ./state { admin_rank, database }
@@ -19,6 +20,7 @@ fn add_routes(edit router: http.Router<Text>) {
   catalog.add_routes(edit router)
   results.add_routes(edit router)
   stand_ins.add_routes(edit router)
+  exclusions.add_routes(edit router)
   router.health("/healthz", () => true)
 }
 

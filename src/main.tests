@@ -180,3 +180,24 @@ test "an engineer declares each direction of a stand-in once, and can revoke it"
     expect left.int_at("items.size") == 1 and left.text_at("items.0.tested") == "ESXi 8"
   })
 }
+
+fn exclude(manager: TestClient, selection: Str) -> Reply {
+  manager.post("/exclusions", "\{\"selection\":{selection},\"reason\":\"not released yet\"}")
+}
+
+test "a manager excludes versions that are in the catalog, and can lift that" with scenarios {
+  with_server(() => {
+    Team { tester, manager, .. } = set_up_team()
+    expect exclude(tester, `{"product":"3.10"}`).status() == 403
+    expect exclude(manager, `{}`).text_at("error") == "empty_selection"
+    expect exclude(manager, `{"product":"3.1"}`).text_at("error") == "unknown_version"
+    expect exclude(manager, `{"product":"3.10","host":null}`).status() == 400
+
+    id = exclude(manager, `{"host":"kvm 6","product":"3.10"}`).text_at("id")
+    expect tester.get("/exclusions").json_at("items.0.selection")
+      == `{"host":"KVM 6","product":"3.10"}`
+    expect tester.delete("/exclusions/{id}").status() == 403
+    expect manager.delete("/exclusions/{id}").status() == 204
+    expect manager.delete("/exclusions/{id}").status() == 404
+  })
+}

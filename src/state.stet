@@ -2,7 +2,7 @@
 import json { Json }
 import server/saved_state { Tx }
 import server/store
-import ./combination { Axis, Combination }
+import ./combination { Axis, Combination, Selection }
 import ./names { Name }
 
 // A job at the company. One person may have several, and none includes another.
@@ -60,6 +60,9 @@ pub StandInIndexes is store.Indexes<Text, StandIn> {
   }
 }
 
+pub data Exclusion { selection: Selection, reason: Reason, recorded: Stamp }
+
+const max_exclusions = 1_000
 const max_borrowers = 50  // for each version
 const max_results = 500_000
 const max_versions = 2_000  // on each axis
@@ -69,6 +72,7 @@ pub type State {
   pub versions: store.Table<(Text, Text), Name> = store.Table(),  // by axis and `names.key_of`
   pub results: store.Table<Text, TestResult> = store.Table(),
   pub stand_ins: store.Table<Text, StandIn, store.InMemory, StandInIndexes> = store.Table(),
+  pub exclusions: store.Table<Text, Exclusion> = store.Table(),
 }
 
 pub State is store.Tables
@@ -87,7 +91,7 @@ pub State is saved_state.Stored {
   // The routes make their own refusals. These are for the day that one has a bug.
   fn rules(before: State, after: State, edit tx: Tx) {
     // A new table won't compile until it's listed here.
-    State { roles, versions, results, stand_ins } = after
+    State { roles, versions, results, stand_ins, exclusions } = after
 
     by_admin = roles.all_changes(before.roles, (_, _, _) => tx.role >= admin_rank)
     tx.guard_rule("only an admin changes roles", by_admin)
@@ -114,6 +118,12 @@ pub State is saved_state.Stored {
 
     tx.guard_rule("a result can only be retracted, and only once", only_retracted)
 
+    is_manager = before.roles_of(tx.user_id).has(:manager)
+    tx.guard_rule(
+      "only a manager changes exclusions",
+      exclusions.all_changes(before.exclusions, (_, _, _) => is_manager),
+    )
+
     // Quotas. A request may break these, and gets 409 with the message.
     tx.guard_rule(
       "the quota of versions",
@@ -125,6 +135,12 @@ pub State is saved_state.Stored {
       "the quota of results",
       results.size() <= max_results,
       message: "There can be at most 500,000 results.",
+    )
+
+    tx.guard_rule(
+      "the quota of exclusions",
+      exclusions.size() <= max_exclusions,
+      message: "There can be at most 1,000 exclusions.",
     )
 
     few_borrowers = stand_ins.all_changes(before.stand_ins, (_, _, now) => {

@@ -103,3 +103,25 @@ test "the quota of stand-ins counts both directions of a mutual one" {
     state => for i in 0..count { state.stand_ins.put("{i}", a_stand_in("{i}")) },
   ) == (count == 50)
 }
+
+fn an_exclusion() -> Exclusion {
+  Exclusion { selection: Selection { product: "1" }, reason: "too old", recorded: some_stamp }
+}
+
+test "only a manager changes exclusions" {
+  who = each("manager", "tester", "engineer", "admin", "")
+  var before = staffed()
+  before.exclusions.put("e", an_exclusion())
+  is_manager = who == "manager"
+  expect is_allowed(before, who, state => state.exclusions.put("f", an_exclusion())) == is_manager
+  expect is_allowed(before, who, state => state.exclusions.remove("e")) == is_manager
+}
+
+test "the quota of exclusions" {
+  count = each(1_000, 1_001)
+  expect is_allowed(
+    staffed(),
+    "manager",
+    state => for i in 0..count { state.exclusions.put("{i}", an_exclusion()) },
+  ) == (count == 1_000)
+}

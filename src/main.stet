@@ -11,6 +11,7 @@ import server/saved_state
 import ./accounts
 import ./catalog
 import ./exclusions
+import ./publishing
 import ./results
 import ./stand_ins
 import ./state { admin_rank, database }
@@ -21,6 +22,7 @@ fn add_routes(edit router: http.Router<Text>) {
   results.add_routes(edit router)
   stand_ins.add_routes(edit router)
   exclusions.add_routes(edit router)
+  publishing.add_routes(edit router)
   router.health("/healthz", () => true)
 }
 

@@ -1,6 +1,7 @@
 // These tests run the real server on a simulated network, disk and clock.
 import json
 import server/scenarios { Reply, TestClient, anonymous, as_user, kill, start }
+import ./rows { Row }
 
 fn with_server(scene: fn()) {
   scenarios.run(main, settings: ["ADMIN_NAME=admin", "ADMIN_PASSWORD=admin long password"], scene)
@@ -199,5 +200,38 @@ test "a manager excludes versions that are in the catalog, and can lift that" wi
     expect tester.delete("/exclusions/{id}").status() == 403
     expect manager.delete("/exclusions/{id}").status() == 204
     expect manager.delete("/exclusions/{id}").status() == 404
+  })
+}
+
+// Writes the rows in a reply as "ESXi 7,ESXi 8/Ubuntu 22/3.9", with "; " between rows.
+fn rows_at(reply: Reply, path: Str) -> Text {
+  found = json.decode<List<Row>>(reply.json_at(path))
+  found
+    .map(row => [row.hosts.join(","), row.guests.join(","), row.products.join(",")].join("/"))
+    .join("; ")
+}
+
+fn draft_rows(client: TestClient) -> Text { rows_at(client.get("/draft"), "rows") }
+
+test "the draft follows results, stand-ins and exclusions" with scenarios {
+  with_server(() => {
+    Team { tester, engineer, manager, .. } = set_up_team()
+    expect draft_rows(manager) == ""
+
+    _ = record(tester, ["ESXi 8/Ubuntu 22/3.10/pass", "ESXi 8/Ubuntu 22/3.9/pass"])
+    stand_in = declare(engineer, "host", "ESXi 7", "ESXi 8", mutual: true).text_at("id")
+    expect draft_rows(manager) == "ESXi 7,ESXi 8/Ubuntu 22/3.9,3.10"
+
+    // Not even a later pass of its own outweighs a failure.
+    failure = record(tester, ["ESXi 7/Ubuntu 22/3.10/fail"]).text_at("ids.0")
+    retest = record(tester, ["ESXi 7/Ubuntu 22/3.10/pass"]).text_at("ids.0")
+    expect draft_rows(manager) == "ESXi 7/Ubuntu 22/3.9; ESXi 8/Ubuntu 22/3.9,3.10"
+
+    for id in [failure, retest] { _ = retract(tester, id) }
+    _ = exclude(manager, `{"product":"3.9"}`)
+    expect draft_rows(manager) == "ESXi 7,ESXi 8/Ubuntu 22/3.10"
+
+    _ = engineer.delete("/stand-ins/{stand_in}")
+    expect draft_rows(manager) == "ESXi 8/Ubuntu 22/3.10"
   })
 }

@@ -8,12 +8,12 @@ pub type Links = Map<(Axis, Name), List<Name>>
 // A combination that has both passed and failed is in both sets.
 pub data Evidence { passed: Set<Combination>, failed: Set<Combination>, links: Links }
 
-spec fn stands_in(links: Links, axis: Axis, tested: Name, covers: Name) -> Bool {
+pub spec fn stands_in(links: Links, axis: Axis, tested: Name, covers: Name) -> Bool {
   links.get((axis, tested)) is some(covered) and covered.has(covers)
 }
 
 // The two differ in one part at most, where the lender's version stands in for the borrower's.
-spec fn lends(links: Links, lender: Combination, c: Combination) -> Bool {
+pub spec fn lends(links: Links, lender: Combination, c: Combination) -> Bool {
   (stands_in(links, :host, lender.host, c.host)
       and lender.guest == c.guest
       and lender.product == c.product)

@@ -1,0 +1,136 @@
+// The draft is the table that the stored evidence would give now. It's worked out when it's asked
+// for, and never saved, so it can't be out of date.
+import error
+import ./combination { Axis, Combination }
+import ./names { Name }
+import ./rows { Row }
+import ./state { Outcome, StandIn, State }
+import ./support { Evidence, Links }
+
+const max_supported = 200_000
+
+spec fn has_result(state: State, c: Combination, outcome: Outcome) -> Bool {
+  any _, stored in state.results.contents() {
+    stored.tested == c and stored.outcome == outcome and stored.retraction is none
+  }
+}
+
+spec fn declares(stand_in: StandIn, axis: Axis, tested: Name, covers: Name) -> Bool {
+  stand_in.axis == axis
+    and ((stand_in.tested == tested and stand_in.covers == covers)
+      or (stand_in.mutual and stand_in.tested == covers and stand_in.covers == tested))
+}
+
+spec fn is_declared(state: State, axis: Axis, tested: Name, covers: Name) -> Bool {
+  any _, stand_in in state.stand_ins.contents() { declares(stand_in, axis, tested, covers) }
+}
+
+spec fn may_lend(state: State, pass: Combination, c: Combination) -> Bool {
+  (c == Combination { ..pass, host: c.host } and is_declared(state, :host, pass.host, c.host))
+    or (c == Combination { ..pass, guest: c.guest }
+      and is_declared(state, :guest, pass.guest, c.guest))
+    or (c == Combination { ..pass, product: c.product }
+      and is_declared(state, :product, pass.product, c.product))
+}
+
+// Rules 1 and 2 of NOTES.md, in terms of what staff have stored.
+spec fn has_evidence(state: State, c: Combination) -> Bool {
+  not has_result(state, c, :failure) and any pass: Combination {
+    has_result(state, pass, :pass)
+      and not has_result(state, pass, :failure)
+      and (pass == c or may_lend(state, pass, c))
+  }
+}
+
+spec fn is_excluded(state: State, c: Combination) -> Bool {
+  any _, exclusion in state.exclusions.contents() { exclusion.selection.matches(c) }
+}
+
+pub spec fn is_approved(state: State, c: Combination) -> Bool {
+  has_evidence(state, c) and not is_excluded(state, c)
+}
+
+fn with_outcome(state: State, outcome: Outcome) -> Set<Combination> {
+  claim every c: Combination { result.has(c) == has_result(state, c, outcome) }
+
+  var found = Set<Combination>()
+  for row in state.results.all() {
+    invariant every id, earlier in state.results.contents() {
+      if not _rest.rows_left().has(id)
+          and earlier.outcome == outcome
+          and earlier.retraction is none {
+        found.has(earlier.tested)
+      }
+    }
+
+    stored = row.value()
+    if stored.outcome == outcome and stored.retraction is none { found.add(stored.tested) }
+  }
+
+  found
+}
+
+fn links_in(state: State) -> Links {
+  claim every axis: Axis, tested: Name, covers: Name {
+    support.stands_in(result, axis, tested, covers) == is_declared(state, axis, tested, covers)
+  }
+
+  var links = Links()
+  for row in state.stand_ins.all() {
+    invariant every axis: Axis, tested: Name, covers: Name {
+      support.stands_in(links, axis, tested, covers)
+        == any id, earlier in state.stand_ins.contents() {
+          not _rest.rows_left().has(id) and declares(earlier, axis, tested, covers)
+        }
+    }
+
+    stand_in = row.value()
+    add_link(edit links, stand_in.axis, stand_in.tested, stand_in.covers)
+    if stand_in.mutual {
+      add_link(edit links, stand_in.axis, stand_in.covers, stand_in.tested)
+    }
+  }
+
+  links
+}
+
+fn add_link(edit links: Links, axis: Axis, tested: Name, covers: Name) {
+  claim every on: Axis, from: Name, to: Name {
+    support.stands_in(links, on, from, to)
+      == (support.stands_in(old links, on, from, to)
+        or (on == axis and from == tested and to == covers))
+  }
+
+  links.get_or_insert((axis, tested), []).push(covers)
+}
+
+pub type Draft { pub readonly rows: List<Row> }
+
+pub fn Draft.new(state: State) -> Draft {
+  claim if succeeds {
+    every c: Combination { rows.in_rows(result.rows, c) == is_approved(state, c) }
+  }
+
+  evidence = Evidence {
+    passed: with_outcome(state, :pass),
+    failed: with_outcome(state, :failure),
+    links: links_in(state),
+  }
+
+  supported = support.supported(evidence, max_supported) catch support.TooMany(_) {
+    fail error.conflict(
+      "over 200,000 combinations have evidence, so revoke stand-ins or retract results",
+      code: "too_many_combinations",
+    )
+  }
+
+  prove every pass: Combination, c: Combination {
+    support.lends(evidence.links, pass, c) == may_lend(state, pass, c)
+  }
+
+  prove every c: Combination { supported.has(c) == has_evidence(state, c) }
+  exclusions = state.exclusions.all().values()
+  approved = supported.filter(c => not exclusions.any(exclusion => exclusion.selection.matches(c)))
+  prove every c: Combination { approved.has(c) == is_approved(state, c) }
+  Draft { rows: rows.condense(approved) }
+}

@@ -1,7 +1,8 @@
 // Who may do what. Handlers call `permit`, and don't look at a caller's roles themselves.
 import error
 import server/saved_state { Tx }
-import ./state { Role, Stamp, State }
+import ./remarks { Stamp }
+import ./state { Role, State }
 
 pub type Action = see_evidence | add_versions | record_results | declare_stand_ins | approve
 

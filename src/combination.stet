@@ -32,6 +32,11 @@ pub Selection is Json { null_is_none = false }
 pub Selection is http.Query { null_is_none = false }
 
 pub fn Selection.matches(self, c: Combination) -> Bool {
+  claim result
+    == not ((@host is some(host) and host != c.host)
+      or (@guest is some(guest) and guest != c.guest)
+      or (@product is some(product) and product != c.product))
+
   (@host is none or @host == c.host)
     and (@guest is none or @guest == c.guest)
     and (@product is none or @product == c.product)

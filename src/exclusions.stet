@@ -8,7 +8,8 @@ import ./access
 import ./catalog
 import ./combination { Selection }
 import ./paging { Listing, Wanted }
-import ./state { database, Exclusion, Reason, Stamp }
+import ./remarks { Reason, Stamp }
+import ./state { database, Exclusion }
 
 pub fn add_routes(edit router: http.Router<Text>) {
   router.read("GET /exclusions", list)

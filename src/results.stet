@@ -8,7 +8,8 @@ import ./catalog
 import ./combination { Combination, Selection }
 import ./names { Name }
 import ./paging { Listing, Wanted }
-import ./state { database, Note, Outcome, Reason, Retraction, Stamp, TestResult }
+import ./remarks { Note, Reason, Stamp }
+import ./state { database, Outcome, Retraction, TestResult }
 
 pub fn add_routes(edit router: http.Router<Text>) {
   router.read("GET /results", list)

@@ -1,10 +1,4 @@
-// A row is written as its hosts, guests and products, one letter each, as in "ab/x/12".
-fn rows_of(text: Str) -> List<Row> {
-  text.words().map(word => {
-    parts = word.split('/').map(part => part.char_list().map(letter => Name("{letter}")))
-    Row { hosts: parts[0], guests: parts[1], products: parts[2] }
-  })
-}
+import ./shorthand { rows_of }
 
 fn regrouped(text: Str) -> List<Row> { condense(expand(rows_of(text))) }
 

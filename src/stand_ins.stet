@@ -8,7 +8,8 @@ import ./catalog
 import ./combination { Axis }
 import ./names { Name }
 import ./paging { Listing, Wanted }
-import ./state { database, Reason, Stamp, StandIn }
+import ./remarks { Reason, Stamp }
+import ./state { database, StandIn }
 
 pub fn add_routes(edit router: http.Router<Text>) {
   router.read("GET /stand-ins", list)

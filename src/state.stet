@@ -4,6 +4,7 @@ import server/saved_state { Tx }
 import server/store
 import ./combination { Axis, Combination, Selection }
 import ./names { Name }
+import ./remarks { Note, Reason, Stamp }
 
 // A job at the company. One person may have several, and none includes another.
 pub type Role = tester | engineer | manager
@@ -11,11 +12,6 @@ pub Role is Json
 
 // The account library's own rank for whoever manages accounts. It brings no Role with it.
 pub const admin_rank = 1
-
-pub type Note = Text where it.size <= 1_000
-pub type Reason = Note where not it.is_blank(), "can't be blank"
-
-pub data Stamp is Json { by: Text, at: Moment }
 
 pub type Outcome = pass | failure
 pub Outcome is Json { failure as "fail" }

@@ -1,9 +1,12 @@
 // The draft is the table that the stored evidence would give now. It's worked out when it's asked
 // for, and never saved, so it can't be out of date.
+import codec
 import error
+import json { Json }
+import sha256
 import ./combination { Axis, Combination }
 import ./names { Name }
-import ./rows { Row }
+import ./rows { Row, in_rows }
 import ./state { Outcome, StandIn, State }
 import ./support { Evidence, Links }
 
@@ -104,11 +107,18 @@ fn add_link(edit links: Links, axis: Axis, tested: Name, covers: Name) {
   links.get_or_insert((axis, tested), []).push(covers)
 }
 
-pub type Draft { pub readonly rows: List<Row> }
+pub type Draft {
+  pub readonly rows: List<Row>,
+  follows: Int,  // the number of the latest edition
+  evidence: Evidence,
+  supported: Set<Combination>,
+  approved: Set<Combination>,
+}
+  claim every c: Combination { @approved.has(c) == in_rows(@rows, c) }
 
 pub fn Draft.new(state: State) -> Draft {
   claim if succeeds {
-    every c: Combination { rows.in_rows(result.rows, c) == is_approved(state, c) }
+    every c: Combination { in_rows(result.rows, c) == is_approved(state, c) }
   }
 
   evidence = Evidence {
@@ -132,5 +142,48 @@ pub fn Draft.new(state: State) -> Draft {
   exclusions = state.exclusions.all().values()
   approved = supported.filter(c => not exclusions.any(exclusion => exclusion.selection.matches(c)))
   prove every c: Combination { approved.has(c) == is_approved(state, c) }
-  Draft { rows: rows.condense(approved) }
+  Draft {
+    rows: rows.condense(approved),
+    follows: state.editions.latest_number(),
+    evidence,
+    supported,
+    approved,
+  }
+}
+
+// It changes just when the rows do, or the edition that they'd replace. So a result that alters
+// nothing doesn't make a manager read the draft again.
+pub fn Draft.id(self) -> Text { codec.hex(sha256.sha256("{@follows} {json.encode(@rows)}")) }
+
+pub data Additions is Json { tested: List<Row>, borrowed: List<Row> }
+pub data Withdrawals is Json { failed: List<Row>, excluded: List<Row>, without_evidence: List<Row> }
+
+// What publishing it would add to the table and withdraw from it, and why.
+pub fn Draft.changes_from(self, published: [Row]) -> (Additions, Withdrawals) {
+  claim every c: Combination {
+    (in_rows(result.0.tested, c) or in_rows(result.0.borrowed, c))
+      == (in_rows(@rows, c) and not in_rows(published, c))
+  }
+
+  claim every c: Combination {
+    (in_rows(result.1.failed, c)
+        or in_rows(result.1.excluded, c)
+        or in_rows(result.1.without_evidence, c))
+      == (in_rows(published, c) and not in_rows(@rows, c))
+  }
+
+  before = rows.expand(published)
+  (added, withdrawn) = (@approved.difference(before), before.difference(@approved))
+  additions = Additions {
+    tested: rows.condense(added.intersection(@evidence.passed)),
+    borrowed: rows.condense(added.difference(@evidence.passed)),
+  }
+
+  withdrawals = Withdrawals {
+    failed: rows.condense(withdrawn.intersection(@evidence.failed)),
+    excluded: rows.condense(withdrawn.intersection(@supported)),
+    without_evidence: rows.condense(withdrawn.difference(@evidence.failed).difference(@supported)),
+  }
+
+  (additions, withdrawals)
 }

@@ -235,3 +235,72 @@ test "the draft follows results, stand-ins and exclusions" with scenarios {
     expect draft_rows(manager) == "ESXi 8/Ubuntu 22/3.10"
   })
 }
+
+fn approval_of(draft: Reply, withdrawals: Str = "[]") -> Text {
+  "\{\"draft\":{draft.json_at("id")},\"withdrawals\":{withdrawals}}"
+}
+
+fn publish(manager: TestClient, withdrawals: Str = "[]") -> Reply {
+  manager.post("/editions", approval_of(manager.get("/draft"), withdrawals))
+}
+
+test "a manager publishes only the draft that they saw, and only once" with scenarios {
+  with_server(() => {
+    Team { tester, manager, .. } = set_up_team()
+    expect publish(manager).text_at("error") == "no_changes"
+
+    _ = record(tester, ["KVM 6/Ubuntu 22/3.9/pass"])
+    outdated = approval_of(manager.get("/draft"))
+    _ = record(tester, ["KVM 6/Ubuntu 24/3.9/pass"])
+    expect manager.post("/editions", outdated).text_at("error") == "stale_draft"
+
+    // These leave the rows as they were.
+    approval = approval_of(manager.get("/draft"))
+    _ = record(tester, ["KVM 6/Ubuntu 24/3.9/pass", "KVM 6/Windows 11/3.9/fail"])
+    expect tester.post("/editions", approval).status() == 403
+    for _ in 0..2 {
+      published = manager.with_header("idempotency-key", "k").post("/editions", approval)
+      expect published.status() == 201 and published.int_at("edition") == 1
+      expect rows_at(published, "rows") == "KVM 6/Ubuntu 22,Ubuntu 24/3.9"
+    }
+
+    expect manager.post("/editions", approval).text_at("error") == "stale_draft"
+    expect publish(manager).text_at("error") == "no_changes"
+    expect tester.get("/draft").text_at("follows.published.by") == "manager"
+  })
+}
+
+test "the draft says what would change and why, and each withdrawal needs a notice" with scenarios {
+  with_server(() => {
+    Team { tester, engineer, manager, .. } = set_up_team()
+    passes = record(tester, [
+      "KVM 6/Ubuntu 22/3.9/pass",
+      "ESXi 7/Ubuntu 22/3.9/pass",
+      "ESXi 8/Ubuntu 22/3.9/pass",
+    ])
+    expect publish(manager).status() == 201
+
+    _ = retract(tester, passes.text_at("ids.0"))
+    _ = exclude(manager, `{"host":"ESXi 7"}`)
+    _ = record(tester, ["ESXi 8/Ubuntu 22/3.9/fail", "KVM 6/Windows 11/3.9/pass"])
+    _ = declare(engineer, "product", "3.9", "3.10")
+    draft = manager.get("/draft")
+    expect rows_at(draft, "added.tested") == "KVM 6/Windows 11/3.9"
+    expect rows_at(draft, "added.borrowed") == "KVM 6/Windows 11/3.10"
+    expect rows_at(draft, "withdrawn.failed") == "ESXi 8/Ubuntu 22/3.9"
+    expect rows_at(draft, "withdrawn.excluded") == "ESXi 7/Ubuntu 22/3.9"
+    expect rows_at(draft, "withdrawn.without_evidence") == "KVM 6/Ubuntu 22/3.9"
+
+    too_old = `{"selection":{"host":"esxi 7"},"reason":"End of life"}`
+    refused = publish(manager, "[{too_old}]")
+    expect refused.status() == 409 and refused.text_at("error") == "notice_needed"
+    expect rows_at(refused, "unexplained") == "ESXi 8,KVM 6/Ubuntu 22/3.9"
+    expect publish(manager, "[{too_old},{too_old}]").text_at("field") == "withdrawals[1]"
+
+    published = publish(manager, "[{too_old},{`{"reason":"Under review"}`}]")
+    expect published.int_at("edition") == 2
+    expect published.text_at("withdrawals.0.reason") == "End of life"
+    expect rows_at(published, "withdrawals.0.rows") == "ESXi 7/Ubuntu 22/3.9"
+    expect rows_at(published, "withdrawals.1.rows") == "ESXi 8,KVM 6/Ubuntu 22/3.9"
+  })
+}

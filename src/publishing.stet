@@ -1,19 +1,108 @@
-// The routes by which staff see the draft.
+// The routes by which staff see the draft, and a product manager publishes it.
+import error
 import json { Json }
-import server/http { Request, SignedIn }
+import server/http { Created, Reply, Request, Response, SignedIn }
 import server/verbs { Verbs }
 import ./access
-import ./draft { Draft }
+import ./catalog
+import ./combination { Combination }
+import ./draft { Additions, Draft, Withdrawals }
+import ./remarks { Stamp }
 import ./rows { Row }
-import ./state { database }
+import ./state { database, State }
+import ./withdrawals { Explanation, Notice, Succession }
 
-pub fn add_routes(edit router: http.Router<Text>) { router.read("GET /draft", show_draft) }
+pub fn add_routes(edit router: http.Router<Text>) {
+  router.read("GET /draft", show_draft)
+  router.write("POST /editions", publish)
+}
 
-data DraftView is Json { rows: List<Row> }
+data Published is Json { edition: Int, published: Stamp }
+
+data DraftView {
+  id: Text,
+  follows: Published?,
+  rows: List<Row>,
+  added: Additions,
+  withdrawn: Withdrawals,
+}
+
+DraftView is Json { writes_null = true }
 
 fn show_draft(caller: SignedIn<Text>, request: Request) -> DraftView {
   database.read(request, state => {
     access.permit(state, caller.id, :see_evidence)
-    DraftView { rows: Draft(state).rows }
+    current = Draft(state)
+    (added, withdrawn) = current.changes_from(state.editions.current_rows())
+    follows = state.editions.latest().map(latest => Published {
+      edition: state.editions.latest_number(),
+      published: latest.published,
+    })
+
+    DraftView { id: current.id(), follows, rows: current.rows, added, withdrawn }
   })
+}
+
+// `draft` is the id of the draft that the manager has read.
+data Approval is Json { draft: Text, withdrawals: List<Explanation> = [] }
+
+type Prepared = ready(Succession) | stale | unchanged | mismatch(withdrawals.Mismatch)
+
+fn prepare(state: State, approval: Approval) -> Prepared {
+  claim if succeeds and result is :ready(succession) {
+    every c: Combination {
+      rows.in_rows(succession.after, c) == draft.is_approved(state, c)
+    }
+  }
+
+  current = Draft(state)
+  if current.id() != approval.draft { return :stale }
+  before = state.editions.current_rows()
+  if current.rows == before { return :unchanged }
+
+  explanations = approval.withdrawals.map(given => Explanation {
+    ..given,
+    selection: catalog.known_selection(state, given.selection),
+  })
+
+  :ready(Succession(before, current.rows, explanations) catch e { return :mismatch(e) })
+}
+
+data NewEdition is Json { edition: Int, rows: List<Row>, withdrawals: List<Notice> }
+
+// A large draft takes too long to work out while other writers wait, so that's done beforehand, and
+// again in the change only if something has moved. Refusals wait for the change too, so that a
+// request that repeats an idempotency key gets its first answer, and not "stale".
+fn publish(caller: SignedIn<Text>, request: Request, approval: Approval) -> Response {
+  (revision, early) = database.read(request, state => {
+    access.permit(state, caller.id, :approve)
+    (state.revision, prepare(state, approval))
+  })
+
+  database.write(request, caller, (state, tx) => {
+    access.permit(state, tx.user_id, :approve)
+    prepared = if state.revision == revision { early } else { prepare(state, approval) }
+    match prepared {
+      :ready(succession) => {
+        state.editions.publish(succession, access.stamp(tx))
+        edition = state.editions.latest_number()
+        Created(NewEdition { edition, rows: succession.after, withdrawals: succession.notices })
+          .respond()
+      }
+      :stale => fail error.conflict("the draft has changed, so read it again", code: "stale_draft")
+      :unchanged => fail error.conflict("the draft is the same as the table", code: "no_changes")
+      :mismatch(:unused(position)) => fail error.with_field(
+        error.conflict("that explains no withdrawal", code: "unused_notice"),
+        "withdrawals[{position}]",
+      )
+      :mismatch(:unexplained(unexplained)) =>
+        http.json(409, json.encode(Unexplained { unexplained }))
+    }
+  })
+}
+
+data Unexplained is Json {
+  error: Text = "notice_needed",
+  message: Text = "these combinations would be withdrawn without a notice",
+  unexplained: List<Row>,
 }

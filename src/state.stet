@@ -3,6 +3,7 @@ import json { Json }
 import server/saved_state { Tx }
 import server/store
 import ./combination { Axis, Combination, Selection }
+import ./editions { Editions }
 import ./names { Name }
 import ./remarks { Note, Reason, Stamp }
 
@@ -69,6 +70,8 @@ pub type State {
   pub results: store.Table<Text, TestResult> = store.Table(),
   pub stand_ins: store.Table<Text, StandIn, store.InMemory, StandInIndexes> = store.Table(),
   pub exclusions: store.Table<Text, Exclusion> = store.Table(),
+  pub editions: Editions = Editions(),
+  pub readonly revision: Int = 0,  // It goes up with each change that could alter the draft.
 }
 
 pub State is store.Tables
@@ -84,10 +87,18 @@ pub const database = saved_state.Database<State>.new()
 pub State is saved_state.Stored {
   keeps_members = true
 
+  fn add_to_change(before: State, edit after: State, edit _tx: Tx) {
+    same_draft = after.results.all_changes(before.results, (_, _, _) => false)
+      and after.stand_ins.all_changes(before.stand_ins, (_, _, _) => false)
+      and after.exclusions.all_changes(before.exclusions, (_, _, _) => false)
+      and after.editions.latest_number() == before.editions.latest_number()
+    if not same_draft { after.revision += 1 }
+  }
+
   // The routes make their own refusals. These are for the day that one has a bug.
   fn rules(before: State, after: State, edit tx: Tx) {
     // A new table won't compile until it's listed here.
-    State { roles, versions, results, stand_ins, exclusions } = after
+    State { roles, versions, results, stand_ins, exclusions, editions, revision: _ } = after
 
     by_admin = roles.all_changes(before.roles, (_, _, _) => tx.role >= admin_rank)
     tx.guard_rule("only an admin changes roles", by_admin)
@@ -119,6 +130,12 @@ pub State is saved_state.Stored {
       "only a manager changes exclusions",
       exclusions.all_changes(before.exclusions, (_, _, _) => is_manager),
     )
+
+    only_published = editions.by_number.all_changes(
+      before.editions.by_number,
+      (_, was, _) => is_manager and was is none,
+    )
+    tx.guard_rule("only a manager publishes an edition, and it never changes", only_published)
 
     // Quotas. A request may break these, and gets 409 with the message.
     tx.guard_rule(

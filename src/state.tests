@@ -1,5 +1,6 @@
 // These tests break each rule in `State.rules` on purpose. The routes never do, so nothing else
 // would notice if a rule were weakened or removed.
+import ./withdrawals { Succession }
 
 fn is_allowed(before: State, user_id: Str, make_edit: fn(edit State)) -> Bool {
   rank = if user_id == "admin" { admin_rank } else { 0 }
@@ -124,4 +125,14 @@ test "the quota of exclusions" {
     "manager",
     state => for i in 0..count { state.exclusions.put("{i}", an_exclusion()) },
   ) == (count == 1_000)
+}
+
+test "only a manager publishes an edition, and it never changes" {
+  who = each("manager", "tester", "engineer", "admin", "")
+  var before = staffed()
+  step = Succession([], [], [])
+  before.editions.publish(step, some_stamp)
+  expect is_allowed(before, who, state => state.editions.publish(step, some_stamp))
+    == (who == "manager")
+  expect not is_allowed(before, who, state => state.editions = Editions())
 }

@@ -10,6 +10,7 @@ import server/members
 import server/saved_state
 import ./accounts
 import ./catalog
+import ./customers
 import ./exclusions
 import ./publishing
 import ./results
@@ -23,6 +24,7 @@ fn add_routes(edit router: http.Router<Text>) {
   stand_ins.add_routes(edit router)
   exclusions.add_routes(edit router)
   publishing.add_routes(edit router)
+  customers.add_routes(edit router)
   router.health("/healthz", () => true)
 }
 

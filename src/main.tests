@@ -304,3 +304,29 @@ test "the draft says what would change and why, and each withdrawal needs a noti
     expect rows_at(published, "withdrawals.1.rows") == "ESXi 8,KVM 6/Ubuntu 22/3.9"
   })
 }
+
+test "customers see the latest edition and every earlier one, but not the draft" with scenarios {
+  with_server(() => {
+    Team { tester, manager, .. } = set_up_team()
+    customer = anonymous()
+    _ = record(tester, ["KVM 6/Ubuntu 22/3.9/pass", "KVM 6/Ubuntu 24/3.9/pass"])
+    expect customer.get("/table").text_at("error") == "not_published"
+    expect customer.get("/editions").int_at("items.size") == 0
+
+    _ = publish(manager)
+    first = customer.get("/table")
+    expect rows_at(first, "rows") == "KVM 6/Ubuntu 22,Ubuntu 24/3.9"
+      and not first.contains("manager")
+
+    _ = record(tester, ["KVM 6/Ubuntu 22/3.9/fail"])
+    expect customer.get("/table").body == first.body
+
+    _ = publish(manager, `[{"reason":"Restores can hang"}]`)
+    second = customer.get("/table")
+    expect second.int_at("edition") == 2 and rows_at(second, "rows") == "KVM 6/Ubuntu 24/3.9"
+    expect rows_at(second, "withdrawals.0.rows") == "KVM 6/Ubuntu 22/3.9"
+    expect customer.get("/editions").json_at("items.0.withdrawals") == second.json_at("withdrawals")
+    expect customer.get("/editions/1").body == first.body
+    expect customer.get("/editions/{each(-1, 0, 3)}").status() == 404
+  })
+}

@@ -35,3 +35,9 @@ pub fn order_of(name: Str) -> (List<Int>, Text) {
 }
 
 pub fn in_order(names: [Name]) -> List<Name> { names.sorted_by(name => order_of(name)) }
+
+// The system that a version is of, which is what comes before its first digit.
+pub fn system_of(name: Str) -> Text {
+  key = key_of(name)
+  key[..key.bytes.find_where(byte => byte.is_digit()) else key.size].trim()
+}

@@ -15,3 +15,7 @@ test "names sort by their numbers' values, whatever their case" {
 test "two names tie only if they name the same version" (a: Name, b: Name) {
   expect (order_of(a) == order_of(b)) == (key_of(a) == key_of(b))
 }
+
+expect system_of("Windows Server 2019 R2") == system_of("windows server2022")
+expect system_of("Windows Server 2019") != system_of("Windows 11")
+expect system_of("3.9") == system_of("4")

@@ -35,7 +35,7 @@ pub fn expand(rows: [Row]) -> Set<Combination> {
   found
 }
 
-fn Row.combinations(self) -> List<Combination> {
+pub fn Row.combinations(self) -> List<Combination> {
   claim every c: Combination { result.has(c) == in_row(self, c) }
 
   @hosts.flat_map(host => @guests.flat_map(guest => @products.map(product => Combination {
@@ -69,7 +69,7 @@ fn shorter(take a: List<Row>, take b: List<Row>) -> List<Row> {
   if b.size < a.size { b } else { a }
 }
 
-fn Row.names_on(self, axis: Axis) -> [Name] {
+pub fn Row.names_on(self, axis: Axis) -> [Name] {
   match axis {
     :host => @hosts
     :guest => @guests

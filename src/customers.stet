@@ -3,16 +3,20 @@ import error
 import json { Json }
 import server/http { Anyone, Request }
 import server/verbs { Verbs }
+import ./combination { Axis, Combination }
 import ./editions { Edition, Editions }
+import ./nearest
 import ./paging { Listing, Wanted }
-import ./rows { Row }
-import ./state { database }
+import ./remarks { Reason }
+import ./rows { Row, in_rows }
+import ./state { database, State }
 import ./withdrawals { Notice }
 
 pub fn add_routes(edit router: http.Router<Text>) {
   router.read("GET /table", show_table)
   router.read("GET /editions", list_editions)
   router.read("GET /editions/:number", show_edition)
+  router.read("GET /check", check_setup)
 }
 
 fn latest_in(editions: Editions) -> Frozen<Edition> {
@@ -58,4 +62,64 @@ fn list_editions(_: Anyone, request: Request, wanted: Wanted) -> Listing<Edition
       }
     }))
   })
+}
+
+data Withdrawn is Json { edition: Int, reason: Reason }
+data Alternative is Json { setup: Combination, changes: List<Axis> }
+
+data Verdict {
+  edition: Int,
+  supported: Bool,
+  withdrawn: Withdrawn?,
+  alternatives: List<Alternative>,
+}
+
+Verdict is Json { writes_null = true }
+
+fn check_setup(_: Anyone, request: Request, typed: Combination) -> Verdict {
+  database.read(request, state => verdict_on(state.editions, respelled(state, typed)))
+}
+
+// The catalog is private, so a reply mustn't echo this, and a name that isn't there is no error.
+fn respelled(state: State, typed: Combination) -> Combination {
+  Combination {
+    host: state.spelling_of(:host, typed.host) else typed.host,
+    guest: state.spelling_of(:guest, typed.guest) else typed.guest,
+    product: state.spelling_of(:product, typed.product) else typed.product,
+  }
+}
+
+fn verdict_on(editions: Editions, setup: Combination) -> Verdict {
+  claim fails == (editions.latest() is none)
+  claim if succeeds { result.supported == in_rows(editions.current_rows(), setup) }
+  claim if succeeds {
+    every other in result.alternatives { in_rows(editions.current_rows(), other.setup) }
+  }
+
+  latest = latest_in(editions)
+  edition = editions.latest_number()
+  if rows.lists(latest.rows, setup) {
+    return Verdict { edition, supported: true, withdrawn: none, alternatives: [] }
+  }
+
+  alternatives = nearest.alternatives(latest.rows, setup).map(other => {
+    Alternative {
+      setup: other,
+      changes: Axis.all.filter(axis => other.part(axis) != setup.part(axis)),
+    }
+  })
+
+  Verdict { edition, supported: false, withdrawn: last_withdrawal(editions, setup), alternatives }
+}
+
+fn last_withdrawal(editions: Editions, setup: Combination) -> Withdrawn? {
+  for entry in editions.by_number.all().reversed() {
+    for notice in entry.value().notices {
+      if rows.lists(notice.rows, setup) {
+        return Withdrawn { edition: entry.key(), reason: notice.reason }
+      }
+    }
+  }
+
+  none
 }

@@ -330,3 +330,53 @@ test "customers see the latest edition and every earlier one, but not the draft"
     expect customer.get("/editions/{each(-1, 0, 3)}").status() == 404
   })
 }
+
+fn check(host: Str, guest: Str, product: Str) -> Reply {
+  query = "host={host.percent_encode()}&guest={guest.percent_encode()}"
+  anonymous().get("/check?{query}&product={product.percent_encode()}")
+}
+
+test "a customer checks a setup, however it's spelled, and is offered the nearest" with scenarios {
+  with_server(() => {
+    Team { tester, manager, .. } = set_up_team()
+    _ = record(tester, ["KVM 6/Ubuntu 22/3.9/pass", "ESXi 8/Ubuntu 22/3.10/pass"])
+    expect check("KVM 6", "Ubuntu 22", "3.9").text_at("error") == "not_published"
+
+    _ = publish(manager)
+    expect check(" kvm  6", "UBUNTU 22", "3.9").body
+      == `{"edition":1,"supported":true,"withdrawn":null,"alternatives":[]}`
+    expect check("KVM 6", "", "3.9").status() == 400
+
+    unheard_of = check("ESXi 9", "ubuntu 22", "3.9")
+    expect unheard_of.json_at("supported") == "false"
+      and unheard_of.int_at("alternatives.size") == 2
+    expect unheard_of.json_at("alternatives.0")
+      == `{"setup":{"host":"ESXi 8","guest":"Ubuntu 22","product":"3.10"},"changes":["host","product"]}`
+
+    // Nothing shows whether a setup has failed, is waiting in the draft or was never heard of.
+    _ = record(tester, ["ESXi 7/Ubuntu 22/3.9/{each("pass", "fail")}"])
+    expect check("esxi 7", "Ubuntu 22", "3.9").body == check("ESXi 6", "Ubuntu 22", "3.9").body
+  })
+}
+
+test "a check gives the latest notice for a setup, until it's supported again" with scenarios {
+  with_server(() => {
+    Team { tester, manager, .. } = set_up_team()
+    _ = record(tester, ["KVM 6/Ubuntu 22/3.9/pass"])
+    for reason in ["First", "Second"] {
+      _ = publish(manager)
+      expect check("KVM 6", "Ubuntu 22", "3.9").json_at("withdrawn") == "null"
+
+      failure = record(tester, ["KVM 6/Ubuntu 22/3.9/fail"]).text_at("ids.0")
+      expect publish(manager, "[{json.object().put("reason", reason).finish()}]").status() == 201
+      _ = retract(tester, failure)
+    }
+
+    _ = exclude(manager, `{"guest":"Ubuntu 22"}`)
+    _ = record(tester, ["KVM 6/Ubuntu 24/3.9/pass"])
+    expect publish(manager).int_at("edition") == 5
+    expect check("kvm 6", "Ubuntu 22", "3.9").json_at("withdrawn")
+      == `{"edition":4,"reason":"Second"}`
+    expect check("KVM 6", "Ubuntu 22", "3.10").json_at("withdrawn") == "null"
+  })
+}

@@ -1,7 +1,8 @@
 // The public routes. They may show only what's in an edition, and not who published it.
 import error
 import json { Json }
-import server/http { Anyone, Request }
+import server/http { Anyone, Request, Response }
+import server/page
 import server/verbs { Verbs }
 import ./combination { Axis, Combination }
 import ./editions { Edition, Editions }
@@ -10,9 +11,11 @@ import ./paging { Listing, Wanted }
 import ./remarks { Reason }
 import ./rows { Row, in_rows }
 import ./state { database, State }
+import ./table_page
 import ./withdrawals { Notice }
 
 pub fn add_routes(edit router: http.Router<Text>) {
+  router.read("GET /", show_page)
   router.read("GET /table", show_table)
   router.read("GET /editions", list_editions)
   router.read("GET /editions/:number", show_edition)
@@ -42,6 +45,14 @@ fn view(number: Int, edition: Edition) -> EditionView {
 
 fn show_table(_: Anyone, request: Request) -> EditionView {
   database.read(request, state => view(state.editions.latest_number(), latest_in(state.editions)))
+}
+
+fn show_page(_: Anyone, request: Request) -> Response {
+  html = database.read(
+    request,
+    state => table_page.render(state.editions.latest_number(), latest_in(state.editions)),
+  )
+  page.html(200, html)
 }
 
 fn show_edition(_: Anyone, request: Request, number: Int) -> EditionView {

@@ -380,3 +380,24 @@ test "a check gives the latest notice for a setup, until it's supported again" w
     expect check("KVM 6", "Ubuntu 22", "3.10").json_at("withdrawn") == "null"
   })
 }
+
+test "the page has the rows and the notices, escaped" with scenarios {
+  with_server(() => {
+    Team { tester, manager, .. } = set_up_team()
+    _ = record(tester, ["KVM 6/Ubuntu 22/3.9/pass", "KVM 6/Ubuntu 24/3.9/pass"])
+    _ = publish(manager)
+    first = anonymous().get("/").body
+    expect first.contains("Edition 1, published 2027-03-01.") and not first.contains("Withdrawn")
+    expect first.contains(
+      "<td><div>KVM 6</div></td><td><div>Ubuntu 22</div><div>Ubuntu 24</div></td>"
+    )
+
+    _ = record(tester, ["KVM 6/Ubuntu 22/3.9/fail"])
+    _ = publish(manager, `[{"reason":"Disks <2 GB"}]`)
+    (supported, withdrawn) = anonymous().get("/").body.cut_text("Withdrawn")
+    expect not supported.contains("Ubuntu 22")
+    expect withdrawn is some(rest)
+      and rest.contains("Disks &lt;2 GB")
+      and rest.contains("Ubuntu 22")
+  })
+}

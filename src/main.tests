@@ -1,6 +1,10 @@
 // These tests run the real server on a simulated network, disk and clock.
 import json
+import tasks
+import server/access_test { Customer }
+import server/request_search
 import server/scenarios { Reply, TestClient, anonymous, as_user, kill, start }
+import server/two_worlds
 import ./rows { Row }
 
 fn with_server(scene: fn()) {
@@ -399,5 +403,163 @@ test "the page has the rows and the notices, escaped" with scenarios {
     expect withdrawn is some(rest)
       and rest.contains("Disks &lt;2 GB")
       and rest.contains("Ubuntu 22")
+  })
+}
+
+// `simulate` runs these many times. With `only: []` there are no faults, and just the order of the
+// server's tasks changes.
+test "when two managers publish at once, there's one edition" with scenarios {
+  with_server(() => {
+    Team { admin, tester, manager, .. } = set_up_team()
+    _ = add_person(admin, "deputy", ["manager"])
+    managers = [manager, log_in("deputy")]
+    _ = record(tester, ["KVM 6/Ubuntu 22/3.9/pass"])
+    approval = approval_of(manager.get("/draft"))
+    statuses = simulate(
+      only: [],
+      () => tasks.map_index(2, i => managers[i].post("/editions", approval).status()),
+    )
+    expect statuses.sorted() == [201, 409]
+    expect anonymous().get("/editions").int_at("items.size") == 1
+  })
+}
+
+test "a failure that races with publishing either stops it, or comes after it" with scenarios {
+  with_server(() => {
+    Team { tester, manager, .. } = set_up_team()
+    _ = record(tester, ["KVM 6/Ubuntu 22/3.9/pass"])
+    approval = approval_of(manager.get("/draft"))
+    replies = simulate(only: [], () => tasks.map_index(2, i => {
+      if i == 0 {
+        manager.post("/editions", approval)
+      } else {
+        record(tester, ["KVM 6/Ubuntu 22/3.9/fail"])
+      }
+    }))
+
+    draft = manager.get("/draft")
+    expect replies[1].status() == 201 and rows_at(draft, "rows") == ""
+    if replies[0].status() == 201 {
+      expect rows_at(draft, "withdrawn.failed") == "KVM 6/Ubuntu 22/3.9"
+      expect draft.text_at("follows.published.at")
+        <= tester.get("/results").text_at("items.0.recorded.at")
+    } else {
+      expect replies[0].text_at("error") == "stale_draft" and draft.json_at("follows") == "null"
+    }
+  })
+}
+
+// Each run has a different fault: a crash, a power loss, a full disk or a failed sync.
+test "whatever fails, what's acknowledged is kept and a retry doesn't repeat it" with scenarios {
+  with_server(() => {
+    Team { tester, manager, .. } = set_up_team()
+    _ = record(tester, ["KVM 6/Ubuntu 22/3.9/pass", "KVM 6/Ubuntu 24/3.9/pass"])
+    _ = publish(manager)
+    _ = record(tester, ["KVM 6/Ubuntu 22/3.9/fail"])
+    approval = approval_of(manager.get("/draft"), `[{"reason":"It hangs"}]`)
+    clients = [
+      manager.with_header("idempotency-key", "k"),
+      tester.with_header("idempotency-key", "k"),
+    ]
+    replies = simulate(() => publish_and_record(clients, approval))
+
+    // The new rows and their notice arrive together, or not at all.
+    table = anonymous().get("/table")
+    is_published = table.int_at("edition") == 2
+    expect is_published or replies[0].end is not :status(201)
+    expect rows_at(table, "rows").contains("Ubuntu 22") != is_published
+    expect table.contains("It hangs") == is_published
+    if replies[1].end is :status(201) { expect tester.get("/results").int_at("items.size") == 5 }
+
+    expect publish_and_record(clients, approval).all(reply => reply.status() == 201)
+    expect anonymous().get("/table").int_at("edition") == 2
+    expect tester.get("/results").int_at("items.size") == 5
+  })
+}
+
+fn publish_and_record(clients: [TestClient], approval: Str) -> List<Reply> {
+  tasks.map_index(2, i => {
+    if i == 0 {
+      clients[0].post("/editions", approval)
+    } else {
+      record(clients[1], ["ESXi 7/Ubuntu 22/3.9/fail", "ESXi 8/Ubuntu 22/3.9/fail"])
+    }
+  })
+}
+
+// The server has one company's data, so the access test's "customers" are just sets of staff. This
+// sends each write once, so that the next two tests can copy it.
+fn set_up_staff(name: Str) -> Customer {
+  admin = log_in("admin")
+  people = ["tester", "engineer", "manager"].map(role => {
+    _ = add_person(admin, "{name}-{role}", [role])
+    log_in("{name}-{role}")
+  })
+
+  [tester, engineer, manager] = people else panic("there are three roles")
+  _ = add_person(admin, "{name}-newcomer", [])
+  newcomer = log_in("{name}-newcomer")
+  _ = engineer.post(
+    "/versions",
+    "\{\"hosts\":[\"{name}\",\"b\"],\"guests\":[\"x\",\"{name}\"],\"products\":[\"1\",\"{name}\"]}",
+  )
+  _ = declare(engineer, "host", "b", "{name}")
+  _ = declare(engineer, "guest", "{name}", "x")
+  _ = declare(engineer, "product", "{name}", "1")
+  _ = record(tester, ["{name}/x/{name}/pass", "b/x/{name}/pass"])
+  _ = exclude(manager, "\{\"product\":\"{name}\"}")
+  _ = publish(manager)
+  _ = retract(tester, record(tester, ["b/x/{name}/fail"]).text_at("ids.0"))
+  Customer {
+    people: [admin, tester, engineer, manager, newcomer],
+    refused: [
+      (newcomer, "/* except / /table /check /editions/* /healthz /login /logout /me/*"),
+      (newcomer, "POST /editions"),
+      (tester, "POST PUT DELETE /* except /results/* /login /logout /me/*"),
+      (engineer, "POST PUT DELETE /* except /versions /stand-ins/* /login /logout /me/*"),
+      (manager, "POST PUT DELETE /* except /exclusions/* /editions /login /logout /me/*"),
+    ],
+  }
+}
+
+test "each role is kept to its own routes" with scenarios {
+  set_time_limit(5m)
+  access_test.run(with_server, set_up_staff, [
+    :shared("/*"),
+    // Anyone may read what's been published.
+    :shared_reply("GET /"),
+    :shared_reply("GET /table"),
+    :shared_reply("GET /editions/:number"),
+    :shared_reply("GET /check"),
+  ])
+}
+
+// This sends thousands of generated requests, and fails if one breaks a rule in state.stet, causes
+// a panic or gets a 500.
+test "no sequence of requests breaks a rule" (seed: request_search.Seed) with scenarios {
+  request_search.run(with_server, seed, set_up_staff)
+}
+
+// This runs in two worlds, and the secret is made in only one. Then the outsiders try every route,
+// and the test fails if they're sent anything different.
+test "outsiders can't tell what hasn't been published" with scenarios {
+  set_time_limit(5m)
+  two_worlds.run(with_server, worlds => {
+    // Every word here is tried in every input, so the scene is kept small.
+    admin = log_in("admin")
+    _ = add_person(admin, "ann", ["tester", "engineer", "manager"])
+    _ = add_person(admin, "bo", [])
+    ann = log_in("ann")
+    _ = ann.post("/versions", `{"hosts":["A1"],"guests":["A1"],"products":["A1"]}`)
+    _ = record(ann, ["A1/A1/A1/pass"])
+    _ = publish(ann)
+    _ = worlds.secretly(owner: ann, outsiders: [anonymous(), log_in("bo")], () => {
+      _ = ann.post("/versions", `{"hosts":["A2"]}`)
+      _ = declare(ann, "host", "A2", "A1")
+      _ = exclude(ann, `{"host":"A1"}`)
+      record(ann, ["A1/A1/A1/fail", "A2/A1/A1/pass"])
+    })
+
+    worlds.also_get(["/check?host=a2&guest=a1&product=a1"])
   })
 }

@@ -563,3 +563,151 @@ test "outsiders can't tell what hasn't been published" with scenarios {
     worlds.also_get(["/check?host=a2&guest=a1&product=a1"])
   })
 }
+
+// The rest of this file is a model that's written from SPEC.md and NOTES.md, and calls none of the
+// server's code. A setup is a host, a guest and a product, each of which is "0", "1" or "2".
+type Digit = Int where 0 <= it <= 2
+type Setup = [Digit; 3]
+
+type Step =
+  | pass(Setup)
+  | failure(Setup)
+  | retract_oldest
+  | stand_in(axis: Digit, tested: Digit, covers: Digit, mutual: Bool)
+  | revoke_oldest
+  | exclude_version(axis: Digit, version: Digit)
+  | lift_oldest
+  | publish_draft
+  | crash
+
+type Steps = List<Step> where it.size <= 30
+
+// The lists have what's still in force, with its id.
+data Model {
+  results: List<(Text, Setup, Bool)> = [],
+  stand_ins: List<(Text, Digit, Digit, Digit)> = [],
+  exclusions: List<(Text, Digit, Digit)> = [],
+  table: List<Setup> = [],
+}
+
+fn every_setup() -> List<Setup> {
+  List.filled_by(27, i => [Digit(i / 9), Digit(i / 3 % 3), Digit(i % 3)])
+}
+
+fn Model.has_result(self, setup: Setup, passed: Bool) -> Bool {
+  @results.any(((_, tested, outcome)) => tested == setup and outcome == passed)
+}
+
+fn Model.works(self, setup: Setup) -> Bool {
+  @has_result(setup, true) and not @has_result(setup, false)
+}
+
+fn Model.approves(self, setup: Setup) -> Bool {
+  if @has_result(setup, false) { return false }
+  if @exclusions.any(((_, axis, version)) => setup[axis] == version) { return false }
+  @works(setup) or @stand_ins.any(((_, axis, tested, covers)) => {
+    var lender = setup
+    lender[axis] = tested
+    setup[axis] == covers and @works(lender)
+  })
+}
+
+// The setups in a reply's rows, in order. One that's in two rows comes twice.
+fn setups_at(reply: Reply, path: Str) -> List<Setup> {
+  found = json.decode<List<Row>>(reply.json_at(path))
+  every_setup().flat_map(setup => {
+    count = found.count(
+      row => row.hosts.has("{setup[0]}")
+        and row.guests.has("{setup[1]}")
+        and row.products.has("{setup[2]}")
+    )
+    List.filled(count, setup)
+  })
+}
+
+fn Model.publish(edit self, manager: TestClient) {
+  approved = every_setup().filter(setup => @approves(setup))
+  lost = @table.filter(setup => not approved.has(setup))
+  without_notice = publish(manager)
+  if approved == @table {
+    expect without_notice.text_at("error") == "no_changes"
+  } else if lost.is_empty() {
+    expect without_notice.status() == 201
+  } else {
+    expect setups_at(without_notice, "unexplained") == lost
+    expect publish(manager, `[{"reason":"Sorry"}]`).status() == 201
+    expect setups_at(anonymous().get("/table"), "withdrawals.0.rows") == lost
+  }
+
+  @table = approved
+}
+
+fn Model.take_step(edit self, team: Team, step: Step) {
+  axes = ["host", "guest", "product"]
+  match step {
+    :pass(setup) | :failure(setup) => {
+      passed = step is :pass(_)
+      line = "{setup[0]}/{setup[1]}/{setup[2]}/{if passed { "pass" } else { "fail" }}"
+      @results.push((record(team.tester, [line]).text_at("ids.0"), setup, passed))
+    }
+    :retract_oldest => if not @results.is_empty() {
+      expect retract(team.tester, @results.remove(0).0).status() == 200
+    }
+    :stand_in(axis, tested, covers, mutual) => {
+      reply = declare(team.engineer, axes[axis], "{tested}", "{covers}", mutual)
+      is_repeat = @stand_ins.any(((_, on, from, to)) => {
+        on == axis
+          and ((from, to) == (tested, covers) or (mutual and (to, from) == (tested, covers)))
+      })
+
+      expect reply.status() == if tested == covers { 400 } else if is_repeat { 409 } else { 201 }
+      if reply.status() == 201 {
+        @stand_ins.push((reply.text_at("id"), axis, tested, covers))
+        if mutual { @stand_ins.push((reply.text_at("id"), axis, covers, tested)) }
+      }
+    }
+    :revoke_oldest => if not @stand_ins.is_empty() {
+      id = @stand_ins.remove(0).0
+      expect team.engineer.delete("/stand-ins/{id}").status() == 204
+      @stand_ins.retain(other => other.0 != id)
+    }
+    :exclude_version(axis, version) => {
+      selection = json.object().put(axes[axis], "{version}").finish()
+      @exclusions.push((exclude(team.manager, selection).text_at("id"), axis, version))
+    }
+    :lift_oldest => if not @exclusions.is_empty() {
+      expect team.manager.delete("/exclusions/{@exclusions.remove(0).0}").status() == 204
+    }
+    :publish_draft => @publish(team.manager)
+    :crash => {
+      kill()
+      start([])
+    }
+  }
+}
+
+test "the server agrees with a plain model" (first_passes: [Setup; 5], steps: Steps)
+    with scenarios {
+  set_time_limit(5m)
+  with_server(() => {
+    team = set_up_team()
+    digits = `{"hosts":["0","1","2"],"guests":["0","1","2"],"products":["0","1","2"]}`
+    _ = team.engineer.post("/versions", digits)
+
+    // It starts from a published table, so that there's something to borrow from and to withdraw.
+    var model = Model {}
+    for setup in first_passes { model.take_step(team, :pass(setup)) }
+    model.publish(team.manager)
+    for step in steps + [Step.publish_draft] {
+      model.take_step(team, step)
+      expect setups_at(team.tester.get("/draft"), "rows")
+        == every_setup().filter(setup => model.approves(setup))
+      expect setups_at(anonymous().get("/table"), "rows") == model.table
+    }
+
+    for setup in every_setup() {
+      expect check("{setup[0]}", "{setup[1]}", "{setup[2]}").json_at("supported")
+        == "{model.table.has(setup)}"
+    }
+  })
+}

@@ -15,11 +15,14 @@ import ./table_page
 import ./withdrawals { Notice }
 
 pub fn add_routes(edit router: http.Router<Text>) {
-  router.read("GET /", show_page)
-  router.read("GET /table", show_table)
-  router.read("GET /editions", list_editions)
-  router.read("GET /editions/:number", show_edition)
-  router.read("GET /check", check_setup)
+  // These are for the largest editions, whose combinations hardly group at all.
+  router.with(http.Options { memory: 512 << 20, cpu: 1s }, group => {
+    group.read("GET /", show_page)
+    group.read("GET /table", show_table)
+    group.read("GET /editions", list_editions)
+    group.read("GET /editions/:number", show_edition)
+    group.read("GET /check", check_setup)
+  })
 }
 
 fn latest_in(editions: Editions) -> Frozen<Edition> {

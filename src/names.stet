@@ -16,18 +16,18 @@ fn is_tidy(name: Str) -> Bool {
 pub fn key_of(name: Str) -> Text { unicode.name_key(name).words().list().join(" ") }
 
 // A key that sorts numbers by value, so that 3.9 comes before 3.10. A number is written as its
-// count of digits and then those digits, so it can be of any length. The spelling breaks a tie, as
+// count of digits and then those digits, so none is too large. The spelling breaks a tie, as
 // between 22.04 and 22.4.
-pub fn order_of(name: Str) -> (List<Int>, Text) {
+pub fn order_of(name: Name) -> (List<u8>, Text) {
   key = key_of(name)
-  var order = List<Int>()
+  var order = List<u8>()
   for run in key.bytes.chunks_by(byte => byte.is_digit()) {
     if run[0].is_digit() {
       digits = run[run.skip(0, "0")..]
-      order.extend([Int('0'), digits.size])
-      order.append(digits.map(byte => Int(byte)))
+      order.extend(['0', u8(digits.size)])
+      order.extend(digits)
     } else {
-      order.append(run.map(byte => Int(byte)))
+      order.extend(run)
     }
   }
 

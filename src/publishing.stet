@@ -13,8 +13,11 @@ import ./state { database, State }
 import ./withdrawals { Explanation, Notice, Succession }
 
 pub fn add_routes(edit router: http.Router<Text>) {
-  router.read("GET /draft", show_draft)
-  router.write("POST /editions", publish)
+  // The largest drafts need these, when their combinations hardly group at all.
+  router.with(http.Options { memory: 2 << 30, cpu: 2s, time_limit: 120s, slow: :finish }, group => {
+    group.read("GET /draft", show_draft)
+    group.write("POST /editions", publish)
+  })
 }
 
 data Published is Json { edition: Int, published: Stamp }

@@ -18,3 +18,21 @@ SPEC.md is silent on these. The program takes the answer that claims less, unles
 5. What's published is the draft that the product manager saw, and it never changes afterward.
 6. Customers learn nothing about test results, stand-ins or drafts, beyond what has been published.
 7. Only testers record results, only engineers declare stand-ins, and only product managers publish.
+
+## Other rules
+- Staff can only name versions that an engineer has put in the catalog, so that a misspelled failure can't be missed. A version keeps its first spelling, and is never removed.
+- Names that differ only in case or spacing are the same version. "ESXi 8" and "ESXi 8.0" are different ones.
+- Versions are ordered by their names, with numbers by value. So 3.9 is before 3.10, and "3.0-beta" is after "3.0".
+- A batch of results is saved whole or not at all. Any tester can retract any result, and it stays on record.
+- A stand-in may join any two versions on one axis, even of different systems. Each direction can be declared once.
+- An excluded combination still lends its pass.
+- Each combination is in just one row. The rows are few, but not always the fewest possible.
+- A draft's id changes only when its rows or the latest edition do. A draft that changes nothing can't be published.
+- A withdrawn combination goes in the first notice whose selection matches it. A notice that's left with none is refused.
+- A check of an unsupported setup gives its latest withdrawal notice, if it has one, and up to five alternatives. It never says whether the setup failed or is just unknown.
+- The nearest alternative has the fewest different systems, then the fewest changed parts, then the fewest steps along the table's versions, and then the fewest downgrades. After that, it keeps the host and then the guest, and takes the newest. A version's system is what comes before its first digit.
+- An admin has no role by being one, but can give anyone a role, including themselves. They choose each person's first password. Someone who forgets theirs is removed and added again.
+- What someone recorded or declared stays in force after they leave.
+- Sizes: 100 bytes in a name, 1,000 bytes in a note or a reason, and 1,000 results in a batch.
+- Quotas, past which a write gets 409: 2,000 versions on each axis, 500,000 results (retracted ones too), 1,000 exclusions, and 50 versions that one version stands in for.
+- There's no draft while over 200,000 combinations have evidence, excluded ones too. A draft that's near that size takes seconds, and publishing it may have to be retried if staff record something meanwhile.

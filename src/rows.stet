@@ -26,11 +26,7 @@ pub fn expand(rows: [Row]) -> Set<Combination> {
   claim every c: Combination { result.has(c) == in_rows(rows, c) }
 
   var found = Set<Combination>()
-  for i, row in rows {
-    invariant every c: Combination { found.has(c) == in_rows(rows[..i], c) }
-
-    found.extend(row.combinations())
-  }
+  for row in rows { found.extend(row.combinations()) }
 
   found
 }

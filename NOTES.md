@@ -26,6 +26,7 @@ SPEC.md is silent on these. The program takes the answer that claims less, unles
 - A batch of results is saved whole or not at all. Any tester can retract any result, and it stays on record.
 - A stand-in may join any two versions on one axis, even of different systems. Each direction can be declared once.
 - An excluded combination still lends its pass.
+- The draft gives each change one cause. A withdrawal is `failed` if it has a failure, even if it's excluded too, and is `excluded` only if it still has evidence.
 - Each combination is in just one row. The rows are few, but not always the fewest possible.
 - A draft's id changes only when its rows or the latest edition do. A draft that changes nothing can't be published.
 - A withdrawn combination goes in the first notice whose selection matches it. A notice that's left with none is refused.

@@ -53,6 +53,10 @@ pub spec fn is_approved(state: State, c: Combination) -> Bool {
   has_evidence(state, c) and not is_excluded(state, c)
 }
 
+pub spec fn lists_approved(table: [Row], state: State) -> Bool {
+  every c: Combination { in_rows(table, c) == is_approved(state, c) }
+}
+
 fn with_outcome(state: State, outcome: Outcome) -> Set<Combination> {
   claim every c: Combination { result.has(c) == has_result(state, c, outcome) }
 
@@ -116,10 +120,18 @@ pub type Draft {
 }
   claim every c: Combination { @approved.has(c) == in_rows(@rows, c) }
 
-pub fn Draft.new(state: State) -> Draft {
-  claim if succeeds {
-    every c: Combination { in_rows(result.rows, c) == is_approved(state, c) }
+// It was worked out from what this state has.
+pub spec fn Draft.is_of(self, state: State) -> Bool {
+  @follows == state.editions.latest_number() and every c: Combination {
+    @evidence.passed.has(c) == has_result(state, c, :pass)
+      and @evidence.failed.has(c) == has_result(state, c, :failure)
+      and @supported.has(c) == has_evidence(state, c)
+      and @approved.has(c) == is_approved(state, c)
   }
+}
+
+pub fn Draft.new(state: State) -> Draft {
+  claim if succeeds { result.is_of(state) and lists_approved(result.rows, state) }
 
   evidence = Evidence {
     passed: with_outcome(state, :pass),
@@ -158,8 +170,36 @@ pub fn Draft.id(self) -> Text { codec.hex(sha256.sha256("{@follows} {json.encode
 pub data Additions is Json { tested: List<Row>, borrowed: List<Row> }
 pub data Withdrawals is Json { failed: List<Row>, excluded: List<Row>, without_evidence: List<Row> }
 
+// A combination is shown as tested only if it has a pass of its own.
+pub spec fn Additions.are_right_for(self, state: State) -> Bool {
+  every c: Combination {
+    is_added = is_approved(state, c) and not in_rows(state.editions.current_rows(), c)
+    in_rows(@tested, c) == (is_added and has_result(state, c, :pass))
+      and in_rows(@borrowed, c) == (is_added and not has_result(state, c, :pass))
+  }
+}
+
+// A failure is shown as one even if it's excluded too. What's shown as excluded would come back if
+// the exclusions were lifted.
+pub spec fn Withdrawals.are_right_for(self, state: State) -> Bool {
+  every c: Combination {
+    is_published = in_rows(state.editions.current_rows(), c)
+    has_failed = has_result(state, c, :failure)
+    in_rows(@failed, c) == (is_published and has_failed)
+      and in_rows(@excluded, c)
+        == (is_published and has_evidence(state, c) and is_excluded(state, c))
+      and in_rows(@without_evidence, c)
+        == (is_published and not has_failed and not has_evidence(state, c))
+  }
+}
+
 // What publishing it would add to the table and withdraw from it, and why.
-pub fn Draft.changes_from(self, published: [Row]) -> (Additions, Withdrawals) {
+pub fn Draft.changes(self, state: State) -> (Additions, Withdrawals) {
+  proved require @is_of(state)
+  claim result.0.are_right_for(state) and result.1.are_right_for(state)
+
+  // Between them, the labels show every difference from the table.
+  spec published = state.editions.current_rows()
   claim every c: Combination {
     (in_rows(result.0.tested, c) or in_rows(result.0.borrowed, c))
       == (in_rows(@rows, c) and not in_rows(published, c))
@@ -172,7 +212,7 @@ pub fn Draft.changes_from(self, published: [Row]) -> (Additions, Withdrawals) {
       == (in_rows(published, c) and not in_rows(@rows, c))
   }
 
-  before = rows.expand(published)
+  before = rows.expand(state.editions.current_rows())
   (added, withdrawn) = (@approved.difference(before), before.difference(@approved))
   additions = Additions {
     tested: rows.condense(added.intersection(@evidence.passed)),

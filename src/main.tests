@@ -603,14 +603,33 @@ fn Model.works(self, setup: Setup) -> Bool {
 }
 
 fn Model.approves(self, setup: Setup) -> Bool {
+  @has_evidence(setup) and not @exclusions.any(((_, axis, version)) => setup[axis] == version)
+}
+
+fn Model.has_evidence(self, setup: Setup) -> Bool {
   if @has_result(setup, false) { return false }
-  if @exclusions.any(((_, axis, version)) => setup[axis] == version) { return false }
   @works(setup) or @stand_ins.any(((_, axis, tested, covers)) => {
     var lender = setup
     lender[axis] = tested
     setup[axis] == covers and @works(lender)
   })
 }
+
+// Where the draft should show this setup as a change, if anywhere.
+fn Model.label_of(self, setup: Setup) -> Text? {
+  if @approves(setup) == @table.has(setup) { return none }
+  if @approves(setup) {
+    return if @works(setup) { "added.tested" } else { "added.borrowed" }
+  }
+
+  if @has_result(setup, false) { return "withdrawn.failed" }
+  if @has_evidence(setup) { "withdrawn.excluded" } else { "withdrawn.without_evidence" }
+}
+
+const labels: List<Text> = [
+  "added.tested", "added.borrowed", "withdrawn.failed", "withdrawn.excluded",
+  "withdrawn.without_evidence",
+]
 
 // The setups in a reply's rows, in order. One that's in two rows comes twice.
 fn setups_at(reply: Reply, path: Str) -> List<Setup> {
@@ -700,8 +719,13 @@ test "the server agrees with a plain model" (first_passes: [Setup; 5], steps: St
     model.publish(team.manager)
     for step in steps + [Step.publish_draft] {
       model.take_step(team, step)
-      expect setups_at(team.tester.get("/draft"), "rows")
-        == every_setup().filter(setup => model.approves(setup))
+      draft = team.tester.get("/draft")
+      expect setups_at(draft, "rows") == every_setup().filter(setup => model.approves(setup))
+      for label in labels {
+        expect setups_at(draft, label)
+          == every_setup().filter(setup => model.label_of(setup) == label)
+      }
+
       expect setups_at(anonymous().get("/table"), "rows") == model.table
     }
 

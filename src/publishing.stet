@@ -35,15 +35,25 @@ DraftView is Json { writes_null = true }
 fn show_draft(caller: SignedIn<Text>, request: Request) -> DraftView {
   database.read(request, state => {
     access.permit(state, caller.id, :see_evidence)
-    current = Draft(state)
-    (added, withdrawn) = current.changes_from(state.editions.current_rows())
-    follows = state.editions.latest().map(latest => Published {
-      edition: state.editions.latest_number(),
-      published: latest.published,
-    })
-
-    DraftView { id: current.id(), follows, rows: current.rows, added, withdrawn }
+    view_draft(state)
   })
+}
+
+fn view_draft(state: State) -> DraftView {
+  claim if succeeds {
+    draft.lists_approved(result.rows, state)
+      and result.added.are_right_for(state)
+      and result.withdrawn.are_right_for(state)
+  }
+
+  current = Draft(state)
+  (added, withdrawn) = current.changes(state)
+  follows = state.editions.latest().map(latest => Published {
+    edition: state.editions.latest_number(),
+    published: latest.published,
+  })
+
+  DraftView { id: current.id(), follows, rows: current.rows, added, withdrawn }
 }
 
 // `draft` is the id of the draft that the manager has read.

@@ -57,6 +57,13 @@ pub spec fn lists_approved(table: [Row], state: State) -> Bool {
   every c: Combination { in_rows(table, c) == is_approved(state, c) }
 }
 
+// The only reason for there to be no draft. The number is from NOTES.md, and not from the code.
+pub spec fn has_too_many(state: State) -> Bool {
+  any many: Set<Combination> {
+    many.size > 200_000 and every c in many { has_evidence(state, c) }
+  }
+}
+
 fn with_outcome(state: State, outcome: Outcome) -> Set<Combination> {
   claim every c: Combination { result.has(c) == has_result(state, c, outcome) }
 
@@ -131,6 +138,7 @@ pub spec fn Draft.is_of(self, state: State) -> Bool {
 }
 
 pub fn Draft.new(state: State) -> Draft {
+  claim fails == has_too_many(state)
   claim if succeeds { result.is_of(state) and lists_approved(result.rows, state) }
 
   evidence = Evidence {
@@ -139,15 +147,17 @@ pub fn Draft.new(state: State) -> Draft {
     links: links_in(state),
   }
 
+  prove every pass: Combination, c: Combination {
+    support.lends(evidence.links, pass, c) == may_lend(state, pass, c)
+  }
+
+  prove every c: Combination { support.is_supported(evidence, c) == has_evidence(state, c) }
+  prove support.supports_over(evidence, max_supported) == has_too_many(state)
   supported = support.supported(evidence, max_supported) catch support.TooMany(_) {
     fail error.conflict(
       "over 200,000 combinations have evidence, so revoke stand-ins or retract results",
       code: "too_many_combinations",
     )
-  }
-
-  prove every pass: Combination, c: Combination {
-    support.lends(evidence.links, pass, c) == may_lend(state, pass, c)
   }
 
   prove every c: Combination { supported.has(c) == has_evidence(state, c) }

@@ -40,6 +40,7 @@ fn show_draft(caller: SignedIn<Text>, request: Request) -> DraftView {
 }
 
 fn view_draft(state: State) -> DraftView {
+  claim fails == draft.has_too_many(state)
   claim if succeeds {
     draft.lists_approved(result.rows, state)
       and result.added.are_right_for(state)

@@ -52,14 +52,22 @@ fn borrowers(links: Links, pass: Combination) -> List<Combination> {
 
 pub data TooMany {}
 
+pub spec fn supports_over(evidence: Evidence, limit: Int) -> Bool {
+  any many: Set<Combination> {
+    many.size > limit and every c in many { is_supported(evidence, c) }
+  }
+}
+
 // Fails if there are more than `limit`, since a few stand-ins can multiply the passes.
 pub fn supported(evidence: Evidence, limit: Size) -> Set<Combination> {
+  claim fails == supports_over(evidence, limit)
   claim if succeeds {
     every c: Combination { result.has(c) == is_supported(evidence, c) }
   }
 
   var found = Set<Combination>()
   for pass in evidence.passed {
+    invariant found.size <= limit
     invariant every c: Combination {
       found.has(c)
         == (not evidence.failed.has(c) and any done in evidence.passed {
@@ -72,7 +80,14 @@ pub fn supported(evidence: Evidence, limit: Size) -> Set<Combination> {
     if evidence.failed.has(pass) { continue }
     found.add(pass)
     found.extend(borrowers(evidence.links, pass).filter(c => not evidence.failed.has(c)))
+    prove every c in found { is_supported(evidence, c) }
     if found.size > limit { fail TooMany {} }
+  }
+
+  prove every many: Set<Combination> {
+    if every c in many { is_supported(evidence, c) } { many.size <= found.size }
+  } by {
+    pigeonhole(many.keys(), c => c, found.keys())
   }
 
   found

@@ -31,15 +31,99 @@ pub type Succession {
 
 pub type Mismatch = unexplained(List<Row>) | unused(position: Int)
 
+// The combination goes, and none of the first `count` explanations matches it.
+pub spec fn is_left_after(
+  count: Int,
+  explanations: [Explanation],
+  before: [Row],
+  after: [Row],
+  c: Combination,
+) -> Bool {
+  in_rows(before, c)
+    and not in_rows(after, c)
+    and every i, earlier in explanations { i >= count or not earlier.selection.matches(c) }
+}
+
+// Each explanation has a notice, with its reason and the withdrawals that it's the first to match.
+pub spec fn are_written_from(
+  notices: [Notice],
+  explanations: [Explanation],
+  before: [Row],
+  after: [Row],
+) -> Bool {
+  notices.size == explanations.size and every i, notice in notices {
+    notice.reason == explanations[i].reason and every c: Combination {
+      in_rows(notice.rows, c)
+        == (explanations[i].selection.matches(c)
+          and is_left_after(i, explanations, before, after, c))
+    }
+  }
+}
+
+pub spec fn is_used(
+  position: Int,
+  explanations: [Explanation],
+  before: [Row],
+  after: [Row],
+) -> Bool {
+  0 <= position < explanations.size and any c: Combination {
+    explanations[position].selection.matches(c)
+      and is_left_after(position, explanations, before, after, c)
+  }
+}
+
+// Every withdrawal has an explanation, and every explanation has a withdrawal.
+pub spec fn fit(explanations: [Explanation], before: [Row], after: [Row]) -> Bool {
+  (every i in 0..explanations.size { is_used(i, explanations, before, after) })
+    and every c: Combination {
+      not is_left_after(explanations.size, explanations, before, after, c)
+    }
+}
+
+// What a refusal tells the manager is true.
+pub spec fn Mismatch.is_true_of(
+  self,
+  explanations: [Explanation],
+  before: [Row],
+  after: [Row],
+) -> Bool {
+  match self {
+    :unused(position) =>
+      0 <= position < explanations.size and not is_used(position, explanations, before, after)
+    :unexplained(listed) => every c: Combination {
+      in_rows(listed, c) == is_left_after(explanations.size, explanations, before, after, c)
+    }
+  }
+}
+
 // Each withdrawn combination goes in the notice of the first explanation that matches it. An
 // explanation that's left with none is refused, since its writer has misread the draft.
 pub fn Succession.new(before: [Row], after: [Row], explanations: [Explanation]) -> Succession {
+  claim succeeds == fit(explanations, before, after)
   claim if succeeds { result.before == before and result.after == after }
+  claim if succeeds {
+    are_written_from(result.notices, explanations, before, after)
+  }
+
+  claim if fails Mismatch(why) { why.is_true_of(explanations, before, after) }
 
   withdrawn = rows.expand(before).difference(rows.expand(after))
   var left = copy withdrawn, notices = List<Notice>()
   for position, explanation in explanations {
     invariant every c: Combination { withdrawn.has(c) == (left.has(c) or in_notices(notices, c)) }
+    invariant every c: Combination {
+      left.has(c) == is_left_after(position, explanations, before, after, c)
+    }
+
+    invariant every i in 0..position { is_used(i, explanations, before, after) }
+    invariant notices.size == position
+    invariant every i, notice in notices {
+      notice.reason == explanations[i].reason and every c: Combination {
+        in_rows(notice.rows, c)
+          == (explanations[i].selection.matches(c)
+            and is_left_after(i, explanations, before, after, c))
+      }
+    }
 
     affected = left.filter(c => explanation.selection.matches(c))
     if affected.is_empty() { fail Mismatch.unused(position) }

@@ -3,6 +3,7 @@
 import error
 import json { Json }
 import server/http { Request, Response, SignedIn }
+import server/store
 import server/verbs { Verbs }
 import ./access
 import ./combination { Axis, Selection }
@@ -56,17 +57,19 @@ data NewVersions is Json {
 fn add(caller: SignedIn<Text>, request: Request, new: NewVersions) -> Response {
   database.write(request, caller, (state, tx) => {
     access.permit(state, tx.user_id, :add_versions)
-    add_on(edit state, :host, new.hosts)
-    add_on(edit state, :guest, new.guests)
-    add_on(edit state, :product, new.products)
+    add_on(edit state.versions, :host, new.hosts)
+    add_on(edit state.versions, :guest, new.guests)
+    add_on(edit state.versions, :product, new.products)
     http.empty(204)
   })
 }
 
 // A version keeps its first spelling, since results and editions have copies of that.
-fn add_on(edit state: State, axis: Axis, new: [TidyName]) {
+fn add_on(edit versions: store.Table<(Text, Text), Name>, axis: Axis, new: [TidyName]) {
+  claim every key, name in (old versions).contents() { versions.row(key) == name }
+
   for name in new {
     key = (axis.name, names.key_of(name))
-    if not state.versions.has(key) { state.versions.insert(key, name) }
+    if not versions.has(key) { versions.insert(key, name) }
   }
 }

@@ -22,7 +22,25 @@ pub fn Editions.current_rows(self) -> List<Row> {
   if @latest() is some(edition) { edition.rows } else { [] }
 }
 
+// There are none before the first edition.
+pub spec fn Editions.rows_in(self, number: Int) -> [Row] {
+  if @by_number.row(number) is some(edition) { edition.rows } else { [] }
+}
+
+// No number is skipped, and each edition's notices account for the one before it. `State.rules`
+// proves that every route keeps this true.
+pub spec fn Editions.is_unbroken(self) -> Bool {
+  (every number: Int {
+    (@by_number.row(number) is not none) == (1 <= number <= @latest_number())
+  })
+    and every number in 1..=@latest_number() {
+      @by_number.row(number) is some(edition)
+        and withdrawals.accounts_for(edition.notices, @rows_in(number - 1), edition.rows)
+    }
+}
+
 pub fn Editions.publish(edit self, succession: Succession, published: Stamp) {
+  claim if (old self).is_unbroken() { @is_unbroken() }
   claim @latest_number() == (old self).latest_number() + 1
   claim @current_rows() == succession.after
   claim @latest() is some(new)

@@ -82,6 +82,8 @@ pub fn State.spelling_of(self, axis: Axis, name: Str) -> Name? {
   @versions.get((axis.name, names.key_of(name)))
 }
 
+pub proof fn a_new_store_is_unbroken() { claim State {}.editions.is_unbroken() }
+
 pub const database = saved_state.Database<State>.new()
 
 pub State is saved_state.Stored {
@@ -101,41 +103,50 @@ pub State is saved_state.Stored {
     State { roles, versions, results, stand_ins, exclusions, editions, revision: _ } = after
 
     by_admin = roles.all_changes(before.roles, (_, _, _) => tx.role >= admin_rank)
-    tx.guard_rule("only an admin changes roles", by_admin)
+    kept_roles = tx.keeps_rule("only an admin changes roles", by_admin)
+    proved require kept_roles
 
     is_engineer = before.roles_of(tx.user_id).has(:engineer)
     only_added = versions.all_changes(before.versions, (_, was, _) => is_engineer and was is none)
-    tx.guard_rule("only an engineer adds a version, and it never changes", only_added)
+    kept_versions =
+      tx.keeps_rule("only an engineer adds a version, and it never changes", only_added)
+    proved require kept_versions
 
-    tx.guard_rule(
-      "only an engineer changes stand-ins",
-      stand_ins.all_changes(before.stand_ins, (_, _, _) => is_engineer),
-    )
+    by_engineer = stand_ins.all_changes(before.stand_ins, (_, _, _) => is_engineer)
+    kept_stand_ins = tx.keeps_rule("only an engineer changes stand-ins", by_engineer)
+    proved require kept_stand_ins
 
     is_tester = before.roles_of(tx.user_id).has(:tester)
-    tx.guard_rule(
-      "only a tester changes results",
-      results.all_changes(before.results, (_, _, _) => is_tester),
-    )
+    by_tester = results.all_changes(before.results, (_, _, _) => is_tester)
+    kept_results = tx.keeps_rule("only a tester changes results", by_tester)
+    proved require kept_results
 
     only_retracted = results.all_changes(before.results, (_, was, now) => {
       was is not some(earlier)
         or (now is some(later) and TestResult { ..later, retraction: none } == earlier)
     })
 
-    tx.guard_rule("a result can only be retracted, and only once", only_retracted)
+    kept_on_record = tx.keeps_rule("a result can only be retracted, and only once", only_retracted)
+    proved require kept_on_record
 
     is_manager = before.roles_of(tx.user_id).has(:manager)
-    tx.guard_rule(
-      "only a manager changes exclusions",
-      exclusions.all_changes(before.exclusions, (_, _, _) => is_manager),
-    )
+    by_manager = exclusions.all_changes(before.exclusions, (_, _, _) => is_manager)
+    kept_exclusions = tx.keeps_rule("only a manager changes exclusions", by_manager)
+    proved require kept_exclusions
 
     only_published = editions.by_number.all_changes(
       before.editions.by_number,
       (_, was, _) => is_manager and was is none,
     )
-    tx.guard_rule("only a manager publishes an edition, and it never changes", only_published)
+    kept_editions =
+      tx.keeps_rule("only a manager publishes an edition, and it never changes", only_published)
+    proved require kept_editions
+
+    // This is too slow to check at each change, so it's only proved. A test that breaks a rule on
+    // purpose skips it, and package.stet lets no route do that.
+    if not tx.skips_proof {
+      proved require if before.editions.is_unbroken() { editions.is_unbroken() }
+    }
 
     // Quotas. A request may break these, and gets 409 with the message.
     tx.guard_rule(

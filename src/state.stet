@@ -82,6 +82,10 @@ pub fn State.spelling_of(self, axis: Axis, name: Str) -> Name? {
   @versions.get((axis.name, names.key_of(name)))
 }
 
+fn State.is_cataloged(self, axis: Axis, name: Name?) -> Bool {
+  name is not some(given) or @spelling_of(axis, given) == given
+}
+
 pub proof fn a_new_store_is_unbroken() { claim State {}.editions.is_unbroken() }
 
 pub const database = saved_state.Database<State>.new()
@@ -141,6 +145,28 @@ pub State is saved_state.Stored {
     kept_editions =
       tx.keeps_rule("only a manager publishes an edition, and it never changes", only_published)
     proved require kept_editions
+
+    // Names are compared exactly once they're saved, so a failure or an exclusion under a second
+    // spelling would be missed.
+    well_spelled = results.all_new_values(
+      before.results,
+      stored => stored.tested,
+      c => { Axis.all.all(axis => after.is_cataloged(axis, c.part(axis))) },
+    )
+      and stand_ins.all_changes(before.stand_ins, (_, _, now) => {
+        now is not some(new)
+          or (after.is_cataloged(new.axis, new.tested) and after.is_cataloged(new.axis, new.covers))
+      })
+      and exclusions.all_new_values(
+        before.exclusions,
+        exclusion => exclusion.selection,
+        new => {
+          after.is_cataloged(:host, new.host)
+            and after.is_cataloged(:guest, new.guest)
+            and after.is_cataloged(:product, new.product)
+        },
+      )
+    tx.guard_rule("every name is spelled as the catalog has it", well_spelled)
 
     // This is too slow to check at each change, so it's only proved. A test that breaks a rule on
     // purpose skips it, and package.stet lets no route do that.

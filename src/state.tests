@@ -10,10 +10,14 @@ fn is_allowed(before: State, user_id: Str, make_edit: fn(edit State)) -> Bool {
   tx.broken_rule is none
 }
 
-// Each person's id is the name of their one role.
+// Each person's id is the name of their one role. The catalog has the versions that tests name.
 fn staffed() -> State {
   var state = State {}
   for role in Role.all { state.roles.put(role.name, [role]) }
+  for host in ["a", "b", "hub"] { state.versions.put(("host", host), host) }
+  for i in 0..=50 { state.versions.put(("host", "{i}"), "{i}") }
+  state.versions.put(("guest", "x"), "x")
+  state.versions.put(("product", "1"), "1")
   state
 }
 
@@ -39,7 +43,7 @@ test "the quota of versions" {
   expect is_allowed(
     staffed(),
     "engineer",
-    state => for i in 0..count { state.versions.put(("guest", "{i}"), "a") },
+    state => for i in 1..count { state.versions.put(("guest", "{i}"), "a") },  // beside "x"
   ) == (count == 2_000)
 }
 
@@ -125,6 +129,36 @@ test "the quota of exclusions" {
     "manager",
     state => for i in 0..count { state.exclusions.put("{i}", an_exclusion()) },
   ) == (count == 1_000)
+}
+
+test "every name is spelled as the catalog has it" {
+  axis = each(Axis.all)
+  name = each("Xen 4", "xen 4", "KVM")
+  var before = staffed()
+  before.versions.put((axis.name, "xen 4"), "Xen 4")
+  before.versions.put((axis.name, "other"), "other")
+  is_right = name == "Xen 4"
+
+  failure = TestResult {
+    ..a_result(:failure),
+    tested: a_result(:pass).tested.with_part(axis, name),
+  }
+
+  expect is_allowed(before, "tester", state => state.results.put("r", failure)) == is_right
+
+  for (tested, covers) in [(name, "other"), ("other", name)] {
+    stand_in = StandIn { ..a_stand_in("a"), axis, tested, covers }
+    expect is_allowed(before, "engineer", state => state.stand_ins.put("s", stand_in)) == is_right
+  }
+
+  selection = match axis {
+    :host => Selection { host: name }
+    :guest => Selection { guest: name }
+    :product => Selection { product: name }
+  }
+
+  exclusion = Exclusion { ..an_exclusion(), selection }
+  expect is_allowed(before, "manager", state => state.exclusions.put("e", exclusion)) == is_right
 }
 
 test "only a manager publishes an edition, and it never changes" {

@@ -23,7 +23,23 @@ pub fn known(state: State, axis: Axis, name: Name, field: Str) -> Name {
   )
 }
 
+pub spec fn knows(state: State, given: Selection) -> Bool {
+  (given.host is not some(host) or state.spelling_of(:host, host) is not none)
+    and (given.guest is not some(guest) or state.spelling_of(:guest, guest) is not none)
+    and (given.product is not some(product) or state.spelling_of(:product, product) is not none)
+}
+
+// `known` has the same parts as `given`, as the catalog spells them.
+pub spec fn respells(state: State, given: Selection, known: Selection) -> Bool {
+  known.host == given.host.map(name => state.spelling_of(:host, name) else name)
+    and known.guest == given.guest.map(name => state.spelling_of(:guest, name) else name)
+    and known.product == given.product.map(name => state.spelling_of(:product, name) else name)
+}
+
 pub fn known_selection(state: State, given: Selection) -> Selection {
+  claim if succeeds { respells(state, given, result) }
+  claim succeeds == knows(state, given)
+
   Selection {
     host: given.host.map(name => known(state, :host, name, "host")),
     guest: given.guest.map(name => known(state, :guest, name, "guest")),

@@ -64,6 +64,34 @@ pub spec fn has_too_many(state: State) -> Bool {
   }
 }
 
+pub proof fn same_revision_same_draft(earlier: State, later: State) {
+  require later.comes_after(earlier) and later.revision == earlier.revision
+  claim every c: Combination { is_approved(later, c) == is_approved(earlier, c) }
+
+  prove every c: Combination, outcome: Outcome {
+    has_result(later, c, outcome) == has_result(earlier, c, outcome)
+  }
+
+  prove every axis: Axis, tested: Name, covers: Name {
+    is_declared(later, axis, tested, covers) == is_declared(earlier, axis, tested, covers)
+  }
+
+  prove every id, exclusion in later.exclusions.contents() {
+    earlier.exclusions.contents().get(id) == exclusion
+  }
+
+  prove every id, exclusion in earlier.exclusions.contents() {
+    later.exclusions.contents().get(id) == exclusion
+  }
+
+  prove every c: Combination { is_excluded(later, c) == is_excluded(earlier, c) }
+  prove every pass: Combination, c: Combination {
+    may_lend(later, pass, c) == may_lend(earlier, pass, c)
+  }
+
+  prove every c: Combination { has_evidence(later, c) == has_evidence(earlier, c) }
+}
+
 fn with_outcome(state: State, outcome: Outcome) -> Set<Combination> {
   claim every c: Combination { result.has(c) == has_result(state, c, outcome) }
 
@@ -175,7 +203,11 @@ pub fn Draft.new(state: State) -> Draft {
 
 // It changes just when the rows do, or the edition that they'd replace. So a result that alters
 // nothing doesn't make a manager read the draft again.
-pub fn Draft.id(self) -> Text { codec.hex(sha256.sha256("{@follows} {json.encode(@rows)}")) }
+pub fn id_of(follows: Int, table: List<Row>) -> Text {
+  codec.hex(sha256.sha256("{follows} {json.encode(table)}"))
+}
+
+pub fn Draft.id(self) -> Text { id_of(@follows, @rows) }
 
 pub data Additions is Json { tested: List<Row>, borrowed: List<Row> }
 pub data Withdrawals is Json { failed: List<Row>, excluded: List<Row>, without_evidence: List<Row> }

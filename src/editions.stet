@@ -43,6 +43,7 @@ pub fn Editions.publish(edit self, succession: Succession, published: Stamp) {
   claim if (old self).is_unbroken() { @is_unbroken() }
   claim @latest_number() == (old self).latest_number() + 1
   claim @current_rows() == succession.after
+  claim @latest()?.notices == succession.notices
   claim @latest() is some(new)
     and withdrawals.accounts_for(new.notices, (old self).current_rows(), new.rows)
 

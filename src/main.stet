@@ -9,13 +9,18 @@ import server/http
 import server/members
 import server/saved_state
 import ./accounts
+import ./approval
 import ./catalog
 import ./customers
+import ./editions
 import ./exclusions
 import ./publishing
 import ./results
 import ./stand_ins
 import ./state { admin_rank, database }
+
+// No route has another way to save an edition.
+claim never uses editions.Editions.publish except [approval.Prepared.carry_out]
 
 fn add_routes(edit router: http.Router<Text>) {
   accounts.add_routes(edit router)

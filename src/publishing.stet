@@ -4,13 +4,12 @@ import json { Json }
 import server/http { Created, Reply, Request, Response, SignedIn }
 import server/verbs { Verbs }
 import ./access
-import ./catalog
-import ./combination { Combination }
+import ./approval { Approval, Prepared }
 import ./draft { Additions, Draft, Withdrawals }
 import ./remarks { Stamp }
 import ./rows { Row }
 import ./state { database, State }
-import ./withdrawals { Explanation, Notice, Succession }
+import ./withdrawals { Notice }
 
 pub fn add_routes(edit router: http.Router<Text>) {
   // The largest drafts need these, when their combinations hardly group at all.
@@ -41,8 +40,10 @@ fn show_draft(caller: SignedIn<Text>, request: Request) -> DraftView {
 
 fn view_draft(state: State) -> DraftView {
   claim fails == draft.has_too_many(state)
+  claim if Draft(state) returns current { succeeds and result.id == current.id() }
   claim if succeeds {
     draft.lists_approved(result.rows, state)
+      and result.id == draft.id_of(state.editions.latest_number(), result.rows)
       and result.added.are_right_for(state)
       and result.withdrawn.are_right_for(state)
   }
@@ -57,48 +58,20 @@ fn view_draft(state: State) -> DraftView {
   DraftView { id: current.id(), follows, rows: current.rows, added, withdrawn }
 }
 
-// `draft` is the id of the draft that the manager has read.
-data Approval is Json { draft: Text, withdrawals: List<Explanation> = [] }
-
-type Prepared = ready(Succession) | stale | unchanged | mismatch(withdrawals.Mismatch)
-
-fn prepare(state: State, approval: Approval) -> Prepared {
-  claim if succeeds and result is :ready(succession) {
-    every c: Combination {
-      rows.in_rows(succession.after, c) == draft.is_approved(state, c)
-    }
-  }
-
-  current = Draft(state)
-  if current.id() != approval.draft { return :stale }
-  before = state.editions.current_rows()
-  if current.rows == before { return :unchanged }
-
-  explanations = approval.withdrawals.map(given => Explanation {
-    ..given,
-    selection: catalog.known_selection(state, given.selection),
-  })
-
-  :ready(Succession(before, current.rows, explanations) catch e { return :mismatch(e) })
-}
-
 data NewEdition is Json { edition: Int, rows: List<Row>, withdrawals: List<Notice> }
 
-// A large draft takes too long to work out while other writers wait, so that's done beforehand, and
-// again in the change only if something has moved. Refusals wait for the change too, so that a
-// request that repeats an idempotency key gets its first answer, and not "stale".
+// Refusals wait for the change, so that a request that repeats an idempotency key gets its first
+// answer, and not "stale".
 fn publish(caller: SignedIn<Text>, request: Request, approval: Approval) -> Response {
-  (revision, early) = database.read(request, state => {
+  prepared = database.read(request, state => {
     access.permit(state, caller.id, :approve)
-    (state.revision, prepare(state, approval))
+    Prepared(state, approval)
   })
 
   database.write(request, caller, (state, tx) => {
     access.permit(state, tx.user_id, :approve)
-    prepared = if state.revision == revision { early } else { prepare(state, approval) }
-    match prepared {
+    match prepared.carry_out(edit state, access.stamp(tx)) {
       :ready(succession) => {
-        state.editions.publish(succession, access.stamp(tx))
         edition = state.editions.latest_number()
         Created(NewEdition { edition, rows: succession.after, withdrawals: succession.notices })
           .respond()

@@ -62,7 +62,10 @@ fn record(caller: SignedIn<Text>, request: Request, batch: NewResults) -> Respon
     access.permit(state, tx.user_id, :record_results)
     recorded = access.stamp(tx)
     var ids = List<Text>()
+    spec count_before = state.results.size()
     for i, new in batch.results {
+      invariant state.results.size() == count_before + i
+
       tested = Combination {
         host: catalog.known(state, :host, new.host, "results[{i}].host"),
         guest: catalog.known(state, :guest, new.guest, "results[{i}].guest"),

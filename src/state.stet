@@ -88,13 +88,33 @@ fn State.is_cataloged(self, axis: Axis, name: Name?) -> Bool {
 
 pub proof fn a_new_store_is_unbroken() { claim State {}.editions.is_unbroken() }
 
+// While the revision stays the same, so does all that a draft is made from. `rules` proves this of
+// each change, and the lemma below extends it to any number of them.
+pub spec fn State.comes_after(self, earlier: State) -> Bool {
+  @revision > earlier.revision
+    or (@revision == earlier.revision
+      and (every id: Text {
+        @results.row(id) == earlier.results.row(id)
+          and @stand_ins.row(id) == earlier.stand_ins.row(id)
+          and @exclusions.row(id) == earlier.exclusions.row(id)
+      })
+      and @editions.latest_number() == earlier.editions.latest_number())
+}
+
+pub proof fn coming_after_adds_up(first: State, second: State, third: State) {
+  claim first.comes_after(first)
+  claim if second.comes_after(first) and third.comes_after(second) { third.comes_after(first) }
+}
+
 pub const database = saved_state.Database<State>.new()
 
 pub State is saved_state.Stored {
   keeps_members = true
 
   fn add_to_change(before: State, edit after: State, edit _tx: Tx) {
-    same_draft = after.results.all_changes(before.results, (_, _, _) => false)
+    // Comparing the sizes lets a proof see that a batch of results is a change.
+    same_draft = after.results.size() == before.results.size()
+      and after.results.all_changes(before.results, (_, _, _) => false)
       and after.stand_ins.all_changes(before.stand_ins, (_, _, _) => false)
       and after.exclusions.all_changes(before.exclusions, (_, _, _) => false)
       and after.editions.latest_number() == before.editions.latest_number()
@@ -168,10 +188,11 @@ pub State is saved_state.Stored {
       )
     tx.guard_rule("every name is spelled as the catalog has it", well_spelled)
 
-    // This is too slow to check at each change, so it's only proved. A test that breaks a rule on
-    // purpose skips it, and package.stet lets no route do that.
+    // These are too slow to check at each change, so they're only proved. A test that breaks a rule
+    // on purpose skips them, and package.stet lets no route do that.
     if not tx.skips_proof {
       proved require if before.editions.is_unbroken() { editions.is_unbroken() }
+      proved require after.comes_after(before)
     }
 
     // Quotas. A request may break these, and gets 409 with the message.

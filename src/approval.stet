@@ -1,0 +1,123 @@
+// What becomes of a product manager's approval of a draft. This is rule 5 of NOTES.md, and ties
+// rules 1 to 4 to the edition that is saved.
+import json { Json }
+import ./catalog
+import ./draft { Draft }
+import ./remarks { Stamp }
+import ./state { State }
+import ./withdrawals { Explanation, Mismatch, Succession }
+
+// `draft` is the id of the draft that the manager has read.
+pub data Approval is Json { draft: Text, withdrawals: List<Explanation> = [] }
+
+pub type Decision = ready(Succession) | stale | unchanged | mismatch(Mismatch)
+
+fn explanations_in(state: State, approval: Approval) -> List<Explanation> {
+  claim succeeds == every given in approval.withdrawals { catalog.knows(state, given.selection) }
+  claim if succeeds {
+    result.size == approval.withdrawals.size and every i, given in approval.withdrawals {
+      result[i].reason == given.reason
+        and catalog.respells(state, given.selection, result[i].selection)
+    }
+  }
+
+  approval.withdrawals.map(given => Explanation {
+    ..given,
+    selection: catalog.known_selection(state, given.selection),
+  })
+}
+
+// It leads from this state's table to its approved combinations, in the rows that the manager read.
+spec fn is_next_step(step: Succession, state: State, approval: Approval) -> Bool {
+  step.before == state.editions.current_rows()
+    and draft.lists_approved(step.after, state)
+    and draft.id_of(state.editions.latest_number(), step.after) == approval.draft
+}
+
+fn decide(state: State, approval: Approval) -> Decision {
+  claim if succeeds and result is :ready(step) { is_next_step(step, state, approval) }
+
+  // An approval is refused only for cause, so one of the current draft is accepted if it changes
+  // something and its explanations fit.
+  claim if Draft(state) returns current and explanations_in(state, approval) returns explanations {
+    before = state.editions.current_rows()
+    is_current = current.id() == approval.draft
+    succeeds and match result {
+      :stale => not is_current
+      :unchanged => is_current and current.rows == before
+      :mismatch(why) => not withdrawals.fit(explanations, before, current.rows)
+        and why.is_true_of(explanations, before, current.rows)
+      :ready(step) => step.after != before
+        and withdrawals.are_written_from(step.notices, explanations, before, step.after)
+    }
+  }
+
+  current = Draft(state)
+  if current.id() != approval.draft { return :stale }
+  before = state.editions.current_rows()
+  if current.rows == before { return :unchanged }
+
+  explanations = explanations_in(state, approval)
+  :ready(Succession(before, current.rows, explanations) catch e { return :mismatch(e) })
+}
+
+// A large draft takes too long to work out while other writers wait, so that's done beforehand.
+pub type Prepared {
+  approval: Approval,
+  decision: Decision,
+  revision: Int,
+  basis: ProofOnly<State>,  // the state that it was worked out from
+}
+  claim @revision == @basis.revision
+  claim if @decision is :ready(step) { is_next_step(step, @basis, @approval) }
+
+pub fn Prepared.new(state: State, approval: Approval) -> Prepared {
+  claim if decide(state, approval) returns decision { succeeds and result.decision == decision }
+  claim if succeeds {
+    result.approval == approval and identical(result.basis, state)
+  }
+
+  Prepared {
+    approval,
+    decision: decide(state, approval),
+    revision: state.revision,
+    basis: proof_only(state),
+  }
+}
+
+// Saves the edition if the decision is `ready`. It decides again only if something has moved.
+pub fn Prepared.carry_out(self, edit state: State, stamp: Stamp) -> Decision {
+  // The edition has exactly what is approved at this moment. The condition holds of any later state
+  // of the store that it was prepared from, as `State.comes_after` explains.
+  claim if succeeds and result is :ready(_) and (old state).comes_after(@basis) {
+    draft.lists_approved(state.editions.current_rows(), old state)
+      and draft.id_of((old state).editions.latest_number(), state.editions.current_rows())
+        == @approval.draft
+  }
+
+  // It's saved as it was decided, and a refusal saves nothing.
+  claim if succeeds and result is :ready(step) {
+    state.editions.latest_number() == (old state).editions.latest_number() + 1
+      and state.editions.latest() is some(edition)
+      and edition.rows == step.after
+      and edition.notices == step.notices
+  } else {
+    identical(state, old state)
+  }
+
+  claim if old state.revision == @revision {
+    succeeds and result == @decision
+  } else if decide(old state, @approval) returns decision {
+    succeeds and result == decision
+  }
+
+  decision = if state.revision == @revision { @decision } else { decide(state, @approval) }
+  prove if state.comes_after(@basis) and decision is :ready(step) {
+    draft.lists_approved(step.after, state)
+  } by {
+    if state.revision == @revision { draft.same_revision_same_draft(@basis, state) }
+  }
+
+  if decision is :ready(step) { state.editions.publish(step, stamp) }
+  decision
+}

@@ -5,12 +5,13 @@ import ./catalog
 import ./draft { Draft }
 import ./remarks { Stamp }
 import ./state { State }
+import ./support
 import ./withdrawals { Explanation, Mismatch, Succession }
 
 // `draft` is the id of the draft that the manager has read.
 pub data Approval is Json { draft: Text, withdrawals: List<Explanation> = [] }
 
-pub type Decision = ready(Succession) | stale | unchanged | mismatch(Mismatch)
+pub type Decision = ready(Succession) | too_large | stale | unchanged | mismatch(Mismatch)
 
 fn explanations_in(state: State, approval: Approval) -> List<Explanation> {
   claim succeeds == every given in approval.withdrawals { catalog.knows(state, given.selection) }
@@ -43,6 +44,7 @@ fn decide(state: State, approval: Approval) -> Decision {
     before = state.editions.current_rows()
     is_current = current.id() == approval.draft
     succeeds and match result {
+      :too_large => false
       :stale => not is_current
       :unchanged => is_current and current.rows == before
       :mismatch(why) => not withdrawals.fit(explanations, before, current.rows)
@@ -52,7 +54,7 @@ fn decide(state: State, approval: Approval) -> Decision {
     }
   }
 
-  current = Draft(state)
+  current = Draft(state) catch support.TooMany(_) { return :too_large }
   if current.id() != approval.draft { return :stale }
   before = state.editions.current_rows()
   if current.rows == before { return :unchanged }

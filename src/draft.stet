@@ -1,7 +1,6 @@
 // The draft is the table that the stored evidence would give now. It's worked out when it's asked
 // for, and never saved, so it can't be out of date.
 import codec
-import error
 import json { Json }
 import sha256
 import ./combination { Axis, Combination }
@@ -181,13 +180,7 @@ pub fn Draft.new(state: State) -> Draft {
 
   prove every c: Combination { support.is_supported(evidence, c) == has_evidence(state, c) }
   prove support.supports_over(evidence, max_supported) == has_too_many(state)
-  supported = support.supported(evidence, max_supported) catch support.TooMany(_) {
-    fail error.conflict(
-      "over 200,000 combinations have evidence, so revoke stand-ins or retract results",
-      code: "too_many_combinations",
-    )
-  }
-
+  supported = support.supported(evidence, max_supported)
   prove every c: Combination { supported.has(c) == has_evidence(state, c) }
   exclusions = state.exclusions.all().values()
   approved = supported.filter(c => not exclusions.any(exclusion => exclusion.selection.matches(c)))

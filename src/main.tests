@@ -274,6 +274,35 @@ test "a manager publishes only the draft that they saw, and only once" with scen
   })
 }
 
+// One host stands in for 49 others, so 4,000 passes give evidence for 200,000 combinations.
+fn outgrow_the_draft(team: Team) {
+  numbers = List.filled_by(80, i => "{i}")
+  versions = json.object().put("hosts", numbers).put("guests", numbers).put("products", numbers)
+  _ = team.engineer.post("/versions", versions.finish())
+  for host in 1..50 { _ = declare(team.engineer, "host", "0", "{host}") }
+  for first in 0..4_000 by 1_000 {
+    passes = List.filled_by(1_000, i => "0/{(first + i) / 80}/{(first + i) % 80}/pass")
+    expect record(team.tester, passes).status() == 201
+  }
+}
+
+test "a draft that's too large is refused, but a retry gets its first answer" with scenarios {
+  set_time_limit(120s)
+  with_server(() => {
+    team = set_up_team()
+    _ = record(team.tester, ["KVM 6/Ubuntu 22/3.9/pass"])
+    approval = approval_of(team.manager.get("/draft"))
+    retrying = team.manager.with_header("idempotency-key", "k")
+    first = retrying.post("/editions", approval)
+    expect first.status() == 201
+
+    outgrow_the_draft(team)
+    expect team.manager.get("/draft").text_at("error") == "too_many_combinations"
+    expect team.manager.post("/editions", approval).text_at("error") == "too_many_combinations"
+    expect retrying.post("/editions", approval).body == first.body
+  })
+}
+
 test "the draft says what would change and why, and each withdrawal needs a notice" with scenarios {
   with_server(() => {
     Team { tester, engineer, manager, .. } = set_up_team()

@@ -9,6 +9,7 @@ import ./draft { Additions, Draft, Withdrawals }
 import ./remarks { Stamp }
 import ./rows { Row }
 import ./state { database, State }
+import ./support
 import ./withdrawals { Notice }
 
 pub fn add_routes(edit router: http.Router<Text>) {
@@ -17,6 +18,13 @@ pub fn add_routes(edit router: http.Router<Text>) {
     group.read("GET /draft", show_draft)
     group.write("POST /editions", publish)
   })
+}
+
+fn too_large() -> error.Error {
+  error.conflict(
+    "over 200,000 combinations have evidence, so revoke stand-ins or retract results",
+    code: "too_many_combinations",
+  )
 }
 
 data Published is Json { edition: Int, published: Stamp }
@@ -48,7 +56,7 @@ fn view_draft(state: State) -> DraftView {
       and result.withdrawn.are_right_for(state)
   }
 
-  current = Draft(state)
+  current = Draft(state) catch support.TooMany(_) { fail too_large() }
   (added, withdrawn) = current.changes(state)
   follows = state.editions.latest().map(latest => Published {
     edition: state.editions.latest_number(),
@@ -76,6 +84,7 @@ fn publish(caller: SignedIn<Text>, request: Request, approval: Approval) -> Resp
         Created(NewEdition { edition, rows: succession.after, withdrawals: succession.notices })
           .respond()
       }
+      :too_large => fail too_large()
       :stale => fail error.conflict("the draft has changed, so read it again", code: "stale_draft")
       :unchanged => fail error.conflict("the draft is the same as the table", code: "no_changes")
       :mismatch(:unused(position)) => fail error.with_field(

@@ -23,6 +23,15 @@ import ./state { admin_rank, database }
 claim never uses editions.Editions.publish except [approval.Prepared.carry_out]
 
 fn add_routes(edit router: http.Router<Text>) {
+  // Only these are open to outsiders. All but the last two are in customers.stet, which can read
+  // nothing but the editions.
+  claim before http.Router.adds(_, route, _) {
+    route.entry is :credential | :staff
+      or route.text is "GET /" | "GET /table" | "GET /check"
+      or route.text is "GET /editions" | "GET /editions/:number"
+      or route.text is "POST /login" | "GET /healthz"
+  }
+
   accounts.add_routes(edit router)
   catalog.add_routes(edit router)
   results.add_routes(edit router)

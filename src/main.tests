@@ -414,6 +414,39 @@ test "a check gives the latest notice for a setup, until it's supported again" w
   })
 }
 
+test "a withdrawn version is still recognized, however it's spelled" with scenarios {
+  with_server(() => {
+    Team { tester, manager, .. } = set_up_team()
+    _ = record(tester, ["ESXi 7/Ubuntu 22/3.9/pass", "ESXi 8/Ubuntu 24/3.9/pass"])
+    _ = publish(manager)
+    _ = exclude(manager, `{"host":"ESXi 7"}`)
+    _ = publish(manager, `[{"reason":"End of life"}]`)
+
+    verdict = check("esxi  7", " UBUNTU 22", "3.9")
+    expect verdict.text_at("withdrawn.reason") == "End of life"
+    expect verdict.json_at("alternatives.0.changes") == `["host","guest"]`
+    expect verdict.body == check("ESXi 7", "Ubuntu 22", "3.9").body
+  })
+}
+
+test "no public reply says who published" with scenarios {
+  with_server(() => {
+    Team { tester, manager, .. } = set_up_team()
+    for outcome in ["pass", "fail"] {
+      _ = record(tester, ["KVM 6/Ubuntu 22/3.9/{outcome}"])
+      _ = publish(manager, if outcome == "fail" { `[{"reason":"It hangs"}]` } else { "[]" })
+    }
+
+    paths = [
+      "/", "/table", "/editions", "/editions/2", "/check?host=KVM+6&guest=Ubuntu+22&product=3.9",
+    ]
+    for path in paths {
+      reply = anonymous().get(path)
+      expect reply.contains("It hangs") and not reply.contains("manager")
+    }
+  })
+}
+
 test "the page has the rows and the notices, escaped" with scenarios {
   with_server(() => {
     Team { tester, manager, .. } = set_up_team()

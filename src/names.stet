@@ -15,6 +15,8 @@ fn is_tidy(name: Str) -> Bool {
 // Two spellings name the same version if they differ only in case or spacing.
 pub fn key_of(name: Str) -> Text { unicode.name_key(name).words().list().join(" ") }
 
+pub fn are_same(a: Name, b: Name) -> Bool { a == b or key_of(a) == key_of(b) }
+
 // A key that sorts numbers by value, so that 3.9 comes before 3.10. A number is written as its
 // count of digits and then those digits, so none is too large. The spelling breaks a tie, as
 // between 22.04 and 22.4.

@@ -36,7 +36,7 @@ fn Distance.plus(self, other: Distance) -> Distance {
 // The distance from the customer's version to each of the table's on that axis.
 fn distances_on(table: [Row], axis: Axis, own: Name) -> Map<Name, Distance> {
   var listed = Set.of([own])
-  for row in table { listed.extend(row.names_on(axis)) }
+  rows.add_names(edit listed, table, axis)
 
   ordered = names.in_order(listed.keys())
   own_system = names.system_of(own)

@@ -73,6 +73,14 @@ pub fn Row.names_on(self, axis: Axis) -> [Name] {
   }
 }
 
+pub fn add_names(edit found: Set<Name>, rows: [Row], axis: Axis) {
+  claim every name: Name {
+    found.has(name) == ((old found).has(name) or any row in rows { row.names_on(axis).has(name) })
+  }
+
+  for row in rows { found.extend(row.names_on(axis)) }
+}
+
 fn Row.with_names(self, axis: Axis, take names: List<Name>) -> Row {
   match axis {
     :host => Row { hosts: names, guests: @guests, products: @products }

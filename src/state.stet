@@ -1,5 +1,7 @@
 // The stored data, and the rules that every change to it has to pass.
+import error
 import json { Json }
+import server/http
 import server/saved_state { Tx }
 import server/store
 import ./combination { Axis, Combination, Selection }
@@ -107,6 +109,14 @@ pub proof fn coming_after_adds_up(first: State, second: State, third: State) {
 }
 
 pub const database = saved_state.Database<State>.new()
+
+// This is all of the data that a public route can reach. customers.stet has the claim.
+pub fn read_published<T: Copy + Owned>(
+  request: http.Request,
+  read: pure fn(Editions) -> T fails error.Error,
+) -> T {
+  database.read(request, state => read(state.editions))
+}
 
 pub State is saved_state.Stored {
   keeps_members = true

@@ -1,0 +1,143 @@
+// What a customer is told about their setup. It's worked out from the editions alone, and not from
+// the catalog, which has versions that haven't been announced.
+import json { Json }
+import ./combination { Axis, Combination }
+import ./editions { Editions }
+import ./names { Name }
+import ./nearest
+import ./remarks { Reason }
+import ./rows { Row, in_rows }
+import ./withdrawals { Notice }
+
+pub data Withdrawn is Json { edition: Int, reason: Reason }
+pub data Alternative is Json { setup: Combination, changes: List<Axis> }
+
+pub data Verdict {
+  edition: Int,
+  supported: Bool,
+  withdrawn: Withdrawn?,
+  alternatives: List<Alternative>,
+}
+
+pub Verdict is Json { writes_null = true }
+
+// The rows have the customer's setup, however it was typed.
+pub spec fn has_setup(table: [Row], typed: Combination) -> Bool {
+  any c: Combination { in_rows(table, c) and is_spelling_of(c, typed) }
+}
+
+spec fn is_spelling_of(c: Combination, typed: Combination) -> Bool {
+  names.are_same(c.host, typed.host)
+    and names.are_same(c.guest, typed.guest)
+    and names.are_same(c.product, typed.product)
+}
+
+pub fn verdict_on(editions: Editions, typed: Combination) -> Verdict? {
+  claim (result is none) == (editions.latest() is none)
+  claim if result is some(verdict) {
+    verdict.edition == editions.latest_number()
+      and verdict.supported == has_setup(editions.current_rows(), typed)
+      and every other in verdict.alternatives { in_rows(editions.current_rows(), other.setup) }
+  }
+
+  latest = try editions.latest()
+  edition = editions.latest_number()
+  approving = Verdict { edition, supported: true, withdrawn: none, alternatives: [] }
+  if rows.lists(latest.rows, typed) { return approving }  // This saves gathering the names.
+
+  spellings = spellings_of(editions, typed)
+  if lists_any(latest.rows, spellings) { return approving }
+
+  setup = Combination {
+    host: spellings.hosts.first() else typed.host,
+    guest: spellings.guests.first() else typed.guest,
+    product: spellings.products.first() else typed.product,
+  }
+
+  alternatives = nearest.alternatives(latest.rows, setup).map(other => Alternative {
+    setup: other,
+    changes: Axis.all.filter(axis => not names.are_same(other.part(axis), typed.part(axis))),
+  })
+
+  withdrawn = last_withdrawal(editions, spellings)
+  Verdict { edition, supported: false, withdrawn, alternatives }
+}
+
+// The latest rows have it, or some edition's notice does.
+spec fn is_mentioned(editions: Editions, c: Combination) -> Bool {
+  in_rows(editions.current_rows(), c) or any _, edition in editions.by_number.contents() {
+    withdrawals.in_notices(edition.notices, c)
+  }
+}
+
+// How the editions spell each part of the setup. A list is empty if they don't have that version.
+fn spellings_of(editions: Editions, typed: Combination) -> Row {
+  claim every c: Combination {
+    if rows.in_row(result, c) { is_spelling_of(c, typed) }
+  }
+
+  claim every c: Combination {
+    if is_mentioned(editions, c) and is_spelling_of(c, typed) { rows.in_row(result, c) }
+  }
+
+  Row {
+    hosts: mentioned_on(editions, :host).keys().filter(name => names.are_same(name, typed.host)),
+    guests: mentioned_on(editions, :guest).keys().filter(name => names.are_same(name, typed.guest)),
+    products: mentioned_on(editions, :product)
+      .keys()
+      .filter(name => names.are_same(name, typed.product)),
+  }
+}
+
+fn mentioned_on(editions: Editions, axis: Axis) -> Set<Name> {
+  claim every c: Combination {
+    if is_mentioned(editions, c) { result.has(c.part(axis)) }
+  }
+
+  var found = Set<Name>()
+  for entry in editions.by_number.all() {
+    invariant every number, edition in editions.by_number.contents() {
+      _rest.rows_left().has(number) or every c: Combination {
+        if withdrawals.in_notices(edition.notices, c) { found.has(c.part(axis)) }
+      }
+    }
+
+    add_withdrawn_names(edit found, entry.value().notices, axis)
+  }
+
+  if editions.latest() is some(latest) { rows.add_names(edit found, latest.rows, axis) }
+  found
+}
+
+fn add_withdrawn_names(edit found: Set<Name>, notices: [Notice], axis: Axis) {
+  claim every name in old found { found.has(name) }
+  claim every c: Combination {
+    if withdrawals.in_notices(notices, c) { found.has(c.part(axis)) }
+  }
+
+  for i, notice in notices {
+    invariant every c: Combination {
+      if withdrawals.in_notices(notices[..i], c) { found.has(c.part(axis)) }
+    }
+
+    rows.add_names(edit found, notice.rows, axis)
+  }
+}
+
+fn lists_any(table: [Row], spellings: Row) -> Bool {
+  claim result == any c: Combination { rows.in_row(spellings, c) and in_rows(table, c) }
+
+  spellings.combinations().any(c => rows.lists(table, c))
+}
+
+fn last_withdrawal(editions: Editions, spellings: Row) -> Withdrawn? {
+  for entry in editions.by_number.all().reversed() {
+    for notice in entry.value().notices {
+      if lists_any(notice.rows, spellings) {
+        return Withdrawn { edition: entry.key(), reason: notice.reason }
+      }
+    }
+  }
+
+  none
+}

@@ -54,7 +54,6 @@ pub fn verdict_on(editions: Editions, typed: Combination) -> Verdict? {
   claim if result is some(verdict) {
     verdict.edition == editions.latest_number()
       and verdict.supported == has_setup(editions.current_rows(), typed)
-      and every other in verdict.alternatives { in_rows(editions.current_rows(), other.setup) }
   }
 
   claim if result is some(verdict) {
@@ -62,6 +61,18 @@ pub fn verdict_on(editions: Editions, typed: Combination) -> Verdict? {
       verdict.withdrawn is none and verdict.alternatives.is_empty()
     } else {
       is_last_notice(verdict.withdrawn, editions, typed)
+        and nearest.are_five_from(
+          verdict.alternatives.map(other => other.setup),
+          editions.current_rows(),
+        )
+    }
+  }
+
+  claim if result is some(verdict) {
+    every other in verdict.alternatives {
+      in_rows(editions.current_rows(), other.setup) and every axis: Axis {
+        other.changes.has(axis) == not names.are_same(other.setup.part(axis), typed.part(axis))
+      }
     }
   }
 

@@ -650,6 +650,7 @@ data Model {
   stand_ins: List<(Text, Digit, Digit, Digit)> = [],
   exclusions: List<(Text, Digit, Digit)> = [],
   table: List<Setup> = [],
+  losses: List<List<Setup>> = [],  // what each edition withdrew
 }
 
 fn every_setup() -> List<Setup> {
@@ -720,7 +721,20 @@ fn Model.publish(edit self, manager: TestClient) {
     expect setups_at(anonymous().get("/table"), "withdrawals.0.rows") == lost
   }
 
+  if approved != @table { @losses.push(lost) }
   @table = approved
+}
+
+fn Model.check(self, setup: Setup) {
+  verdict = check("{setup[0]}", "{setup[1]}", "{setup[2]}")
+  is_supported = @table.has(setup)
+  expect verdict.json_at("supported") == "{is_supported}"
+  expect verdict.int_at("alternatives.size") == if is_supported { 0 } else { min(@table.size, 5) }
+  if not is_supported and @losses.find_last_where(lost => lost.has(setup)) is some(position) {
+    expect verdict.int_at("withdrawn.edition") == position + 1
+  } else {
+    expect verdict.json_at("withdrawn") == "null"
+  }
 }
 
 fn Model.take_step(edit self, team: Team, step: Step) {
@@ -791,9 +805,6 @@ test "the server agrees with a plain model" (first_passes: [Setup; 5], steps: St
       expect setups_at(anonymous().get("/table"), "rows") == model.table
     }
 
-    for setup in every_setup() {
-      expect check("{setup[0]}", "{setup[1]}", "{setup[2]}").json_at("supported")
-        == "{model.table.has(setup)}"
-    }
+    for setup in every_setup() { model.check(setup) }
   })
 }

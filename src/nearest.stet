@@ -1,40 +1,48 @@
 // The supported combinations that are nearest to a customer's setup.
+part proofs/nearest
+
 import ./combination { Axis, Combination }
 import ./names { Name }
-import ./rows { Row, in_rows }
+import ./rows { Row, in_row, in_rows }
 
-pub const max_alternatives = 5
+const max_alternatives = 5
 
-// How far one version is from another, or the sum of that for a combination's parts. Each field
-// matters more than all those after it.
+// How far one version is from the customer's. Each field matters more than all those after it.
+data Gap {
+  other_systems: Size = 0,  // such as KVM in place of ESXi
+  changes: Size = 0,
+  steps: Size = 0,  // along the table's versions of the same system
+  downgrades: Size = 0,
+  // This breaks ties. It's 0 for a part that's kept, and then lowest for the newest.
+  rank: Size = 0,
+}
+
+Gap is Ordered
+
+// The sum of a combination's gaps. The ranks stay apart, so that a customer would rather keep their
+// host than their guest, and their guest than their product.
 data Distance {
-  other_systems: Int = 0,  // such as KVM in place of ESXi
-  changes: Int = 0,
-  steps: Int = 0,  // along the table's versions of the same system
-  downgrades: Int = 0,
-  // The rest break ties. They're 0 for a part that's kept, and otherwise lowest for the newest. So
-  // a customer would rather keep their host than their guest, and their guest than their product.
-  host_rank: Int = 0,
-  guest_rank: Int = 0,
-  product_rank: Int = 0,
+  other_systems: Int,
+  changes: Int,
+  steps: Int,
+  downgrades: Int,
+  ranks: (Int, Int, Int),
 }
 
 Distance is Ordered
 
-fn Distance.plus(self, other: Distance) -> Distance {
+fn total(host: Gap, guest: Gap, product: Gap) -> Distance {
   Distance {
-    other_systems: @other_systems + other.other_systems,
-    changes: @changes + other.changes,
-    steps: @steps + other.steps,
-    downgrades: @downgrades + other.downgrades,
-    host_rank: @host_rank + other.host_rank,
-    guest_rank: @guest_rank + other.guest_rank,
-    product_rank: @product_rank + other.product_rank,
+    other_systems: host.other_systems + guest.other_systems + product.other_systems,
+    changes: host.changes + guest.changes + product.changes,
+    steps: host.steps + guest.steps + product.steps,
+    downgrades: host.downgrades + guest.downgrades + product.downgrades,
+    ranks: (host.rank, guest.rank, product.rank),
   }
 }
 
-// The distance from the customer's version to each of the table's on that axis.
-fn distances_on(table: [Row], axis: Axis, own: Name) -> Map<Name, Distance> {
+// The gap from the customer's version to each of the table's on that axis.
+fn gaps_on(table: [Row], axis: Axis, own: Name) -> Map<Name, Gap> {
   var listed = Set.of([own])
   rows.add_names(edit listed, table, axis)
 
@@ -43,62 +51,135 @@ fn distances_on(table: [Row], axis: Axis, own: Name) -> Map<Name, Distance> {
   siblings = Set.of(ordered.filter(name => names.system_of(name) == own_system))
   own_place = siblings.position(own) else panic("a version is of its own system")
 
-  var distances = Map<Name, Distance>()
+  var gaps = Map<Name, Gap>()
   for i, name in ordered {
-    rank = ordered.size - i
-    changed = match axis {
-      :host => Distance { changes: 1, host_rank: rank }
-      :guest => Distance { changes: 1, guest_rank: rank }
-      :product => Distance { changes: 1, product_rank: rank }
-    }
-
-    distances[name] = match siblings.position(name) {
-      none => Distance { ..changed, other_systems: 1 }
-      some(place) if place > own_place => Distance { ..changed, steps: place - own_place }
-      some(place) if place < own_place => Distance {
-        ..changed,
-        steps: own_place - place,
-        downgrades: 1,
-      }
-      some(_) => Distance {}
+    changed = Gap { changes: 1, rank: ordered.size - i }
+    gaps[name] = match siblings.position(name) {
+      none => Gap { ..changed, other_systems: 1 }
+      some(place) if place > own_place => Gap { ..changed, steps: place - own_place }
+      some(place) if place < own_place => Gap { ..changed, steps: own_place - place, downgrades: 1 }
+      some(_) => Gap {}
     }
   }
 
-  distances
+  gaps
 }
 
-fn closest(versions: [Name], distances: Map<Name, Distance>) -> List<Name> {
-  claim every name in result { versions.has(name) }
+data Gaps { hosts: Map<Name, Gap>, guests: Map<Name, Gap>, products: Map<Name, Gap> }
 
-  versions.sorted_by(name => distances[name]).first_items(max_alternatives)
+spec fn gap_in(gaps: Map<Name, Gap>, name: Name) -> Gap { gaps.get(name) else Gap {} }
+
+spec fn distance(gaps: Gaps, c: Combination) -> Distance {
+  total(gap_in(gaps.hosts, c.host), gap_in(gaps.guests, c.guest), gap_in(gaps.products, c.product))
+}
+
+// They're five different combinations of the table's, or all of them if it has fewer.
+pub spec fn are_five_from(found: [Combination], table: [Row]) -> Bool {
+  found.size <= 5
+    and found.all_distinct(c => c)
+    and (every c in found { in_rows(table, c) })
+    and (found.size == 5 or every c: Combination {
+      if in_rows(table, c) { found.has(c) }
+    })
 }
 
 // The nearest come first. `setup` may have versions that the table doesn't.
 pub fn alternatives(table: [Row], setup: Combination) -> List<Combination> {
-  claim every c in result { in_rows(table, c) }
+  claim are_five_from(result, table)
 
-  hosts = distances_on(table, :host, setup.host)
-  guests = distances_on(table, :guest, setup.guest)
-  products = distances_on(table, :product, setup.product)
+  nearest_by(table, Gaps {
+    hosts: gaps_on(table, :host, setup.host),
+    guests: gaps_on(table, :guest, setup.guest),
+    products: gaps_on(table, :product, setup.product),
+  })
+}
 
-  var best = List<(Distance, Combination)>()
-  for row in table {
+fn nearest_by(table: [Row], gaps: Gaps) -> List<Combination> {
+  claim are_five_from(result, table)
+
+  // They're in order, and none that's left out is nearer.
+  claim every i in 1..result.size { distance(gaps, result[i - 1]) <= distance(gaps, result[i]) }
+  claim every c: Combination {
+    if in_rows(table, c) and not result.has(c) {
+      every chosen in result { distance(gaps, chosen) <= distance(gaps, c) }
+    }
+  }
+
+  var best = List<Entry>()
+  for i, row in table {
+    invariant is_shortlist(best, gaps)
     invariant every entry in best { in_rows(table, entry.1) }
-
-    // A distance is a sum, so a row's nearest combinations are made of its nearest versions.
-    near = Row {
-      hosts: closest(row.hosts, hosts),
-      guests: closest(row.guests, guests),
-      products: closest(row.products, products),
+    invariant every c: Combination {
+      if in_rows(table[..i], c) { has_weighed(best, gaps, c) }
     }
 
-    best.append(
-      near.combinations()
-        .map(c => (hosts[c.host].plus(guests[c.guest]).plus(products[c.product]), c))
-    )
-    best.sort_by(entry => entry.0)
-    best.truncate(max_alternatives)
+    add_row(edit best, gaps, row)
   }
 
   best.map(entry => entry.1)
+}
+
+type Entry = (Distance, Combination)
+
+fn add_row(edit best: List<Entry>, gaps: Gaps, row: Row) {
+  proved require is_shortlist(best, gaps)
+  claim is_shortlist(best, gaps)
+  claim every entry in best { (old best).has(entry) or in_row(row, entry.1) }
+  claim every c: Combination {
+    if has_weighed(old best, gaps, c) or in_row(row, c) { has_weighed(best, gaps, c) }
+  }
+
+  // A distance is a sum, so a row's nearest combinations are made of its nearest versions.
+  near = Row {
+    hosts: closest(row.hosts, gaps.hosts),
+    guests: closest(row.guests, gaps.guests),
+    products: closest(row.products, gaps.products),
+  }
+
+  candidates = near.combinations()
+  for i, c in candidates {
+    invariant is_shortlist(best, gaps)
+    invariant every entry in best { (old best).has(entry) or in_row(row, entry.1) }
+    invariant every other: Combination {
+      if has_weighed(old best, gaps, other) or candidates[..i].has(other) {
+        has_weighed(best, gaps, other)
+      }
+    }
+
+    weigh(edit best, gaps, c)
+  }
+
+  proof nearest_versions_suffice(best, gaps, row, near)
+}
+
+fn closest(versions: [Name], gaps: Map<Name, Gap>) -> List<Name> {
+  claim are_closest(result, versions, gaps)
+
+  ranked = versions.sorted_by(name => gaps[name])
+  var near = List<Name>()
+  for i, name in ranked {
+    invariant near.size <= 5 and near.all_distinct(n => n)
+    invariant every n: Name { near.has(n) == ranked[..i].has(n) }
+
+    if near.size == max_alternatives { break }
+    near.push_unique(name)
+  }
+
+  near
+}
+
+fn weigh(edit best: List<Entry>, gaps: Gaps, c: Combination) {
+  proved require is_shortlist(best, gaps)
+  claim is_shortlist(best, gaps)
+  claim every entry in best { (old best).has(entry) or entry.1 == c }
+  claim has_weighed(best, gaps, c)
+  claim every other: Combination {
+    if has_weighed(old best, gaps, other) { has_weighed(best, gaps, other) }
+  }
+
+  far = total(gaps.hosts[c.host], gaps.guests[c.guest], gaps.products[c.product])
+  place = best.find_where(entry => far < entry.0) else best.size
+  if place == max_alternatives or best.any(entry => entry.1 == c) { return }
+  best.insert(place, (far, c))
+  best.truncate(max_alternatives)
 }

@@ -38,6 +38,11 @@ test "other things being equal, it changes the product, then the guest, then the
   ])
 }
 
+test "a combination is offered once, however often the rows have it" {
+  row = Row { hosts: ["a", "a", "a", "a", "a", "b"], guests: ["x"], products: ["1"] }
+  expect alternatives([row, row], named("a/x/2")) == [named("a/x/1"), named("b/x/1")]
+}
+
 type Version = Int where 1 <= it <= 9
 type Picks = List<Version> where it.size <= 7
 

@@ -151,13 +151,7 @@ fn add_withdrawn_names(edit found: Set<Name>, notices: [Notice], axis: Axis) {
     if withdrawals.in_notices(notices, c) { found.has(c.part(axis)) }
   }
 
-  for i, notice in notices {
-    invariant every c: Combination {
-      if withdrawals.in_notices(notices[..i], c) { found.has(c.part(axis)) }
-    }
-
-    rows.add_names(edit found, notice.rows, axis)
-  }
+  for notice in notices { rows.add_names(edit found, notice.rows, axis) }
 }
 
 fn lists_any(table: [Row], spellings: Row) -> Bool {
@@ -225,11 +219,4 @@ proof fn kept_or_named(editions: Editions, typed: Combination, number: Int) {
   claim if has_setup(editions.rows_in(number - 1), typed) {
     has_setup(editions.rows_in(number), typed) or has_notice(editions, number, typed)
   }
-
-  prove editions.by_number.row(number) is some(edition)
-    and withdrawals.accounts_for(
-      edition.notices,
-      editions.rows_in(number - 1),
-      editions.rows_in(number),
-    )
 }

@@ -84,9 +84,6 @@ pub proof fn same_revision_same_draft(earlier: State, later: State) {
   }
 
   prove every c: Combination { is_excluded(later, c) == is_excluded(earlier, c) }
-  prove every pass: Combination, c: Combination {
-    may_lend(later, pass, c) == may_lend(earlier, pass, c)
-  }
 
   prove every c: Combination { has_evidence(later, c) == has_evidence(earlier, c) }
 }

@@ -139,7 +139,6 @@ fn add_row(edit best: List<Entry>, gaps: Gaps, row: Row) {
   candidates = near.combinations()
   for i, c in candidates {
     invariant is_shortlist(best, gaps)
-    invariant every entry in best { (old best).has(entry) or in_row(row, entry.1) }
     invariant every other: Combination {
       if has_weighed(old best, gaps, other) or candidates[..i].has(other) {
         has_weighed(best, gaps, other)

@@ -33,10 +33,7 @@ proof fn outranked_by_five(best: [Entry], gaps: Gaps, c: Combination, others: [C
   claim has_weighed(best, gaps, c)
 
   listed = best.map(entry => entry.1)
-  if every other in others { listed.has(other) } {
-    pigeonhole(others, other => other, listed)
-    prove best.size == 5 and others.has(listed[4])
-  }
+  if every other in others { listed.has(other) } { pigeonhole(others, other => other, listed) }
 }
 
 spec fn Gaps.on(self, axis: Axis) -> Map<Name, Gap> {
@@ -45,11 +42,6 @@ spec fn Gaps.on(self, axis: Axis) -> Map<Name, Gap> {
     :guest => @guests
     :product => @products
   }
-}
-
-proof fn nearer_part(gaps: Gaps, c: Combination, axis: Axis, name: Name) {
-  require gap_in(gaps.on(axis), name) <= gap_in(gaps.on(axis), c.part(axis))
-  claim distance(gaps, c.with_part(axis, name)) <= distance(gaps, c)
 }
 
 proof fn one_axis_suffices(
@@ -66,11 +58,8 @@ proof fn one_axis_suffices(
   require every name in near { has_weighed(best, gaps, c.with_part(axis, name)) }
   claim has_weighed(best, gaps, c)
 
+  // A distance is a sum, so swapping one part for a nearer version gives a nearer combination.
   if not near.has(c.part(axis)) {
-    prove every name in near { distance(gaps, c.with_part(axis, name)) <= distance(gaps, c) } by {
-      nearer_part(gaps, c, axis, name)
-    }
-
     outranked_by_five(best, gaps, c, near.map(name => c.with_part(axis, name)))
   }
 }

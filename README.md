@@ -55,14 +55,36 @@ A *row* is `{hosts, guests, products}`, and stands for every combination of its 
 Lists other than the catalog come as `{items, next}`, and take `limit` and `from` (the last `next`). Errors are `{error, message}`. Publishing is refused with 409 `stale_draft`, `no_changes`, `unused_notice` or `notice_needed`, and the last lists the `unexplained` rows. Send an `Idempotency-Key` header to make a write safe to retry. `GET /healthz` is a health check.
 
 ## What's proved
-These hold for all inputs, taking the store's word for what it holds.
-- A draft's rows, and the rows that are prepared for publishing, expand to exactly the approved combinations: those that have no failure, aren't excluded, and either passed or are one declared stand-in away from one that passed and has no failure. Retracted results don't count. So grouping adds and loses nothing, and a direct failure outweighs any pass.
-- A draft's additions and withdrawals, each taken together, are exactly how it differs from the table that it's compared with.
-- A new edition's notices name every combination that the one before had and it lacks, and no other. Publishing changes no earlier edition. (That the notices were written against the latest edition is checked on every call.)
-- Given the catalog's spelling of a setup, a check says "supported" exactly when the latest edition's rows have it, and every alternative is in those rows.
+These hold for all inputs, taking the store's word for what it holds. They say nothing of a request that panics or runs out of time or memory, and they stop at the value that a route sends, before it's written as JSON.
+
+**The draft** (src/draft.stet, `view_draft` in src/publishing.stet)
+- Its rows expand to exactly the approved combinations: those that have no failure, aren't excluded, and either passed or are one declared stand-in away from one that passed and has no failure. Retracted results don't count. So grouping adds and loses nothing, and a direct failure outweighs any pass.
+- It shows every difference from the latest edition, each under the right label. `tested` has a pass of its own and `borrowed` has none. `failed` has a failure, `excluded` still has evidence, and `without_evidence` has neither.
+- It's refused for its size exactly when over 200,000 combinations have evidence.
+
+**Publishing** (src/approval.stet, src/withdrawals.stet)
+- The edition that's saved has exactly the combinations that are approved at that moment, in rows whose id is the one that the manager sent. No route has another way to save an edition.
+- That holds when the work done beforehand is reused, too. It's reused only if the revision is the same, and every route raises the revision when it changes a result, a stand-in, an exclusion or the editions. The proof takes it as given that a request's write starts from the state that it read, or a later one of the same store.
+- Each withdrawal is in the notice of the first explanation that matches it, with that explanation's reason.
+- An approval is accepted if it has the current draft's id, the rows differ from the table's, and its explanations name only cataloged versions, cover every withdrawal and are all used. If it's refused for its explanations, the one or the rows that the refusal names are the ones at fault. "Current" is as of the request's read, or of its write if the revision has moved.
+
+**Every route** (`State.rules` in src/state.stet)
+- No edition's number is skipped, and each edition's notices name every combination that the one before had and it lacks, and no other. This is proved of a new store and of each change. Editions that are already on disk aren't checked again.
+- Only testers change results, only engineers change stand-ins or add versions, only managers change exclusions or publish, and only admins change roles. No version or edition is ever changed or removed, and a result can only be retracted, once. These are also checked before each change is saved.
+
+**A check** (src/checks.stet, src/nearest.stet)
+- It says "supported" exactly when the latest edition has the setup, under any spelling. Which names are the same version is only tested.
+- Otherwise it gives the latest notice that names the setup, and gives none only if no notice does. So if any edition ever had the setup, it's either supported or comes with a later edition's notice.
+- It then offers five different combinations from the latest edition, or all of them if there are fewer, and says which parts each one changes.
+- Given how far each version is from the customer's, the search puts the nearest first and misses none that's nearer. Measuring those gaps, and their order of importance, are only tested.
+
+**What outsiders can see** (src/main.stet, src/customers.stet)
+- Every route needs a sign-in, apart from logging in, the health check and the five that show editions or check a setup.
+- The routes in src/customers.stet reach the store only through `read_published`, a one-line function that hands over the editions and nothing else. So none of their replies or refusals can depend on results, stand-ins, exclusions, the draft or the catalog. This says nothing of how long a reply takes.
 
 ## What's checked as it runs, or only tested
-- Every change is checked, before it's saved, for the role that it needs, for the quotas, and that it rewrites no result, version or edition.
-- A plain model of the rules is compared with the whole server over generated histories, with crashes.
-- Only tested: that a draft or an edition is refused only when it should be; that what's published is the draft that the manager saw, even when requests race or the disk fails; that outsiders learn nothing unpublished; who may read what; matching and ordering names; the cause given for each change in a draft, and which reason a notice or a check gives; that the alternatives are the nearest; that the rows are few and don't overlap; and the JSON and the page.
+- Every change is checked, before it's saved, for the quotas, and that it spells each name as the catalog does. Publishing also checks that the notices were written against the latest edition.
+- A plain model of the rules is compared with the whole server over generated histories, with crashes. It covers the draft's rows and labels, the table, its notices and checks.
+- The server is run with and without some unpublished data, and has to answer outsiders alike. That includes someone who's signed in but has no role.
+- Only tested: that each route saves what it was sent, and passes its inputs to the proved code; that the table's routes send the stored edition, and don't say who published it; which staff may read what; that a draft's id changes with its rows and only then, which rests on SHA-256 and on the same combinations always giving the same rows; races, retries and disk failures; matching and ordering names; that the rows are few and don't overlap; and the JSON and the page.
 - test/run.stet runs the built server with the most results and combinations that it allows.

@@ -429,6 +429,34 @@ test "a withdrawn version is still recognized, however it's spelled" with scenar
   })
 }
 
+test "a failure isn't lost under a second spelling of its version" with scenarios {
+  with_server(() => {
+    Team { tester, engineer, manager, .. } = set_up_team()
+    twin = each("ESXi7", "ESXi 7\u{200b}")
+    _ = engineer.post("/versions", json.object().put("hosts", [twin]).finish())
+    _ = declare(engineer, "host", "ESXi 8", "ESXi 7")
+    expect record(tester, ["ESXi 8/Ubuntu 22/3.9/pass", "{twin}/Ubuntu 22/3.9/fail"]).status()
+      == 201
+    expect draft_rows(manager) == "ESXi 8/Ubuntu 22/3.9"
+    expect manager.get("/versions").json_at("hosts") == `["ESXi 7","ESXi 8","KVM 6"]`
+  })
+}
+
+test "a check sees through a missing space, or what's pasted from a page" with scenarios {
+  with_server(() => {
+    Team { tester, manager, .. } = set_up_team()
+    _ = record(tester, ["ESXi 7/Ubuntu 22/3.9/pass", "ESXi 8/Ubuntu 22/3.9/pass"])
+    _ = publish(manager)
+    typed = each("ESXi7", "ESXi\u{a0}7", "\u{feff}ESXi 7")
+    expect check(typed, "Ubuntu 22", "3.9").json_at("supported") == "true"
+    expect check("ESXi6", "Ubuntu 22", "3.9").text_at("alternatives.0.setup.host") == "ESXi 7"
+
+    _ = exclude(manager, `{"host":"ESXi 7"}`)
+    _ = publish(manager, `[{"reason":"End of life"}]`)
+    expect check(typed, "Ubuntu 22", "3.9").text_at("withdrawn.reason") == "End of life"
+  })
+}
+
 test "no public reply says who published" with scenarios {
   with_server(() => {
     Team { tester, manager, .. } = set_up_team()

@@ -16,6 +16,57 @@ test "two names tie only if they name the same version" (a: Name, b: Name) {
   expect (order_of(a) == order_of(b)) == (key_of(a) == key_of(b))
 }
 
+// What a reader sees in a name.
+type Part = letter(Few) | number(Few) | dot
+type Few = Int where 0 <= it <= 2
+type Parts = List<Part> where it.size <= 6
+
+// What may be typed before a part. It decides the part's case too.
+type Slip = Int where 0 <= it < 6
+
+fn spelled(parts: Parts, slips: [Slip; 6]) -> Name {
+  var name = "v"
+  for i, part in parts {
+    if i > 0 and parts[i - 1] is :number(_) and part is :number(_) { name.add(" ") }
+    name.add(["", " ", "  ", "\u{a0}", "\u{200b}", "\t\u{ad}"][slips[i]])
+    name.add(match part {
+      :letter(which) => if slips[i] % 2 == 0 {
+        ["a", "я", "é"][which]
+      } else {
+        ["A", "Я", "E\u{301}"][which]
+      }
+      :number(which) => ["1", "2", "12"][which]
+      :dot => "."
+    })
+  }
+
+  name
+}
+
+test "however a version is typed, it's itself and no other" (
+  parts: Parts,
+  other: Parts,
+  slips: [Slip; 6],
+) {
+  (plain, typed) = (spelled(parts, [0; 6]), spelled(parts, slips))
+  expect are_same(typed, plain)
+  expect order_of(typed) == order_of(plain) and system_of(typed) == system_of(plain)
+  expect are_same(typed, spelled(other, [0; 6])) == (parts == other)
+}
+
+test "no blank or invisible character makes another version, or gets into the catalog" {
+  name = "ESXi 8.0 U2"
+  for code in u32(0)..=0x10_ffff {
+    c = Char.of(code) else continue
+    if not (c.is_space() or unicode.is_default_ignorable(c)) { continue }
+    for at in 0..=name.size {
+      typed = "{name[..at]}{c}{name[at..]}"
+      expect are_same(typed, name)
+      expect c == ' ' or not is_tidy(typed)
+    }
+  }
+}
+
 expect system_of("Windows Server 2019 R2") == system_of("windows server2022")
 expect system_of("Windows Server 2019") != system_of("Windows 11")
 expect system_of("3.9") == system_of("4")

@@ -21,7 +21,8 @@ SPEC.md is silent on these. The program takes the answer that claims less, unles
 
 ## Other rules
 - Staff can only name versions that an engineer has put in the catalog, so that a misspelled failure can't be missed. A version keeps its first spelling, and is never removed.
-- Names that differ only in case or spacing are the same version. "ESXi 8" and "ESXi 8.0" are different ones.
+- Names that differ only in case, spacing or invisible characters are the same version, so "esxi8" is "ESXi 8". A space counts only between two digits. "ESXi 8" and "ESXi 8.0" are different versions. An invisible character can't be cataloged.
+- If a catalog from an earlier release has two spellings of one version, their results stay apart, and a check says "supported" if either is in the table.
 - Versions are ordered by their names, with numbers by value. So 3.9 is before 3.10, and "3.0-beta" is after "3.0".
 - A batch of results is saved whole or not at all. Any tester can retract any result, and it stays on record.
 - A stand-in may join any two versions on one axis, even of different systems. Each direction can be declared once.

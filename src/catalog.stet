@@ -2,13 +2,13 @@
 // was recorded under a misspelled name would outweigh nothing.
 import error
 import json { Json }
+import unicode
 import server/http { Request, Response, SignedIn }
-import server/store
 import server/verbs { Verbs }
 import ./access
 import ./combination { Axis, Selection }
 import ./names { Name, TidyName }
-import ./state { database, State }
+import ./state { database, State, Versions }
 
 pub fn add_routes(edit router: http.Router<Text>) {
   router.read("GET /versions", list)
@@ -81,11 +81,12 @@ fn add(caller: SignedIn<Text>, request: Request, new: NewVersions) -> Response {
 }
 
 // A version keeps its first spelling, since results and editions have copies of that.
-fn add_on(edit versions: store.Table<(Text, Text), Name>, axis: Axis, new: [TidyName]) {
+fn add_on(edit versions: Versions, axis: Axis, new: [TidyName]) {
   claim every key, name in (old versions).contents() { versions.row(key) == name }
 
   for name in new {
-    key = (axis.name, names.key_of(name))
-    if not versions.has(key) { versions.insert(key, name) }
+    if versions.count_by(it => it.version, (axis.name, names.key_of(name))) == 0 {
+      versions.insert((axis.name, unicode.name_key(name)), name)
+    }
   }
 }

@@ -9,11 +9,26 @@ pub type TidyName = Name
 
 fn is_tidy(name: Str) -> Bool {
   name.split(' ').all(word => not word.is_empty())
-    and name.char_list().all(c => c == ' ' or not (c.is_space() or c.is_unsafe_to_print()))
+    and name.char_list().all(c => c == ' ' or is_visible(c))
 }
 
-// Two spellings name the same version if they differ only in case or spacing.
-pub fn key_of(name: Str) -> Text { unicode.name_key(name).words().list().join(" ") }
+fn is_visible(c: Char) -> Bool {
+  not (c.is_space() or c.is_unsafe_to_print() or unicode.is_default_ignorable(c))
+}
+
+// Two spellings name the same version if they differ only in case, spacing or invisible characters.
+// A space counts only between two digits, so that "3.1 1" isn't "3.11".
+pub fn key_of(name: Str) -> Text {
+  folded =
+    unicode.name_key(unicode.split_where(name, c => unicode.is_default_ignorable(c)).join(""))
+  var key = ""
+  for word in unicode.words(folded) {
+    if key.bytes.last() is some(last) and last.is_digit() and word[0].is_digit() { key.push(' ') }
+    key.add(word)
+  }
+
+  key
+}
 
 pub fn are_same(a: Name, b: Name) -> Bool { a == b or key_of(a) == key_of(b) }
 
@@ -29,6 +44,8 @@ pub fn order_of(name: Name) -> (List<u8>, Text) {
       order.extend(['0', u8(digits.size)])
       order.extend(digits)
     } else {
+      // A word after a number sorts as if a space came first, so "8.0 U2" is before "8.0.1".
+      if not order.is_empty() and run[0] > '9' { order.push(' ') }
       order.extend(run)
     }
   }
@@ -41,5 +58,5 @@ pub fn in_order(names: [Name]) -> List<Name> { names.sorted_by(name => order_of(
 // The system that a version is of, which is what comes before its first digit.
 pub fn system_of(name: Str) -> Text {
   key = key_of(name)
-  key[..key.bytes.find_where(byte => byte.is_digit()) else key.size].trim()
+  key[..key.bytes.find_where(byte => byte.is_digit()) else key.size]
 }

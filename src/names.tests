@@ -7,7 +7,8 @@ expect not [" a", "a ", "a  b", "a\tb", "a\u{a0}b", "a\u{202e}b", " "].any(name 
 test "names sort by their numbers' values, whatever their case" {
   sorted: List<Name> = [
     "3", "3.9", "3.10", "3.10.1", "3.100000000000000000000", "alma 9", "ESXi 7.0", "esxi 8.0",
-    "ESXi 8.0 U2", "Ubuntu 22.04", "Ubuntu 22.4", "Ubuntu 22.10",
+    "ESXi 8.0 U2", "ESXi 8.0u3", "ESXi 8.0.1", "ESXi9", "ESXi 10", "Ubuntu 22.04", "Ubuntu 22.4",
+    "Ubuntu 22.10",
   ]
   expect in_order(sorted.reversed()) == sorted
 }

@@ -1,6 +1,7 @@
 // The stored data, and the rules that every change to it has to pass.
 import error
 import json { Json }
+import unicode
 import server/http
 import server/saved_state { Tx }
 import server/store
@@ -59,6 +60,18 @@ pub StandInIndexes is store.Indexes<Text, StandIn> {
   }
 }
 
+// The catalog, by axis and `unicode.name_key`.
+pub type Versions = store.Table<(Text, Text), Name, store.InMemory, VersionIndexes>
+
+pub data VersionIndexes { version: store.Index<(Text, Text)> }
+
+pub VersionIndexes is store.Indexes<(Text, Text), Name> {
+  fn add_keys(edit self, id: (Text, Text), name: Name) {
+    // It isn't unique, since a catalog from an earlier release may have two spellings of a version.
+    @version.add((id.0, names.key_of(name)))
+  }
+}
+
 pub data Exclusion { selection: Selection, reason: Reason, recorded: Stamp }
 
 const max_exclusions = 1_000
@@ -67,8 +80,8 @@ const max_results = 500_000
 const max_versions = 2_000  // on each axis
 
 pub type State {
-  pub roles: store.Table<Text, List<Role>> = store.Table(),       // by member
-  pub versions: store.Table<(Text, Text), Name> = store.Table(),  // by axis and `names.key_of`
+  pub roles: store.Table<Text, List<Role>> = store.Table(),  // by member
+  pub versions: Versions = store.Table(),
   pub results: store.Table<Text, TestResult> = store.Table(),
   pub stand_ins: store.Table<Text, StandIn, store.InMemory, StandInIndexes> = store.Table(),
   pub exclusions: store.Table<Text, Exclusion> = store.Table(),
@@ -80,8 +93,10 @@ pub State is store.Tables
 
 pub fn State.roles_of(self, member: Str) -> List<Role> { @roles.get(member) else [] }
 
+// If the catalog has two spellings of a version, each finds itself, as the results under it expect.
 pub fn State.spelling_of(self, axis: Axis, name: Str) -> Name? {
-  @versions.get((axis.name, names.key_of(name)))
+  @versions.get((axis.name, unicode.name_key(name)))
+    else @versions.all_with_key(it => it.version, (axis.name, names.key_of(name))).values().first()
 }
 
 fn State.is_cataloged(self, axis: Axis, name: Name?) -> Bool {

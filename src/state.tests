@@ -161,6 +161,15 @@ test "every name is spelled as the catalog has it" {
   expect is_allowed(before, "manager", state => state.exclusions.put("e", exclusion)) == is_right
 }
 
+test "two spellings in an earlier release's catalog each find themselves" {
+  var state = State {}
+  state.versions.put(("host", "xen 4"), "Xen 4")
+  state.versions.put(("host", "xen4"), "Xen4")
+  expect state.spelling_of(:host, "XEN 4") == "Xen 4" and state.spelling_of(:host, "XEN4") == "Xen4"
+  expect state.spelling_of(:host, "xen  4") == "Xen 4"
+  expect state.spelling_of(:guest, "xen  4") is none
+}
+
 test "only a manager publishes an edition, and it never changes" {
   who = each("manager", "tester", "engineer", "admin", "")
   var before = staffed()

@@ -142,6 +142,17 @@ test "results are saved under the catalog's spelling, all or none" with scenario
   })
 }
 
+// Python's JSON writer, for one, escapes every letter that isn't ASCII.
+test "a full batch with notes in Russian is saved" with scenarios {
+  with_server(() => {
+    Team { tester, .. } = set_up_team()
+    setup = `"host":"KVM 6","guest":"Ubuntu 22","product":"3.9"`
+    failure = "\{{setup},\"outcome\":\"fail\",\"note\":\"{`\u044f`.repeat(400)}\"}"
+    batch = List.filled(1_000, failure).join(",")
+    expect tester.post("/results", "\{\"results\":[{batch}]}").status() == 201
+  })
+}
+
 test "a retracted result stays on record, with the reason" with scenarios {
   with_server(() => {
     Team { tester, manager, .. } = set_up_team()

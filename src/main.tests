@@ -349,6 +349,36 @@ test "the draft says what would change and why, and each withdrawal needs a noti
   })
 }
 
+// A JSON string with every byte escaped, which is the longest way to write it.
+fn escaped(text: Str) -> Text {
+  "\"{text.bytes.map(byte => `\u` + Int(byte).hex(4)).join("")}\""
+}
+
+test "every write is accepted at its largest sizes, however its JSON is written" with scenarios {
+  with_server(() => {
+    Team { tester, engineer, manager, .. } = set_up_team()
+    (a, b) = (escaped("a".repeat(100)), escaped("b".repeat(100)))
+    remark = escaped("r".repeat(1_000))
+    setup = "\"host\":{a},\"guest\":{a},\"product\":{a}"
+    versions = "\{\"hosts\":[{a},{b}],\"guests\":[{a}],\"products\":[{a}]}"
+    expect engineer.post("/versions", versions).status() == 204
+
+    stand_in = "\{\"axis\":\"host\",\"tested\":{a},\"covers\":{b},\"reason\":{remark}}"
+    expect engineer.post("/stand-ins", stand_in).status() == 201
+
+    pass = "\{{setup},\"outcome\":{escaped("pass")},\"note\":{remark}}"
+    recorded = tester.post("/results", "\{\"results\":[{List.filled(1_000, pass).join(",")}]}")
+    expect recorded.status() == 201
+    retraction = "/results/{recorded.text_at("ids.0")}/retraction"
+    expect tester.post(retraction, "\{\"reason\":{remark}}").status() == 200
+    expect publish(manager).status() == 201
+
+    explained = "\{\"selection\":\{{setup}},\"reason\":{remark}}"
+    expect manager.post("/exclusions", explained).status() == 201
+    expect publish(manager, "[{explained}]").status() == 201
+  })
+}
+
 test "customers see the latest edition and every earlier one, but not the draft" with scenarios {
   with_server(() => {
     Team { tester, manager, .. } = set_up_team()

@@ -1,6 +1,7 @@
 // Runs the built server at its limits: 2,000 versions on each axis with the longest names, 500,000
 // results, and 200,000 supported combinations that hardly group at all, which is the most work for
-// a draft. The second edition replaces many of them, so it has long notices as well as full rows.
+// a draft. The second edition replaces as many as the quota allows, and every public route has to
+// serve it.
 //
 // It starts in an empty folder, with the program's path in PROGRAM and its address in URL.
 import exec
@@ -23,7 +24,7 @@ data Verdict is Json { supported: Bool, alternatives: List<json.RawJson> }
 const version_count = 2_000
 const combination_count = 200_000
 const result_count = 500_000
-const replaced_count = 30_000
+const replaced_count = (result_count - combination_count) / 2  // Each takes a failure and a pass.
 
 fn start() -> exec.Child {
   program = settings.program("PROGRAM") else panic("PROGRAM isn't set")
@@ -78,13 +79,10 @@ fn record(api: web.Client, from: Int, count: Int, outcome: Str) {
   }
 }
 
-// Fails the oldest combinations, passes as many new ones, and uses up the quota on repeats.
+// Fails the oldest combinations and passes as many new ones, which uses up the quota.
 fn replace_results(api: web.Client) {
   record(api, 0, replaced_count, "fail")
   record(api, combination_count, replaced_count, "pass")
-  for _ in combination_count + 2 * replaced_count..result_count by 1_000 {
-    record(api, combination_count, 1_000, "pass")
-  }
 
   one_more = json.encode(Batch { results: [result_at(0, "pass")] })
   refusal = api.send("/results", web.Request { method: "POST", body: :json(one_more) })
@@ -130,6 +128,8 @@ fn main() {
     customer.get_json<Verdict>("/check?host={name_of(7)}&guest={name_of(140)}&product={name_of(1)}")
   if verdict.supported or verdict.alternatives.size != 5 { panic("the check is wrong") }
   _ = get(customer, "/")
+  _ = get(customer, "/editions")
+  _ = get(customer, "/editions/2")
 
   // On Windows, :term is a kill.
   stopped = exec.stop(server, :term, 30s)

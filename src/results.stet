@@ -13,8 +13,10 @@ import ./state { database, Outcome, Retraction, TestResult }
 
 pub fn add_routes(edit router: http.Router<Text>) {
   router.read("GET /results", list)
-  router.with(http.Options { max_body: 2_000_000 }, group => group.write("POST /results", record))
   router.write("POST /results/:id/retraction", retract)
+
+  // A full batch has 1.3 MB of text, and a JSON escape may take six bytes for one.
+  router.with(http.Options { max_body: 9_000_000 }, group => group.write("POST /results", record))
 }
 
 data ResultView {

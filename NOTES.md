@@ -9,6 +9,7 @@ SPEC.md is silent on these. The program takes the answer that claims less, unles
 - **Are failures borrowed too?** No. A failure counts only against the combination that was tested, which then lends nothing. Its neighbor can still borrow from another that passed.
 - **What is "approved"?** What has evidence, isn't excluded by a product manager, and was in the draft that a product manager published.
 - **Does a new failure change the public table at once?** No. It shows in the draft as a withdrawal, and customers see it with its notice in the next edition. Until then the table still claims that combination.
+- **Must every draft fit in one edition?** Not today. An edition's rows and notices are saved as one value of at most 64 MiB, and a larger one gets 409 `edition_too_large`. That takes over 200,000 rows between them, with names of over 50 bytes. The manager can exclude the additions, and publish the withdrawals first. Lifting the limit means storing editions in a new way.
 
 ## Rules that must always hold
 1. We never claim a combination unless it passed, or borrows a pass by a declared stand-in.

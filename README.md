@@ -52,7 +52,7 @@ A *row* is `{hosts, guests, products}`, and stands for every combination of its 
 | Admin | `GET /staff`, `POST /staff` | `{name, password, roles}` |
 | | `PUT /staff/:id/roles`, `DELETE /staff/:id` | The first takes `{roles}` |
 
-Lists other than the catalog come as `{items, next}`, and take `limit` and `from` (the last `next`). Errors are `{error, message}`. Publishing is refused with 409 `stale_draft`, `no_changes`, `unused_notice` or `notice_needed`, and the last lists the `unexplained` rows. Send an `Idempotency-Key` header to make a write safe to retry. `GET /healthz` is a health check.
+Lists other than the catalog come as `{items, next}`, and take `limit` and `from` (the last `next`). Errors are `{error, message}`. Publishing is refused with 409 `stale_draft`, `no_changes`, `unused_notice` or `notice_needed`, and the last lists the `unexplained` rows. At the limits in NOTES.md, it's refused with `too_many_combinations` or `edition_too_large`. Send an `Idempotency-Key` header to make a write safe to retry. `GET /healthz` is a health check.
 
 ## What's proved
 These hold for all inputs, taking the store's word for what it holds. They say nothing of a request that panics or runs out of time or memory, and they stop at the value that a route sends, before it's written as JSON.
@@ -88,3 +88,6 @@ These hold for all inputs, taking the store's word for what it holds. They say n
 - The server is run with and without some unpublished data, and has to answer outsiders alike. That includes someone who's signed in but has no role.
 - Only tested: that each route saves what it was sent, and passes its inputs to the proved code; that the table's routes send the stored edition, and don't say who published it; which staff may read what; that a draft's id changes with its rows and only then, which rests on SHA-256 and on the same combinations always giving the same rows; races, retries and disk failures; matching and ordering names; that the rows are few and don't overlap; and the JSON and the page.
 - test/run.stet runs the built server with the most results and combinations that it allows.
+- slow/largest_edition.stet does so with the longest names. It takes over a minute, so run it by hand, after `stet build`:
+
+      DATA=$(mktemp -d) PROGRAM=$PWD/tmp/main URL=http://127.0.0.1:8080 stet run slow/largest_edition.stet

@@ -94,7 +94,12 @@ fn publish(caller: SignedIn<Text>, request: Request, approval: Approval) -> Resp
       :mismatch(:unexplained(unexplained)) =>
         http.json(409, json.encode(Unexplained { unexplained }))
     }
-  })
+  }) catch error.Error { status: 413, .. } {
+    fail error.conflict(
+      "the edition is over 64 MiB, so exclude what it adds, and publish its withdrawals first",
+      code: "edition_too_large",
+    )
+  }
 }
 
 data Unexplained is Json {

@@ -1,0 +1,90 @@
+// Runs the built server with the largest editions: 200,000 combinations that hardly group at all,
+// with the longest names. Replacing most of them is too much for one edition, but they can still be
+// withdrawn. It takes over a minute, so the gate doesn't run it, and README.md says how to.
+import exec
+import json { Json }
+import random
+import web
+import /test/run {
+  Batch, Edition, TestResult, Versions, combination_count, get, post, version_count,
+}
+
+data Refusal is Json { error: Text }
+
+// Each takes a failure and a pass.
+const replaced_count = (run.result_count - combination_count) / 2
+const first_new_product = 1_500  // The replacements have the product versions from this one on.
+
+fn name_of(number: Int) -> Text { "{number}".pad_start(100, 'v') }
+
+fn add_versions(api: web.Client) {
+  for first in 0..version_count by 200 {
+    names = List.filled_by(200, i => name_of(first + i))
+    post(api, "/versions", json.encode(Versions { hosts: names, guests: names, products: names }))
+  }
+}
+
+// Each position has its own pair of a host and a guest.
+fn result_at(position: Int, outcome: Str) -> TestResult {
+  var rng = random.new(position)
+  product = if position < combination_count {
+    rng.below(first_new_product)
+  } else {
+    first_new_product + rng.below(version_count - first_new_product)
+  }
+
+  TestResult {
+    host: name_of(position % version_count),
+    guest: name_of((position / version_count + 20 * position) % version_count),
+    product: name_of(product),
+    outcome,
+  }
+}
+
+fn record(api: web.Client, from: Int, count: Int, outcome: Str) {
+  for first in from..from + count by 1_000 {
+    results = List.filled_by(1_000, i => result_at(first + i, outcome))
+    post(api, "/results", json.encode(Batch { results }))
+  }
+}
+
+fn exclude_new_products(api: web.Client) {
+  for product in first_new_product..version_count {
+    exclusion = json.object().object("selection", json.object().put("product", name_of(product)))
+    post(api, "/exclusions", exclusion.put("reason", "in the next edition").finish())
+  }
+}
+
+fn main() {
+  var server = run.start()
+  (customer, api) = run.clients()
+  add_versions(api)
+  record(api, 0, combination_count, "pass")
+  run.publish(api, "[]")
+
+  record(api, 0, replaced_count, "fail")
+  record(api, combination_count, replaced_count, "pass")
+  notices = `[{"reason":"Restores can hang"}]`
+  request = web.Request { method: "POST", body: :json(run.approval(api, notices)) }
+  :response(reply) = api.send("/editions", request) else panic("there was no reply")
+  if reply.status != 409 or json.decode<Refusal>(reply.body).error != "edition_too_large" {
+    panic("the refusal is wrong")
+  }
+
+  exclude_new_products(api)
+  run.publish(api, notices)
+
+  _ = exec.stop(server, :kill, 0s)
+  server = run.start()
+  latest = json.decode<Edition>(get(customer, "/editions/2"))
+  if run.size_of(latest.rows) != combination_count - replaced_count { panic("the table is wrong") }
+  if latest.withdrawals.map(notice => run.size_of(notice.rows)) != [replaced_count] {
+    panic("the notice is wrong")
+  }
+
+  _ = get(customer, "/")
+  _ = get(customer, "/table")
+  _ = get(customer, "/editions")
+  _ = get(customer, "/check?host=a&guest=b&product=c")
+  _ = exec.stop(server, :term, 30s)
+}

@@ -57,6 +57,21 @@ test "an admin lists people, changes their roles and removes them" with scenario
   })
 }
 
+// The operator restarts the server with a new name in its settings.
+fn add_admin(name: Str) -> TestClient {
+  start(["ADMIN_NAME={name}", "ADMIN_PASSWORD={name} long password"])
+  log_in(name)
+}
+
+test "an admin who has left can be removed by a new one" with scenarios {
+  with_server(() => {
+    former = log_in("admin")
+    id = former.get("/staff").text_at("items.0.id")
+    expect add_admin("successor").delete("/staff/{id}").status() == 204
+    expect former.put("/staff/{id}/roles", `{"roles":["manager"]}`).status() == 401
+  })
+}
+
 test "a new password replaces the one that the admin chose" with scenarios {
   with_server(() => {
     _ = add_person(log_in("admin"), "tess", [])

@@ -6,6 +6,7 @@ import server/request_search
 import server/scenarios { Reply, TestClient, anonymous, as_user, kill, start }
 import server/two_worlds
 import ./rows { Row }
+import ./state { Role }
 
 fn with_server(scene: fn()) {
   scenarios.run(main, settings: ["ADMIN_NAME=admin", "ADMIN_PASSWORD=admin long password"], scene)
@@ -69,6 +70,38 @@ test "an admin who has left can be removed by a new one" with scenarios {
     id = former.get("/staff").text_at("items.0.id")
     expect add_admin("successor").delete("/staff/{id}").status() == 204
     expect former.put("/staff/{id}/roles", `{"roles":["manager"]}`).status() == 401
+  })
+}
+
+type AdminCount = Int where 1 <= it <= 3
+
+test "whoever has had access, the operator can end it for good" (
+  admin_count: AdminCount,
+  roles: List<Role>,
+  restarts: Bool,
+) with scenarios {
+  with_server(() => {
+    var everyone: List<Text> = ["admin"]
+    for i in 1..admin_count {
+      expect add_person(add_admin("admin{i}"), "hire{i}", roles.map(role => role.name)).status()
+        == 201
+      everyone += ["admin{i}", "hire{i}"]
+    }
+
+    sessions = everyone.map(name => log_in(name))
+    newest = add_admin("newest")
+    if restarts { start([]) }
+    listed = newest.get("/staff")
+    own_id = listed.text_at("items.{everyone.size}.id")
+    for i, session in sessions {
+      expect session.delete("/staff/{own_id}").status() == 403
+      expect newest.delete("/staff/{listed.text_at("items.{i}.id")}").status() == 204
+      expect session.get("/draft").status() == 401
+    }
+
+    // Old settings don't bring anyone back.
+    start(["ADMIN_NAME=admin", "ADMIN_PASSWORD=admin long password"])
+    expect newest.get("/staff").int_at("items.size") == 1
   })
 }
 

@@ -34,7 +34,7 @@ SPEC.md is silent on these. The program takes the answer that claims less, unles
 - A withdrawn combination goes in the first notice whose selection matches it. A notice that's left with none is refused.
 - A check of an unsupported setup gives its latest withdrawal notice, if it has one, and up to five alternatives. It never says whether the setup failed or is just unknown.
 - The nearest alternative has the fewest different systems, then the fewest changed parts, then the fewest steps along the table's versions, and then the fewest downgrades. After that, it keeps the host and then the guest, and takes the newest. A version's system is what comes before its first digit.
-- An admin has no role by being one, but can give anyone a role, including themselves. They choose each person's first password. Someone who forgets theirs is removed and added again.
+- An admin has no role by being one, but can give anyone a role, including themselves. They choose each person's first password. Someone who forgets theirs is removed and added again. An admin can't remove themselves or a later admin.
 - What someone recorded or declared stays in force after they leave.
 - Sizes: 100 bytes in a name, 1,000 bytes in a note or a reason, and 1,000 results in a batch. Any other request has 64 KiB at most, which limits how many versions are added at once, and how many notices an edition has.
 - Quotas, past which a write gets 409: 2,000 versions on each axis, 500,000 results (retracted ones too), 1,000 exclusions, and 50 versions that one version stands in for.

@@ -6,7 +6,7 @@ An HTTP service that turns private test results into a short public table of sup
     stet build
     ADMIN_NAME=admin ADMIN_PASSWORD='a long password' tmp/main
 
-It listens on `HOST` and `PORT` (127.0.0.1:8080), and keeps its data in `DATA` (data/). Set `HOSTS` to its public names when you deploy it. The two admin settings are only needed on the first start.
+It listens on `HOST` and `PORT` (127.0.0.1:8080), and keeps its data in `DATA` (data/). Set `HOSTS` to its public names when you deploy it. The two admin settings are only needed on the first start. To replace an admin who has left or lost their password, start it with a new name in them. The new admin can then remove any earlier one.
 
 This goes from nothing to a published table, with one person in all three roles:
 

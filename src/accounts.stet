@@ -6,7 +6,7 @@ import server/http { Anyone, Created, NoLimit, Reply, Request, Response, SignedI
 import server/members
 import server/verbs { Verbs }
 import ./paging { Listing, Wanted }
-import ./state { database, Role, State }
+import ./state { admin_rank, database, Role, State }
 
 pub fn add_routes(edit router: http.Router<Text>) {
   router.write("POST /logout", log_out)
@@ -20,6 +20,13 @@ pub fn add_routes(edit router: http.Router<Text>) {
     group.write("PUT /me/password", change_password)
     group.write("POST /staff", add_person)
   })
+}
+
+// An admin can only remove someone of a lower rank, so each new admin outranks all the earlier
+// ones.
+pub fn next_admin_rank() -> Int {
+  highest = database.members().list().items.map(member => member.role).max() else 0
+  max(highest + 1, admin_rank)
 }
 
 // server/members limits the rate of these itself.

@@ -14,7 +14,8 @@ import ./remarks { Note, Reason, Stamp }
 pub type Role = tester | engineer | manager
 pub Role is Json
 
-// The account library's own rank for whoever manages accounts. It brings no Role with it.
+// Whoever has at least this rank in the account library manages accounts. It brings no Role with
+// it.
 pub const admin_rank = 1
 
 pub type Outcome = pass | failure

@@ -656,6 +656,28 @@ test "whatever fails, what's acknowledged is kept and a retry doesn't repeat it"
   })
 }
 
+// The proof that work can be reused assumes that a read never sees a change that's then undone. If
+// one did, a later change could bring back the same revision with other evidence.
+test "whatever fails, no edition rests on a pass that wasn't saved" with scenarios {
+  with_server(() => {
+    Team { tester, manager, .. } = set_up_team()
+    first = record(tester, ["KVM 6/Ubuntu 22/3.9/pass"]).text_at("ids.0")
+    approval = approval_of(manager.get("/draft"))
+    _ = retract(tester, first)
+    simulate(() => {
+      _ = tasks.map_index(3, i => match i {
+        0 => record(tester, ["KVM 6/Ubuntu 22/3.9/pass"])
+        1 => manager.post("/editions", approval)
+        else => record(tester, ["ESXi 7/Ubuntu 22/3.9/fail"])
+      })
+    })
+
+    if anonymous().get("/table").status() == 200 {
+      expect draft_rows(manager) == "KVM 6/Ubuntu 22/3.9"
+    }
+  })
+}
+
 fn publish_and_record(clients: [TestClient], approval: Str) -> List<Reply> {
   tasks.map_index(2, i => {
     if i == 0 {

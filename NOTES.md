@@ -9,6 +9,10 @@ SPEC.md is silent on these. The program takes the answer that claims less, unles
 - **Are failures borrowed too?** No. A failure counts only against the combination that was tested, which then lends nothing. Its neighbor can still borrow from another that passed.
 - **What is "approved"?** What has evidence, isn't excluded by a product manager, and was in the draft that a product manager published.
 - **Does a new failure change the public table at once?** No. It shows in the draft as a withdrawal, and customers see it with its notice in the next edition. Until then the table still claims that combination.
+- **What should happen at 500,000 results?** Every later result is refused, failures too, and none is ever deleted. So a borrowed pass can then only be overruled by a manager's exclusion or an engineer's revoking it. At 1,000 results a day, that's in 16 months. The alternative is to archive repeated passes, or always to accept a failure.
+- **Should excluded combinations count toward the 200,000?** They do, so excluding old versions makes no room. Past that limit nothing can be published, not even a withdrawal, until stand-ins are revoked or results retracted.
+- **Should the page show earlier editions' notices?** It has only the latest edition's, so someone who skips an edition misses its notices there. `GET /editions` and a check have them.
+- **Are look-alike names the same version?** No. "ESXi-8", or "ESXi 8" with a Cyrillic E, can be cataloged beside "ESXi 8", and a failure under one doesn't count against the other. The alternative is a way for an engineer to merge versions.
 - **Must every draft fit in one edition?** Not today. An edition's rows and notices are saved as one value of at most 64 MiB, and a larger one gets 409 `edition_too_large`. That takes over 200,000 rows between them, with names of over 50 bytes. The manager can exclude the additions, and publish the withdrawals first. Lifting the limit means storing editions in a new way.
 
 ## Rules that must always hold
@@ -38,4 +42,4 @@ SPEC.md is silent on these. The program takes the answer that claims less, unles
 - What someone recorded or declared stays in force after they leave.
 - Sizes: 100 bytes in a name, 1,000 bytes in a note or a reason, and 1,000 results in a batch. Any other request has 64 KiB at most, which limits how many versions are added at once, and how many notices an edition has.
 - Quotas, past which a write gets 409: 2,000 versions on each axis, 500,000 results (retracted ones too), 1,000 exclusions, and 50 versions that one version stands in for.
-- There's no draft while over 200,000 combinations have evidence, excluded ones too. A draft that's near that size takes seconds, and publishing it may have to be retried if staff record something meanwhile.
+- There's no draft while over 200,000 combinations have evidence, excluded ones too. A draft that's near that size takes seconds. If staff record something while it's being published, it's worked out again, and every other write waits for those seconds.

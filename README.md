@@ -63,10 +63,10 @@ These hold for all inputs, taking the store's word for what it holds. They say n
 - It's refused for its size exactly when over 200,000 combinations have evidence.
 
 **Publishing** (src/approval.stet, src/withdrawals.stet)
-- The edition that's saved has exactly the combinations that are approved at that moment, in rows whose id is the one that the manager sent. No route has another way to save an edition.
-- That holds when the work done beforehand is reused, too. It's reused only if the revision is the same, and every route raises the revision when it changes a result, a stand-in, an exclusion or the editions. The proof takes it as given that a request's write starts from the state that it read, or a later one of the same store.
+- The edition that's saved has exactly the combinations that are approved at that moment, in rows whose id is the one that the manager sent. No other code calls `Editions.publish`. It's the only function in src/editions.stet that saves an edition, but no proof would stop a second one there from saving unapproved rows.
+- That holds when the work done beforehand is reused, too. It's reused only if the revision is the same, and every route raises the revision when it changes a result, a stand-in, an exclusion or the editions. The proof takes it as given that a request's write starts from the state that it read, or a later one of the same store, which is tested under faults.
 - Each withdrawal is in the notice of the first explanation that matches it, with that explanation's reason.
-- An approval is accepted if it has the current draft's id, the rows differ from the table's, and its explanations name only cataloged versions, cover every withdrawal and are all used. If it's refused for its explanations, the one or the rows that the refusal names are the ones at fault. "Current" is as of the request's read, or of its write if the revision has moved.
+- An approval is accepted if it has the current draft's id, the rows differ from the table's, and its explanations name only cataloged versions, cover every withdrawal and are all used. The store may still refuse to save it, as when it's too large. If it's refused for its explanations, the one or the rows that the refusal names are the ones at fault. "Current" is as of the request's read, or of its write if the revision has moved.
 
 **Every route** (`State.rules` in src/state.stet)
 - No edition's number is skipped, and each edition's notices name every combination that the one before had and it lacks, and no other. This is proved of a new store and of each change. Editions that are already on disk aren't checked again.
@@ -86,7 +86,7 @@ These hold for all inputs, taking the store's word for what it holds. They say n
 - Every change is checked, before it's saved, for the quotas, and that it spells each name as the catalog does. Publishing also checks that the notices were written against the latest edition.
 - A plain model of the rules is compared with the whole server over generated histories, with crashes. It covers the draft's rows and labels, the table, its notices and checks.
 - The server is run with and without some unpublished data, and has to answer outsiders alike. That includes someone who's signed in but has no role.
-- Only tested: that each route saves what it was sent, and passes its inputs to the proved code; that the table's routes send the stored edition, and don't say who published it; which staff may read what; that a draft's id changes with its rows and only then, which rests on SHA-256 and on the same combinations always giving the same rows; races, retries and disk failures; matching and ordering names; that the rows are few and don't overlap; and the JSON and the page.
+- Only tested: that each route saves what it was sent, and passes its inputs to the proved code; that the table's routes send the stored edition, and don't say who published it; which staff may read what, and that removing someone ends their access; that a draft's id changes with its rows and only then, which rests on SHA-256 and on the same combinations always giving the same rows; races, retries and disk failures; matching and ordering names; that the rows are few and don't overlap; and the JSON and the page.
 - test/run.stet runs the built server with the most results and combinations that it allows.
 - slow/largest_edition.stet does so with the longest names. It takes over a minute, so run it by hand, after `stet build`:
 

@@ -19,7 +19,7 @@ import ./results
 import ./stand_ins
 import ./state { admin_rank, database }
 
-// No route has another way to save an edition.
+// Only an approval is published. This doesn't see any other edit that editions.stet might make.
 claim never uses editions.Editions.publish except [approval.Prepared.carry_out]
 
 fn add_routes(edit router: http.Router<Text>) {

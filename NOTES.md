@@ -3,17 +3,8 @@
 ## Open questions
 SPEC.md is silent on these. The program takes the answer that claims less, unless a line says otherwise.
 
-- **Does a later pass cancel a failure?** No. A failure stands until a tester retracts it and gives a reason, so a flaky test can't pass its way into the table.
-- **Do stand-ins chain, or combine?** No. A borrowed pass differs from a real one in just one part, by one declaration. If A stands in for B and B for C, A says nothing about C.
-- **Are stand-ins mutual?** Only if the engineer says so.
-- **Are failures borrowed too?** No. A failure counts only against the combination that was tested, which then lends nothing. Its neighbor can still borrow from another that passed.
-- **What is "approved"?** What has evidence, isn't excluded by a product manager, and was in the draft that a product manager published.
-- **Does a new failure change the public table at once?** No. It shows in the draft as a withdrawal, and customers see it with its notice in the next edition. Until then the table still claims that combination.
 - **What should happen at 500,000 results?** Every later result is refused, failures too, and none is ever deleted. So a borrowed pass can then only be overruled by a manager's exclusion or an engineer's revoking it. At 1,000 results a day, that's in 16 months. The alternative is to archive repeated passes, or always to accept a failure.
-- **Should excluded combinations count toward the 200,000?** They do, so excluding old versions makes no room. Past that limit nothing can be published, not even a withdrawal, until stand-ins are revoked or results retracted.
 - **Should the page show earlier editions' notices?** It has only the latest edition's, so someone who skips an edition misses its notices there. `GET /editions` and a check have them.
-- **Are look-alike names the same version?** No. "ESXi-8", or "ESXi 8" with a Cyrillic E, can be cataloged beside "ESXi 8", and a failure under one doesn't count against the other. The alternative is a way for an engineer to merge versions.
-- **Must every draft fit in one edition?** Not today. An edition's rows and notices are saved as one value of at most 64 MiB, and a larger one gets 409 `edition_too_large`. That takes over 200,000 rows between them, with names of over 50 bytes. The manager can exclude the additions, and publish the withdrawals first. Lifting the limit means storing editions in a new way.
 
 ## Rules that must always hold
 1. We never claim a combination unless it passed, or borrows a pass by a declared stand-in.
@@ -25,8 +16,14 @@ SPEC.md is silent on these. The program takes the answer that claims less, unles
 7. Only testers record results, only engineers declare stand-ins, and only product managers publish.
 
 ## Other rules
+- A failure stands until a tester retracts it and gives a reason. A later pass doesn't cancel it, so a flaky test can't pass its way into the table.
+- A failure isn't borrowed. It counts only against the combination that was tested, which then lends nothing. Its neighbor can still borrow from another that passed.
+- A new failure shows in the draft as a withdrawal, and customers see it with its notice in the next edition. Until then the table still claims that combination.
+- Stand-ins neither chain nor combine. A borrowed pass differs from a real one in just one part, by one declaration. If A stands in for B and B for C, A says nothing about C. A stand-in is mutual only if the engineer says so.
+- A combination is "approved" if it has evidence, isn't excluded by a product manager, and was in the draft that a product manager published.
 - Staff can only name versions that an engineer has put in the catalog, so that a misspelled failure can't be missed. A version keeps its first spelling, and is never removed.
 - Names that differ only in case, spacing or invisible characters are the same version, so "esxi8" is "ESXi 8". A space counts only between two digits. "ESXi 8" and "ESXi 8.0" are different versions. An invisible character can't be cataloged.
+- Look-alike names are different versions. "ESXi-8", or "ESXi 8" with a Cyrillic E, can be cataloged beside "ESXi 8", and a failure under one doesn't count against the other.
 - If a catalog from an earlier release has two spellings of one version, their results stay apart, and a check says "supported" if either is in the table.
 - Versions are ordered by their names, with numbers by value. So 3.9 is before 3.10, and "3.0-beta" is after "3.0".
 - A batch of results is saved whole or not at all. Any tester can retract any result, and it stays on record.
@@ -42,4 +39,5 @@ SPEC.md is silent on these. The program takes the answer that claims less, unles
 - What someone recorded or declared stays in force after they leave.
 - Sizes: 100 bytes in a name, 1,000 bytes in a note or a reason, and 1,000 results in a batch. Any other request has 64 KiB at most, which limits how many versions are added at once, and how many notices an edition has.
 - Quotas, past which a write gets 409: 2,000 versions on each axis, 500,000 results (retracted ones too), 1,000 exclusions, and 50 versions that one version stands in for.
-- There's no draft while over 200,000 combinations have evidence, excluded ones too. A draft that's near that size takes seconds. If staff record something while it's being published, it's worked out again, and every other write waits for those seconds.
+- There's no draft while over 200,000 combinations have evidence, excluded ones too. Nothing can then be published, not even a withdrawal, until stand-ins are revoked or results retracted. A draft that's near that size takes seconds. If staff record something while it's being published, it's worked out again, and every other write waits for those seconds.
+- An edition whose rows and notices take over 64 MiB gets 409 `edition_too_large`. That takes over 200,000 rows between them, with names of over 50 bytes. The manager can exclude the additions, and publish the withdrawals first.

@@ -23,7 +23,7 @@ pub const version_count = 2_000
 pub const combination_count = 200_000
 pub const result_count = 500_000
 
-pub fn start() -> exec.Child {
+pub fn start(data_folder: Str = "data") -> exec.Child {
   program = settings.program("PROGRAM") else panic("PROGRAM isn't set")
   options = exec.Start {
     output: :pipe,
@@ -31,6 +31,7 @@ pub fn start() -> exec.Child {
     env: [
       exec.Variable { name: "ADMIN_NAME", value: Login {}.name },
       exec.Variable { name: "ADMIN_PASSWORD", value: Login {}.password },
+      exec.Variable { name: "DATA", value: "{Env.get("DATA") else "."}/{data_folder}" },
     ],
   }
 

@@ -18,11 +18,19 @@ fn set_up() -> web.Client {
   api
 }
 
-fn record(api: web.Client, results: List<TestResult>) -> Recorded {
+pub fn record(api: web.Client, results: List<TestResult>) -> Recorded {
   api.post_json<Recorded>("/results", json.encode(Batch { results }))
 }
 
-fn record_copies(api: web.Client, count: Int, repeated: TestResult) {
+// Returns the message of the 409 that the batch has to get.
+pub fn refusal_of(api: web.Client, results: List<TestResult>) -> Text {
+  request = web.Request { method: "POST", body: :json(json.encode(Batch { results })) }
+  :response(reply) = api.send("/results", request) else panic("there was no reply")
+  if reply.status != 409 { panic("a batch that doesn't fit got {reply.status}") }
+  json.parse(reply.body).at("message").text()
+}
+
+pub fn record_copies(api: web.Client, count: Int, repeated: TestResult) {
   for done in 0..count by 1_000 {
     results = List.filled(min(count - done, 1_000), repeated)
     post(api, "/results", json.encode(Batch { results }))

@@ -3,7 +3,7 @@
 ## Open questions
 SPEC.md is silent on these. The program takes the answer that claims less, unless a line says otherwise.
 
-- **What should happen at 500,000 results?** Every later result is refused, failures too, and none is ever deleted. So a borrowed pass can then only be overruled by a manager's exclusion or an engineer's revoking it. At 1,000 results a day, that's in 16 months. The alternative is to archive repeated passes, or always to accept a failure.
+- **What should happen at 800,000 results?** A failure is then refused, for good, and no new pass has been saved since 700,000. Failures are never skipped, so a nightly run with 100 of them gets from 500,000 to 700,000 in five and a half years, and to 800,000 in eight.
 - **Should the page show earlier editions' notices?** It has only the latest edition's, so someone who skips an edition misses its notices there. `GET /editions` and a check have them.
 
 ## Rules that must always hold
@@ -14,6 +14,8 @@ SPEC.md is silent on these. The program takes the answer that claims less, unles
 5. What's published is the draft that the product manager saw, and it never changes afterward.
 6. Customers learn nothing about test results, stand-ins or drafts, beyond what has been published.
 7. Only testers record results, only engineers declare stand-ins, and only product managers publish.
+8. Passes never take the last 100,000 places for results, and a failure that was accepted is always on record.
+9. Skipping a pass never makes the draft differ from what saving it would have given at that moment.
 
 ## Other rules
 - A failure stands until a tester retracts it and gives a reason. A later pass doesn't cancel it, so a flaky test can't pass its way into the table.
@@ -27,6 +29,9 @@ SPEC.md is silent on these. The program takes the answer that claims less, unles
 - If a catalog from an earlier release has two spellings of one version, their results stay apart, and a check says "supported" if either is in the table.
 - Versions are ordered by their names, with numbers by value. So 3.9 is before 3.10, and "3.0-beta" is after "3.0".
 - A batch of results is saved whole or not at all. Any tester can retract any result, and it stays on record.
+- A batch's results are taken in order, each by how many are stored at that point, retracted ones too. Below 500,000, all are saved. From then on, a pass is skipped if its combination has an unretracted pass, however full the store is. Any other pass is saved while fewer than 700,000 are stored, and a failure while fewer than 800,000 are.
+- A skipped pass is answered with the id of its combination's newest unretracted pass. Its note isn't kept, and retracting that id retracts the earlier pass.
+- A batch with a result that doesn't fit gets 409. If the first such result is a pass, the message says that failures can be sent on their own. A version that isn't in the catalog gets its 400 first.
 - A stand-in may join any two versions on one axis, even of different systems. Each direction can be declared once.
 - An excluded combination still lends its pass.
 - The draft gives each change one cause. A withdrawal is `failed` if it has a failure, even if it's excluded too, and is `excluded` only if it still has evidence.
@@ -38,6 +43,6 @@ SPEC.md is silent on these. The program takes the answer that claims less, unles
 - An admin has no role by being one, but can give anyone a role, including themselves. They choose each person's first password. Someone who forgets theirs is removed and added again. An admin can't remove themselves or a later admin.
 - What someone recorded or declared stays in force after they leave.
 - Sizes: 100 bytes in a name, 1,000 bytes in a note or a reason, and 1,000 results in a batch. Any other request has 64 KiB at most, which limits how many versions are added at once, and how many notices an edition has.
-- Quotas, past which a write gets 409: 2,000 versions on each axis, 500,000 results (retracted ones too), 1,000 exclusions, and 50 versions that one version stands in for.
+- Quotas, past which a write gets 409: 2,000 versions on each axis, 1,000 exclusions, and 50 versions that one version stands in for.
 - There's no draft while over 200,000 combinations have evidence, excluded ones too. Nothing can then be published, not even a withdrawal, until stand-ins are revoked or results retracted. A draft that's near that size takes seconds. If staff record something while it's being published, it's worked out again, and every other write waits for those seconds.
 - An edition whose rows and notices take over 64 MiB gets 409 `edition_too_large`. That takes over 200,000 rows between them, with names of over 50 bytes. The manager can exclude the additions, and publish the withdrawals first.

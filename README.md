@@ -43,7 +43,7 @@ A *row* is `{hosts, guests, products}`, and stands for every combination of its 
 | Signed in | `POST /logout`, `PUT /me/password` | The second takes `{old_password, new_password}` |
 | Any role | `GET /draft` | `{id, follows, rows, added: {tested, borrowed}, withdrawn: {failed, excluded, without_evidence}}` |
 | | `GET /versions`, `/results`, `/stand-ins`, `/exclusions` | Results can be filtered by `host`, `guest` and `product` |
-| Tester | `POST /results` | `{results: [{host, guest, product, outcome, note?}]}`, where `outcome` is `pass` or `fail` |
+| Tester | `POST /results` | `{results: [{host, guest, product, outcome, note?}]}`, where `outcome` is `pass` or `fail`. Gives `{ids, skipped}`: from 500,000 results on, a repeated pass is skipped |
 | | `POST /results/:id/retraction` | `{reason}` |
 | Engineer | `POST /versions` | `{hosts?, guests?, products?}`, to add to the catalog |
 | | `POST /stand-ins`, `DELETE /stand-ins/:id` | `{axis, tested, covers, mutual?, reason}`. A pass with `tested` counts for `covers` |
@@ -87,6 +87,7 @@ These hold for all inputs, taking the store's word for what it holds. They say n
 - A plain model of the rules is compared with the whole server over generated histories, with crashes. It covers the draft's rows and labels, the table, its notices and checks.
 - The server is run with and without some unpublished data, and has to answer outsiders alike. That includes someone who's signed in but has no role.
 - Only tested: that each route saves what it was sent, and passes its inputs to the proved code; that the table's routes send the stored edition, and don't say who published it; which staff may read what, and that removing someone ends their access; that a draft's id changes with its rows and only then, which rests on SHA-256 and on the same combinations always giving the same rows; races, retries and disk failures; matching and ordering names; that the rows are few and don't overlap; and the JSON and the page.
+- test/full_store.stet and test/quotas.stet fill the built server's store. The second compares it with a plain model on drawn batches around each quota of results.
 - test/run.stet runs the built server with the most results and combinations that it allows.
 - slow/largest_edition.stet does so with the longest names. It takes over a minute, so run it by hand, after `stet build`:
 

@@ -4,6 +4,7 @@ import json { Json }
 import server/http { Created, Reply, Request, Response, SignedIn }
 import server/verbs { Verbs }
 import ./access
+import ./batches
 import ./catalog
 import ./combination { Combination, Selection }
 import ./names { Name }
@@ -57,36 +58,34 @@ fn list(
 data NewResult is Json { host: Name, guest: Name, product: Name, outcome: Outcome, note: Note = "" }
 type Batch = List<NewResult> where 1 <= it.size <= 1_000, "must have 1 to 1,000 results"
 data NewResults is Json { results: Batch }
-data Recorded is Json { ids: List<Text> }
 
 fn record(caller: SignedIn<Text>, request: Request, batch: NewResults) -> Response {
   database.write(request, caller, (state, tx) => {
     access.permit(state, tx.user_id, :record_results)
     recorded = access.stamp(tx)
-    var ids = List<Text>()
-    spec count_before = state.results.size()
+    var checked = List<TestResult>()
     for i, new in batch.results {
-      invariant state.results.size() == count_before + i
-
       tested = Combination {
         host: catalog.known(state, :host, new.host, "results[{i}].host"),
         guest: catalog.known(state, :guest, new.guest, "results[{i}].guest"),
         product: catalog.known(state, :product, new.product, "results[{i}].product"),
       }
 
-      id = tx.new_id()
-      state.results.insert(id, TestResult {
-        tested,
-        outcome: new.outcome,
-        note: new.note,
-        recorded,
-      })
-
-      ids.push(id)
+      checked.push(TestResult { tested, outcome: new.outcome, note: new.note, recorded })
     }
 
-    Created(Recorded { ids }).respond()
+    added = batches.add(edit state.results, checked, edit tx) catch e { fail no_room(e.outcome) }
+    Created(added).respond()
   })
+}
+
+fn no_room(outcome: Outcome) -> error.Error {
+  match outcome {
+    :pass => error.conflict(
+      "No new pass is saved once there are 700,000 results, but failures can be sent on their own until there are 800,000."
+    )
+    :failure => error.conflict("There can be at most 800,000 results.")
+  }
 }
 
 data NewRetraction is Json { reason: Reason }

@@ -31,6 +31,18 @@ pub data TestResult {
   retraction: Retraction? = none,
 }
 
+pub type Results = store.Table<Text, TestResult, store.InMemory, ResultIndexes>
+
+pub data ResultIndexes { standing_pass: store.Index<(Text, Text, Text)> }
+
+pub ResultIndexes is store.Indexes<Text, TestResult> {
+  fn add_keys(edit self, _id: Text, stored: TestResult) {
+    if stored.outcome == :pass and stored.retraction is none {
+      @standing_pass.add((stored.tested.host, stored.tested.guest, stored.tested.product))
+    }
+  }
+}
+
 // A pass with the version `tested` also counts for `covers`, and the reverse too if it's mutual.
 pub data StandIn {
   axis: Axis,
@@ -76,14 +88,19 @@ pub VersionIndexes is store.Indexes<(Text, Text), Name> {
 pub data Exclusion { selection: Selection, reason: Reason, recorded: Stamp }
 
 const max_exclusions = 1_000
-const max_borrowers = 50  // for each version
-const max_results = 500_000
+const max_borrowers = 50    // for each version
 const max_versions = 2_000  // on each axis
+
+// A result is saved only while fewer than this are stored, so the last places are for failures.
+pub table quota_for(outcome: Outcome) -> Int {
+  :pass    => 700_000
+  :failure => 800_000
+}
 
 pub type State {
   pub roles: store.Table<Text, List<Role>> = store.Table(),  // by member
   pub versions: Versions = store.Table(),
-  pub results: store.Table<Text, TestResult> = store.Table(),
+  pub results: Results = store.Table(),
   pub stand_ins: store.Table<Text, StandIn, store.InMemory, StandInIndexes> = store.Table(),
   pub exclusions: store.Table<Text, Exclusion> = store.Table(),
   pub editions: Editions = Editions(),
@@ -179,6 +196,12 @@ pub State is saved_state.Stored {
     kept_on_record = tx.keeps_rule("a result can only be retracted, and only once", only_retracted)
     proved require kept_on_record
 
+    new_passes =
+      results.total_change(before.results, stored => if stored.outcome == :pass { 1 } else { 0 })
+    within_quotas = results.size() <= max(before.results.size(), quota_for(:failure))
+      and (new_passes == 0 or before.results.size() + new_passes <= quota_for(:pass))
+    tx.guard_rule("the quotas of results, which keep room for failures", within_quotas)
+
     is_manager = before.roles_of(tx.user_id).has(:manager)
     by_manager = exclusions.all_changes(before.exclusions, (_, _, _) => is_manager)
     kept_exclusions = tx.keeps_rule("only a manager changes exclusions", by_manager)
@@ -226,12 +249,6 @@ pub State is saved_state.Stored {
       "the quota of versions",
       Axis.all.all(axis => versions.count_under(axis.name) <= max_versions),
       message: "There can be at most 2,000 hosts, 2,000 guests and 2,000 product versions.",
-    )
-
-    tx.guard_rule(
-      "the quota of results",
-      results.size() <= max_results,
-      message: "There can be at most 500,000 results.",
     )
 
     tx.guard_rule(

@@ -80,6 +80,18 @@ test "a result can only be retracted, and only once" {
   expect not is_allowed(before, "tester", state => state.results.put("r", a_result(:failure)))
 }
 
+test "the quotas of results, which keep room for failures" {
+  set_time_limit(5m)
+  var before = staffed()
+  for count in [699_999, 700_000, 799_999, 800_000] {
+    for i in before.results.size()..count { before.results.put(i.zero_pad(6), a_result(:failure)) }
+    expect is_allowed(before, "tester", state => state.results.put("r", a_result(:pass)))
+      == (count < 700_000)
+    expect is_allowed(before, "tester", state => state.results.put("r", a_result(:failure)))
+      == (count < 800_000)
+  }
+}
+
 fn a_stand_in(tested: Str) -> StandIn {
   StandIn {
     axis: :host,

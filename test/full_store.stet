@@ -1,6 +1,8 @@
 // Runs the built server with a store that a nightly run has filled with the same passes.
 import exec
+import format
 import json { Json }
+import tasks
 import web
 import ./run { Batch, TestResult, Versions, get, post }
 
@@ -46,6 +48,35 @@ fn withdraws_b(api: web.Client) -> Bool {
     == [Versions { hosts: ["ESXi 7"], guests: [a.guest], products: ["3.2"] }]
 }
 
+fn drafts_c(api: web.Client) -> Bool {
+  rows = json.parse(get(api, "/draft")).at("rows").decode<List<Versions>>()
+  rows.any(row => row.hosts.has(c.host) and row.products.has(c.product))
+}
+
+pub data Listed { id: Text, sent: format.Flat<TestResult>, retraction: Retraction? }
+pub data Retraction {}
+data Page is Json { items: List<Listed>, next: Text? }
+
+// The newest come first.
+pub fn each_stored(api: web.Client, visit: fn(Listed)) {
+  var from = ""
+  loop {
+    page = api.get_json<Page>("/results?limit=1000&from={from}")
+    for item in page.items { visit(item) }
+    from = page.next else break
+  }
+}
+
+fn newest_ids(api: web.Client, count: Int) -> List<Text> {
+  api.get_json<Page>("/results?limit={count}").items.map(item => item.id)
+}
+
+fn stored_count(api: web.Client) -> Int {
+  var count = 0
+  each_stored(api, _ => count += 1)
+  count
+}
+
 fn failures_are_still_saved() {
   var server = run.start("failures")
   api = set_up()
@@ -64,4 +95,58 @@ fn failures_are_still_saved() {
   _ = exec.stop(server, :kill, 0s)
 }
 
-fn main() { failures_are_still_saved() }
+fn repeated_passes_are_skipped() {
+  server = run.start("repeats")
+  api = set_up()
+  record_copies(api, 499_999, a)
+  reply = record(api, [a, a, c, c])
+  [id_of_c, id_of_a] = newest_ids(api, 2) else panic("two results are listed")
+  if reply != Recorded { ids: [id_of_a, id_of_a, id_of_c, id_of_c], skipped: 2 } {
+    panic("the wrong passes were skipped")
+  }
+
+  if stored_count(api) != 500_001 { panic("a skipped pass was saved") }
+
+  retract(api, id_of_c)
+  if drafts_c(api) { panic("a skipped pass outlasted the one that it repeated") }
+  again = record(api, [c])
+  if again.skipped != 0 or again.ids == [id_of_c] or not drafts_c(api) {
+    panic("a pass was skipped for a retracted one")
+  }
+
+  // Of several testers who send a combination's first pass at once, one has it saved.
+  replies = tasks.map_index(8, _ => record(api, [TestResult { ..c, host: "ESXi 7" }]))
+  if replies.sum(each => each.skipped) != 7 or replies.any(each => each.ids != replies[0].ids) {
+    panic("a pass that was sent at once wasn't saved just once")
+  }
+
+  _ = exec.stop(server, :kill, 0s)
+}
+
+fn the_last_places_are_for_failures() {
+  server = run.start("last")
+  api = set_up()
+  record_copies(api, 500_000, a)
+  record_copies(api, 199_999, b_fails)
+  last_pass = TestResult { ..c, host: "ESXi 7" }
+  _ = refusal_of(api, [b_fails, last_pass])
+  if record(api, [last_pass]).skipped != 0 { panic("the last place for a pass wasn't used") }
+
+  if not refusal_of(api, [b_fails, c]).contains("failures can be sent on their own") {
+    panic("the refusal doesn't say what to do")
+  }
+
+  if stored_count(api) != 700_000 { panic("part of a refused batch was saved") }
+  if record(api, [b_fails, a]).skipped != 1 { panic("a repeated pass was saved") }
+
+  record_copies(api, 99_999, b_fails)
+  if refusal_of(api, [b_fails]).contains("on their own") { panic("the refusal gives bad advice") }
+  if record(api, [a]).skipped != 1 { panic("a repeated pass was saved in a full store") }
+  _ = exec.stop(server, :kill, 0s)
+}
+
+fn main() {
+  failures_are_still_saved()
+  repeated_passes_are_skipped()
+  the_last_places_are_for_failures()
+}

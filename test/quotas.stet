@@ -1,8 +1,7 @@
 // Fills the built server's store, and compares it with a plain model on batches that are drawn at
 // random around each quota of results. The model is written from NOTES.md.
 import exec
-import format
-import json { Json }
+import json
 import random
 import web
 import ./full_store { Recorded }
@@ -61,23 +60,13 @@ fn draw_batch(edit rng: random.Rng) -> List<TestResult> {
   })
 }
 
-data Listed is Json { id: Text, tested: format.Flat<TestResult>, retraction: Retraction? }
-data Retraction {}
-data Page is Json { items: List<Listed>, next: Text? }
-
 fn Model.compare_store(self, api: web.Client) {
-  var count = 0, standing = List<(Text, TestResult)>(), next: Text? = ""
-  while next is some(from) {
-    page = json.decode<Page>(run.get(api, "/results?limit=1000&from={from}"))
-    count += page.items.size
-    for item in page.items {
-      if item.retraction is none and item.tested.value != filler {
-        standing.push((item.id, item.tested.value))
-      }
-    }
-
-    next = page.next
-  }
+  var count = 0, standing = List<(Text, TestResult)>()
+  full_store.each_stored(api, item => {
+    count += 1
+    sent = item.sent.value
+    if item.retraction is none and sent != filler { standing.push((item.id, sent)) }
+  })
 
   if count != @count or standing.reversed() != @standing { panic("the stored results are wrong") }
 }

@@ -1,4 +1,4 @@
-// Runs the built server at its limits: 2,000 versions on each axis, 500,000 results, and 200,000
+// Runs the built server at its limits: 2,000 versions on each axis, 800,000 results, and 200,000
 // supported combinations that hardly group at all, which is the most work for a draft.
 //
 // It starts in an empty folder, with the program's path in PROGRAM and its address in URL.
@@ -21,7 +21,8 @@ data Verdict is Json { supported: Bool, alternatives: List<json.RawJson> }
 
 pub const version_count = 2_000
 pub const combination_count = 200_000
-pub const result_count = 500_000
+pub const result_count = 500_000  // before repeated passes are skipped
+const failure_count = 300_000
 
 pub fn start(data_folder: Str = "data") -> exec.Child {
   program = settings.program("PROGRAM") else panic("PROGRAM isn't set")
@@ -63,20 +64,33 @@ pub fn size_of(rows: [Versions]) -> Int {
   rows.sum(row => row.hosts.size * row.guests.size * row.products.size)
 }
 
+fn result_at(position: Int, product: Str, outcome: Str) -> TestResult {
+  TestResult {
+    host: "{position % version_count}",
+    guest: "{(position / version_count + 20 * position) % version_count}",
+    product,
+    outcome,
+  }
+}
+
 fn record_results(api: web.Client) {
   var rng = random.new(1)
-  passes = List.filled_by(combination_count, i => TestResult {
-    host: "{i % version_count}",
-    guest: "{(i / version_count + 20 * i) % version_count}",
-    product: "{rng.below(version_count)}",
-  })
+  passes =
+    List.filled_by(combination_count, i => result_at(i, "{rng.below(version_count)}", "pass"))
 
   for first in 0..result_count by 1_000 {
     results = List.filled_by(1_000, i => passes[(first + i) % combination_count])
     post(api, "/results", json.encode(Batch { results }))
   }
 
-  one_more = json.encode(Batch { results: [passes[0]] })
+  // Each failure has its own pair of a host and a guest, which no pass has.
+  for first in combination_count..combination_count + failure_count by 1_000 {
+    results = List.filled_by(1_000, i => result_at(first + i, "0", "fail"))
+    post(api, "/results", json.encode(Batch { results }))
+  }
+
+  post(api, "/results", json.encode(Batch { results: passes[..1_000] }))  // These are all skipped.
+  one_more = json.encode(Batch { results: [result_at(0, "0", "fail")] })
   refusal = api.send("/results", web.Request { method: "POST", body: :json(one_more) })
   if refusal.status() != 409 { panic("the quota wasn't kept") }
 }

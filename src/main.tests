@@ -3,7 +3,7 @@ import json
 import tasks
 import server/access_test { Customer }
 import server/request_search
-import server/scenarios { Reply, TestClient, anonymous, as_user, kill, start }
+import server/scenarios { Reply, TestClient, anonymous, as_user, kill, start, wait }
 import server/two_worlds
 import ./rows { Row }
 import ./state { Role }
@@ -582,6 +582,33 @@ test "the page has the rows and the notices, escaped" with scenarios {
     expect withdrawn is some(rest)
       and rest.contains("Disks &lt;2 GB")
       and rest.contains("Ubuntu 22")
+  })
+}
+
+fn earlier_section() -> Text? {
+  anonymous().get("/").body.cut_text("<h2>Withdrawn in earlier editions</h2>").1
+}
+
+test "a notice stays on the page when another edition is out" with scenarios {
+  with_server(() => {
+    Team { tester, engineer, manager, .. } = set_up_team()
+    _ = declare(engineer, "host", "ESXi 8", "ESXi 7")
+    _ = record(tester, ["ESXi 8/Ubuntu 22/3.9/pass"])
+    _ = publish(manager)
+    wait(24h)
+    _ = record(tester, ["ESXi 7/Ubuntu 22/3.9/fail"])
+    expect publish(manager, `[{"reason":"Restore hangs"}]`).int_at("edition") == 2
+    expect earlier_section() is none
+
+    wait(24h)
+    _ = record(tester, ["ESXi 8/Ubuntu 22/3.10/pass"])
+    expect publish(manager).int_at("edition") == 3
+    expect not anonymous().get("/").contains("Withdrawn in this edition")
+    expect earlier_section() is some(section)
+      and section.contains("The table above is what holds today.")
+      and section.contains("<h3>Edition 2, published 2027-03-02</h3><p>Restore hangs</p>")
+      and section.contains("<div>ESXi 7</div></td><td><div>Ubuntu 22</div></td><td><div>3.9</div>")
+      and not section.contains("left out")
   })
 }
 

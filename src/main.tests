@@ -7,6 +7,7 @@ import server/scenarios { Reply, TestClient, anonymous, as_user, kill, start, wa
 import server/two_worlds
 import ./rows { Row }
 import ./state { Role }
+import ./withdrawals { Notice }
 
 fn with_server(scene: fn()) {
   scenarios.run(main, settings: ["ADMIN_NAME=admin", "ADMIN_PASSWORD=admin long password"], scene)
@@ -609,6 +610,101 @@ test "a notice stays on the page when another edition is out" with scenarios {
       and section.contains("<h3>Edition 2, published 2027-03-02</h3><p>Restore hangs</p>")
       and section.contains("<div>ESXi 7</div></td><td><div>Ubuntu 22</div></td><td><div>3.9</div>")
       and not section.contains("left out")
+  })
+}
+
+// Records the setups that an edition will withdraw. No two of them can share a row.
+fn record_for_edition(tester: TestClient, edition: Int, count: Int, outcome: Str) {
+  lines = List.filled_by(count, i => "{i % 32}/{i / 32}/{(i + i / 32 + edition) % 32}/{outcome}")
+  for batch in lines.chunks(1_000) { expect record(tester, batch).status() == 201 }
+}
+
+// Publishes an edition for each count, whose notices have that many rows. The first has to be 0.
+// One with several rows has two notices.
+fn publish_history(row_counts: [Int]) {
+  Team { tester, engineer, manager, .. } = set_up_team()
+  numbers = List.filled_by(32, i => "{i}")
+  versions = json.object().put("hosts", numbers).put("guests", numbers).put("products", numbers)
+  _ = engineer.post("/versions", versions.finish())
+  for i, count in row_counts {
+    edition = i + 1
+    _ = record(tester, ["KVM 6/Ubuntu 22/{edition}/pass"])
+    record_for_edition(tester, edition, count, "fail")
+    record_for_edition(tester, edition + 1, row_counts.get(i + 1) else 0, "pass")
+    notices = [
+      "\{\"selection\":\{\"host\":\"0\"},\"reason\":\"First <{edition}\"}",
+      "\{\"reason\":\"Second <{edition}\"}",
+    ]
+    expect publish(manager, "[{notices.first_items(count).join(",")}]").int_at("edition") == edition
+  }
+}
+
+// That part of the page has just the edition's notices, as they were published.
+fn expect_notices(html: Str, edition: Int) {
+  published = anonymous().get("/editions/{edition}").json_at("withdrawals")
+  notices = json.decode<List<Notice>>(published)
+  tables = html.split_text("</table>").list()
+  expect tables.size == notices.size + 1
+  for i, notice in notices {
+    expect tables[i].contains("<p>{notice.reason.replace("<", "&lt;")}</p>")
+    shown = tables[i].split_text("<div>").list()[1..].map(rest => rest.cut('<').0)
+    listed = notice.rows.flat_map(row => row.hosts + row.guests + row.products)
+    expect shown.join("/") == listed.join("/")
+  }
+}
+
+// Returns the earlier editions that the page shows, and whether it says that any are left out.
+fn read_history() -> (List<Int>, Bool) {
+  section = earlier_section() else return ([], false)
+  var numbers = List<Int>()
+  for part in section.split_text("<h3>Edition ").list()[1..] {
+    number = part.cut(',').0.to_int() else panic("a heading has a number")
+    expect_notices(part, number)
+    numbers.push(number)
+  }
+
+  leaves_out = section.contains("left out")
+  expect section.contains(`<a href="/editions">`) == leaves_out
+  expect leaves_out or not numbers.is_empty()
+  (numbers, leaves_out)
+}
+
+test "the page has each earlier notice, or says where it is" (draws: [Digit; 18]) with scenarios {
+  set_time_limit(5m)
+  with_server(() => {
+    counts = [0] + draws.map(draw => Int(draw))
+    publish_history(counts)
+    earlier = List.filled_by(18, i => 18 - i).filter(edition => counts[edition - 1] > 0)
+    expect read_history() == (copy earlier.first_items(10), earlier.size > 10)
+  })
+}
+
+test "the page shows ten earlier editions at most" with scenarios {
+  with_server(() => {
+    var counts = [0] + List.filled(12, 1)
+    counts[10] = each(1, 1_000)
+    publish_history(counts)
+    shown: List<Int> = if counts[10] == 1 { [12, 11, 10, 9, 8, 7, 6, 5, 4, 3] } else { [12] }
+    expect read_history() == (shown, true)
+
+    page = anonymous().get("/").body
+    latest = page.cut_text("Withdrawn in this edition").1 else panic("edition 13 has a notice")
+    expect_notices(latest.cut_text("Withdrawn in earlier editions").0, 13)
+  })
+}
+
+test "the page shows whole earlier editions, up to 1,000 rows" with scenarios {
+  set_time_limit(120s)
+  cases: List<(List<Int>, List<Int>, Bool)> = [
+    ([0, 999, 1, 2], [3, 2], false),  // The latest edition's rows don't count.
+    ([0, 1, 1_000, 0], [3], true),
+    ([0, 1, 1_001, 0], [], true),
+  ]
+
+  (counts, shown, leaves_out) = each(cases)
+  with_server(() => {
+    publish_history(counts)
+    expect read_history() == (shown, leaves_out)
   })
 }
 

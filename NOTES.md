@@ -4,7 +4,6 @@
 SPEC.md is silent on these. The program takes the answer that claims less, unless a line says otherwise.
 
 - **What should happen at 800,000 results?** A failure is then refused, for good, and no new pass has been saved since 700,000. Failures are never skipped, so a nightly run with 100 of them gets from 500,000 to 700,000 in five and a half years, and to 800,000 in eight.
-- **Should the page show earlier editions' notices?** It has only the latest edition's, so someone who skips an edition misses its notices there. `GET /editions` and a check have them.
 
 ## Rules that must always hold
 1. We never claim a combination unless it passed, or borrows a pass by a declared stand-in.
@@ -38,6 +37,7 @@ SPEC.md is silent on these. The program takes the answer that claims less, unles
 - Each combination is in just one row. The rows are few, but not always the fewest possible.
 - A draft's id changes only when its rows or the latest edition do. A draft that changes nothing can't be published.
 - A withdrawn combination goes in the first notice whose selection matches it. A notice that's left with none is refused.
+- After the latest edition's notices, the page has those of earlier editions, newest first. It shows whole editions, ten at most, and stops before one that would take that section past 1,000 rows. If any are left out, it says so and links to `/editions`, even if none is shown. If no earlier edition has a notice, there's no such section.
 - A check of an unsupported setup gives its latest withdrawal notice, if it has one, and up to five alternatives. It never says whether the setup failed or is just unknown.
 - The nearest alternative has the fewest different systems, then the fewest changed parts, then the fewest steps along the table's versions, and then the fewest downgrades. After that, it keeps the host and then the guest, and takes the newest. A version's system is what comes before its first digit.
 - An admin has no role by being one, but can give anyone a role, including themselves. They choose each person's first password. Someone who forgets theirs is removed and added again. An admin can't remove themselves or a later admin.

@@ -35,7 +35,7 @@ A *row* is `{hosts, guests, products}`, and stands for every combination of its 
 
 | Who | Route | What it takes or gives |
 |-|-|-|
-| Anyone | `GET /` | The latest edition, as a web page |
+| Anyone | `GET /` | The latest edition and recent editions' withdrawal notices, as a web page |
 | | `GET /table`, `GET /editions/:number` | `{edition, published_at, rows, withdrawals: [{reason, rows}]}` |
 | | `GET /editions` | Each edition's number, date and withdrawal notices |
 | | `GET /check?host=&guest=&product=` | `{edition, supported, withdrawn, alternatives: [{setup, changes}]}` |

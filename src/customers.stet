@@ -55,10 +55,7 @@ fn show_table(_: Anyone, request: Request) -> EditionView {
 }
 
 fn show_page(_: Anyone, request: Request) -> Response {
-  html = read_published(
-    request,
-    editions => table_page.render(editions.latest_number(), latest_in(editions)),
-  )
+  html = read_published(request, editions => table_page.render(editions) else fail not_published())
   page.html(200, html)
 }
 

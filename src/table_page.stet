@@ -1,9 +1,13 @@
-// The latest edition, as a page for people to read.
+// The latest edition and recent withdrawals, as a page for people to read.
 import markup
 import time
-import ./editions { Edition }
+import ./editions { Edition, Editions }
 import ./names { Name }
 import ./rows { Row }
+import ./withdrawals { Notice }
+
+const max_earlier_editions = 10
+const max_earlier_rows = 1_000
 
 const style: Html = """
   <style>
@@ -14,11 +18,13 @@ const style: Html = """
   </style>
   """
 
-pub fn render(number: Int, edition: Edition) -> Html {
-  var notices = List<Html>()
-  if not edition.notices.is_empty() { notices.push("<h2>Withdrawn in this edition</h2>") }
-  for notice in edition.notices {
-    notices.push("<p>{notice.reason}</p>{table_of(notice.rows)}")
+// There's no page before the first edition.
+pub fn render(editions: Editions) -> Html? {
+  latest = try editions.latest()
+  withdrawn: Html = if latest.notices.is_empty() {
+    ""
+  } else {
+    "<h2>Withdrawn in this edition</h2>{notices_of(latest.notices)}"
   }
 
   """
@@ -26,11 +32,43 @@ pub fn render(number: Int, edition: Edition) -> Html {
     <meta name="viewport" content="width=device-width">
     <title>Supported configurations</title>{style}
     <h1>Supported configurations</h1>
-    <p>Edition {number}, published {time.format(edition.published.at).first_bytes(10)}.
+    <p>{title_of(editions.latest_number(), latest)}.
     Each host in a row is supported with each guest system and each product version in that row.</p>
-    {table_of(edition.rows)}{notices}
+    {table_of(latest.rows)}{withdrawn}{earlier_withdrawals(editions)}
     </html>
     """
+}
+
+fn earlier_withdrawals(editions: Editions) -> Html {
+  var parts = List<Html>(), row_count = 0
+  for entry in editions.by_number.all().before(editions.latest_number()).reversed() {
+    edition = entry.value()
+    if edition.notices.is_empty() { continue }
+    row_count += edition.notices.sum(notice => notice.rows.size)
+    if parts.size == max_earlier_editions or row_count > max_earlier_rows {
+      parts.push("<p>Older notices are left out. See <a href=\"/editions\">all editions</a>.</p>")
+      break
+    }
+
+    parts.push("<h3>{title_of(entry.key(), edition)}</h3>{notices_of(edition.notices)}")
+  }
+
+  if parts.is_empty() { return "" }
+  """
+    <h2>Withdrawn in earlier editions</h2>
+    <p>The table above is what holds today. Some of these may be supported again.</p>
+    {parts}
+    """
+}
+
+fn title_of(number: Int, edition: Edition) -> Text {
+  "Edition {number}, published {time.format(edition.published.at).first_bytes(10)}"
+}
+
+fn notices_of(notices: [Notice]) -> List<Html> {
+  var parts = List<Html>()
+  for notice in notices { parts.push("<p>{notice.reason}</p>{table_of(notice.rows)}") }
+  parts
 }
 
 fn table_of(listed: [Row]) -> Html {

@@ -4,6 +4,7 @@
 SPEC.md is silent on these. The program takes the answer that claims less, unless a line says otherwise.
 
 - **What should happen at 800,000 results?** A failure is then refused, for good, and no new pass has been saved since 700,000. Failures are never skipped, so a nightly run with 100 of them gets from 500,000 to 700,000 in five and a half years, and to 800,000 in eight.
+- **Should the page's earlier notices have a limit in bytes too?** They're limited only by rows, and a row may list 2,000 versions. Ten withdrawals of 200,000 combinations, with the longest names, make a page of 240 MB, or 1.3 GB if every character needs escaping. Anyone may ask for it, at any rate.
 
 ## Rules that must always hold
 1. We never claim a combination unless it passed, or borrows a pass by a declared stand-in.

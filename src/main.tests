@@ -398,6 +398,39 @@ test "the draft says what would change and why, and each withdrawal needs a noti
   })
 }
 
+// Sends the reason in a retraction, a stand-in, an exclusion and a withdrawal notice. They're all
+// saved as they were sent, or else all are refused and nothing is saved.
+fn expect_reason(reason: Str, is_accepted: Bool) {
+  Team { tester, engineer, manager, .. } = set_up_team()
+  id = record(tester, ["KVM 6/Ubuntu 22/3.9/pass"]).text_at("ids.0")
+  _ = publish(manager)
+  _ = record(tester, ["KVM 6/Ubuntu 22/3.9/fail"])
+  rows_before = scenarios.stored_rows()
+
+  field = "\"reason\":{json.quote(reason)}"
+  replies = [
+    publish(manager, "[\{{field}}]"),
+    manager.post("/exclusions", "\{{`"selection":{"host":"ESXi 7"}`},{field}}"),
+    engineer.post("/stand-ins", "\{{`"axis":"host","tested":"ESXi 8","covers":"ESXi 7"`},{field}}"),
+    tester.post("/results/{id}/retraction", "\{{field}}"),
+  ]
+
+  statuses = replies.map(reply => reply.status())
+  if is_accepted {
+    expect statuses == [201, 201, 201, 200] and replies.all(reply => reply.body.contains(field))
+  } else {
+    expect statuses == [400, 400, 400, 400] and scenarios.stored_rows() == rows_before
+  }
+}
+
+test "a reason that nobody can see is refused" with scenarios {
+  with_server(() => expect_reason(each("\u{ad}", " \u{3164} "), is_accepted: false))
+}
+
+test "a reason may have a soft hyphen in a word" with scenarios {
+  with_server(() => expect_reason("Re\u{ad}store hangs", is_accepted: true))
+}
+
 // A JSON string with every byte escaped, which is the longest way to write it.
 fn escaped(text: Str) -> Text {
   "\"{text.bytes.map(byte => `\u` + Int(byte).hex(4)).join("")}\""

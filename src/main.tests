@@ -431,6 +431,19 @@ test "a reason may have a soft hyphen in a word" with scenarios {
   with_server(() => expect_reason("Re\u{ad}store hangs", is_accepted: true))
 }
 
+// Spaces, controls, marks of direction, fillers, selectors and tags.
+const unseen = " \n\u{1}\u{7f}\u{a0}\u{ad}\u{34f}\u{115f}\u{200b}\u{200e}\u{2028}\u{202e}\u{2063}"
+  + "\u{3000}\u{3164}\u{fe0f}\u{ffa0}\u{e0041}"
+
+test "a reason is accepted just if some of it can be seen" (picks: [u8; 3], at: Digit, seen: Digit)
+    with scenarios {
+  choices = unseen.char_list()
+  var parts = picks.map(pick => "{choices[pick % choices.size]}")
+  is_accepted = each(false, true)
+  if is_accepted { parts[at] = ["a", "я", "."][seen] }
+  with_server(() => expect_reason(parts.join(""), is_accepted))
+}
+
 // A JSON string with every byte escaped, which is the longest way to write it.
 fn escaped(text: Str) -> Text {
   "\"{text.bytes.map(byte => `\u` + Int(byte).hex(4)).join("")}\""

@@ -16,6 +16,8 @@ fn is_visible(c: Char) -> Bool {
   not (c.is_space() or c.is_unsafe_to_print() or unicode.is_default_ignorable(c))
 }
 
+pub fn shows_anything(text: Str) -> Bool { text.char_list().any(c => is_visible(c)) }
+
 // Two spellings name the same version if they differ only in case, spacing or invisible characters.
 // A space counts only between two digits, so that "3.1 1" isn't "3.11".
 pub fn key_of(name: Str) -> Text {

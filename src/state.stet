@@ -237,6 +237,19 @@ pub State is saved_state.Stored {
       )
     tx.guard_rule("every name is spelled as the catalog has it", well_spelled)
 
+    can_be_seen = results.all_new_values(
+      before.results,
+      stored => stored.retraction,
+      new => new is not some(retraction) or names.shows_anything(retraction.reason),
+    )
+      and stand_ins.all_new_values(before.stand_ins, it => it.reason, names.shows_anything)
+      and exclusions.all_new_values(before.exclusions, it => it.reason, names.shows_anything)
+      and editions.by_number.all_changes(before.editions.by_number, (_, _, now) => {
+        now is not some(new) or new.notices.all(notice => names.shows_anything(notice.reason))
+      })
+
+    tx.guard_rule("every new reason can be seen", can_be_seen)
+
     // These are too slow to check at each change, so they're only proved. A test that breaks a rule
     // on purpose skips them, and package.stet lets no route do that.
     if not tx.skips_proof {

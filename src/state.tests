@@ -173,6 +173,24 @@ test "every name is spelled as the catalog has it" {
   expect is_allowed(before, "manager", state => state.exclusions.put("e", exclusion)) == is_right
 }
 
+test "every new reason can be seen" {
+  reason = each("old", "\u{ad}")
+  is_seen = reason == "old"
+  var before = staffed()
+  before.results.put("r", a_result(:pass))
+
+  retracted = TestResult {
+    ..a_result(:pass),
+    retraction: Retraction { reason, recorded: some_stamp },
+  }
+
+  stand_in = StandIn { ..a_stand_in("a"), reason }
+  exclusion = Exclusion { ..an_exclusion(), reason }
+  expect is_allowed(before, "tester", state => state.results.put("r", retracted)) == is_seen
+  expect is_allowed(before, "engineer", state => state.stand_ins.put("s", stand_in)) == is_seen
+  expect is_allowed(before, "manager", state => state.exclusions.put("e", exclusion)) == is_seen
+}
+
 test "two spellings in an earlier release's catalog each find themselves" {
   var state = State {}
   state.versions.put(("host", "xen 4"), "Xen 4")

@@ -43,6 +43,7 @@ SPEC.md is silent on these. The program takes the answer that claims less, unles
 - The nearest alternative has the fewest different systems, then the fewest changed parts, then the fewest steps along the table's versions, and then the fewest downgrades. After that, it keeps the host and then the guest, and takes the newest. A version's system is what comes before its first digit.
 - An admin has no role by being one, but can give anyone a role, including themselves. They choose each person's first password. Someone who forgets theirs is removed and added again. An admin can't remove themselves or a later admin.
 - What someone recorded or declared stays in force after they leave.
+- A new reason gets 400 if it has only spaces and characters that are too invisible for a name, which include control characters. One that's already saved stays as it is.
 - Sizes: 100 bytes in a name, 1,000 bytes in a note or a reason, and 1,000 results in a batch. Any other request has 64 KiB at most, which limits how many versions are added at once, and how many notices an edition has.
 - Quotas, past which a write gets 409: 2,000 versions on each axis, 1,000 exclusions, and 50 versions that one version stands in for.
 - There's no draft while over 200,000 combinations have evidence, excluded ones too. Nothing can then be published, not even a withdrawal, until stand-ins are revoked or results retracted. A draft that's near that size takes seconds. If staff record something while it's being published, it's worked out again, and every other write waits for those seconds.

@@ -8,7 +8,7 @@ import ./access
 import ./catalog
 import ./combination { Selection }
 import ./paging { Listing, Wanted }
-import ./remarks { Reason, Stamp }
+import ./remarks { NewReason, Reason, Stamp }
 import ./state { database, Exclusion }
 
 pub fn add_routes(edit router: http.Router<Text>) {
@@ -36,7 +36,7 @@ fn list(caller: SignedIn<Text>, request: Request, wanted: Wanted) -> Listing<Exc
   })
 }
 
-data NewExclusion is Json { selection: Selection, reason: Reason }
+data NewExclusion is Json { selection: Selection, reason: NewReason }
 
 fn add(caller: SignedIn<Text>, request: Request, new: NewExclusion) -> Response {
   database.write(request, caller, (state, tx) => {

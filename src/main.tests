@@ -444,6 +444,29 @@ test "a reason is accepted just if some of it can be seen" (picks: [u8; 3], at: 
   with_server(() => expect_reason(parts.join(""), is_accepted))
 }
 
+// An earlier release wrote this store. Its stand-in, its retraction, its exclusion and edition 2's
+// notice each have a reason of one soft hyphen.
+const earlier_data = embed "../test/earlier_data/"
+
+test "an earlier release's invisible reasons still load, unchanged" with scenarios {
+  scenarios.run(main, autostart: false, () => {
+    for (name, bytes) in earlier_data { scenarios.write_file("data/{name}", bytes) }
+    _ = add_person(add_admin("successor"), "ann", ["tester", "manager"])
+    ann = log_in("ann")
+    expect ann.get("/stand-ins").text_at("items.0.reason") == "\u{ad}"
+    expect ann.get("/results").text_at("items.1.retraction.reason") == "\u{ad}"
+    expect ann.get("/exclusions").text_at("items.0.reason") == "\u{ad}"
+
+    _ = record(ann, ["ESXi 8/Ubuntu 22.04/3.3/pass"])
+    expect publish(ann).int_at("edition") == 3
+    second = anonymous().get("/editions/2")
+    expect rows_at(second, "rows") == "ESXi 8/Ubuntu 22.04/3.2"
+    expect second.text_at("withdrawals.0.reason") == "\u{ad}"
+    expect rows_at(second, "withdrawals.0.rows") == "ESXi 7/Ubuntu 22.04/3.2"
+    expect read_history() == ([2], false)
+  })
+}
+
 // A JSON string with every byte escaped, which is the longest way to write it.
 fn escaped(text: Str) -> Text {
   "\"{text.bytes.map(byte => `\u` + Int(byte).hex(4)).join("")}\""

@@ -68,6 +68,13 @@ test "no blank or invisible character makes another version, or gets into the ca
   }
 }
 
+test "a character shows just if it could be a name" {
+  for code in u32(0)..=0x10_ffff {
+    c = Char.of(code) else continue
+    expect shows_anything(" {c} ") == is_tidy("{c}")
+  }
+}
+
 expect system_of("Windows Server 2019 R2") == system_of("windows server2022")
 expect system_of("Windows Server 2019") != system_of("Windows 11")
 expect system_of("3.9") == system_of("4")

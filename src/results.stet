@@ -9,7 +9,7 @@ import ./catalog
 import ./combination { Combination, Selection }
 import ./names { Name }
 import ./paging { Listing, Wanted }
-import ./remarks { Note, Reason, Stamp }
+import ./remarks { NewReason, Note, Stamp }
 import ./state { database, Outcome, Retraction, TestResult }
 
 pub fn add_routes(edit router: http.Router<Text>) {
@@ -88,7 +88,7 @@ fn no_room(outcome: Outcome) -> error.Error {
   }
 }
 
-data NewRetraction is Json { reason: Reason }
+data NewRetraction is Json { reason: NewReason }
 
 fn retract(caller: SignedIn<Text>, request: Request, id: Str, new: NewRetraction) -> Response {
   database.write(request, caller, (state, tx) => {

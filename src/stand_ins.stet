@@ -8,7 +8,7 @@ import ./catalog
 import ./combination { Axis }
 import ./names { Name }
 import ./paging { Listing, Wanted }
-import ./remarks { Reason, Stamp }
+import ./remarks { NewReason, Reason, Stamp }
 import ./state { database, StandIn }
 
 pub fn add_routes(edit router: http.Router<Text>) {
@@ -48,7 +48,7 @@ data NewStandIn is Json {
   tested: Name,
   covers: Name,
   mutual: Bool = false,
-  reason: Reason,
+  reason: NewReason,
 }
 
 fn declare(caller: SignedIn<Text>, request: Request, new: NewStandIn) -> Response {

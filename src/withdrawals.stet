@@ -1,11 +1,11 @@
 // Withdrawal notices. This is rule 4 of NOTES.md.
 import json { Json }
 import ./combination { Combination, Selection }
-import ./remarks { Reason }
+import ./remarks { NewReason, Reason }
 import ./rows { Row, in_rows }
 
 // What a product manager writes. The service works out which combinations it affects.
-pub data Explanation is Json { selection: Selection = Selection {}, reason: Reason }
+pub data Explanation is Json { selection: Selection = Selection {}, reason: NewReason }
 
 // What customers read.
 pub data Notice is Json { reason: Reason, rows: List<Row> }

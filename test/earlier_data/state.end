@@ -1,0 +1,2 @@
+
+2697773180 6525 15 2 4333

@@ -57,6 +57,11 @@ Lists other than the catalog come as `{items, next}`, and take `limit` and `from
 ## What's proved
 These hold for all inputs, taking the store's word for what it holds. They say nothing of a request that panics or runs out of time or memory, and they stop at the value that a route sends, before it's written as JSON.
 
+**A batch of results** (src/batches.stet)
+- If it's accepted, each failure is saved as it was sent, under a new id that the reply gives. Each pass is saved likewise, or is answered with the id of an unretracted pass of the same combination. Which passes are skipped, and that the id is the newest such pass's, are only tested.
+- Afterward, the same combinations have an unretracted pass, and an unretracted failure, as if nothing had been skipped. That's all that the draft takes from results.
+- Failures that are sent on their own aren't refused for the quota if they fit within 800,000.
+
 **The draft** (src/draft.stet, `view_draft` in src/publishing.stet)
 - Its rows expand to exactly the approved combinations: those that have no failure, aren't excluded, and either passed or are one declared stand-in away from one that passed and has no failure. Retracted results don't count. So grouping adds and loses nothing, and a direct failure outweighs any pass.
 - It shows every difference from the latest edition, each under the right label. `tested` has a pass of its own and `borrowed` has none. `failed` has a failure, `excluded` still has evidence, and `without_evidence` has neither.
@@ -83,10 +88,11 @@ These hold for all inputs, taking the store's word for what it holds. They say n
 - The routes in src/customers.stet reach the store only through `read_published`, a one-line function that hands over the editions and nothing else. So none of their replies or refusals can depend on results, stand-ins, exclusions, the draft or the catalog. This says nothing of how long a reply takes.
 
 ## What's checked as it runs, or only tested
-- Every change is checked, before it's saved, for the quotas, and that it spells each name as the catalog does. Publishing also checks that the notices were written against the latest edition.
+- Every change is checked, before it's saved, for the quotas, including that passes leave the last 100,000 places free, that it spells each name as the catalog does, and that each new reason has a visible character. Publishing also checks that the notices were written against the latest edition.
 - A plain model of the rules is compared with the whole server over generated histories, with crashes. It covers the draft's rows and labels, the table, its notices and checks.
 - The server is run with and without some unpublished data, and has to answer outsiders alike. That includes someone who's signed in but has no role.
 - Only tested: that each route saves what it was sent, and passes its inputs to the proved code; that the table's routes send the stored edition, and don't say who published it; which staff may read what, and that removing someone ends their access; that a draft's id changes with its rows and only then, which rests on SHA-256 and on the same combinations always giving the same rows; races, retries and disk failures; matching and ordering names; that the rows are few and don't overlap; and the JSON and the page.
+- test/earlier_data is a store that an earlier release wrote, with invisible reasons. A test opens it and publishes again.
 - test/full_store.stet and test/quotas.stet fill the built server's store. The second compares it with a plain model on drawn batches around each quota of results.
 - test/run.stet runs the built server with the most results and combinations that it allows.
 - slow/largest_edition.stet does so with the longest names. It takes over a minute, so run it by hand, after `stet build`:

@@ -6,15 +6,19 @@ import sha256
 import ./combination { Axis, Combination }
 import ./names { Name }
 import ./rows { Row, in_rows }
-import ./state { Outcome, StandIn, State }
+import ./state { Outcome, Results, StandIn, State }
 import ./support { Evidence, Links }
 
 const max_supported = 200_000
 
-spec fn has_result(state: State, c: Combination, outcome: Outcome) -> Bool {
-  any _, stored in state.results.contents() {
+pub spec fn has_standing(results: Results, c: Combination, outcome: Outcome) -> Bool {
+  any _, stored in results.contents() {
     stored.tested == c and stored.outcome == outcome and stored.retraction is none
   }
+}
+
+spec fn has_result(state: State, c: Combination, outcome: Outcome) -> Bool {
+  has_standing(state.results, c, outcome)
 }
 
 spec fn declares(stand_in: StandIn, axis: Axis, tested: Name, covers: Name) -> Bool {

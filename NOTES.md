@@ -16,6 +16,7 @@ SPEC.md is silent on these. The program takes the answer that claims less, unles
 7. Only testers record results, only engineers declare stand-ins, and only product managers publish.
 8. Passes never take the last 100,000 places for results, and a failure that was accepted is always on record.
 9. Skipping a pass never makes the draft differ from what saving it would have given at that moment.
+10. Every edition holds exactly the combinations that were approved when it was saved.
 
 ## Other rules
 - A failure stands until a tester retracts it and gives a reason. A later pass doesn't cancel it, so a flaky test can't pass its way into the table.

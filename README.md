@@ -67,9 +67,10 @@ These hold for all inputs, taking the store's word for what it holds. They say n
 - It shows every difference from the latest edition, each under the right label. `tested` has a pass of its own and `borrowed` has none. `failed` has a failure, `excluded` still has evidence, and `without_evidence` has neither.
 - It's refused for its size exactly when over 200,000 combinations have evidence.
 
-**Publishing** (src/approval.stet, src/withdrawals.stet)
-- The edition that's saved has exactly the combinations that are approved at that moment, in rows whose id is the one that the manager sent. No other code calls `Editions.publish`. It's the only function in src/editions.stet that saves an edition, but no proof would stop a second one there from saving unapproved rows.
+**Publishing** (src/approval.stet, src/withdrawals.stet, src/main.stet)
+- The edition that's saved has exactly the combinations that are approved at that moment, in rows whose id is the one that the manager sent.
 - That holds when the work done beforehand is reused, too. It's reused only if the revision is the same, and every route raises the revision when it changes a result, a stand-in, an exclusion or the editions. The proof takes it as given that a request's write starts from the state that it read, or a later one of the same store, which is tested under faults.
+- Taking that same thing as given, every change to the store either adds no edition, or adds one that holds exactly the combinations that are approved in the state that it's saved with. This claim, in src/main.stet, is about what's saved and not which function saves it, so a second saving function with a route that republishes old rows fails `stet prove`. Only the handler of `POST /editions` can carry out an approval. Editions that are already on disk aren't checked again.
 - Each withdrawal is in the notice of the first explanation that matches it, with that explanation's reason.
 - An approval is accepted if it has the current draft's id, the rows differ from the table's, and its explanations name only cataloged versions, cover every withdrawal and are all used. The store may still refuse to save it, as when it's too large. If it's refused for its explanations, the one or the rows that the refusal names are the ones at fault. "Current" is as of the request's read, or of its write if the revision has moved.
 
@@ -92,9 +93,10 @@ These hold for all inputs, taking the store's word for what it holds. They say n
 - A plain model of the rules is compared with the whole server over generated histories, with crashes. It covers the draft's rows and labels, the table, its notices and checks.
 - The server is run with and without some unpublished data, and has to answer outsiders alike. That includes someone who's signed in but has no role.
 - Only tested: that each route saves what it was sent, and passes its inputs to the proved code; that the table's routes send the stored edition, and don't say who published it; which staff may read what, and that removing someone ends their access; that a draft's id changes with its rows and only then, which rests on SHA-256 and on the same combinations always giving the same rows; races, retries and disk failures; matching and ordering names; that the rows are few and don't overlap; and the JSON and the page.
+- slow/republishing.sh adds a route that republishes old rows to a copy of the project, and checks that the copy isn't proved. Run it by hand after changing the claims in src/main.stet.
 - test/earlier_data is a store that an earlier release wrote, with invisible reasons. A test opens it and publishes again.
 - test/full_store.stet and test/quotas.stet fill the built server's store. The second compares it with a plain model on drawn batches around each quota of results.
 - test/run.stet runs the built server with the most results and combinations that it allows.
-- slow/largest_edition.stet does so with the longest names. It takes over a minute, so run it by hand, after `stet build`:
+- slow/largest_edition.stet publishes the largest editions, with the longest names. It takes over a minute, so run it by hand, after `stet build`:
 
       DATA=$(mktemp -d) PROGRAM=$PWD/tmp/main URL=http://127.0.0.1:8080 stet run slow/largest_edition.stet

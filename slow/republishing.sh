@@ -39,8 +39,9 @@ sed -i.bak '/group.write("POST \/editions", publish)/a\
     group.write("POST /editions/:number/again", roll_back)' src/publishing.stet
 
 stet check
-if stet prove --thorough; then
-  echo "FAILED: a route that republishes old rows was proved"
+if stet prove --thorough > report 2>&1 || ! grep '^src/main.stet:.*not proved' report; then
+  cat report
+  echo "FAILED: the claim in src/main.stet didn't stop a route that republishes old rows"
   exit 1
 fi
 

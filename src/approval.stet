@@ -87,6 +87,13 @@ pub fn Prepared.new(state: State, approval: Approval) -> Prepared {
   }
 }
 
+// The change adds one edition, which has exactly what's approved in the state that it's saved with.
+// The condition holds of any later state of the store that this was prepared from.
+pub spec fn Prepared.vouches_for(self, before: State, after: State) -> Bool {
+  after.editions.latest_number() == before.editions.latest_number() + 1
+    and if before.comes_after(@basis) { draft.lists_approved(after.editions.current_rows(), after) }
+}
+
 // Saves the edition if the decision is `ready`. It decides again only if something has moved.
 pub fn Prepared.carry_out(self, edit state: State, stamp: Stamp) -> Decision {
   // The edition has exactly what is approved at this moment. The condition holds of any later state

@@ -17,10 +17,20 @@ import ./exclusions
 import ./publishing
 import ./results
 import ./stand_ins
-import ./state { admin_rank, database }
+import ./state { admin_rank, database, State }
 
-// Only an approval is published. This doesn't see any other edit that editions.stet might make.
+// Every change to the store goes through `State.rules`. So whatever code adds an edition, it has
+// exactly the combinations that are approved as it's saved.
+claim before State.rules(before, after, _) {
+  after.editions.latest_number() == before.editions.latest_number()
+    or any approval.Prepared.carry_out(prepared, _, _) returned _ {
+      prepared.vouches_for(before, after)
+    }
+}
+
+// Only an approval is published, and only by the route that prepares it from the store's own state.
 claim never uses editions.Editions.publish except [approval.Prepared.carry_out]
+claim never uses approval.Prepared.carry_out except [publishing.publish]
 
 fn add_routes(edit router: http.Router<Text>) {
   // Only these are open to outsiders. All but the last two are in customers.stet, which can read

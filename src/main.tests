@@ -334,6 +334,21 @@ test "a manager publishes only the draft that they saw, and only once" with scen
   })
 }
 
+test "an old approval can't bring back a setup that has since failed" with scenarios {
+  with_server(() => {
+    Team { tester, engineer, manager, .. } = set_up_team()
+    _ = declare(engineer, "host", "ESXi 8", "ESXi 7")
+    _ = record(tester, ["ESXi 8/Ubuntu 22/3.9/pass"])
+    first = approval_of(manager.get("/draft"))
+    expect rows_at(manager.post("/editions", first), "rows") == "ESXi 7,ESXi 8/Ubuntu 22/3.9"
+
+    _ = record(tester, ["ESXi 7/Ubuntu 22/3.9/fail"])
+    expect publish(manager, `[{"reason":"Restore hangs"}]`).int_at("edition") == 2
+    expect manager.post("/editions", first).text_at("error") == "stale_draft"
+    expect rows_at(anonymous().get("/table"), "rows") == "ESXi 8/Ubuntu 22/3.9"
+  })
+}
+
 // One host stands in for 49 others, so 4,000 passes give evidence for 200,000 combinations.
 fn outgrow_the_draft(team: Team) {
   numbers = List.filled_by(80, i => "{i}")

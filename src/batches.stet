@@ -41,6 +41,13 @@ pub fn add(edit results: Results, batch: [TestResult], edit tx: Tx) -> Recorded 
       and every i, new in batch { answers(result.ids[i], new, old results, results) }
   }
 
+  // Two failures are two records, even if they're alike.
+  claim if succeeds {
+    every i, new in batch {
+      new.outcome == :pass or not result.ids[..i].has(result.ids[i])
+    }
+  }
+
   // The draft reads results only by `has_standing`, so it's the same as if they had all been saved.
   claim if succeeds {
     every c: Combination, outcome: Outcome {
@@ -69,6 +76,7 @@ pub fn add(edit results: Results, batch: [TestResult], edit tx: Tx) -> Recorded 
     }
 
     invariant every i in 0..done { answers(ids[i], batch[i], old results, results) }
+    invariant every i in 0..done { batch[i].outcome == :pass or not ids[..i].has(ids[i]) }
 
     if repeated_pass(results, new) is some(id) {
       ids.push(id)

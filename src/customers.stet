@@ -18,11 +18,9 @@ pub fn add_routes(edit router: http.Router<Text>) {
   // No reply here can depend on a result, a stand-in, an exclusion or the catalog.
   claim never uses saved_state.Store except [read_published]
 
-  // The page's 1,000 earlier rows may have 2,000 names each, which is 1.2 GB if all need escaping.
-  router.with(http.Options { memory: 4 << 30, cpu: 1s }, group => group.read("GET /", show_page))
-
   // These are for the largest editions, whose combinations hardly group at all.
   router.with(http.Options { memory: 512 << 20, cpu: 1s }, group => {
+    group.read("GET /", show_page)
     group.read("GET /table", show_table)
     group.read("GET /editions", list_editions)
     group.read("GET /editions/:number", show_edition)

@@ -792,6 +792,42 @@ test "the page shows whole earlier editions, up to 1,000 rows" with scenarios {
   })
 }
 
+// Editions 2 and 3 each withdraw 12 rows, with that many names in all. Edition 4 withdraws nothing.
+fn publish_wide_notices(name_counts: [Int; 2]) {
+  Team { tester, engineer, manager, .. } = set_up_team()
+  numbers = List.filled_by(1_000, i => "{i}")
+  versions = json.object().put("hosts", numbers).put("guests", numbers).put("products", numbers)
+  _ = engineer.post("/versions", versions.finish())
+  for row in 0..24 {
+    product_count = (name_counts[row / 12] + row % 12) / 12 - 2
+    _ = record(tester, List.filled_by(product_count, product => "{row}/{row}/{product}/pass"))
+  }
+
+  _ = publish(manager)
+  for first in [0, 12] {
+    for row in first..first + 12 { _ = exclude(manager, "\{\"host\":\"{row}\"}") }
+    expect publish(manager, `[{"reason":"Too old"}]`).int_at("withdrawals.0.rows.size") == 12
+  }
+
+  _ = record(tester, ["KVM 6/Ubuntu 22/3.9/pass"])
+  expect publish(manager).int_at("edition") == 4
+}
+
+test "the page shows whole earlier editions, up to 20,000 names" with scenarios {
+  set_time_limit(120s)
+  cases: List<(Int, Int, List<Int>, Bool)> = [
+    (12_000, 12_000, [3], true),
+    (8_000, 12_000, [3, 2], false),
+    (8_001, 12_000, [3], true),
+  ]
+
+  (second, third, shown, leaves_out) = each(cases)
+  with_server(() => {
+    publish_wide_notices([second, third])
+    expect read_history() == (shown, leaves_out)
+  })
+}
+
 // `simulate` runs these many times. With `only: []` there are no faults, and just the order of the
 // server's tasks changes.
 test "when two managers publish at once, there's one edition" with scenarios {

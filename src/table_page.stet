@@ -8,6 +8,7 @@ import ./withdrawals { Notice }
 
 const max_earlier_editions = 10
 const max_earlier_rows = 1_000
+const max_earlier_names = 20_000  // counting repeats
 
 const style: Html = """
   <style>
@@ -40,12 +41,15 @@ pub fn render(editions: Editions) -> Html? {
 }
 
 fn earlier_withdrawals(editions: Editions) -> Html {
-  var parts = List<Html>(), row_count = 0
+  var parts = List<Html>(), row_count = 0, name_count = 0
   for entry in editions.by_number.all().before(editions.latest_number()).reversed() {
     edition = entry.value()
     if edition.notices.is_empty() { continue }
     row_count += edition.notices.sum(notice => notice.rows.size)
-    if parts.size == max_earlier_editions or row_count > max_earlier_rows {
+    name_count += edition.notices.sum(notice => count_names(notice.rows))
+    if parts.size == max_earlier_editions
+        or row_count > max_earlier_rows
+        or name_count > max_earlier_names {
       parts.push("<p>Older notices are left out. See <a href=\"/editions\">all editions</a>.</p>")
       break
     }
@@ -59,6 +63,10 @@ fn earlier_withdrawals(editions: Editions) -> Html {
     <p>The table above is what holds today. Some of these may be supported again.</p>
     {parts}
     """
+}
+
+fn count_names(listed: [Row]) -> Int {
+  listed.sum(row => row.hosts.size + row.guests.size + row.products.size)
 }
 
 fn title_of(number: Int, edition: Edition) -> Text {

@@ -4,14 +4,20 @@ import server/saved_state { Tx }
 import ./remarks { Stamp }
 import ./state { Role, State }
 
-pub type Action = see_evidence | add_versions | record_results | declare_stand_ins | approve
+pub type Action =
+  | see_evidence
+  | add_versions
+  | record_results
+  | declare_stand_ins
+  | declare_aliases
+  | approve
 
 table role_may(role: Role, action: Action) -> Bool {
-  _         | :see_evidence                       => true
-  :tester   | :record_results                     => true
-  :engineer | :add_versions or :declare_stand_ins => true
-  :manager  | :approve                            => true
-  _         | _                                   => false
+  _         | :see_evidence   => true
+  :tester   | :record_results => true
+  :engineer | :add_versions or :declare_stand_ins or :declare_aliases => true
+  :manager  | :approve        => true
+  _         | _               => false
 }
 
 // In a write, call this inside the change, so that a role that was just taken away can't be used.

@@ -15,25 +15,25 @@ pub fn add_routes(edit router: http.Router<Text>) {
   router.write("POST /versions", add)
 }
 
-// Returns the catalog's spelling of a version. `field` says where the request had it.
+// Returns the catalog's name for a version or its alias. `field` says where the request had it.
 pub fn known(state: State, axis: Axis, name: Name, field: Str) -> Name {
-  state.spelling_of(axis, name) else fail error.with_field(
+  state.version_named(axis, name) else fail error.with_field(
     error.bad_request("that version isn't in the catalog", code: "unknown_version"),
     field,
   )
 }
 
 pub spec fn knows(state: State, given: Selection) -> Bool {
-  (given.host is not some(host) or state.spelling_of(:host, host) is not none)
-    and (given.guest is not some(guest) or state.spelling_of(:guest, guest) is not none)
-    and (given.product is not some(product) or state.spelling_of(:product, product) is not none)
+  (given.host is not some(host) or state.version_named(:host, host) is not none)
+    and (given.guest is not some(guest) or state.version_named(:guest, guest) is not none)
+    and (given.product is not some(product) or state.version_named(:product, product) is not none)
 }
 
 // `known` has the same parts as `given`, as the catalog spells them.
 pub spec fn respells(state: State, given: Selection, known: Selection) -> Bool {
-  known.host == given.host.map(name => state.spelling_of(:host, name) else name)
-    and known.guest == given.guest.map(name => state.spelling_of(:guest, name) else name)
-    and known.product == given.product.map(name => state.spelling_of(:product, name) else name)
+  known.host == given.host.map(name => state.version_named(:host, name) else name)
+    and known.guest == given.guest.map(name => state.version_named(:guest, name) else name)
+    and known.product == given.product.map(name => state.version_named(:product, name) else name)
 }
 
 pub fn known_selection(state: State, given: Selection) -> Selection {
@@ -73,11 +73,23 @@ data NewVersions is Json {
 fn add(caller: SignedIn<Text>, request: Request, new: NewVersions) -> Response {
   database.write(request, caller, (state, tx) => {
     access.permit(state, tx.user_id, :add_versions)
+    refuse_aliases(state, :host, new.hosts)
+    refuse_aliases(state, :guest, new.guests)
+    refuse_aliases(state, :product, new.products)
     add_on(edit state.versions, :host, new.hosts)
     add_on(edit state.versions, :guest, new.guests)
     add_on(edit state.versions, :product, new.products)
     http.empty(204)
   })
+}
+
+fn refuse_aliases(state: State, axis: Axis, new: [TidyName]) {
+  if new.find_where(name => state.meaning_of_alias(axis, name) is not none) is some(position) {
+    fail error.with_field(
+      error.conflict("that name is already an alias", code: "name_taken"),
+      "{axis.name}s[{position}]",
+    )
+  }
 }
 
 // A version keeps its first spelling, since results and editions have copies of that.

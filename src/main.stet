@@ -9,6 +9,7 @@ import server/http
 import server/members
 import server/saved_state
 import ./accounts
+import ./aliases
 import ./approval
 import ./catalog
 import ./customers
@@ -44,6 +45,7 @@ fn add_routes(edit router: http.Router<Text>) {
 
   accounts.add_routes(edit router)
   catalog.add_routes(edit router)
+  aliases.add_routes(edit router)
   results.add_routes(edit router)
   stand_ins.add_routes(edit router)
   exclusions.add_routes(edit router)

@@ -828,6 +828,119 @@ test "the page shows whole earlier editions, up to 20,000 names" with scenarios 
   })
 }
 
+// Edition 1 has ESXi 7 and ESXi 8 with 3.2 and 3.3, and Proxmox 8 with 3.2, all with Ubuntu 22.04.
+fn set_up_first_edition() -> Team {
+  team = set_up_team()
+  versions = """
+    \{"hosts": ["ESXi 9", "Proxmox 8"], "guests": ["Ubuntu 22.04", "Ubuntu 24.04"],
+     "products": ["3.2", "3.3"]}
+    """
+  _ = team.engineer.post("/versions", versions)
+  _ = declare(team.engineer, "host", "ESXi 8", "ESXi 7")
+  _ = record(team.tester, [
+    "ESXi 8/Ubuntu 22.04/3.2/pass",
+    "ESXi 8/Ubuntu 22.04/3.3/pass",
+    "Proxmox 8/Ubuntu 22.04/3.2/pass",
+  ])
+  expect publish(team.manager).int_at("edition") == 1
+  team
+}
+
+fn add_alias(engineer: TestClient, alias: Str, version: Str, axis: Str = "host") -> Reply {
+  entry = json.object().put("axis", axis).put("alias", alias).put("version", version)
+  engineer.post("/aliases", entry.finish())
+}
+
+test "an engineer declares and deletes aliases, and any role lists them" with scenarios {
+  with_server(() => {
+    Team { admin, tester, engineer, .. } = set_up_first_edition()
+    expect add_alias(tester, "VMware ESXi 8", "ESXi 8").status() == 403
+    expect add_alias(engineer, "VMware ESXi 10", "ESXi 10").status() == 400
+    for untidy in ["", "VMware  8", "VMware\u{200b}8", "v".repeat(101)] {
+      expect add_alias(engineer, untidy, "ESXi 8").status() == 400
+    }
+
+    id = add_alias(engineer, "VMware ESXi 8", "esxi8").text_at("id")
+    expect add_alias(engineer, "vSphere 8", "VMware ESXi 8").status() == 201
+    expect tester.delete("/aliases/{id}").status() == 403
+    expect engineer.delete("/aliases/{id}").status() == 204
+    expect engineer.delete("/aliases/{id}").status() == 404
+
+    left = tester.get("/aliases")
+    expect left.int_at("items.size") == 1
+    expect left.contains(`"axis":"host","alias":"vSphere 8","version":"ESXi 8"`)
+    expect admin.get("/aliases").status() == 403
+  })
+}
+
+test "a name has one meaning on its axis" with scenarios {
+  with_server(() => {
+    Team { engineer, .. } = set_up_first_edition()
+    _ = add_alias(engineer, "VMware ESXi 8", "ESXi 8")
+    _ = add_alias(engineer, "Jammy", "Ubuntu 22.04", "guest")
+    _ = add_alias(engineer, "LTS", "3.2", "product")
+    rows_before = scenarios.stored_rows()
+    refusals = [
+      add_alias(engineer, "esxi7", "ESXi 8"),
+      add_alias(engineer, "VMWARE ESXi 8", "ESXi 8"),
+      engineer.post("/versions", `{"hosts":["KVM","vmware esxi 8"]}`),
+      engineer.post("/versions", `{"hosts":["KVM"],"guests":["jammy"]}`),
+      engineer.post("/versions", `{"products":["L T S"]}`),
+    ]
+    expect refusals.all(reply => reply.status() == 409) and scenarios.stored_rows() == rows_before
+    expect refusals[2].text_at("field") == "hosts[1]"
+
+    expect add_alias(engineer, "LTS", "Ubuntu 22.04", "guest").status() == 201
+    expect engineer.post("/versions", `{"hosts":["Jammy"]}`).status() == 204
+  })
+}
+
+test "when a name is claimed three ways at once, one wins" with scenarios {
+  with_server(() => {
+    Team { engineer, .. } = set_up_team()
+    replies = simulate(only: [], () => tasks.map_index(3, i => match i {
+      0 => add_alias(engineer, "Lab host", "ESXi 7")
+      1 => add_alias(engineer, "lab host", "ESXi 8")
+      else => engineer.post("/versions", `{"hosts":["LabHost"]}`)
+    }))
+
+    expect replies.map(reply => reply.status()).sorted() is [201 | 204, 409, 409]
+  })
+}
+
+test "staff can use an alias at once, and the catalog's name is saved" with scenarios {
+  with_server(() => {
+    Team { engineer, manager, .. } = set_up_first_edition()
+    _ = add_alias(engineer, "VMware ESXi 8", "ESXi 8")
+    expect declare(engineer, "host", "VMware ESXi 8", "ESXi 8").text_at("error") == "same_version"
+    expect declare(engineer, "host", "ESXi 9", "vmware esxi8").text_at("covers") == "ESXi 8"
+    expect exclude(manager, `{"host":"VMware ESXi 8"}`).text_at("selection.host") == "ESXi 8"
+    expect exclude(manager, `{"guest":"VMware ESXi 8"}`).text_at("error") == "unknown_version"
+
+    published = publish(manager, `[{"selection":{"host":"VMware ESXi 8"},"reason":"Too new"}]`)
+    expect rows_at(published, "withdrawals.0.rows") == "ESXi 8/Ubuntu 22.04/3.2,3.3"
+  })
+}
+
+test "a failure that's recorded under an alias outlasts the alias" with scenarios {
+  with_server(() => {
+    Team { tester, engineer, manager, .. } = set_up_first_edition()
+    id = add_alias(engineer, "vSphere 7", "ESXi 7").text_at("id")
+    _ = record(tester, ["vSphere 7/Ubuntu 22.04/3.2/fail"])
+    found = tester.get("/results?host=vSphere+7")
+    expect found.int_at("items.size") == 1 and found.text_at("items.0.host") == "ESXi 7"
+    expect rows_at(manager.get("/draft"), "withdrawn.failed") == "ESXi 7/Ubuntu 22.04/3.2"
+
+    _ = engineer.delete("/aliases/{id}")
+    kill()
+    start([])
+    expect tester.get("/results?host=vSphere+7").status() == 400
+    expect rows_at(manager.get("/draft"), "withdrawn.failed") == "ESXi 7/Ubuntu 22.04/3.2"
+    expect publish(manager).text_at("error") == "notice_needed"
+    expect publish(manager, `[{"reason":"Restore hangs"}]`).status() == 201
+  })
+}
+
 // `simulate` runs these many times. With `only: []` there are no faults, and just the order of the
 // server's tasks changes.
 test "when two managers publish at once, there's one edition" with scenarios {
@@ -947,6 +1060,7 @@ fn set_up_staff(name: Str) -> Customer {
     "/versions",
     "\{\"hosts\":[\"{name}\",\"b\"],\"guests\":[\"x\",\"{name}\"],\"products\":[\"1\",\"{name}\"]}",
   )
+  for axis in ["host", "guest", "product"] { _ = add_alias(engineer, "{name} too", name, axis) }
   _ = declare(engineer, "host", "b", "{name}")
   _ = declare(engineer, "guest", "{name}", "x")
   _ = declare(engineer, "product", "{name}", "1")
@@ -960,7 +1074,10 @@ fn set_up_staff(name: Str) -> Customer {
       (newcomer, "/* except / /table /check /editions/* /healthz /login /logout /me/*"),
       (newcomer, "POST /editions"),
       (tester, "POST PUT DELETE /* except /results/* /login /logout /me/*"),
-      (engineer, "POST PUT DELETE /* except /versions /stand-ins/* /login /logout /me/*"),
+      (
+        engineer,
+        "POST PUT DELETE /* except /versions /aliases/* /stand-ins/* /login /logout /me/*",
+      ),
       (manager, "POST PUT DELETE /* except /exclusions/* /editions /login /logout /me/*"),
     ],
   }

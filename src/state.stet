@@ -7,6 +7,7 @@ import server/saved_state { Tx }
 import server/store
 import ./combination { Axis, Combination, Selection }
 import ./editions { Editions }
+import ./glossary { Alias }
 import ./names { Name }
 import ./remarks { Note, Reason, Stamp }
 
@@ -85,11 +86,23 @@ pub VersionIndexes is store.Indexes<(Text, Text), Name> {
   }
 }
 
+pub data DeclaredAlias { entry: Alias, recorded: Stamp }
+
+pub data AliasIndexes { name: store.Index<(Text, Text)>, axis: store.Index<Text> }
+
+pub AliasIndexes is store.Indexes<Text, DeclaredAlias> {
+  fn add_keys(edit self, _id: Text, declared: DeclaredAlias) {
+    @name.add_unique((declared.entry.axis.name, names.key_of(declared.entry.alias)))
+    @axis.add(declared.entry.axis.name)
+  }
+}
+
 pub data Exclusion { selection: Selection, reason: Reason, recorded: Stamp }
 
 const max_exclusions = 1_000
 const max_borrowers = 50    // for each version
 const max_versions = 2_000  // on each axis
+const max_aliases = 2_000   // on each axis
 
 // A result is saved only while fewer than this are stored, so the last places are for failures.
 pub table quota_for(outcome: Outcome) -> Int {
@@ -100,6 +113,7 @@ pub table quota_for(outcome: Outcome) -> Int {
 pub type State {
   pub roles: store.Table<Text, List<Role>> = store.Table(),  // by member
   pub versions: Versions = store.Table(),
+  pub aliases: store.Table<Text, DeclaredAlias, store.InMemory, AliasIndexes> = store.Table(),
   pub results: Results = store.Table(),
   pub stand_ins: store.Table<Text, StandIn, store.InMemory, StandInIndexes> = store.Table(),
   pub exclusions: store.Table<Text, Exclusion> = store.Table(),
@@ -115,6 +129,16 @@ pub fn State.roles_of(self, member: Str) -> List<Role> { @roles.get(member) else
 pub fn State.spelling_of(self, axis: Axis, name: Str) -> Name? {
   @versions.get((axis.name, unicode.name_key(name)))
     else @versions.all_with_key(it => it.version, (axis.name, names.key_of(name))).values().first()
+}
+
+pub fn State.meaning_of_alias(self, axis: Axis, name: Str) -> Name? {
+  (_, declared) = try @aliases.find(it => it.name, (axis.name, names.key_of(name)))
+  declared.entry.version
+}
+
+// What staff mean by a name. Customers go by the latest edition's aliases instead.
+pub fn State.version_named(self, axis: Axis, name: Str) -> Name? {
+  @spelling_of(axis, name) else @meaning_of_alias(axis, name)
 }
 
 fn State.is_cataloged(self, axis: Axis, name: Name?) -> Bool {
@@ -167,7 +191,8 @@ pub State is saved_state.Stored {
   // The routes make their own refusals. These are for the day that one has a bug.
   fn rules(before: State, after: State, edit tx: Tx) {
     // A new table won't compile until it's listed here.
-    State { roles, versions, results, stand_ins, exclusions, editions, revision: _ } = after
+    State { roles, versions, aliases, results, stand_ins, exclusions, editions, revision: _ } =
+      after
 
     by_admin = roles.all_changes(before.roles, (_, _, _) => tx.role >= admin_rank)
     kept_roles = tx.keeps_rule("only an admin changes roles", by_admin)
@@ -182,6 +207,21 @@ pub State is saved_state.Stored {
     by_engineer = stand_ins.all_changes(before.stand_ins, (_, _, _) => is_engineer)
     kept_stand_ins = tx.keeps_rule("only an engineer changes stand-ins", by_engineer)
     proved require kept_stand_ins
+
+    aliased_by_engineer = aliases.all_changes(before.aliases, (_, _, _) => is_engineer)
+    kept_aliases = tx.keeps_rule("only an engineer changes aliases", aliased_by_engineer)
+    proved require kept_aliases
+
+    one_meaning = aliases.all_new_values(
+      before.aliases,
+      it => it.entry,
+      new => after.spelling_of(new.axis, new.alias) is none,
+    )
+      and versions.all_changes(before.versions, (id, _, now) => {
+        now is not some(name) or aliases.count_by(it => it.name, (id.0, names.key_of(name))) == 0
+      })
+
+    tx.guard_rule("no name is both a version and an alias", one_meaning)
 
     is_tester = before.roles_of(tx.user_id).has(:tester)
     by_tester = results.all_changes(before.results, (_, _, _) => is_tester)
@@ -226,6 +266,11 @@ pub State is saved_state.Stored {
         now is not some(new)
           or (after.is_cataloged(new.axis, new.tested) and after.is_cataloged(new.axis, new.covers))
       })
+      and aliases.all_new_values(
+        before.aliases,
+        it => it.entry,
+        new => after.is_cataloged(new.axis, new.version),
+      )
       and exclusions.all_new_values(
         before.exclusions,
         exclusion => exclusion.selection,
@@ -262,6 +307,12 @@ pub State is saved_state.Stored {
       "the quota of versions",
       Axis.all.all(axis => versions.count_under(axis.name) <= max_versions),
       message: "There can be at most 2,000 hosts, 2,000 guests and 2,000 product versions.",
+    )
+
+    tx.guard_rule(
+      "the quota of aliases",
+      Axis.all.all(axis => aliases.count_by(it => it.axis, axis.name) <= max_aliases),
+      message: "There can be at most 2,000 aliases on each axis.",
     )
 
     tx.guard_rule(

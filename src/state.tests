@@ -121,6 +121,39 @@ test "the quota of stand-ins counts both directions of a mutual one" {
   ) == (count == 50)
 }
 
+fn an_alias(alias: Str, version: Str = "a", axis: Axis = :host) -> DeclaredAlias {
+  DeclaredAlias { entry: Alias { axis, alias, version }, recorded: some_stamp }
+}
+
+test "only an engineer changes aliases" {
+  who = each("engineer", "tester", "manager", "admin", "")
+  var before = staffed()
+  before.aliases.put("1", an_alias("Xen"))
+  is_engineer = who == "engineer"
+  expect is_allowed(before, who, state => state.aliases.put("2", an_alias("KVM"))) == is_engineer
+  expect is_allowed(before, who, state => state.aliases.remove("1")) == is_engineer
+}
+
+test "no name is both a version and an alias on one axis" {
+  var before = staffed()
+  before.aliases.put("1", an_alias("Xen 4"))
+  expect not is_allowed(before, "engineer", state => state.aliases.put("2", an_alias("H UB")))
+  expect is_allowed(before, "engineer", state => state.aliases.put("2", an_alias("x")))
+  expect not is_allowed(before, "engineer", state => state.versions.put(("host", "xen4"), "xen4"))
+  expect is_allowed(before, "engineer", state => state.versions.put(("guest", "xen4"), "xen4"))
+}
+
+test "the quota of aliases is for each axis" {
+  count = each(2_000, 2_001)
+  var before = staffed()
+  before.aliases.put("guest", an_alias("y", "x", :guest))
+  expect is_allowed(
+    before,
+    "engineer",
+    state => for i in 0..count { state.aliases.put("{i}", an_alias("a{i}")) },
+  ) == (count == 2_000)
+}
+
 fn an_exclusion() -> Exclusion {
   Exclusion { selection: Selection { product: "1" }, reason: "too old", recorded: some_stamp }
 }
@@ -162,6 +195,9 @@ test "every name is spelled as the catalog has it" {
     stand_in = StandIn { ..a_stand_in("a"), axis, tested, covers }
     expect is_allowed(before, "engineer", state => state.stand_ins.put("s", stand_in)) == is_right
   }
+
+  alias = an_alias("Citrix", name, axis)
+  expect is_allowed(before, "engineer", state => state.aliases.put("1", alias)) == is_right
 
   selection = match axis {
     :host => Selection { host: name }

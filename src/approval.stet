@@ -3,15 +3,27 @@
 import json { Json }
 import ./catalog
 import ./draft { Draft }
-import ./remarks { Stamp }
+import ./glossary { AliasSuccession }
+import ./remarks { NewReason, Stamp }
 import ./state { State }
 import ./support
 import ./withdrawals { Explanation, Mismatch, Succession }
 
 // `draft` is the id of the draft that the manager has read.
-pub data Approval is Json { draft: Text, withdrawals: List<Explanation> = [] }
+pub data Approval is Json {
+  draft: Text,
+  withdrawals: List<Explanation> = [],
+  alias_reason: NewReason? = none,
+}
 
-pub type Decision = ready(Succession) | too_large | stale | unchanged | mismatch(Mismatch)
+pub type Decision =
+  | ready(Succession, AliasSuccession)
+  | too_large
+  | stale
+  | unchanged
+  | mismatch(Mismatch)
+  | alias_reason_needed
+  | alias_reason_unused
 
 fn explanations_in(state: State, approval: Approval) -> List<Explanation> {
   claim succeeds == every given in approval.withdrawals { catalog.knows(state, given.selection) }
@@ -29,27 +41,39 @@ fn explanations_in(state: State, approval: Approval) -> List<Explanation> {
 }
 
 // It leads from this state's table to its approved combinations, in the rows that the manager read.
-spec fn is_next_step(step: Succession, state: State, approval: Approval) -> Bool {
+spec fn is_next_step(
+  step: Succession,
+  aliases: AliasSuccession,
+  state: State,
+  approval: Approval,
+) -> Bool {
   step.before == state.editions.current_rows()
     and draft.lists_approved(step.after, state)
-    and draft.id_of(state.editions.latest_number(), step.after) == approval.draft
+    and draft.id_of(state.editions.latest_number(), step.after, aliases.after) == approval.draft
 }
 
 fn decide(state: State, approval: Approval) -> Decision {
-  claim if succeeds and result is :ready(step) { is_next_step(step, state, approval) }
+  claim if succeeds and result is :ready(step, aliases) {
+    is_next_step(step, aliases, state, approval)
+  }
 
   // An approval is refused only for cause, so one of the current draft is accepted if it changes
   // something and its explanations fit.
   claim if Draft(state) returns current and explanations_in(state, approval) returns explanations {
     before = state.editions.current_rows()
+    published = state.editions.current_aliases()
+    drops_any = not glossary.difference(published, current.aliases).is_empty()
     is_current = current.id() == approval.draft
     succeeds and match result {
       :too_large => false
       :stale => not is_current
-      :unchanged => is_current and current.rows == before
+      :unchanged => is_current and current.rows == before and current.aliases == published
       :mismatch(why) => not withdrawals.fit(explanations, before, current.rows)
         and why.is_true_of(explanations, before, current.rows)
-      :ready(step) => step.after != before
+      :alias_reason_needed => drops_any and approval.alias_reason is none
+      :alias_reason_unused => not drops_any and approval.alias_reason is not none
+      :ready(step, aliases) => (step.after != before or aliases.after != published)
+        and aliases.notice?.reason == approval.alias_reason
         and withdrawals.are_written_from(step.notices, explanations, before, step.after)
     }
   }
@@ -57,10 +81,23 @@ fn decide(state: State, approval: Approval) -> Decision {
   current = Draft(state) catch support.TooMany(_) { return :too_large }
   if current.id() != approval.draft { return :stale }
   before = state.editions.current_rows()
-  if current.rows == before { return :unchanged }
+  published = state.editions.current_aliases()
+  if current.rows == before and current.aliases == published { return :unchanged }
 
   explanations = explanations_in(state, approval)
-  :ready(Succession(before, current.rows, explanations) catch e { return :mismatch(e) })
+  if approval.alias_reason is not none
+      and glossary.difference(published, current.aliases).is_empty() {
+    return :alias_reason_unused
+  }
+
+  step = Succession(before, current.rows, explanations) catch e { return :mismatch(e) }
+  aliases = AliasSuccession(
+    published, current.aliases, approval.alias_reason,
+  ) catch glossary.ReasonNeeded(_) {
+    return :alias_reason_needed
+  }
+
+  :ready(step, aliases)
 }
 
 // A large draft takes too long to work out while other writers wait, so that's done beforehand.
@@ -71,7 +108,7 @@ pub type Prepared {
   basis: ProofOnly<State>,  // the state that it was worked out from
 }
   claim @revision == @basis.revision
-  claim if @decision is :ready(step) { is_next_step(step, @basis, @approval) }
+  claim if @decision is :ready(step, aliases) { is_next_step(step, aliases, @basis, @approval) }
 
 pub fn Prepared.new(state: State, approval: Approval) -> Prepared {
   claim if decide(state, approval) returns decision { succeeds and result.decision == decision }
@@ -98,18 +135,23 @@ pub spec fn Prepared.vouches_for(self, before: State, after: State) -> Bool {
 pub fn Prepared.carry_out(self, edit state: State, stamp: Stamp) -> Decision {
   // The edition has exactly what is approved at this moment. The condition holds of any later state
   // of the store that it was prepared from, as `State.comes_after` explains.
-  claim if succeeds and result is :ready(_) and (old state).comes_after(@basis) {
+  claim if succeeds and result is :ready(_, _) and (old state).comes_after(@basis) {
     draft.lists_approved(state.editions.current_rows(), old state)
-      and draft.id_of((old state).editions.latest_number(), state.editions.current_rows())
-        == @approval.draft
+      and draft.id_of(
+        (old state).editions.latest_number(),
+        state.editions.current_rows(),
+        state.editions.current_aliases(),
+      ) == @approval.draft
   }
 
   // It's saved as it was decided, and a refusal saves nothing.
-  claim if succeeds and result is :ready(step) {
+  claim if succeeds and result is :ready(step, aliases) {
     state.editions.latest_number() == (old state).editions.latest_number() + 1
       and state.editions.latest() is some(edition)
       and edition.rows == step.after
       and edition.notices == step.notices
+      and edition.aliases == aliases.after
+      and edition.alias_notice == aliases.notice
   } else {
     identical(state, old state)
   }
@@ -121,12 +163,12 @@ pub fn Prepared.carry_out(self, edit state: State, stamp: Stamp) -> Decision {
   }
 
   decision = if state.revision == @revision { @decision } else { decide(state, @approval) }
-  prove if state.comes_after(@basis) and decision is :ready(step) {
+  prove if state.comes_after(@basis) and decision is :ready(step, _) {
     draft.lists_approved(step.after, state)
   } by {
     if state.revision == @revision { draft.same_revision_same_draft(@basis, state) }
   }
 
-  if decision is :ready(step) { state.editions.publish(step, stamp) }
+  if decision is :ready(step, aliases) { state.editions.publish(step, aliases, stamp) }
   decision
 }

@@ -3,11 +3,10 @@
 import json { Json }
 import ./combination { Axis, Combination }
 import ./editions { Editions }
-import ./names { Name }
+import ./names
 import ./nearest
 import ./remarks { Reason }
 import ./rows { Row, in_rows }
-import ./withdrawals { Notice }
 
 pub data Withdrawn is Json { edition: Int, reason: Reason }
 pub data Alternative is Json { setup: Combination, changes: List<Axis> }
@@ -99,16 +98,9 @@ pub fn verdict_on(editions: Editions, typed: Combination) -> Verdict? {
   Verdict { edition, supported: false, withdrawn, alternatives }
 }
 
-// The latest rows have it, or some edition's notice does.
-spec fn is_mentioned(editions: Editions, c: Combination) -> Bool {
-  in_rows(editions.current_rows(), c) or any _, edition in editions.by_number.contents() {
-    withdrawals.in_notices(edition.notices, c)
-  }
-}
-
 spec fn are_spellings_of(spellings: Row, editions: Editions, typed: Combination) -> Bool {
   every c: Combination {
-    if is_mentioned(editions, c) { rows.in_row(spellings, c) == is_spelling_of(c, typed) }
+    if editions.mentions(c) { rows.in_row(spellings, c) == is_spelling_of(c, typed) }
   }
 }
 
@@ -117,41 +109,12 @@ fn spellings_of(editions: Editions, typed: Combination) -> Row {
   claim are_spellings_of(result, editions, typed)
 
   Row {
-    hosts: mentioned_on(editions, :host).keys().filter(name => names.are_same(name, typed.host)),
-    guests: mentioned_on(editions, :guest).keys().filter(name => names.are_same(name, typed.guest)),
-    products: mentioned_on(editions, :product)
+    hosts: editions.listed_on(:host).keys().filter(name => names.are_same(name, typed.host)),
+    guests: editions.listed_on(:guest).keys().filter(name => names.are_same(name, typed.guest)),
+    products: editions.listed_on(:product)
       .keys()
       .filter(name => names.are_same(name, typed.product)),
   }
-}
-
-fn mentioned_on(editions: Editions, axis: Axis) -> Set<Name> {
-  claim every c: Combination {
-    if is_mentioned(editions, c) { result.has(c.part(axis)) }
-  }
-
-  var found = Set<Name>()
-  for entry in editions.by_number.all() {
-    invariant every number, edition in editions.by_number.contents() {
-      _rest.rows_left().has(number) or every c: Combination {
-        if withdrawals.in_notices(edition.notices, c) { found.has(c.part(axis)) }
-      }
-    }
-
-    add_withdrawn_names(edit found, entry.value().notices, axis)
-  }
-
-  if editions.latest() is some(latest) { rows.add_names(edit found, latest.rows, axis) }
-  found
-}
-
-fn add_withdrawn_names(edit found: Set<Name>, notices: [Notice], axis: Axis) {
-  claim every name in old found { found.has(name) }
-  claim every c: Combination {
-    if withdrawals.in_notices(notices, c) { found.has(c.part(axis)) }
-  }
-
-  for notice in notices { rows.add_names(edit found, notice.rows, axis) }
 }
 
 fn lists_any(table: [Row], spellings: Row) -> Bool {

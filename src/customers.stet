@@ -6,9 +6,12 @@ import server/page
 import server/saved_state
 import server/verbs { Verbs }
 import ./checks { Verdict }
-import ./combination { Combination }
+import ./combination { Axis, Combination }
 import ./editions { Edition, Editions }
+import ./glossary { Alias, AliasNotice }
+import ./names { Name }
 import ./paging { Listing, Wanted }
+import ./remarks { Reason }
 import ./rows { Row }
 import ./state { read_published }
 import ./table_page
@@ -39,7 +42,11 @@ data EditionView is Json {
   published_at: Moment,
   rows: List<Row>,
   withdrawals: List<Notice>,
+  aliases: List<Alias>,
+  dropped_aliases: List<DroppedAlias>,
 }
+
+data DroppedAlias is Json { axis: Axis, alias: Name, version: Name, reason: Reason }
 
 fn view(number: Int, edition: Edition) -> EditionView {
   EditionView {
@@ -47,7 +54,16 @@ fn view(number: Int, edition: Edition) -> EditionView {
     published_at: edition.published.at,
     rows: edition.rows,
     withdrawals: edition.notices,
+    aliases: edition.aliases,
+    dropped_aliases: edition.alias_notice.map(notice => dropped_by(notice)) else [],
   }
+}
+
+fn dropped_by(notice: AliasNotice) -> List<DroppedAlias> {
+  notice.dropped.map(entry => {
+    Alias { axis, alias, version } = entry
+    DroppedAlias { axis, alias, version, reason: notice.reason }
+  })
 }
 
 fn show_table(_: Anyone, request: Request) -> EditionView {

@@ -4,6 +4,7 @@ import codec
 import json { Json }
 import sha256
 import ./combination { Axis, Combination }
+import ./glossary { Alias }
 import ./names { Name }
 import ./rows { Row, in_rows }
 import ./state { Outcome, Results, StandIn, State }
@@ -146,8 +147,24 @@ fn add_link(edit links: Links, axis: Axis, tested: Name, covers: Name) {
   links.get_or_insert((axis, tested), []).push(covers)
 }
 
+// The aliases that an edition with these rows would carry.
+fn aliases_for(table: [Row], state: State) -> List<Alias> {
+  carried = aliases_on(:host, table, state)
+    + aliases_on(:guest, table, state)
+    + aliases_on(:product, table, state)
+  glossary.arrange(carried, state.editions.current_aliases())
+}
+
+fn aliases_on(axis: Axis, table: [Row], state: State) -> List<Alias> {
+  var listed = state.editions.listed_on(axis)
+  rows.add_names(edit listed, table, axis)
+  entries = state.aliases.all().values().map(declared => declared.entry)
+  entries.filter(entry => entry.axis == axis and listed.has(entry.version))
+}
+
 pub type Draft {
   pub readonly rows: List<Row>,
+  pub readonly aliases: List<Alias>,
   follows: Int,  // the number of the latest edition
   evidence: Evidence,
   supported: Set<Combination>,
@@ -186,8 +203,11 @@ pub fn Draft.new(state: State) -> Draft {
   exclusions = state.exclusions.all().values()
   approved = supported.filter(c => not exclusions.any(exclusion => exclusion.selection.matches(c)))
   prove every c: Combination { approved.has(c) == is_approved(state, c) }
+  table = rows.condense(approved)
+  aliases = aliases_for(table, state)
   Draft {
-    rows: rows.condense(approved),
+    rows: table,
+    aliases,
     follows: state.editions.latest_number(),
     evidence,
     supported,
@@ -195,13 +215,14 @@ pub fn Draft.new(state: State) -> Draft {
   }
 }
 
-// It changes just when the rows do, or the edition that they'd replace. So a result that alters
-// nothing doesn't make a manager read the draft again.
-pub fn id_of(follows: Int, table: List<Row>) -> Text {
-  codec.hex(sha256.sha256("{follows} {json.encode(table)}"))
+// It changes just when the rows or the aliases do, or the edition that they'd replace. So a result
+// that alters nothing doesn't make a manager read the draft again.
+pub fn id_of(follows: Int, table: List<Row>, aliases: List<Alias>) -> Text {
+  entries = aliases.map(entry => json.encode(entry)).join("")
+  codec.hex(sha256.sha256("{follows} {json.encode(table)}{entries}"))
 }
 
-pub fn Draft.id(self) -> Text { id_of(@follows, @rows) }
+pub fn Draft.id(self) -> Text { id_of(@follows, @rows, @aliases) }
 
 pub data Additions is Json { tested: List<Row>, borrowed: List<Row> }
 pub data Withdrawals is Json { failed: List<Row>, excluded: List<Row>, without_evidence: List<Row> }

@@ -1,10 +1,19 @@
 // The published editions. Their table is private, so `publish` is the only way to change it.
 import server/store
+import ./combination { Axis, Combination }
+import ./glossary { Alias, AliasNotice, AliasSuccession }
+import ./names { Name }
 import ./remarks { Stamp }
-import ./rows { Row }
+import ./rows { Row, in_rows }
 import ./withdrawals { Notice, Succession }
 
-pub data Edition { rows: List<Row>, notices: List<Notice>, published: Stamp }
+pub data Edition {
+  rows: List<Row>,
+  notices: List<Notice>,
+  published: Stamp,
+  aliases: List<Alias> = [],
+  alias_notice: AliasNotice? = none,
+}
 
 // They're numbered from 1, with no gaps.
 pub type Editions { pub readonly by_number: store.Table<Int, Frozen<Edition>> = store.Table() }
@@ -20,6 +29,47 @@ pub fn Editions.latest(self) -> Frozen<Edition>? { @by_number.get(@latest_number
 // What customers are told today.
 pub fn Editions.current_rows(self) -> List<Row> {
   if @latest() is some(edition) { edition.rows } else { [] }
+}
+
+pub fn Editions.current_aliases(self) -> List<Alias> {
+  if @latest() is some(edition) { edition.aliases } else { [] }
+}
+
+// The latest rows have it, or some edition's notice does.
+pub spec fn Editions.mentions(self, c: Combination) -> Bool {
+  in_rows(@current_rows(), c)
+    or any _, edition in @by_number.contents() { withdrawals.in_notices(edition.notices, c) }
+}
+
+// The versions that any edition has listed. Whatever has left the table is in a notice, so this
+// needn't read the earlier editions' rows.
+pub fn Editions.listed_on(self, axis: Axis) -> Set<Name> {
+  claim every c: Combination {
+    if @mentions(c) { result.has(c.part(axis)) }
+  }
+
+  var found = Set<Name>()
+  for entry in @by_number.all() {
+    invariant every number, edition in @by_number.contents() {
+      _rest.rows_left().has(number) or every c: Combination {
+        if withdrawals.in_notices(edition.notices, c) { found.has(c.part(axis)) }
+      }
+    }
+
+    add_withdrawn_names(edit found, entry.value().notices, axis)
+  }
+
+  if @latest() is some(latest) { rows.add_names(edit found, latest.rows, axis) }
+  found
+}
+
+fn add_withdrawn_names(edit found: Set<Name>, notices: [Notice], axis: Axis) {
+  claim every name in old found { found.has(name) }
+  claim every c: Combination {
+    if withdrawals.in_notices(notices, c) { found.has(c.part(axis)) }
+  }
+
+  for notice in notices { rows.add_names(edit found, notice.rows, axis) }
 }
 
 // There are none before the first edition.
@@ -39,18 +89,35 @@ pub spec fn Editions.is_unbroken(self) -> Bool {
     }
 }
 
-pub fn Editions.publish(edit self, succession: Succession, published: Stamp) {
+pub fn Editions.publish(
+  edit self,
+  succession: Succession,
+  aliases: AliasSuccession,
+  published: Stamp,
+) {
   claim if (old self).is_unbroken() { @is_unbroken() }
   claim @latest_number() == (old self).latest_number() + 1
   claim @current_rows() == succession.after
   claim @latest()?.notices == succession.notices
+  claim @current_aliases() == aliases.after
   claim @latest() is some(new)
+    and new.alias_notice == aliases.notice
     and withdrawals.accounts_for(new.notices, (old self).current_rows(), new.rows)
 
   // No earlier edition changes.
   claim every number, edition in (old @by_number).contents() { @by_number.row(number) == edition }
 
-  if succession.before != @current_rows() { panic("the notices were written for another edition") }
-  edition = Edition { rows: succession.after, notices: succession.notices, published }
+  if succession.before != @current_rows() or aliases.before != @current_aliases() {
+    panic("the notices were written for another edition")
+  }
+
+  edition = Edition {
+    rows: succession.after,
+    notices: succession.notices,
+    published,
+    aliases: aliases.after,
+    alias_notice: aliases.notice,
+  }
+
   @by_number.insert(@latest_number() + 1, Frozen.of(edition))
 }

@@ -1,6 +1,58 @@
-// Other names for versions, such as "vSphere 8" for "ESXi 8".
+// Other names for versions, such as "vSphere 8" for "ESXi 8", and how they change between editions.
 import json { Json }
 import ./combination { Axis }
 import ./names { Name }
+import ./remarks { Reason }
 
 pub data Alias is Json { axis: Axis, alias: Name, version: Name }
+
+// Every spelling of an alias has the same key.
+type Key = (Axis, Text)
+
+fn Alias.key(self) -> Key { (@axis, names.key_of(@alias)) }
+
+fn by_key(aliases: [Alias]) -> Map<Key, Alias> {
+  var found = Map<Key, Alias>()
+  for entry in aliases { _ = found.get_or_insert(entry.key(), entry) }
+  found
+}
+
+// Those that `others` lacks, or has for another version.
+pub fn difference(aliases: [Alias], others: [Alias]) -> List<Alias> {
+  known = by_key(others)
+  aliases.filter(entry => known.get(entry.key())?.version != entry.version)
+}
+
+// Puts them in an edition's order. One that's already published keeps its spelling, since the draft
+// wouldn't show a new one as a change.
+pub fn arrange(aliases: [Alias], published: [Alias]) -> List<Alias> {
+  known = by_key(published)
+  aliases
+    .map(entry => {
+      if known.get(entry.key()) is some(same) and same.version == entry.version {
+        same
+      } else {
+        entry
+      }
+    })
+    .sorted_by(entry => (Int(entry.axis), names.order_of(entry.alias)))
+}
+
+// The aliases that an edition dropped, with the versions that they used to mean.
+pub data AliasNotice { reason: Reason, dropped: List<Alias> }
+
+// A step from one edition's aliases to the next's. Only these can be published.
+pub type AliasSuccession {
+  pub readonly before: List<Alias>,
+  pub readonly after: List<Alias>,
+  pub readonly notice: AliasNotice?,
+}
+
+pub data ReasonNeeded {}
+
+pub fn AliasSuccession.new(before: [Alias], after: [Alias], reason: Reason?) -> AliasSuccession {
+  dropped = difference(before, after)
+  if dropped.is_empty() { return AliasSuccession { before, after, notice: none } }
+  notice = AliasNotice { reason: reason else fail ReasonNeeded {}, dropped }
+  AliasSuccession { before, after, notice }
+}

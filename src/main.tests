@@ -5,6 +5,7 @@ import server/access_test { Customer }
 import server/request_search
 import server/scenarios { Reply, TestClient, anonymous, as_user, kill, start, wait }
 import server/two_worlds
+import ./glossary { Alias }
 import ./rows { Row }
 import ./state { Role }
 import ./withdrawals { Notice }
@@ -478,6 +479,7 @@ test "an earlier release's invisible reasons still load, unchanged" with scenari
     expect rows_at(second, "rows") == "ESXi 8/Ubuntu 22.04/3.2"
     expect second.text_at("withdrawals.0.reason") == "\u{ad}"
     expect rows_at(second, "withdrawals.0.rows") == "ESXi 7/Ubuntu 22.04/3.2"
+    expect second.json_at("aliases") == "[]" and second.json_at("dropped_aliases") == "[]"
     expect read_history() == ([2], false)
   })
 }
@@ -938,6 +940,116 @@ test "a failure that's recorded under an alias outlasts the alias" with scenario
     expect rows_at(manager.get("/draft"), "withdrawn.failed") == "ESXi 7/Ubuntu 22.04/3.2"
     expect publish(manager).text_at("error") == "notice_needed"
     expect publish(manager, `[{"reason":"Restore hangs"}]`).status() == 201
+  })
+}
+
+fn publish_dropping(manager: TestClient, reason: Str = "Named in error") -> Reply {
+  approval = json.object().put("draft", manager.get("/draft").text_at("id"))
+  manager.post("/editions", approval.put("alias_reason", reason).finish())
+}
+
+// Returns the alias's id.
+fn publish_alias(team: Team, alias: Str, version: Str) -> Text {
+  id = add_alias(team.engineer, alias, version).text_at("id")
+  expect publish(team.manager).status() == 201
+  id
+}
+
+// Writes the aliases in a reply as "PVE 8=Proxmox 8", with "; " between them.
+fn aliases_at(reply: Reply, path: Str) -> Text {
+  found = json.decode<List<Alias>>(reply.json_at(path))
+  found.map(entry => "{entry.alias}={entry.version}").join("; ")
+}
+
+test "a draft that only adds an alias can be published" with scenarios {
+  with_server(() => {
+    Team { engineer, manager, .. } = set_up_first_edition()
+    first = anonymous().get("/table")
+    outdated = approval_of(manager.get("/draft"))
+    _ = add_alias(engineer, "VMware ESXi 8", "ESXi 8")
+    entries = `[{"axis":"host","alias":"VMware ESXi 8","version":"ESXi 8"}]`
+    expect manager.get("/draft").json_at("aliases") == "\{\"added\":{entries},\"dropped\":[]}"
+    expect manager.post("/editions", outdated).text_at("error") == "stale_draft"
+    expect publish_dropping(manager).text_at("error") == "unused_notice"
+    expect anonymous().get("/table").body == first.body
+
+    expect publish(manager).int_at("edition") == 2
+    second = anonymous().get("/table")
+    expect second.json_at("rows") == first.json_at("rows") and second.json_at("aliases") == entries
+    expect anonymous().get("/editions/1").json_at("aliases") == "[]"
+    expect publish(manager).text_at("error") == "no_changes"
+  })
+}
+
+test "an alias waits until its version is published" with scenarios {
+  with_server(() => {
+    team = set_up_first_edition()
+    draft = team.manager.get("/draft")
+    _ = add_alias(team.engineer, "Next", "ESXi 9")
+    expect team.manager.get("/draft").body == draft.body
+    expect publish(team.manager).text_at("error") == "no_changes"
+
+    _ = publish_alias(team, "VMware ESXi 8", "ESXi 8")
+    expect aliases_at(anonymous().get("/editions/2"), "aliases") == "VMware ESXi 8=ESXi 8"
+
+    _ = record(team.tester, ["ESXi 9/Ubuntu 22.04/3.3/pass"])
+    _ = publish(team.manager)
+    expect aliases_at(anonymous().get("/editions/3"), "aliases")
+      == "Next=ESXi 9; VMware ESXi 8=ESXi 8"
+  })
+}
+
+test "aliases are ordered by axis, and then as names are" with scenarios {
+  with_server(() => {
+    Team { engineer, manager, .. } = set_up_first_edition()
+    declared = [
+      add_alias(engineer, "A", "3.2", "product"),
+      add_alias(engineer, "Lab 10", "ESXi 7"),
+      add_alias(engineer, "Jammy", "Ubuntu 22.04", "guest"),
+      add_alias(engineer, "lab 9", "ESXi 8"),
+    ]
+    in_order = "lab 9=ESXi 8; Lab 10=ESXi 7; Jammy=Ubuntu 22.04; A=3.2"
+    expect aliases_at(manager.get("/draft"), "aliases.added") == in_order
+
+    _ = publish(manager)
+    for reply in declared { _ = engineer.delete("/aliases/{reply.text_at("id")}") }
+    expect aliases_at(manager.get("/draft"), "aliases.dropped") == in_order
+  })
+}
+
+test "an alias that's given to another version is dropped, with a reason" with scenarios {
+  with_server(() => {
+    team = set_up_first_edition()
+    _ = team.engineer.delete("/aliases/{publish_alias(team, "Lab host", "ESXi 8")}")
+    (version, added) = each(("Proxmox 8", "Lab host=Proxmox 8"), ("ESXi 9", ""))
+    _ = add_alias(team.engineer, "Lab host", version)
+    draft = team.manager.get("/draft")
+    expect aliases_at(draft, "aliases.dropped") == "Lab host=ESXi 8"
+    expect aliases_at(draft, "aliases.added") == added
+
+    refused = publish(team.manager)
+    expect refused.status() == 409 and refused.text_at("error") == "notice_needed"
+    for reason in ["", " ", "\u{ad}", "r".repeat(1_001)] {
+      expect publish_dropping(team.manager, reason).status() == 400
+    }
+
+    expect publish_dropping(team.manager).int_at("edition") == 3
+    third = anonymous().get("/table")
+    expect aliases_at(third, "aliases") == added and not third.contains("ESXi 9")
+    expect third.json_at("dropped_aliases")
+      == `[{"axis":"host","alias":"Lab host","version":"ESXi 8","reason":"Named in error"}]`
+  })
+}
+
+test "an alias that's declared again, in any spelling, is no change" with scenarios {
+  with_server(() => {
+    team = set_up_first_edition()
+    id = publish_alias(team, "Lab host", "ESXi 8")
+    draft = team.manager.get("/draft")
+    _ = team.engineer.delete("/aliases/{id}")
+    _ = add_alias(team.engineer, each("Lab host", "LABHOST"), "ESXi 8")
+    expect team.manager.get("/draft").body == draft.body
+    expect publish(team.manager).text_at("error") == "no_changes"
   })
 }
 

@@ -6,6 +6,7 @@ import server/verbs { Verbs }
 import ./access
 import ./approval { Approval, Prepared }
 import ./draft { Additions, Draft, Withdrawals }
+import ./glossary { Alias }
 import ./remarks { Stamp }
 import ./rows { Row }
 import ./state { database, State }
@@ -28,6 +29,7 @@ fn too_large() -> error.Error {
 }
 
 data Published is Json { edition: Int, published: Stamp }
+data AliasChanges is Json { added: List<Alias>, dropped: List<Alias> }
 
 data DraftView {
   id: Text,
@@ -35,6 +37,7 @@ data DraftView {
   rows: List<Row>,
   added: Additions,
   withdrawn: Withdrawals,
+  aliases: AliasChanges,
 }
 
 DraftView is Json { writes_null = true }
@@ -48,10 +51,14 @@ fn show_draft(caller: SignedIn<Text>, request: Request) -> DraftView {
 
 fn view_draft(state: State) -> DraftView {
   claim fails == draft.has_too_many(state)
-  claim if Draft(state) returns current { succeeds and result.id == current.id() }
+  claim if Draft(state) returns current {
+    succeeds
+      and result.id == current.id()
+      and result.id == draft.id_of(state.editions.latest_number(), result.rows, current.aliases)
+  }
+
   claim if succeeds {
     draft.lists_approved(result.rows, state)
-      and result.id == draft.id_of(state.editions.latest_number(), result.rows)
       and result.added.are_right_for(state)
       and result.withdrawn.are_right_for(state)
   }
@@ -63,7 +70,13 @@ fn view_draft(state: State) -> DraftView {
     published: latest.published,
   })
 
-  DraftView { id: current.id(), follows, rows: current.rows, added, withdrawn }
+  published = state.editions.current_aliases()
+  aliases = AliasChanges {
+    added: glossary.difference(current.aliases, published),
+    dropped: glossary.difference(published, current.aliases),
+  }
+
+  DraftView { id: current.id(), follows, rows: current.rows, added, withdrawn, aliases }
 }
 
 data NewEdition is Json { edition: Int, rows: List<Row>, withdrawals: List<Notice> }
@@ -79,7 +92,7 @@ fn publish(caller: SignedIn<Text>, request: Request, approval: Approval) -> Resp
   database.write(request, caller, (state, tx) => {
     access.permit(state, tx.user_id, :approve)
     match prepared.carry_out(edit state, access.stamp(tx)) {
-      :ready(succession) => {
+      :ready(succession, _) => {
         edition = state.editions.latest_number()
         Created(NewEdition { edition, rows: succession.after, withdrawals: succession.notices })
           .respond()
@@ -93,6 +106,14 @@ fn publish(caller: SignedIn<Text>, request: Request, approval: Approval) -> Resp
       )
       :mismatch(:unexplained(unexplained)) =>
         http.json(409, json.encode(Unexplained { unexplained }))
+      :alias_reason_unused => fail error.with_field(
+        error.conflict("no alias would be dropped", code: "unused_notice"),
+        "alias_reason",
+      )
+      :alias_reason_needed => {
+        message = "the draft drops aliases, so give an alias_reason"
+        http.json(409, json.encode(Unexplained { message, unexplained: [] }))
+      }
     }
   }) catch error.Error { status: 413, .. } {
     fail error.conflict(

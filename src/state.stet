@@ -154,6 +154,7 @@ pub spec fn State.comes_after(self, earlier: State) -> Bool {
     or (@revision == earlier.revision
       and (every id: Text {
         @results.row(id) == earlier.results.row(id)
+          and @aliases.row(id) == earlier.aliases.row(id)
           and @stand_ins.row(id) == earlier.stand_ins.row(id)
           and @exclusions.row(id) == earlier.exclusions.row(id)
       })
@@ -182,6 +183,7 @@ pub State is saved_state.Stored {
     // Comparing the sizes lets a proof see that a batch of results is a change.
     same_draft = after.results.size() == before.results.size()
       and after.results.all_changes(before.results, (_, _, _) => false)
+      and after.aliases.all_changes(before.aliases, (_, _, _) => false)
       and after.stand_ins.all_changes(before.stand_ins, (_, _, _) => false)
       and after.exclusions.all_changes(before.exclusions, (_, _, _) => false)
       and after.editions.latest_number() == before.editions.latest_number()
@@ -290,7 +292,9 @@ pub State is saved_state.Stored {
       and stand_ins.all_new_values(before.stand_ins, it => it.reason, names.shows_anything)
       and exclusions.all_new_values(before.exclusions, it => it.reason, names.shows_anything)
       and editions.by_number.all_changes(before.editions.by_number, (_, _, now) => {
-        now is not some(new) or new.notices.all(notice => names.shows_anything(notice.reason))
+        now is not some(new)
+          or (new.notices.all(notice => names.shows_anything(notice.reason))
+            and (new.alias_notice is not some(notice) or names.shows_anything(notice.reason)))
       })
 
     tx.guard_rule("every new reason can be seen", can_be_seen)

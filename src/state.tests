@@ -1,5 +1,6 @@
 // These tests break each rule in `State.rules` on purpose. The routes never do, so nothing else
 // would notice if a rule were weakened or removed.
+import ./glossary { AliasSuccession }
 import ./withdrawals { Succession }
 
 fn is_allowed(before: State, user_id: Str, make_edit: fn(edit State)) -> Bool {
@@ -225,6 +226,12 @@ test "every new reason can be seen" {
   expect is_allowed(before, "tester", state => state.results.put("r", retracted)) == is_seen
   expect is_allowed(before, "engineer", state => state.stand_ins.put("s", stand_in)) == is_seen
   expect is_allowed(before, "manager", state => state.exclusions.put("e", exclusion)) == is_seen
+
+  (step, entry) = (Succession([], [], []), an_alias("Xen").entry)
+  before.editions.publish(step, AliasSuccession([], [entry], none), some_stamp)
+  drop = AliasSuccession([entry], [], reason)
+  expect is_allowed(before, "manager", state => state.editions.publish(step, drop, some_stamp))
+    == is_seen
 }
 
 test "two spellings in an earlier release's catalog each find themselves" {
@@ -239,9 +246,9 @@ test "two spellings in an earlier release's catalog each find themselves" {
 test "only a manager publishes an edition, and it never changes" {
   who = each("manager", "tester", "engineer", "admin", "")
   var before = staffed()
-  step = Succession([], [], [])
-  before.editions.publish(step, some_stamp)
-  expect is_allowed(before, who, state => state.editions.publish(step, some_stamp))
+  (step, aliases) = (Succession([], [], []), AliasSuccession([], [], none))
+  before.editions.publish(step, aliases, some_stamp)
+  expect is_allowed(before, who, state => state.editions.publish(step, aliases, some_stamp))
     == (who == "manager")
   expect not is_allowed(before, who, state => state.editions = Editions())
 }

@@ -1,10 +1,11 @@
-// What a customer is told about their setup. It's worked out from the editions alone, and not from
-// the catalog, which has versions that haven't been announced.
+// What a customer is told about their setup.
 import json { Json }
 import ./combination { Axis, Combination }
-import ./editions { Editions }
+import ./editions { Edition, Editions }
+import ./glossary
 import ./names
 import ./nearest
+import ./readings { Reading }
 import ./remarks { Reason }
 import ./rows { Row, in_rows }
 
@@ -16,6 +17,8 @@ pub data Verdict {
   supported: Bool,
   withdrawn: Withdrawn?,
   alternatives: List<Alternative>,
+  unknown: List<Axis>,
+  setup: Combination,
 }
 
 pub Verdict is Json { writes_null = true }
@@ -31,35 +34,62 @@ spec fn is_spelling_of(c: Combination, typed: Combination) -> Bool {
     and names.are_same(c.product, typed.product)
 }
 
-spec fn has_notice(editions: Editions, number: Int, typed: Combination) -> Bool {
-  editions.by_number.row(number) is some(edition)
-    and any notice in edition.notices { has_setup(notice.rows, typed) }
+// The setup that's meant, going by the aliases of that edition.
+spec fn meant_in(editions: Editions, number: Int, typed: Combination) -> Combination {
+  glossary.resolve(editions.aliases_in(number), typed)
 }
 
-// It's the latest notice that names the setup, and is none only if no notice does.
-spec fn is_last_notice(withdrawn: Withdrawn?, editions: Editions, typed: Combination) -> Bool {
+spec fn withdraws(edition: Edition, meant: Combination) -> Bool {
+  any notice in edition.notices { has_setup(notice.rows, meant) }
+}
+
+// That edition withdrew the setup that's meant, or dropped an alias that it was typed with.
+spec fn has_notice(
+  editions: Editions,
+  number: Int,
+  typed: Combination,
+  meant: Combination,
+) -> Bool {
+  editions.by_number.row(number) is some(edition)
+    and (withdraws(edition, meant) or (edition.alias_notice is some(drop) and drop.affects(typed)))
+}
+
+// It's the latest notice, and is none only if there's none. An edition's withdrawal comes before
+// its dropped alias.
+spec fn is_last_notice(
+  withdrawn: Withdrawn?,
+  editions: Editions,
+  typed: Combination,
+  meant: Combination,
+) -> Bool {
   (every later in (withdrawn?.edition else 0) + 1..=editions.latest_number() {
-    not has_notice(editions, later, typed)
+    not has_notice(editions, later, typed, meant)
   })
     and if withdrawn is some(given) {
-      editions.by_number.row(given.edition) is some(edition) and any notice in edition.notices {
-        notice.reason == given.reason and has_setup(notice.rows, typed)
-      }
+      editions.by_number.row(given.edition) is some(edition)
+        and if withdraws(edition, meant) {
+          any notice in edition.notices {
+            notice.reason == given.reason and has_setup(notice.rows, meant)
+          }
+        } else {
+          edition.alias_notice is some(drop) and drop.reason == given.reason and drop.affects(typed)
+        }
     }
 }
 
 pub fn verdict_on(editions: Editions, typed: Combination) -> Verdict? {
+  spec asked = meant_in(editions, editions.latest_number(), typed)
   claim (result is none) == (editions.latest() is none)
   claim if result is some(verdict) {
     verdict.edition == editions.latest_number()
-      and verdict.supported == has_setup(editions.current_rows(), typed)
+      and verdict.supported == has_setup(editions.current_rows(), asked)
   }
 
   claim if result is some(verdict) {
     if verdict.supported {
       verdict.withdrawn is none and verdict.alternatives.is_empty()
     } else {
-      is_last_notice(verdict.withdrawn, editions, typed)
+      is_last_notice(verdict.withdrawn, editions, typed, asked)
         and nearest.are_five_from(
           verdict.alternatives.map(other => other.setup),
           editions.current_rows(),
@@ -70,50 +100,42 @@ pub fn verdict_on(editions: Editions, typed: Combination) -> Verdict? {
   claim if result is some(verdict) {
     every other in verdict.alternatives {
       in_rows(editions.current_rows(), other.setup) and every axis: Axis {
-        other.changes.has(axis) == not names.are_same(other.setup.part(axis), typed.part(axis))
+        other.changes.has(axis) == not names.are_same(other.setup.part(axis), asked.part(axis))
       }
     }
   }
 
   latest = try editions.latest()
   edition = editions.latest_number()
-  approving = Verdict { edition, supported: true, withdrawn: none, alternatives: [] }
-  if rows.lists(latest.rows, typed) { return approving }  // This saves gathering the names.
+  meant = glossary.resolve(latest.aliases, typed)
 
-  spellings = spellings_of(editions, typed)
-  if lists_any(latest.rows, spellings) { return approving }
+  // This saves gathering the names.
+  if rows.lists(latest.rows, meant) { return approving(edition, meant) }
 
-  setup = Combination {
-    host: spellings.hosts.first() else typed.host,
-    guest: spellings.guests.first() else typed.guest,
-    product: spellings.products.first() else typed.product,
-  }
+  host = Reading(editions, :host, typed.host)
+  guest = Reading(editions, :guest, typed.guest)
+  product = Reading(editions, :product, typed.product)
+  setup = Combination { host: host.version(), guest: guest.version(), product: product.version() }
+  spellings = Row { hosts: host.spellings, guests: guest.spellings, products: product.spellings }
+  if lists_any(latest.rows, spellings) { return approving(edition, setup) }
 
   alternatives = nearest.alternatives(latest.rows, setup).map(other => Alternative {
     setup: other,
-    changes: Axis.all.filter(axis => not names.are_same(other.part(axis), typed.part(axis))),
+    changes: Axis.all.filter(axis => not names.are_same(other.part(axis), meant.part(axis))),
   })
 
-  withdrawn = last_withdrawal(editions, spellings, proof_only(typed))
-  Verdict { edition, supported: false, withdrawn, alternatives }
+  withdrawn = last_withdrawal(editions, spellings, typed, proof_only(meant))
+  unknown = readings.unknown_axes([host, guest, product])
+  Verdict { edition, supported: false, withdrawn, alternatives, unknown, setup }
+}
+
+fn approving(edition: Int, setup: Combination) -> Verdict {
+  Verdict { edition, supported: true, withdrawn: none, alternatives: [], unknown: [], setup }
 }
 
 spec fn are_spellings_of(spellings: Row, editions: Editions, typed: Combination) -> Bool {
   every c: Combination {
     if editions.mentions(c) { rows.in_row(spellings, c) == is_spelling_of(c, typed) }
-  }
-}
-
-// How the editions spell each part of the setup. A list is empty if they don't have that version.
-fn spellings_of(editions: Editions, typed: Combination) -> Row {
-  claim are_spellings_of(result, editions, typed)
-
-  Row {
-    hosts: editions.listed_on(:host).keys().filter(name => names.are_same(name, typed.host)),
-    guests: editions.listed_on(:guest).keys().filter(name => names.are_same(name, typed.guest)),
-    products: editions.listed_on(:product)
-      .keys()
-      .filter(name => names.are_same(name, typed.product)),
   }
 }
 
@@ -126,24 +148,29 @@ fn lists_any(table: [Row], spellings: Row) -> Bool {
 fn last_withdrawal(
   editions: Editions,
   spellings: Row,
-  typed: ProofOnly<Combination>,
+  typed: Combination,
+  meant: ProofOnly<Combination>,
 ) -> Withdrawn? {
-  proved require are_spellings_of(spellings, editions, typed)
-  claim is_last_notice(result, editions, typed)
+  proved require are_spellings_of(spellings, editions, meant)
+  claim is_last_notice(result, editions, typed, meant)
 
   for number in reverse 1..editions.latest_number() + 1 {
     invariant every later in number..=editions.latest_number() {
-      not has_notice(editions, later, typed)
+      not has_notice(editions, later, typed, meant)
     }
 
     edition = editions.by_number.get(number) else panic("no edition's number is skipped")
     prove every notice in edition.notices {
-      has_setup(notice.rows, typed)
+      has_setup(notice.rows, meant)
         == any c: Combination { rows.in_row(spellings, c) and in_rows(notice.rows, c) }
     }
 
     if edition.notices.first_where(notice => lists_any(notice.rows, spellings)) is some(notice) {
       return Withdrawn { edition: number, reason: notice.reason }
+    }
+
+    if edition.alias_notice is some(drop) and drop.affects(typed) {
+      return Withdrawn { edition: number, reason: drop.reason }
     }
   }
 
@@ -153,33 +180,42 @@ fn last_withdrawal(
 // The harm, from the customer's side: if any edition ever had their setup, a check either says that
 // it's supported, or gives a notice from a later edition.
 pub proof fn support_never_ends_silently(editions: Editions, typed: Combination, number: Int) {
-  require editions.is_unbroken(), has_setup(editions.rows_in(number), typed)
+  require editions.is_unbroken()
+  require has_setup(editions.rows_in(number), meant_in(editions, editions.latest_number(), typed))
   claim if verdict_on(editions, typed) returns some(verdict) {
     verdict.supported or (verdict.withdrawn is some(given) and given.edition > number)
   }
 
   last = editions.latest_number()
-  if every later in number + 1..=last { not has_notice(editions, later, typed) } {
-    kept_without_notice(editions, typed, number, last)
+  meant = meant_in(editions, last, typed)
+  if every later in number + 1..=last { not has_notice(editions, later, typed, meant) } {
+    kept_without_notice(editions, typed, meant, number, last)
   }
 }
 
-proof fn kept_without_notice(editions: Editions, typed: Combination, first: Int, last: Int) {
-  require editions.is_unbroken(), has_setup(editions.rows_in(first), typed)
+proof fn kept_without_notice(
+  editions: Editions,
+  typed: Combination,
+  meant: Combination,
+  first: Int,
+  last: Int,
+) {
+  require editions.is_unbroken(), has_setup(editions.rows_in(first), meant)
   require first <= last <= editions.latest_number()
-  require every number in first + 1..=last { not has_notice(editions, number, typed) }
-  claim has_setup(editions.rows_in(last), typed)
+  require every number in first + 1..=last { not has_notice(editions, number, typed, meant) }
+  claim has_setup(editions.rows_in(last), meant)
   decreases last - first
 
   if first < last {
-    kept_without_notice(editions, typed, first, last - 1)
-    kept_or_named(editions, typed, last)
+    kept_without_notice(editions, typed, meant, first, last - 1)
+    kept_or_named(editions, meant, last)
   }
 }
 
-proof fn kept_or_named(editions: Editions, typed: Combination, number: Int) {
+proof fn kept_or_named(editions: Editions, meant: Combination, number: Int) {
   require editions.is_unbroken(), 1 <= number <= editions.latest_number()
-  claim if has_setup(editions.rows_in(number - 1), typed) {
-    has_setup(editions.rows_in(number), typed) or has_notice(editions, number, typed)
+  claim if has_setup(editions.rows_in(number - 1), meant) {
+    has_setup(editions.rows_in(number), meant)
+      or (editions.by_number.row(number) is some(edition) and withdraws(edition, meant))
   }
 }

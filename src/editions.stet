@@ -77,6 +77,10 @@ pub spec fn Editions.rows_in(self, number: Int) -> [Row] {
   if @by_number.row(number) is some(edition) { edition.rows } else { [] }
 }
 
+pub spec fn Editions.aliases_in(self, number: Int) -> [Alias] {
+  if @by_number.row(number) is some(edition) { edition.aliases } else { [] }
+}
+
 // No number is skipped, and each edition's notices account for the one before it. `State.rules`
 // proves that every route keeps this true.
 pub spec fn Editions.is_unbroken(self) -> Bool {

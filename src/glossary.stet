@@ -1,6 +1,6 @@
 // Other names for versions, such as "vSphere 8" for "ESXi 8", and how they change between editions.
 import json { Json }
-import ./combination { Axis }
+import ./combination { Axis, Combination }
 import ./names { Name }
 import ./remarks { Reason }
 
@@ -10,6 +10,21 @@ pub data Alias is Json { axis: Axis, alias: Name, version: Name }
 type Key = (Axis, Text)
 
 fn Alias.key(self) -> Key { (@axis, names.key_of(@alias)) }
+
+// It's none unless the name is one of these aliases.
+pub fn version_for(aliases: [Alias], axis: Axis, name: Name) -> Name? {
+  key = (axis, names.key_of(name))
+  aliases.first_where(entry => entry.axis == axis and entry.key() == key)?.version
+}
+
+// Replaces each alias in a setup with its version.
+pub fn resolve(aliases: [Alias], typed: Combination) -> Combination {
+  Combination {
+    host: version_for(aliases, :host, typed.host) else typed.host,
+    guest: version_for(aliases, :guest, typed.guest) else typed.guest,
+    product: version_for(aliases, :product, typed.product) else typed.product,
+  }
+}
 
 fn by_key(aliases: [Alias]) -> Map<Key, Alias> {
   var found = Map<Key, Alias>()
@@ -40,6 +55,10 @@ pub fn arrange(aliases: [Alias], published: [Alias]) -> List<Alias> {
 
 // The aliases that an edition dropped, with the versions that they used to mean.
 pub data AliasNotice { reason: Reason, dropped: List<Alias> }
+
+pub fn AliasNotice.affects(self, typed: Combination) -> Bool {
+  Axis.all.any(axis => version_for(@dropped, axis, typed.part(axis)) is not none)
+}
 
 // A step from one edition's aliases to the next's. Only these can be published.
 pub type AliasSuccession {

@@ -553,7 +553,8 @@ test "a customer checks a setup, however it's spelled, and is offered the neares
 
     _ = publish(manager)
     expect check(" kvm  6", "UBUNTU 22", "3.9").body
-      == `{"edition":1,"supported":true,"withdrawn":null,"alternatives":[]}`
+      == `{"edition":1,"supported":true,"withdrawn":null,"alternatives":[],"unknown":[],`
+        + `"setup":{"host":"KVM 6","guest":"Ubuntu 22","product":"3.9"}}`
     expect check("KVM 6", "", "3.9").status() == 400
 
     unheard_of = check("ESXi 9", "ubuntu 22", "3.9")
@@ -564,7 +565,8 @@ test "a customer checks a setup, however it's spelled, and is offered the neares
 
     // Nothing shows whether a setup has failed, is waiting in the draft or was never heard of.
     _ = record(tester, ["ESXi 7/Ubuntu 22/3.9/{each("pass", "fail")}"])
-    expect check("esxi 7", "Ubuntu 22", "3.9").body == check("ESXi 6", "Ubuntu 22", "3.9").body
+    expect check("esxi 7", "Ubuntu 22", "3.9").body
+      == check("ESXi 6", "Ubuntu 22", "3.9").body.replace("ESXi 6", "esxi 7")
   })
 }
 
@@ -961,6 +963,8 @@ fn aliases_at(reply: Reply, path: Str) -> Text {
   found.map(entry => "{entry.alias}={entry.version}").join("; ")
 }
 
+fn check_host(host: Str, product: Str) -> Reply { check(host, "Ubuntu 22.04", product) }
+
 test "a draft that only adds an alias can be published" with scenarios {
   with_server(() => {
     Team { engineer, manager, .. } = set_up_first_edition()
@@ -991,6 +995,9 @@ test "an alias waits until its version is published" with scenarios {
 
     _ = publish_alias(team, "VMware ESXi 8", "ESXi 8")
     expect aliases_at(anonymous().get("/editions/2"), "aliases") == "VMware ESXi 8=ESXi 8"
+    for host in ["Next", "ESXi 9"] {
+      expect check_host(host, "3.2").json_at("unknown") == `["host"]`
+    }
 
     _ = record(team.tester, ["ESXi 9/Ubuntu 22.04/3.3/pass"])
     _ = publish(team.manager)
@@ -1050,6 +1057,115 @@ test "an alias that's declared again, in any spelling, is no change" with scenar
     _ = add_alias(team.engineer, each("Lab host", "LABHOST"), "ESXi 8")
     expect team.manager.get("/draft").body == draft.body
     expect publish(team.manager).text_at("error") == "no_changes"
+  })
+}
+
+test "a check knows an alias only once it's published" with scenarios {
+  with_server(() => {
+    Team { engineer, manager, .. } = set_up_first_edition()
+    before = check_host("VMware ESXi 8", "3.2")
+    expect before.json_at("supported") == "false" and before.json_at("unknown") == `["host"]`
+    _ = add_alias(engineer, "VMware ESXi 8", "ESXi 8")
+    expect check_host("VMware ESXi 8", "3.2").body == before.body
+
+    _ = publish(manager)
+    after = check_host("vmware esxi8", "3.2")
+    expect after.json_at("supported") == "true" and after.json_at("unknown") == "[]"
+    expect after.text_at("setup.host") == "ESXi 8"
+
+    misplaced = check("esxi9", "vmware esxi8", "3 .2")
+    expect misplaced.json_at("unknown") == `["host","guest"]`
+    expect misplaced.json_at("setup") == `{"host":"esxi9","guest":"vmware esxi8","product":"3.2"}`
+  })
+}
+
+// Edition 2 has the alias "PVE 8", and edition 3 withdraws its version's one combination.
+fn withdraw_aliased_host() {
+  team = set_up_first_edition()
+  _ = publish_alias(team, "PVE 8", "Proxmox 8")
+  _ = record(team.tester, ["Proxmox 8/Ubuntu 22.04/3.2/fail"])
+  expect publish(team.manager, `[{"reason":"Restore hangs"}]`).int_at("edition") == 3
+}
+
+test "an alias of a withdrawn version gets that version's notice" with scenarios {
+  with_server(() => {
+    withdraw_aliased_host()
+    expect aliases_at(anonymous().get("/table"), "aliases") == "PVE 8=Proxmox 8"
+
+    verdict = check_host("PVE 8", "3.2")
+    expect verdict.body == check_host("Proxmox 8", "3.2").body
+    expect verdict.json_at("withdrawn") == `{"edition":3,"reason":"Restore hangs"}`
+    expect verdict.json_at("unknown") == "[]" and verdict.int_at("alternatives.size") == 4
+    expect verdict.json_at("alternatives.0")
+      == `{"setup":{"host":"ESXi 8","guest":"Ubuntu 22.04","product":"3.2"},"changes":["host"]}`
+  })
+}
+
+const drop_notice = `{"edition":3,"reason":"Named in error"}`
+
+test "a drop is a notice for what's no longer supported under that name" with scenarios {
+  with_server(() => {
+    team = set_up_first_edition()
+    _ = team.engineer.delete("/aliases/{publish_alias(team, "Lab host", "ESXi 8")}")
+    becomes_version = each(false, true)
+    if becomes_version {
+      _ = team.engineer.post("/versions", `{"hosts":["Lab host"]}`)
+      _ = record(team.tester, ["Lab host/Ubuntu 22.04/3.2/pass"])
+    } else {
+      _ = add_alias(team.engineer, "Lab host", "Proxmox 8")
+    }
+
+    expect check_host("Lab host", "3.3").json_at("supported") == "true"
+
+    _ = publish_dropping(team.manager)
+    (lost, kept) = (check_host("labhost", "3.3"), check_host("Lab host", "3.2"))
+    expect lost.json_at("supported") == "false" and lost.json_at("withdrawn") == drop_notice
+    expect kept.json_at("supported") == "true" and kept.json_at("withdrawn") == "null"
+    expect check_host("Proxmox 8", "3.3").json_at("withdrawn") == "null"
+  })
+}
+
+test "a deleted alias keeps its notice in later editions" with scenarios {
+  with_server(() => {
+    team = set_up_first_edition()
+    _ = team.engineer.delete("/aliases/{publish_alias(team, "Lab host", "ESXi 8")}")
+    _ = publish_dropping(team.manager)
+    if each(false, true) { _ = publish_alias(team, "PVE 8", "Proxmox 8") }
+    for product in ["3.2", "3.3"] {
+      verdict = check_host("Lab host", product)
+      expect verdict.json_at("withdrawn") == drop_notice
+        and verdict.json_at("unknown") == `["host"]`
+    }
+  })
+}
+
+test "the latest notice wins, and within an edition a withdrawal does" with scenarios {
+  with_server(() => {
+    team = set_up_first_edition()
+    id = publish_alias(team, "Lab host", "ESXi 8")
+    (dropped_in, withdrawn_in) = each((3, 4), (4, 3), (3, 3))
+    last = max(dropped_in, withdrawn_in)
+    for edition in 3..=last {
+      var fields = List<Text>()
+      if edition == dropped_in {
+        _ = team.engineer.delete("/aliases/{id}")
+        _ = add_alias(team.engineer, "Lab host", "Proxmox 8")
+        fields.push(`"alias_reason":"Named in error"`)
+      }
+
+      if edition == withdrawn_in {
+        _ = record(team.tester, ["Proxmox 8/Ubuntu 22.04/3.2/fail"])
+        fields.push(`"withdrawals":[{"reason":"Restore hangs"}]`)
+      }
+
+      fields.push("\"draft\":{team.manager.get("/draft").json_at("id")}")
+      expect team.manager.post("/editions", "\{{fields.join(",")}}").int_at("edition") == edition
+    }
+
+    verdict = check_host("Lab host", "3.2")
+    expect verdict.int_at("withdrawn.edition") == last
+    expect verdict.text_at("withdrawn.reason")
+      == if withdrawn_in == last { "Restore hangs" } else { "Named in error" }
   })
 }
 
@@ -1217,6 +1333,9 @@ test "no sequence of requests breaks a rule" (seed: request_search.Seed) with sc
 // and the test fails if they're sent anything different.
 test "outsiders can't tell what hasn't been published" with scenarios {
   set_time_limit(5m)
+
+  // One outsider at a time, since the replies to both are more than a test can hold.
+  is_signed_in = each(false, true)
   two_worlds.run(with_server, worlds => {
     // Every word here is tried in every input, so the scene is kept small.
     admin = log_in("admin")
@@ -1226,8 +1345,10 @@ test "outsiders can't tell what hasn't been published" with scenarios {
     _ = ann.post("/versions", `{"hosts":["A1"],"guests":["A1"],"products":["A1"]}`)
     _ = record(ann, ["A1/A1/A1/pass"])
     _ = publish(ann)
-    _ = worlds.secretly(owner: ann, outsiders: [anonymous(), log_in("bo")], () => {
+    outsider = if is_signed_in { log_in("bo") } else { anonymous() }
+    _ = worlds.secretly(owner: ann, outsiders: [outsider], () => {
       _ = ann.post("/versions", `{"hosts":["A2"]}`)
+      _ = add_alias(ann, "A2", "A1", "guest")
       _ = declare(ann, "host", "A2", "A1")
       _ = exclude(ann, `{"host":"A1"}`)
       record(ann, ["A1/A1/A1/fail", "A2/A1/A1/pass"])

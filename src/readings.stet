@@ -1,0 +1,29 @@
+// What a name that a customer typed is taken to mean. It's worked out from the editions alone, and
+// not from the catalog, which has versions that haven't been announced.
+import ./combination { Axis }
+import ./editions { Editions }
+import ./glossary
+import ./names { Name }
+
+pub data Reading {
+  axis: Axis,
+  typed: Name,
+  is_alias: Bool,
+  // How the editions spell its version. A catalog from an earlier release may have given them two.
+  spellings: List<Name>,
+}
+
+pub fn Reading.new(editions: Editions, axis: Axis, typed: Name) -> Reading {
+  aliased = glossary.version_for(editions.current_aliases(), axis, typed)
+  meant = aliased else typed
+  spellings = editions.listed_on(axis).keys().filter(name => names.are_same(name, meant))
+  Reading { axis, typed, is_alias: aliased is not none, spellings }
+}
+
+pub fn Reading.is_unknown(self) -> Bool { not @is_alias and @spellings.is_empty() }
+
+pub fn Reading.version(self) -> Name { @spellings.first() else @typed }
+
+pub fn unknown_axes(parts: [Reading]) -> List<Axis> {
+  parts.filter(reading => reading.is_unknown()).map(reading => reading.axis)
+}

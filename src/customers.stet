@@ -6,10 +6,11 @@ import server/page
 import server/saved_state
 import server/verbs { Verbs }
 import ./checks { Verdict }
-import ./combination { Axis, Combination }
+import ./combination { Axis, Combination, Selection }
 import ./editions { Edition, Editions }
 import ./glossary { Alias, AliasNotice }
 import ./names { Name }
+import ./options { Options }
 import ./paging { Listing, Wanted }
 import ./remarks { Reason }
 import ./rows { Row }
@@ -28,6 +29,7 @@ pub fn add_routes(edit router: http.Router<Text>) {
     group.read("GET /editions", list_editions)
     group.read("GET /editions/:number", show_edition)
     group.read("GET /check", check_setup)
+    group.read("GET /options", list_options)
   })
 }
 
@@ -97,4 +99,11 @@ fn list_editions(_: Anyone, request: Request, wanted: Wanted) -> Listing<Edition
 
 fn check_setup(_: Anyone, request: Request, typed: Combination) -> Verdict {
   read_published(request, editions => checks.verdict_on(editions, typed) else fail not_published())
+}
+
+fn list_options(_: Anyone, request: Request, typed: Selection) -> Options {
+  read_published(
+    request,
+    editions => options.options_for(editions, typed) else fail not_published(),
+  )
 }

@@ -1169,6 +1169,28 @@ test "the latest notice wins, and within an edition a withdrawal does" with scen
   })
 }
 
+test "a customer asks what goes with part of a setup" with scenarios {
+  with_server(() => {
+    customer = anonymous()
+    expect customer.get("/options").status() == 404
+    _ = publish_alias(set_up_first_edition(), "VMware ESXi 8", "ESXi 8")
+    expect customer.get("/options?host=VMware+ESXi+8&guest=ubuntu22.04").body
+      == `{"edition":2,"setup":{"host":"ESXi 8","guest":"Ubuntu 22.04"},"unknown":[],`
+        + `"rows":[{"hosts":["ESXi 8"],"guests":["Ubuntu 22.04"],"products":["3.2","3.3"]}]}`
+    expect rows_at(customer.get("/options?product=3.2"), "rows")
+      == "ESXi 7,ESXi 8,Proxmox 8/Ubuntu 22.04/3.2"
+
+    unlisted = customer.get("/options?guest=ubuntu+24.04")
+    expect unlisted.json_at("rows") == "[]" and unlisted.json_at("unknown") == `["guest"]`
+    expect unlisted.json_at("setup") == `{"guest":"ubuntu 24.04"}`
+
+    everything = customer.get("/options")
+    expect everything.json_at("rows") == customer.get("/table").json_at("rows")
+    expect everything.json_at("setup") == `{}`
+    expect customer.get("/options?host=").status() == 400
+  })
+}
+
 // `simulate` runs these many times. With `only: []` there are no faults, and just the order of the
 // server's tasks changes.
 test "when two managers publish at once, there's one edition" with scenarios {
@@ -1299,7 +1321,7 @@ fn set_up_staff(name: Str) -> Customer {
   Customer {
     people: [admin, tester, engineer, manager, newcomer],
     refused: [
-      (newcomer, "/* except / /table /check /editions/* /healthz /login /logout /me/*"),
+      (newcomer, "/* except / /table /check /options /editions/* /healthz /login /logout /me/*"),
       (newcomer, "POST /editions"),
       (tester, "POST PUT DELETE /* except /results/* /login /logout /me/*"),
       (
@@ -1320,6 +1342,7 @@ test "each role is kept to its own routes" with scenarios {
     :shared_reply("GET /table"),
     :shared_reply("GET /editions/:number"),
     :shared_reply("GET /check"),
+    :shared_reply("GET /options"),
   ])
 }
 
@@ -1354,7 +1377,7 @@ test "outsiders can't tell what hasn't been published" with scenarios {
       record(ann, ["A1/A1/A1/fail", "A2/A1/A1/pass"])
     })
 
-    worlds.also_get(["/check?host=a2&guest=a1&product=a1"])
+    worlds.also_get(["/check?host=a2&guest=a1&product=a1", "/options?host=a2&guest=a2"])
   })
 }
 

@@ -31,6 +31,14 @@ pub data Selection { host: Name? = none, guest: Name? = none, product: Name? = n
 pub Selection is Json { null_is_none = false }
 pub Selection is http.Query { null_is_none = false }
 
+pub fn Selection.part(self, axis: Axis) -> Name? {
+  match axis {
+    :host => @host
+    :guest => @guest
+    :product => @product
+  }
+}
+
 pub fn Selection.matches(self, c: Combination) -> Bool {
   claim result
     == not ((@host is some(host) and host != c.host)

@@ -8,12 +8,14 @@ import server/verbs { Verbs }
 import ./checks { Verdict }
 import ./combination { Axis, Combination, Selection }
 import ./editions { Edition, Editions }
+import ./find_page
 import ./glossary { Alias, AliasNotice }
 import ./names { Name }
 import ./options { Options }
 import ./paging { Listing, Wanted }
 import ./remarks { Reason }
 import ./rows { Row }
+import ./setup_form { Fields }
 import ./state { read_published }
 import ./table_page
 import ./withdrawals { Notice }
@@ -30,6 +32,7 @@ pub fn add_routes(edit router: http.Router<Text>) {
     group.read("GET /editions/:number", show_edition)
     group.read("GET /check", check_setup)
     group.read("GET /options", list_options)
+    group.read("GET /find", find_setup)
   })
 }
 
@@ -106,4 +109,10 @@ fn list_options(_: Anyone, request: Request, typed: Selection) -> Options {
     request,
     editions => options.options_for(editions, typed) else fail not_published(),
   )
+}
+
+fn find_setup(_: Anyone, request: Request, typed: Fields) -> Response {
+  (status, html) =
+    read_published(request, editions => find_page.render(editions, typed) else fail not_published())
+  page.html(status, html)
 }

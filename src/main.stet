@@ -38,7 +38,7 @@ fn add_routes(edit router: http.Router<Text>) {
   // nothing but the editions.
   claim before http.Router.adds(_, route, _) {
     route.entry is :credential | :staff
-      or route.text is "GET /" | "GET /table" | "GET /check" | "GET /options"
+      or route.text is "GET /" | "GET /table" | "GET /check" | "GET /options" | "GET /find"
       or route.text is "GET /editions" | "GET /editions/:number"
       or route.text is "POST /login" | "GET /healthz"
   }

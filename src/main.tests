@@ -645,6 +645,7 @@ test "no public reply says who published" with scenarios {
 
     paths = [
       "/", "/table", "/editions", "/editions/2", "/check?host=KVM+6&guest=Ubuntu+22&product=3.9",
+      "/find?host=KVM+6&guest=Ubuntu+22&product=3.9",
     ]
     for path in paths {
       reply = anonymous().get(path)
@@ -1191,6 +1192,89 @@ test "a customer asks what goes with part of a setup" with scenarios {
   })
 }
 
+// What a page's field suggests, with commas between the names.
+fn suggested(page: Str, axis: Str) -> Text {
+  expect page.contains("name=\"{axis}\" list=\"{axis}s\"")
+  rest = page.cut_text("<datalist id=\"{axis}s\">").1 else panic("each field has a list")
+  choices = rest.cut_text("</datalist>").0.split_text(`<option value="`).list()
+  choices[1..].map(choice => choice.cut('"').0).join(",")
+}
+
+test "the form is above the table, and suggests its versions and their aliases" with scenarios {
+  with_server(() => {
+    team = set_up_first_edition()
+    _ = add_alias(team.engineer, "Next", "ESXi 9")
+    _ = add_alias(team.engineer, "Jammy", "Ubuntu 22.04", "guest")
+    _ = publish_alias(team, "VMware ESXi 8", "ESXi 8")
+    _ = add_alias(team.engineer, "PVE 8", "Proxmox 8")
+
+    page = anonymous().get(each("/", "/find")).body
+    form = page.cut_text("<table>").0
+    expect form.contains(`<form action="/find" method="get">`) and not page.contains("<script")
+    expect form.contains(`<label for="guest">Guest system</label>`)
+    expect suggested(form, "host") == "ESXi 7,ESXi 8,Proxmox 8,VMware ESXi 8"
+    expect suggested(form, "guest") == "Jammy,Ubuntu 22.04"
+    expect suggested(form, "product") == "3.2,3.3"
+  })
+}
+
+fn find(query: Str) -> Text {
+  reply = anonymous().get("/find?{query}")
+  expect reply.status() == 200 and reply.body.contains(`<a href="/">`)
+  reply.body
+}
+
+test "the form answers a whole setup in words" with scenarios {
+  with_server(() => {
+    withdraw_aliased_host()
+    supported = find("host=esxi8&guest=Ubuntu+22.04&product=3.2")
+    expect supported.contains("This setup is supported") and not supported.contains("read as")
+
+    withdrawn = find("host=PVE+8&guest=Ubuntu+22.04&product=3.2")
+    expect withdrawn.contains("The host “PVE 8” was read as Proxmox 8.")
+    expect withdrawn.contains("This setup is not supported")
+    expect withdrawn.contains("Withdrawn in edition 3: Restore hangs")
+    expect not withdrawn.contains("doesn't know")
+      and suggested(withdrawn, "host") == "ESXi 7,ESXi 8"
+    lines = withdrawn.split_text("<tr><td>").list()[1..]
+    expect lines.size == 4
+    expect lines[0] == "<mark>ESXi 8</mark> (changed)</td><td>Ubuntu 22.04</td><td>3.2</td></tr>"
+  })
+}
+
+test "the form answers part of a setup with the rows that match" with scenarios {
+  with_server(() => {
+    expect anonymous().get("/find").status() == 404
+    _ = publish_alias(set_up_first_edition(), "VMware ESXi 8", "ESXi 8")
+    for blank in ["", "+", "%C2%A0%09"] {
+      page = find("host=VMware+ESXi+8&guest=ubuntu22.04&product={blank}")
+      expect page.contains(`value="ubuntu22.04"`) and not page.contains("doesn't know")
+      expect page.contains("The host “VMware ESXi 8” was read as ESXi 8.")
+      expect page.count("<tr><td>") == 1
+        and page.contains(
+          "<div>ESXi 8</div></td><td><div>Ubuntu 22.04</div></td><td><div>3.2</div><div>3.3</div>"
+        )
+    }
+
+    unlisted = find("guest=Ubuntu+24.04")
+    expect unlisted.contains("The table doesn't know the guest system “Ubuntu 24.04”.")
+    expect unlisted.contains("No supported combinations match") and not unlisted.contains("<table>")
+  })
+}
+
+test "what's typed in the form comes back as plain text, even if it's too long" with scenarios {
+  with_server(() => {
+    _ = set_up_first_edition()
+    page = find("host={`"><b>x`.percent_encode()}{each("", "&guest=a&product=b")}")
+    expect page.contains(`value="&quot;&gt;&lt;b&gt;x"`) and not page.contains("<b>")
+    expect page.contains("doesn't know the host")
+
+    refused = anonymous().get("/find?guest={"x".repeat(101)}")
+    expect refused.status() == 400 and refused.body.contains("That name is too long")
+    expect refused.body.contains("value=\"{"x".repeat(101)}\"")
+  })
+}
+
 // `simulate` runs these many times. With `only: []` there are no faults, and just the order of the
 // server's tasks changes.
 test "when two managers publish at once, there's one edition" with scenarios {
@@ -1321,7 +1405,10 @@ fn set_up_staff(name: Str) -> Customer {
   Customer {
     people: [admin, tester, engineer, manager, newcomer],
     refused: [
-      (newcomer, "/* except / /table /check /options /editions/* /healthz /login /logout /me/*"),
+      (
+        newcomer,
+        "/* except / /table /check /options /find /editions/* /healthz /login /logout /me/*",
+      ),
       (newcomer, "POST /editions"),
       (tester, "POST PUT DELETE /* except /results/* /login /logout /me/*"),
       (
@@ -1343,6 +1430,7 @@ test "each role is kept to its own routes" with scenarios {
     :shared_reply("GET /editions/:number"),
     :shared_reply("GET /check"),
     :shared_reply("GET /options"),
+    :shared_reply("GET /find"),
   ])
 }
 
@@ -1377,7 +1465,10 @@ test "outsiders can't tell what hasn't been published" with scenarios {
       record(ann, ["A1/A1/A1/fail", "A2/A1/A1/pass"])
     })
 
-    worlds.also_get(["/check?host=a2&guest=a1&product=a1", "/options?host=a2&guest=a2"])
+    worlds.also_get([
+      "/check?host=a2&guest=a1&product=a1", "/options?host=a2&guest=a2",
+      "/find?host=a1&guest=a2&product=a1",
+    ])
   })
 }
 

@@ -4,6 +4,7 @@ import time
 import ./editions { Edition, Editions }
 import ./names { Name }
 import ./rows { Row }
+import ./setup_form
 import ./withdrawals { Notice }
 
 const max_earlier_editions = 10
@@ -16,8 +17,28 @@ const style: Html = """
     table \{ border-collapse: collapse; width: 100%; table-layout: fixed; overflow-wrap: anywhere }
     th, td \{ border: 1px solid #bbb; padding: .4em .7em; text-align: left; vertical-align: top }
     th \{ background: #eee }
+    form \{ display: flex; flex-wrap: wrap; gap: .5em 1em; align-items: end; margin: 1.5em 0 }
+    form p \{ flex-basis: 100%; margin: 0; color: #555 }
+    label \{ display: block }
+    input, button \{ font: inherit; padding: .2em .5em }
   </style>
   """
+
+pub const how_to_read =
+  "Each host in a row is supported with each guest system and each product version in that row."
+
+pub const column_names: Html =
+  "<tr><th>Hosts</th><th>Guest systems</th><th>Product versions</th></tr>"
+
+// How each page begins.
+pub fn top(title: Str) -> Html {
+  """
+    <!doctype html><html lang="en"><meta charset="utf-8">
+    <meta name="viewport" content="width=device-width">
+    <title>{title}</title>{style}
+    <h1>{title}</h1>
+    """
+}
 
 // There's no page before the first edition.
 pub fn render(editions: Editions) -> Html? {
@@ -29,12 +50,10 @@ pub fn render(editions: Editions) -> Html? {
   }
 
   """
-    <!doctype html><html lang="en"><meta charset="utf-8">
-    <meta name="viewport" content="width=device-width">
-    <title>Supported configurations</title>{style}
-    <h1>Supported configurations</h1>
+    {top("Supported configurations")}
     <p>{title_of(editions.latest_number(), latest)}.
-    Each host in a row is supported with each guest system and each product version in that row.</p>
+    {how_to_read}</p>
+    {setup_form.render(latest)}
     {table_of(latest.rows)}{withdrawn}{earlier_withdrawals(editions)}
     </html>
     """
@@ -69,7 +88,7 @@ fn count_names(listed: [Row]) -> Int {
   listed.sum(row => row.hosts.size + row.guests.size + row.products.size)
 }
 
-fn title_of(number: Int, edition: Edition) -> Text {
+pub fn title_of(number: Int, edition: Edition) -> Text {
   "Edition {number}, published {time.format(edition.published.at).first_bytes(10)}"
 }
 
@@ -79,13 +98,13 @@ fn notices_of(notices: [Notice]) -> List<Html> {
   parts
 }
 
-fn table_of(listed: [Row]) -> Html {
+pub fn table_of(listed: [Row]) -> Html {
   var lines = List<Html>()
   for row in listed {
     lines.push("<tr>{cell(row.hosts)}{cell(row.guests)}{cell(row.products)}</tr>")
   }
 
-  "<table><tr><th>Hosts</th><th>Guest systems</th><th>Product versions</th></tr>{lines}</table>"
+  "<table>{column_names}{lines}</table>"
 }
 
 // A name may have a comma, so each gets a line of its own.

@@ -5,6 +5,7 @@ import server/access_test { Customer }
 import server/request_search
 import server/scenarios { Reply, TestClient, anonymous, as_user, kill, start, wait }
 import server/two_worlds
+import ./combination { Axis }
 import ./glossary { Alias }
 import ./rows { Row }
 import ./state { Role }
@@ -951,6 +952,13 @@ fn publish_dropping(manager: TestClient, reason: Str = "Named in error") -> Repl
   manager.post("/editions", approval.put("alias_reason", reason).finish())
 }
 
+fn publish_with_notices(manager: TestClient, withdraws: Bool, drops: Bool) -> Reply {
+  var fields: List<Text> = ["\"draft\":{manager.get("/draft").json_at("id")}"]
+  if withdraws { fields.push(`"withdrawals":[{"reason":"Restore hangs"}]`) }
+  if drops { fields.push(`"alias_reason":"Named in error"`) }
+  manager.post("/editions", "\{{fields.join(",")}}")
+}
+
 // Returns the alias's id.
 fn publish_alias(team: Team, alias: Str, version: Str) -> Text {
   id = add_alias(team.engineer, alias, version).text_at("id")
@@ -1147,20 +1155,15 @@ test "the latest notice wins, and within an edition a withdrawal does" with scen
     (dropped_in, withdrawn_in) = each((3, 4), (4, 3), (3, 3))
     last = max(dropped_in, withdrawn_in)
     for edition in 3..=last {
-      var fields = List<Text>()
       if edition == dropped_in {
         _ = team.engineer.delete("/aliases/{id}")
         _ = add_alias(team.engineer, "Lab host", "Proxmox 8")
-        fields.push(`"alias_reason":"Named in error"`)
       }
 
-      if edition == withdrawn_in {
-        _ = record(team.tester, ["Proxmox 8/Ubuntu 22.04/3.2/fail"])
-        fields.push(`"withdrawals":[{"reason":"Restore hangs"}]`)
-      }
+      if edition == withdrawn_in { _ = record(team.tester, ["Proxmox 8/Ubuntu 22.04/3.2/fail"]) }
 
-      fields.push("\"draft\":{team.manager.get("/draft").json_at("id")}")
-      expect team.manager.post("/editions", "\{{fields.join(",")}}").int_at("edition") == edition
+      published = publish_with_notices(team.manager, edition == withdrawn_in, edition == dropped_in)
+      expect published.int_at("edition") == edition
     }
 
     verdict = check_host("Lab host", "3.2")
@@ -1314,6 +1317,25 @@ test "a failure that races with publishing either stops it, or comes after it" w
         <= tester.get("/results").text_at("items.0.recorded.at")
     } else {
       expect replies[0].text_at("error") == "stale_draft" and draft.json_at("follows") == "null"
+    }
+  })
+}
+
+test "an alias's deletion that races with publishing either stops it, or comes after it"
+    with scenarios {
+  with_server(() => {
+    Team { engineer, manager, .. } = set_up_first_edition()
+    id = add_alias(engineer, "Lab host", "ESXi 8").text_at("id")
+    approval = approval_of(manager.get("/draft"))
+    replies = simulate(only: [], () => tasks.map_index(2, i => {
+      if i == 0 { manager.post("/editions", approval) } else { engineer.delete("/aliases/{id}") }
+    }))
+
+    dropped = aliases_at(manager.get("/draft"), "aliases.dropped")
+    if replies[0].status() == 201 {
+      expect dropped == "Lab host=ESXi 8"
+    } else {
+      expect replies[0].text_at("error") == "stale_draft" and dropped == ""
     }
   })
 }
@@ -1477,6 +1499,11 @@ test "outsiders can't tell what hasn't been published" with scenarios {
 type Digit = Int where 0 <= it <= 2
 type Setup = [Digit; 3]
 
+// Each axis may have one alias, "3", which a customer may type in place of a version.
+const alias_name = 3
+type Meanings = [Digit?; 3]
+type Spelling = [Int; 3]
+
 type Step =
   | pass(Setup)
   | failure(Setup)
@@ -1485,23 +1512,34 @@ type Step =
   | revoke_oldest
   | exclude_version(axis: Digit, version: Digit)
   | lift_oldest
+  | alias(axis: Digit, version: Digit)
+  | delete_oldest_alias
   | publish_draft
   | crash
 
 type Steps = List<Step> where it.size <= 30
+
+// What an edition withdrew, and the axes whose alias it dropped.
+data Loss { setups: List<Setup>, alias_axes: List<Int> }
 
 // The lists have what's still in force, with its id.
 data Model {
   results: List<(Text, Setup, Bool)> = [],
   stand_ins: List<(Text, Digit, Digit, Digit)> = [],
   exclusions: List<(Text, Digit, Digit)> = [],
+  aliases: List<(Text, Digit, Digit)> = [],
   table: List<Setup> = [],
-  losses: List<List<Setup>> = [],  // what each edition withdrew
+  meanings: Meanings = [none; 3],  // as published
+  ever_listed: List<Setup> = [],
+  losses: List<Loss> = [],
+  promises: Map<Spelling, Int> = Map(),  // the last edition in which a check said "supported"
 }
 
 fn every_setup() -> List<Setup> {
   List.filled_by(27, i => [Digit(i / 9), Digit(i / 3 % 3), Digit(i % 3)])
 }
+
+fn every_spelling() -> List<Spelling> { List.filled_by(64, i => [i / 16, i / 4 % 4, i % 4]) }
 
 fn Model.has_result(self, setup: Setup, passed: Bool) -> Bool {
   @results.any(((_, tested, outcome)) => tested == setup and outcome == passed)
@@ -1553,34 +1591,106 @@ fn setups_at(reply: Reply, path: Str) -> List<Setup> {
   })
 }
 
+fn has_version(setups: [Setup], axis: Int, version: Int) -> Bool {
+  setups.any(setup => setup[axis] == version)
+}
+
+fn Model.to_carry(self) -> Meanings {
+  listed = @ever_listed + every_setup().filter(setup => @approves(setup))
+  var meanings: Meanings = [none; 3]
+  for (_, axis, version) in @aliases {
+    if has_version(listed, axis, version) { meanings[axis] = version }
+  }
+
+  meanings
+}
+
+// The JSON for the aliases that don't have the same meaning in `others`.
+fn entries_of(meanings: Meanings, others: Meanings = [none; 3]) -> Text {
+  var entries = List<Alias>()
+  for i, axis in Axis.all {
+    if meanings[i] is some(version) and others[i] != version {
+      entries.push(Alias { axis, alias: "{alias_name}", version: "{version}" })
+    }
+  }
+
+  json.encode(entries)
+}
+
 fn Model.publish(edit self, manager: TestClient) {
   approved = every_setup().filter(setup => @approves(setup))
   lost = @table.filter(setup => not approved.has(setup))
+  meanings = @to_carry()
+  dropped =
+    [0, 1, 2].filter(axis => @meanings[axis] is not none and @meanings[axis] != meanings[axis])
   without_notice = publish(manager)
-  if approved == @table {
+  if approved == @table and meanings == @meanings {
     expect without_notice.text_at("error") == "no_changes"
-  } else if lost.is_empty() {
+    return
+  }
+
+  if lost.is_empty() and dropped.is_empty() {
     expect without_notice.status() == 201
   } else {
     expect setups_at(without_notice, "unexplained") == lost
-    expect publish(manager, `[{"reason":"Sorry"}]`).status() == 201
-    expect setups_at(anonymous().get("/table"), "withdrawals.0.rows") == lost
+    expect publish_with_notices(manager, not lost.is_empty(), not dropped.is_empty()).status()
+      == 201
+    if not lost.is_empty() {
+      expect setups_at(anonymous().get("/table"), "withdrawals.0.rows") == lost
+    }
   }
 
-  if approved != @table { @losses.push(lost) }
+  @losses.push(Loss { setups: lost, alias_axes: dropped })
+  @ever_listed.extend(approved)
   @table = approved
+  @meanings = meanings
+  for typed in every_spelling() { @check(typed) }
 }
 
-fn Model.check(self, setup: Setup) {
-  verdict = check("{setup[0]}", "{setup[1]}", "{setup[2]}")
-  is_supported = @table.has(setup)
+fn Model.meaning_of(self, axis: Int, name: Int) -> Int {
+  if name == alias_name and @meanings[axis] is some(version) { version } else { name }
+}
+
+fn Model.check(edit self, typed: Spelling) {
+  verdict = check("{typed[0]}", "{typed[1]}", "{typed[2]}")
+  meant = [0, 1, 2].map(axis => @meaning_of(axis, typed[axis]))
+  setup = every_setup().first_where(other => other.map(digit => Int(digit)) == meant)
+  is_supported = @table.any(other => other == setup)
   expect verdict.json_at("supported") == "{is_supported}"
   expect verdict.int_at("alternatives.size") == if is_supported { 0 } else { min(@table.size, 5) }
-  if not is_supported and @losses.find_last_where(lost => lost.has(setup)) is some(position) {
+  for i, axis in Axis.all {
+    expect verdict.text_at("setup.{axis.name}") == "{meant[i]}"
+    expect verdict.json_at("unknown").contains(axis.name) != has_version(@ever_listed, i, meant[i])
+  }
+
+  last = @losses.find_last_where(loss => {
+    loss.setups.any(other => other == setup)
+      or loss.alias_axes.any(axis => typed[axis] == alias_name)
+  })
+
+  if not is_supported and last is some(position) {
+    is_withdrawal = @losses[position].setups.any(other => other == setup)
     expect verdict.int_at("withdrawn.edition") == position + 1
+    expect verdict.text_at("withdrawn.reason")
+      == if is_withdrawal { "Restore hangs" } else { "Named in error" }
   } else {
     expect verdict.json_at("withdrawn") == "null"
   }
+
+  // Rule 12, going only by what the server has said.
+  if verdict.json_at("supported") == "true" {
+    @promises[typed] = verdict.int_at("edition")
+  } else if @promises.get(typed) is some(edition) {
+    expect verdict.int_at("withdrawn.edition") > edition
+  }
+}
+
+// Asks about the parts of the setup that are on these axes.
+fn Model.check_options(self, typed: Spelling, axes: [Int]) {
+  query = axes.map(axis => "{Axis.all[axis].name}={typed[axis]}").join("&")
+  expect setups_at(anonymous().get("/options?{query}"), "rows") == @table.filter(setup => {
+    axes.all(axis => setup[axis] == @meaning_of(axis, typed[axis]))
+  })
 }
 
 fn Model.take_step(edit self, team: Team, step: Step) {
@@ -1619,6 +1729,17 @@ fn Model.take_step(edit self, team: Team, step: Step) {
     :lift_oldest => if not @exclusions.is_empty() {
       expect team.manager.delete("/exclusions/{@exclusions.remove(0).0}").status() == 204
     }
+    :alias(axis, version) => {
+      if @aliases.find_where(((_, on, _)) => on == axis) is some(position) {
+        expect team.engineer.delete("/aliases/{@aliases.remove(position).0}").status() == 204
+      }
+
+      id = add_alias(team.engineer, "{alias_name}", "{version}", axes[axis]).text_at("id")
+      @aliases.push((id, axis, version))
+    }
+    :delete_oldest_alias => if not @aliases.is_empty() {
+      expect team.engineer.delete("/aliases/{@aliases.remove(0).0}").status() == 204
+    }
     :publish_draft => @publish(team.manager)
     :crash => {
       kill()
@@ -1627,8 +1748,11 @@ fn Model.take_step(edit self, team: Team, step: Step) {
   }
 }
 
-test "the server agrees with a plain model" (first_passes: [Setup; 5], steps: Steps)
-    with scenarios {
+test "the server agrees with a plain model" (
+  first_passes: [Setup; 5],
+  first_meanings: Setup,
+  steps: Steps,
+) with scenarios {
   set_time_limit(5m)
   with_server(() => {
     team = set_up_team()
@@ -1638,6 +1762,7 @@ test "the server agrees with a plain model" (first_passes: [Setup; 5], steps: St
     // It starts from a published table, so that there's something to borrow from and to withdraw.
     var model = Model {}
     for setup in first_passes { model.take_step(team, :pass(setup)) }
+    for axis, version in first_meanings { model.take_step(team, :alias(axis, version)) }
     model.publish(team.manager)
     for step in steps + [Step.publish_draft] {
       model.take_step(team, step)
@@ -1648,9 +1773,17 @@ test "the server agrees with a plain model" (first_passes: [Setup; 5], steps: St
           == every_setup().filter(setup => model.label_of(setup) == label)
       }
 
-      expect setups_at(anonymous().get("/table"), "rows") == model.table
+      expect draft.json_at("aliases.added") == entries_of(model.to_carry(), model.meanings)
+      expect draft.json_at("aliases.dropped") == entries_of(model.meanings, model.to_carry())
+
+      table = anonymous().get("/table")
+      expect setups_at(table, "rows") == model.table
+      expect table.json_at("aliases") == entries_of(model.meanings)
     }
 
-    for setup in every_setup() { model.check(setup) }
+    for typed in every_spelling() {
+      model.check(typed)
+      model.check_options(typed, [0, 1, 2].filter(axis => typed[axis] != first_passes[0][axis]))
+    }
   })
 }

@@ -15,7 +15,8 @@ data Refusal is Json { error: Text }
 const replaced_count = (run.result_count - combination_count) / 2
 const first_new_product = 1_500  // The replacements have the product versions from this one on.
 
-fn name_of(number: Int) -> Text { "{number}".pad_start(100, 'v') }
+// Nearly every character needs escaping, which makes the page five times as long.
+fn name_of(number: Int) -> Text { "{number}".pad_start(100, '&') }
 
 fn add_versions(api: web.Client) {
   for first in 0..version_count by 200 {
@@ -61,6 +62,8 @@ fn main() {
   add_versions(api)
   record(api, 0, combination_count, "pass")
   run.publish(api, "[]")
+  _ = get(customer, "/options")
+  _ = get(customer, "/find")
 
   record(api, 0, replaced_count, "fail")
   record(api, combination_count, replaced_count, "pass")

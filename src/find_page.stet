@@ -11,33 +11,29 @@ import ./table_page
 
 // Returns the status and the page. There's none before the first edition.
 pub fn render(editions: Editions, fields: Fields) -> (u16, Html)? {
-  typed = fields.selection() catch setup_form.TooLong(_) {
-    refusal: Html = "<h2>That name is too long</h2><p>A name has 100 bytes at most.</p>"
-    return (400, try page_with(editions, fields, refusal))
-  }
-
-  (200, try page_with(editions, fields, try answer_to(editions, typed)))
-}
-
-fn page_with(editions: Editions, fields: Fields, answer: Html) -> Html? {
   latest = try editions.latest()
-  """
+  var html: Html = """
     {table_page.top("Find your setup")}
     <p>{table_page.title_of(editions.latest_number(), latest)}. <a href="/">Back to the table</a></p>
-    {setup_form.render(latest, fields)}{answer}
-    </html>
+    {setup_form.render(latest, fields)}
     """
-}
 
-fn answer_to(editions: Editions, typed: Selection) -> Html? {
-  latest = try editions.latest()
-  if typed is Selection { host: some(host), guest: some(guest), product: some(product) } {
-    verdict = try checks.verdict_on(editions, Combination { host, guest, product })
-    return "{remarks_on(latest, typed, verdict.unknown)}{describe_verdict(verdict)}"
+  typed = fields.selection() catch setup_form.TooLong(_) {
+    html.add("<h2>That name is too long</h2><p>A name has 100 bytes at most.</p></html>")
+    return (400, html)
   }
 
-  found = try options.options_for(editions, typed)
-  "{remarks_on(latest, typed, found.unknown)}{describe_rows(found.rows)}"
+  if typed is Selection { host: some(host), guest: some(guest), product: some(product) } {
+    verdict = try checks.verdict_on(editions, Combination { host, guest, product })
+    html.add("{remarks_on(latest, typed, verdict.unknown)}{describe_verdict(verdict)}")
+  } else {
+    found = try options.options_for(editions, typed)
+    html.add("{remarks_on(latest, typed, found.unknown)}")
+    add_matches(edit html, found.rows)
+  }
+
+  html.add("</html>")
+  (200, html)
 }
 
 // Says what each alias was read as, and which names are unknown.
@@ -56,12 +52,10 @@ fn remarks_on(latest: Edition, typed: Selection, unknown: [Axis]) -> List<Html> 
   lines
 }
 
-fn describe_rows(found: [Row]) -> Html {
-  if found.is_empty() { return "<h2>No supported combinations match</h2>" }
-  """
-    <h2>Matching combinations</h2>
-    <p>{table_page.how_to_read}</p>{table_page.table_of(found)}
-    """
+fn add_matches(edit html: Html, found: [Row]) {
+  if found.is_empty() { return html.add("<h2>No supported combinations match</h2>") }
+  html.add("<h2>Matching combinations</h2><p>{table_page.how_to_read}</p>")
+  table_page.add_table(edit html, found)
 }
 
 fn describe_verdict(verdict: Verdict) -> Html {

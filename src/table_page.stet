@@ -43,20 +43,18 @@ pub fn top(title: Str) -> Html {
 // There's no page before the first edition.
 pub fn render(editions: Editions) -> Html? {
   latest = try editions.latest()
-  withdrawn: Html = if latest.notices.is_empty() {
-    ""
-  } else {
-    "<h2>Withdrawn in this edition</h2>{notices_of(latest.notices)}"
-  }
-
-  """
+  var html: Html = """
     {top("Supported configurations")}
     <p>{title_of(editions.latest_number(), latest)}.
     {how_to_read}</p>
     {setup_form.render(latest)}
-    {table_of(latest.rows)}{withdrawn}{earlier_withdrawals(editions)}
-    </html>
     """
+
+  add_table(edit html, latest.rows)
+  if not latest.notices.is_empty() { html.add("<h2>Withdrawn in this edition</h2>") }
+  add_notices(edit html, latest.notices)
+  html.add("{earlier_withdrawals(editions)}\n</html>")
+  html
 }
 
 fn earlier_withdrawals(editions: Editions) -> Html {
@@ -73,7 +71,9 @@ fn earlier_withdrawals(editions: Editions) -> Html {
       break
     }
 
-    parts.push("<h3>{title_of(entry.key(), edition)}</h3>{notices_of(edition.notices)}")
+    var part: Html = "<h3>{title_of(entry.key(), edition)}</h3>"
+    add_notices(edit part, edition.notices)
+    parts.push(part)
   }
 
   if parts.is_empty() { return "" }
@@ -92,19 +92,21 @@ pub fn title_of(number: Int, edition: Edition) -> Text {
   "Edition {number}, published {time.format(edition.published.at).first_bytes(10)}"
 }
 
-fn notices_of(notices: [Notice]) -> List<Html> {
-  var parts = List<Html>()
-  for notice in notices { parts.push("<p>{notice.reason}</p>{table_of(notice.rows)}") }
-  parts
+fn add_notices(edit html: Html, notices: [Notice]) {
+  for notice in notices {
+    html.add("<p>{notice.reason}</p>")
+    add_table(edit html, notice.rows)
+  }
 }
 
-pub fn table_of(listed: [Row]) -> Html {
-  var lines = List<Html>()
+// It's written in place, since a request hasn't the memory for two copies of the largest table.
+pub fn add_table(edit html: Html, listed: [Row]) {
+  html.add("<table>{column_names}")
   for row in listed {
-    lines.push("<tr>{cell(row.hosts)}{cell(row.guests)}{cell(row.products)}</tr>")
+    html.add("<tr>{cell(row.hosts)}{cell(row.guests)}{cell(row.products)}</tr>")
   }
 
-  "<table>{column_names}{lines}</table>"
+  html.add("</table>")
 }
 
 // A name may have a comma, so each gets a line of its own.

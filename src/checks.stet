@@ -36,7 +36,11 @@ spec fn is_spelling_of(c: Combination, typed: Combination) -> Bool {
 
 // The setup that's meant, going by the aliases of that edition.
 spec fn meant_in(editions: Editions, number: Int, typed: Combination) -> Combination {
-  glossary.resolve(editions.aliases_in(number), typed)
+  Combination {
+    host: editions.meaning_in(number, :host, typed.host),
+    guest: editions.meaning_in(number, :guest, typed.guest),
+    product: editions.meaning_in(number, :product, typed.product),
+  }
 }
 
 spec fn withdraws(edition: Edition, meant: Combination) -> Bool {

@@ -81,6 +81,11 @@ pub spec fn Editions.aliases_in(self, number: Int) -> [Alias] {
   if @by_number.row(number) is some(edition) { edition.aliases } else { [] }
 }
 
+// What a customer means by a name, going by that edition's aliases.
+pub spec fn Editions.meaning_in(self, number: Int, axis: Axis, typed: Name) -> Name {
+  glossary.meaning_of(@aliases_in(number), axis, typed) else typed
+}
+
 // No number is skipped, and each edition's notices account for the one before it. `State.rules`
 // proves that every route keeps this true.
 pub spec fn Editions.is_unbroken(self) -> Bool {

@@ -11,10 +11,20 @@ type Key = (Axis, Text)
 
 fn Alias.key(self) -> Key { (@axis, names.key_of(@alias)) }
 
+spec fn entry_for(aliases: [Alias], key: Key) -> Alias? {
+  aliases.first_where(entry => entry.axis == key.0 and names.key_of(entry.alias) == key.1)
+}
+
+pub spec fn meaning_of(aliases: [Alias], axis: Axis, name: Name) -> Name? {
+  entry_for(aliases, (axis, names.key_of(name)))?.version
+}
+
 // It's none unless the name is one of these aliases.
 pub fn version_for(aliases: [Alias], axis: Axis, name: Name) -> Name? {
-  key = (axis, names.key_of(name))
-  aliases.first_where(entry => entry.axis == axis and entry.key() == key)?.version
+  claim result == meaning_of(aliases, axis, name)
+
+  key = names.key_of(name)
+  aliases.first_where(entry => entry.axis == axis and names.key_of(entry.alias) == key)?.version
 }
 
 // Replaces each alias in a setup with its version.

@@ -1,14 +1,31 @@
 // What's supported with the parts of a setup that a customer has settled on.
 import json { Json }
-import ./combination { Axis, Selection }
+import ./combination { Axis, Combination, Selection }
 import ./editions { Editions }
 import ./names { Name }
 import ./readings { Reading }
-import ./rows { Row }
+import ./rows { Row, in_rows }
 
 pub data Options is Json { edition: Int, setup: Selection, unknown: List<Axis>, rows: List<Row> }
 
+// That part is left out, or is this version, under any spelling or alias.
+spec fn asks_for(editions: Editions, axis: Axis, typed: Name?, version: Name) -> Bool {
+  typed is not some(name)
+    or names.are_same(version, editions.meaning_in(editions.latest_number(), axis, name))
+}
+
 pub fn options_for(editions: Editions, typed: Selection) -> Options? {
+  claim (result is none) == (editions.latest() is none)
+  claim if result is some(found) {
+    every c: Combination {
+      in_rows(found.rows, c)
+        == (in_rows(editions.current_rows(), c)
+          and asks_for(editions, :host, typed.host, c.host)
+          and asks_for(editions, :guest, typed.guest, c.guest)
+          and asks_for(editions, :product, typed.product, c.product))
+    }
+  }
+
   latest = try editions.latest()
   host = typed.host.map(name => Reading(editions, :host, name))
   guest = typed.guest.map(name => Reading(editions, :guest, name))
@@ -31,15 +48,23 @@ pub fn options_for(editions: Editions, typed: Selection) -> Options? {
 }
 
 fn matching(table: [Row], host: Reading?, guest: Reading?, product: Reading?) -> List<Row> {
+  claim every c: Combination {
+    in_rows(result, c)
+      == (in_rows(table, c)
+        and allows(host, c.host)
+        and allows(guest, c.guest)
+        and allows(product, c.product))
+  }
+
   narrowed = table.map(row => Row {
-    hosts: narrow(row.hosts, host),
-    guests: narrow(row.guests, guest),
-    products: narrow(row.products, product),
+    hosts: row.hosts.filter(name => allows(host, name)),
+    guests: row.guests.filter(name => allows(guest, name)),
+    products: row.products.filter(name => allows(product, name)),
   })
 
   rows.condense(rows.expand(narrowed))
 }
 
-fn narrow(versions: [Name], wanted: Reading?) -> List<Name> {
-  versions.filter(name => wanted is not some(reading) or reading.spellings.has(name))
+fn allows(wanted: Reading?, version: Name) -> Bool {
+  wanted is not some(reading) or reading.spellings.has(version)
 }

@@ -1,6 +1,6 @@
 // What a name that a customer typed is taken to mean. It's worked out from the editions alone, and
 // not from the catalog, which has versions that haven't been announced.
-import ./combination { Axis }
+import ./combination { Axis, Combination }
 import ./editions { Editions }
 import ./glossary
 import ./names { Name }
@@ -14,6 +14,13 @@ pub data Reading {
 }
 
 pub fn Reading.new(editions: Editions, axis: Axis, typed: Name) -> Reading {
+  claim every c: Combination {
+    if editions.mentions(c) {
+      result.spellings.has(c.part(axis))
+        == names.are_same(c.part(axis), editions.meaning_in(editions.latest_number(), axis, typed))
+    }
+  }
+
   aliased = glossary.version_for(editions.current_aliases(), axis, typed)
   meant = aliased else typed
   spellings = editions.listed_on(axis).keys().filter(name => names.are_same(name, meant))

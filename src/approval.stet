@@ -49,6 +49,7 @@ spec fn is_next_step(
 ) -> Bool {
   step.before == state.editions.current_rows()
     and draft.lists_approved(step.after, state)
+    and draft.are_aliases_for(aliases.after, step.after, state)
     and draft.id_of(state.editions.latest_number(), step.after, aliases.after) == approval.draft
 }
 
@@ -124,11 +125,23 @@ pub fn Prepared.new(state: State, approval: Approval) -> Prepared {
   }
 }
 
-// The change adds one edition, which has exactly what's approved in the state that it's saved with.
-// The condition holds of any later state of the store that this was prepared from.
+// The change adds one edition, which has exactly what's approved in the state that it's saved with,
+// and the right aliases. `comes_after` holds of any later state of the store that this was prepared
+// from.
 pub spec fn Prepared.vouches_for(self, before: State, after: State) -> Bool {
   after.editions.latest_number() == before.editions.latest_number() + 1
-    and if before.comes_after(@basis) { draft.lists_approved(after.editions.current_rows(), after) }
+    and (if before.editions.is_unbroken() and before.editions.announces_drops() {
+      after.editions.announces_drops()
+    })
+    and if before.comes_after(@basis) {
+      draft.lists_approved(after.editions.current_rows(), after)
+        and draft.are_aliases_for(
+          after.editions.current_aliases(),
+          after.editions.current_rows(),
+          before,
+        )
+        and after.editions.hides_no_version()
+    }
 }
 
 // Saves the edition if the decision is `ready`. It decides again only if something has moved.
@@ -137,11 +150,21 @@ pub fn Prepared.carry_out(self, edit state: State, stamp: Stamp) -> Decision {
   // of the store that it was prepared from, as `State.comes_after` explains.
   claim if succeeds and result is :ready(_, _) and (old state).comes_after(@basis) {
     draft.lists_approved(state.editions.current_rows(), old state)
+      and draft.are_aliases_for(
+        state.editions.current_aliases(),
+        state.editions.current_rows(),
+        old state,
+      )
+      and state.editions.hides_no_version()
       and draft.id_of(
         (old state).editions.latest_number(),
         state.editions.current_rows(),
         state.editions.current_aliases(),
       ) == @approval.draft
+  }
+
+  claim if (old state).editions.is_unbroken() and (old state).editions.announces_drops() {
+    state.editions.announces_drops()
   }
 
   // It's saved as it was decided, and a refusal saves nothing.
@@ -163,12 +186,21 @@ pub fn Prepared.carry_out(self, edit state: State, stamp: Stamp) -> Decision {
   }
 
   decision = if state.revision == @revision { @decision } else { decide(state, @approval) }
-  prove if state.comes_after(@basis) and decision is :ready(step, _) {
+  prove if state.comes_after(@basis) and decision is :ready(step, aliases) {
     draft.lists_approved(step.after, state)
+      and draft.are_aliases_for(aliases.after, step.after, state)
   } by {
-    if state.revision == @revision { draft.same_revision_same_draft(@basis, state) }
+    if state.revision == @revision {
+      draft.same_revision_same_draft(@basis, state)
+      draft.same_revision_same_aliases(@basis, state)
+    }
   }
 
-  if decision is :ready(step, aliases) { state.editions.publish(step, aliases, stamp) }
+  if decision is :ready(step, aliases) {
+    spec earlier = state
+    state.editions.publish(step, aliases, stamp)
+    proof draft.aliases_hide_no_version(earlier, state.editions)
+  }
+
   decision
 }

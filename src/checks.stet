@@ -47,6 +47,12 @@ spec fn withdraws(edition: Edition, meant: Combination) -> Bool {
   any notice in edition.notices { has_setup(notice.rows, meant) }
 }
 
+spec fn has_drop(editions: Editions, number: Int, typed: Combination) -> Bool {
+  editions.by_number.row(number) is some(edition)
+    and edition.alias_notice is some(drop)
+    and glossary.is_typed_with(drop.dropped, typed)
+}
+
 // That edition withdrew the setup that's meant, or dropped an alias that it was typed with.
 spec fn has_notice(
   editions: Editions,
@@ -54,8 +60,8 @@ spec fn has_notice(
   typed: Combination,
   meant: Combination,
 ) -> Bool {
-  editions.by_number.row(number) is some(edition)
-    and (withdraws(edition, meant) or (edition.alias_notice is some(drop) and drop.affects(typed)))
+  (editions.by_number.row(number) is some(edition) and withdraws(edition, meant))
+    or has_drop(editions, number, typed)
 }
 
 // It's the latest notice, and is none only if there's none. An edition's withdrawal comes before
@@ -76,7 +82,9 @@ spec fn is_last_notice(
             notice.reason == given.reason and has_setup(notice.rows, meant)
           }
         } else {
-          edition.alias_notice is some(drop) and drop.reason == given.reason and drop.affects(typed)
+          edition.alias_notice is some(drop)
+            and drop.reason == given.reason
+            and glossary.is_typed_with(drop.dropped, typed)
         }
     }
 }
@@ -91,7 +99,7 @@ pub fn verdict_on(editions: Editions, typed: Combination) -> Verdict? {
 
   claim if result is some(verdict) {
     if verdict.supported {
-      verdict.withdrawn is none and verdict.alternatives.is_empty()
+      verdict.withdrawn is none and verdict.alternatives.is_empty() and verdict.unknown.is_empty()
     } else {
       is_last_notice(verdict.withdrawn, editions, typed, asked)
         and nearest.are_five_from(
@@ -106,6 +114,12 @@ pub fn verdict_on(editions: Editions, typed: Combination) -> Verdict? {
       in_rows(editions.current_rows(), other.setup) and every axis: Axis {
         other.changes.has(axis) == not names.are_same(other.setup.part(axis), asked.part(axis))
       }
+    }
+  }
+
+  claim if result is some(verdict) and not verdict.supported {
+    every axis: Axis {
+      verdict.unknown.has(axis) == not readings.is_known(editions, axis, typed.part(axis))
     }
   }
 
@@ -181,11 +195,11 @@ fn last_withdrawal(
   none
 }
 
-// The harm, from the customer's side: if any edition ever had their setup, a check either says that
-// it's supported, or gives a notice from a later edition.
+// The harm, from the customer's side: if a check of what they typed said "supported" in any
+// edition, it still does, or else gives a notice from a later edition.
 pub proof fn support_never_ends_silently(editions: Editions, typed: Combination, number: Int) {
-  require editions.is_unbroken()
-  require has_setup(editions.rows_in(number), meant_in(editions, editions.latest_number(), typed))
+  require editions.is_unbroken(), editions.announces_drops(), editions.hides_no_version()
+  require has_setup(editions.rows_in(number), meant_in(editions, number, typed))
   claim if verdict_on(editions, typed) returns some(verdict) {
     verdict.supported or (verdict.withdrawn is some(given) and given.edition > number)
   }
@@ -193,8 +207,71 @@ pub proof fn support_never_ends_silently(editions: Editions, typed: Combination,
   last = editions.latest_number()
   meant = meant_in(editions, last, typed)
   if every later in number + 1..=last { not has_notice(editions, later, typed, meant) } {
+    meaning_is_kept(editions, typed, number)
     kept_without_notice(editions, typed, meant, number, last)
   }
+}
+
+proof fn meaning_is_kept(editions: Editions, typed: Combination, first: Int) {
+  require editions.is_unbroken(), editions.announces_drops(), editions.hides_no_version()
+  require has_setup(editions.rows_in(first), meant_in(editions, first, typed))
+  require every number in first + 1..=editions.latest_number() {
+    not has_drop(editions, number, typed)
+  }
+
+  claim meant_in(editions, editions.latest_number(), typed) == meant_in(editions, first, typed)
+
+  last = editions.latest_number()
+  aliases_are_kept(editions, typed, first, last)
+  stays_mentioned(editions, first)
+
+  // A name that wasn't an alias was a published version, so it isn't an alias now.
+  prove every axis: Axis {
+    if glossary.meaning_of(editions.aliases_in(first), axis, typed.part(axis)) is none {
+      any c: Combination {
+        editions.mentions(c) and names.key_of(c.part(axis)) == names.key_of(typed.part(axis))
+      }
+    }
+  } by {
+    cases axis
+  }
+
+  prove every axis: Axis {
+    if glossary.meaning_of(editions.aliases_in(first), axis, typed.part(axis)) is none {
+      glossary.meaning_of(editions.current_aliases(), axis, typed.part(axis)) is none
+    }
+  }
+
+  prove every axis: Axis {
+    editions.meaning_in(last, axis, typed.part(axis))
+      == editions.meaning_in(first, axis, typed.part(axis))
+  }
+}
+
+proof fn aliases_are_kept(editions: Editions, typed: Combination, first: Int, last: Int) {
+  require editions.is_unbroken(), editions.announces_drops()
+  require 1 <= first <= last <= editions.latest_number()
+  require every number in first + 1..=last { not has_drop(editions, number, typed) }
+  claim every axis: Axis {
+    if glossary.meaning_of(editions.aliases_in(first), axis, typed.part(axis)) is some(version) {
+      glossary.meaning_of(editions.aliases_in(last), axis, typed.part(axis)) == version
+    }
+  }
+
+  decreases last - first
+
+  if first < last { aliases_are_kept(editions, typed, first, last - 1) }
+}
+
+proof fn stays_mentioned(editions: Editions, number: Int) {
+  require editions.is_unbroken(), 1 <= number <= editions.latest_number()
+  claim every c: Combination {
+    if in_rows(editions.rows_in(number), c) { editions.mentions(c) }
+  }
+
+  decreases editions.latest_number() - number
+
+  if number < editions.latest_number() { stays_mentioned(editions, number + 1) }
 }
 
 proof fn kept_without_notice(

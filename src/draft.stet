@@ -4,6 +4,7 @@ import codec
 import json { Json }
 import sha256
 import ./combination { Axis, Combination }
+import ./editions { Editions }
 import ./glossary { Alias }
 import ./names { Name }
 import ./rows { Row, in_rows }
@@ -93,6 +94,21 @@ pub proof fn same_revision_same_draft(earlier: State, later: State) {
   prove every c: Combination { has_evidence(later, c) == has_evidence(earlier, c) }
 }
 
+pub proof fn same_revision_same_aliases(earlier: State, later: State) {
+  require later.comes_after(earlier) and later.revision == earlier.revision
+  claim every aliases: List<Alias>, table: List<Row> {
+    if are_aliases_for(aliases, table, earlier) { are_aliases_for(aliases, table, later) }
+  }
+
+  prove every axis: Axis, version: Name {
+    later.editions.has_listed(axis, version) == earlier.editions.has_listed(axis, version)
+  }
+
+  prove every entry: Alias, table: List<Row> {
+    should_carry(entry, table, later) == should_carry(entry, table, earlier)
+  }
+}
+
 fn with_outcome(state: State, outcome: Outcome) -> Set<Combination> {
   claim every c: Combination { result.has(c) == has_result(state, c, outcome) }
 
@@ -147,8 +163,50 @@ fn add_link(edit links: Links, axis: Axis, tested: Name, covers: Name) {
   links.get_or_insert((axis, tested), []).push(covers)
 }
 
-// The aliases that an edition with these rows would carry.
+// These rows list the version, or an edition already has.
+spec fn is_listed(axis: Axis, version: Name, table: [Row], state: State) -> Bool {
+  rows.has_name(table, axis, version) or state.editions.has_listed(axis, version)
+}
+
+spec fn should_carry(entry: Alias, table: [Row], state: State) -> Bool {
+  is_listed(entry.axis, entry.version, table, state)
+    and any _, declared in state.aliases.contents() { declared.entry.is_spelling_of(entry) }
+}
+
+// They're just the aliases that an edition with these rows should carry, and none hides a version.
+pub spec fn are_aliases_for(aliases: [Alias], table: [Row], state: State) -> Bool {
+  (every entry: Alias {
+    glossary.has_spelling_of(aliases, entry) == should_carry(entry, table, state)
+  }) and every entry in aliases { is_no_version(entry, table, state) }
+}
+
+spec fn is_no_version(entry: Alias, table: [Row], state: State) -> Bool {
+  every version: Name {
+    if is_listed(entry.axis, version, table, state) {
+      names.key_of(version) != names.key_of(entry.alias)
+    }
+  }
+}
+
+pub proof fn aliases_hide_no_version(before: State, after: Editions) {
+  require every c: Combination {
+    if after.mentions(c) {
+      in_rows(after.current_rows(), c) or before.editions.mentions(c)
+    }
+  }
+
+  claim if are_aliases_for(after.current_aliases(), after.current_rows(), before) {
+    after.hides_no_version()
+  }
+
+  prove every c: Combination, axis: Axis {
+    if after.mentions(c) { is_listed(axis, c.part(axis), after.current_rows(), before) }
+  }
+}
+
 fn aliases_for(table: [Row], state: State) -> List<Alias> {
+  claim are_aliases_for(result, table, state)
+
   carried = aliases_on(:host, table, state)
     + aliases_on(:guest, table, state)
     + aliases_on(:product, table, state)
@@ -156,10 +214,25 @@ fn aliases_for(table: [Row], state: State) -> List<Alias> {
 }
 
 fn aliases_on(axis: Axis, table: [Row], state: State) -> List<Alias> {
+  claim every entry: Alias {
+    result.has(entry)
+      == (entry.axis == axis
+        and is_listed(axis, entry.version, table, state)
+        and any _, declared in state.aliases.contents() { declared.entry == entry })
+  }
+
+  claim every entry in result { is_no_version(entry, table, state) }
+
   var listed = state.editions.listed_on(axis)
   rows.add_names(edit listed, table, axis)
   entries = state.aliases.all().values().map(declared => declared.entry)
-  entries.filter(entry => entry.axis == axis and listed.has(entry.version))
+  carried = entries.filter(entry => entry.axis == axis and listed.has(entry.version))
+  version_keys = Set.of(listed.map(version => names.key_of(version)))
+  if carried.any(entry => version_keys.has(names.key_of(entry.alias))) {
+    panic("no name is both a version and an alias")
+  }
+
+  carried
 }
 
 pub type Draft {
@@ -185,6 +258,7 @@ pub spec fn Draft.is_of(self, state: State) -> Bool {
 pub fn Draft.new(state: State) -> Draft {
   claim fails == has_too_many(state)
   claim if succeeds { result.is_of(state) and lists_approved(result.rows, state) }
+  claim if succeeds { are_aliases_for(result.aliases, result.rows, state) }
 
   evidence = Evidence {
     passed: with_outcome(state, :pass),

@@ -41,18 +41,26 @@ pub spec fn Editions.mentions(self, c: Combination) -> Bool {
     or any _, edition in @by_number.contents() { withdrawals.in_notices(edition.notices, c) }
 }
 
+pub spec fn Editions.has_listed(self, axis: Axis, name: Name) -> Bool {
+  rows.has_name(@current_rows(), axis, name) or any _, edition in @by_number.contents() {
+    any notice in edition.notices { rows.has_name(notice.rows, axis, name) }
+  }
+}
+
 // The versions that any edition has listed. Whatever has left the table is in a notice, so this
 // needn't read the earlier editions' rows.
 pub fn Editions.listed_on(self, axis: Axis) -> Set<Name> {
+  claim every name: Name { result.has(name) == @has_listed(axis, name) }
   claim every c: Combination {
     if @mentions(c) { result.has(c.part(axis)) }
   }
 
   var found = Set<Name>()
   for entry in @by_number.all() {
-    invariant every number, edition in @by_number.contents() {
-      _rest.rows_left().has(number) or every c: Combination {
-        if withdrawals.in_notices(edition.notices, c) { found.has(c.part(axis)) }
+    invariant every name: Name {
+      found.has(name) == any number, edition in @by_number.contents() {
+        not _rest.rows_left().has(number)
+          and any notice in edition.notices { rows.has_name(notice.rows, axis, name) }
       }
     }
 
@@ -64,9 +72,9 @@ pub fn Editions.listed_on(self, axis: Axis) -> Set<Name> {
 }
 
 fn add_withdrawn_names(edit found: Set<Name>, notices: [Notice], axis: Axis) {
-  claim every name in old found { found.has(name) }
-  claim every c: Combination {
-    if withdrawals.in_notices(notices, c) { found.has(c.part(axis)) }
+  claim every name: Name {
+    found.has(name)
+      == ((old found).has(name) or any notice in notices { rows.has_name(notice.rows, axis, name) })
   }
 
   for notice in notices { rows.add_names(edit found, notice.rows, axis) }
@@ -98,6 +106,23 @@ pub spec fn Editions.is_unbroken(self) -> Bool {
     }
 }
 
+// No alias has lost its meaning without a notice. main.stet has the claim.
+pub spec fn Editions.announces_drops(self) -> Bool {
+  every number in 1..=@latest_number() {
+    @by_number.row(number) is some(edition)
+      and glossary.accounts_for(edition.alias_notice, @aliases_in(number - 1), edition.aliases)
+  }
+}
+
+// No version that was ever published would now be read as an alias. main.stet claims this too.
+pub spec fn Editions.hides_no_version(self) -> Bool {
+  every c: Combination, axis: Axis {
+    if @mentions(c) {
+      glossary.meaning_of(@current_aliases(), axis, c.part(axis)) is none
+    }
+  }
+}
+
 pub fn Editions.publish(
   edit self,
   succession: Succession,
@@ -105,6 +130,7 @@ pub fn Editions.publish(
   published: Stamp,
 ) {
   claim if (old self).is_unbroken() { @is_unbroken() }
+  claim if (old self).is_unbroken() and (old self).announces_drops() { @announces_drops() }
   claim @latest_number() == (old self).latest_number() + 1
   claim @current_rows() == succession.after
   claim @latest()?.notices == succession.notices

@@ -11,8 +11,12 @@ type Key = (Axis, Text)
 
 fn Alias.key(self) -> Key { (@axis, names.key_of(@alias)) }
 
+spec fn Alias.has_key(self, key: Key) -> Bool {
+  @axis == key.0 and names.key_of(@alias) returns _ and names.key_of(@alias) == key.1
+}
+
 spec fn entry_for(aliases: [Alias], key: Key) -> Alias? {
-  aliases.first_where(entry => entry.axis == key.0 and names.key_of(entry.alias) == key.1)
+  aliases.first_where(entry => entry.has_key(key))
 }
 
 pub spec fn meaning_of(aliases: [Alias], axis: Axis, name: Name) -> Name? {
@@ -37,6 +41,8 @@ pub fn resolve(aliases: [Alias], typed: Combination) -> Combination {
 }
 
 fn by_key(aliases: [Alias]) -> Map<Key, Alias> {
+  claim every key: Key { result.get(key) == entry_for(aliases, key) }
+
   var found = Map<Key, Alias>()
   for entry in aliases { _ = found.get_or_insert(entry.key(), entry) }
   found
@@ -44,13 +50,33 @@ fn by_key(aliases: [Alias]) -> Map<Key, Alias> {
 
 // Those that `others` lacks, or has for another version.
 pub fn difference(aliases: [Alias], others: [Alias]) -> List<Alias> {
+  claim every entry: Alias, key: Key {
+    if entry.has_key(key) {
+      result.has(entry) == (aliases.has(entry) and entry_for(others, key)?.version != entry.version)
+    }
+  }
+
   known = by_key(others)
   aliases.filter(entry => known.get(entry.key())?.version != entry.version)
+}
+
+pub spec fn Alias.is_spelling_of(self, other: Alias) -> Bool {
+  @axis == other.axis
+    and @version == other.version
+    and names.key_of(@alias) == names.key_of(other.alias)
+}
+
+pub spec fn has_spelling_of(aliases: [Alias], entry: Alias) -> Bool {
+  any other in aliases { other.is_spelling_of(entry) }
 }
 
 // Puts them in an edition's order. One that's already published keeps its spelling, since the draft
 // wouldn't show a new one as a change.
 pub fn arrange(aliases: [Alias], published: [Alias]) -> List<Alias> {
+  claim every entry: Alias {
+    has_spelling_of(result, entry) == has_spelling_of(aliases, entry)
+  }
+
   known = by_key(published)
   aliases
     .map(entry => {
@@ -66,8 +92,24 @@ pub fn arrange(aliases: [Alias], published: [Alias]) -> List<Alias> {
 // The aliases that an edition dropped, with the versions that they used to mean.
 pub data AliasNotice { reason: Reason, dropped: List<Alias> }
 
+pub spec fn is_typed_with(aliases: [Alias], typed: Combination) -> Bool {
+  any axis: Axis { meaning_of(aliases, axis, typed.part(axis)) is not none }
+}
+
 pub fn AliasNotice.affects(self, typed: Combination) -> Bool {
+  claim result == is_typed_with(@dropped, typed)
+
   Axis.all.any(axis => version_for(@dropped, axis, typed.part(axis)) is not none)
+}
+
+// Each alias keeps its meaning, or is in the notice.
+pub spec fn accounts_for(notice: AliasNotice?, before: [Alias], after: [Alias]) -> Bool {
+  opaque
+  every key: Key {
+    if entry_for(before, key) is some(entry) and entry_for(after, key)?.version != entry.version {
+      notice is some(given) and entry_for(given.dropped, key) is not none
+    }
+  }
 }
 
 // A step from one edition's aliases to the next's. Only these can be published.
@@ -76,6 +118,7 @@ pub type AliasSuccession {
   pub readonly after: List<Alias>,
   pub readonly notice: AliasNotice?,
 }
+  claim accounts_for(@notice, @before, @after)
 
 pub data ReasonNeeded {}
 

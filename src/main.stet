@@ -21,7 +21,7 @@ import ./stand_ins
 import ./state { admin_rank, database, State }
 
 // Every change to the store goes through `State.rules`. So whatever code adds an edition, it has
-// exactly the combinations that are approved as it's saved.
+// exactly the combinations that are approved as it's saved, and the aliases that it should carry.
 claim before State.rules(before, after, _) {
   after.editions.latest_number() == before.editions.latest_number()
     or any approval.Prepared.carry_out(prepared, _, _) returned _ {

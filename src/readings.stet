@@ -13,7 +13,14 @@ pub data Reading {
   spellings: List<Name>,
 }
 
+pub spec fn is_known(editions: Editions, axis: Axis, typed: Name) -> Bool {
+  glossary.meaning_of(editions.current_aliases(), axis, typed) is not none or any version: Name {
+    editions.has_listed(axis, version) and names.are_same(version, typed)
+  }
+}
+
 pub fn Reading.new(editions: Editions, axis: Axis, typed: Name) -> Reading {
+  claim result.axis == axis and result.is_unknown() == not is_known(editions, axis, typed)
   claim every c: Combination {
     if editions.mentions(c) {
       result.spellings.has(c.part(axis))

@@ -73,9 +73,13 @@ pub fn Row.names_on(self, axis: Axis) -> [Name] {
   }
 }
 
+pub spec fn has_name(rows: [Row], axis: Axis, name: Name) -> Bool {
+  any row in rows { row.names_on(axis).has(name) }
+}
+
 pub fn add_names(edit found: Set<Name>, rows: [Row], axis: Axis) {
   claim every name: Name {
-    found.has(name) == ((old found).has(name) or any row in rows { row.names_on(axis).has(name) })
+    found.has(name) == ((old found).has(name) or has_name(rows, axis, name))
   }
 
   for row in rows { found.extend(row.names_on(axis)) }

@@ -145,7 +145,9 @@ fn State.is_cataloged(self, axis: Axis, name: Name?) -> Bool {
   name is not some(given) or @spelling_of(axis, given) == given
 }
 
-pub proof fn a_new_store_is_unbroken() { claim State {}.editions.is_unbroken() }
+pub proof fn a_new_store_is_unbroken() {
+  claim State {}.editions.is_unbroken() and State {}.editions.announces_drops()
+}
 
 // While the revision stays the same, so does all that a draft is made from. `rules` proves this of
 // each change, and the lemma below extends it to any number of them.
@@ -157,6 +159,9 @@ pub spec fn State.comes_after(self, earlier: State) -> Bool {
           and @aliases.row(id) == earlier.aliases.row(id)
           and @stand_ins.row(id) == earlier.stand_ins.row(id)
           and @exclusions.row(id) == earlier.exclusions.row(id)
+      })
+      and (every number: Int {
+        @editions.by_number.row(number) == earlier.editions.by_number.row(number)
       })
       and @editions.latest_number() == earlier.editions.latest_number())
 }
@@ -186,6 +191,7 @@ pub State is saved_state.Stored {
       and after.aliases.all_changes(before.aliases, (_, _, _) => false)
       and after.stand_ins.all_changes(before.stand_ins, (_, _, _) => false)
       and after.exclusions.all_changes(before.exclusions, (_, _, _) => false)
+      and after.editions.by_number.all_changes(before.editions.by_number, (_, _, _) => false)
       and after.editions.latest_number() == before.editions.latest_number()
     if not same_draft { after.revision += 1 }
   }

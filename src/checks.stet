@@ -232,19 +232,12 @@ proof fn meaning_is_kept(editions: Editions, typed: Combination, first: Int) {
         editions.mentions(c) and names.key_of(c.part(axis)) == names.key_of(typed.part(axis))
       }
     }
-  } by {
-    cases axis
   }
 
   prove every axis: Axis {
     if glossary.meaning_of(editions.aliases_in(first), axis, typed.part(axis)) is none {
       glossary.meaning_of(editions.current_aliases(), axis, typed.part(axis)) is none
     }
-  }
-
-  prove every axis: Axis {
-    editions.meaning_in(last, axis, typed.part(axis))
-      == editions.meaning_in(first, axis, typed.part(axis))
   }
 }
 

@@ -1,6 +1,6 @@
 # Supported Configurations Table
 
-An HTTP service that turns private test results into a short public table of supported combinations of host, guest system and product version. Testers record results, engineers declare which versions stand in for others, a product manager publishes editions, and customers check their setup. NOTES.md has the rules, and the questions that SPEC.md left open.
+An HTTP service that turns private test results into a short public table of supported combinations of host, guest system and product version. Testers record results, engineers declare which versions stand in for others and what else they're called, a product manager publishes editions, and customers check their setup. NOTES.md has the rules, and the questions that SPEC.md left open.
 
 ## Running it
     stet build
@@ -21,6 +21,7 @@ token=$(log_in ann 'another long one')
 
 api /versions --json '{"hosts":["ESXi 7","ESXi 8"],"guests":["Ubuntu 22.04","Ubuntu 24.04"],"products":["3.2"]}'
 api /stand-ins --json '{"axis":"host","tested":"ESXi 8","covers":"ESXi 7","reason":"Same snapshot API"}'
+api /aliases --json '{"axis":"host","alias":"vSphere 7","version":"ESXi 7"}'
 api /results --json '{"results":[
   {"host":"ESXi 8","guest":"Ubuntu 22.04","product":"3.2","outcome":"pass"},
   {"host":"ESXi 8","guest":"Ubuntu 24.04","product":"3.2","outcome":"pass"},
@@ -28,31 +29,35 @@ api /results --json '{"results":[
 api /editions --json "{\"draft\":\"$(api /draft | field id)\"}"
 
 curl '127.0.0.1:8080/check?host=esxi+7&guest=ubuntu+24.04&product=3.2'
+curl '127.0.0.1:8080/options?host=vsphere+7'
 ```
 
 ## Routes
-A *row* is `{hosts, guests, products}`, and stands for every combination of its three lists. A *selection* is `{host?, guest?, product?}`, where a part that's left out matches every version.
+A *row* is `{hosts, guests, products}`, and stands for every combination of its three lists. A *selection* is `{host?, guest?, product?}`, where a part that's left out matches every version. An *alias* is `{axis, alias, version}`. Staff can use one at once wherever they refer to a version, and customers can once it's published.
 
 | Who | Route | What it takes or gives |
 |-|-|-|
-| Anyone | `GET /` | The latest edition and recent editions' withdrawal notices, as a web page |
-| | `GET /table`, `GET /editions/:number` | `{edition, published_at, rows, withdrawals: [{reason, rows}]}` |
+| Anyone | `GET /` | The latest edition and recent editions' withdrawal notices, as a web page, with a form that leads to `/find` |
+| | `GET /find?host=&guest=&product=` | A page that answers as `/check` does, or as `/options` does if a field is blank |
+| | `GET /table`, `GET /editions/:number` | `{edition, published_at, rows, withdrawals: [{reason, rows}], aliases, dropped_aliases}`. A dropped alias also has the `reason` |
 | | `GET /editions` | Each edition's number, date and withdrawal notices |
-| | `GET /check?host=&guest=&product=` | `{edition, supported, withdrawn, alternatives: [{setup, changes}]}` |
+| | `GET /check?host=&guest=&product=` | `{edition, supported, withdrawn, alternatives: [{setup, changes}], unknown, setup}`. `unknown` lists the axes whose names the editions don't know, and `setup` has each part as it was read |
+| | `GET /options` | Takes any of `host`, `guest` and `product`. Gives `{edition, setup, unknown, rows}`, with the supported combinations that match |
 | | `POST /login` | Takes `{name, password}`, and gives a bearer `token` |
 | Signed in | `POST /logout`, `PUT /me/password` | The second takes `{old_password, new_password}` |
-| Any role | `GET /draft` | `{id, follows, rows, added: {tested, borrowed}, withdrawn: {failed, excluded, without_evidence}}` |
-| | `GET /versions`, `/results`, `/stand-ins`, `/exclusions` | Results can be filtered by `host`, `guest` and `product` |
+| Any role | `GET /draft` | `{id, follows, rows, added: {tested, borrowed}, withdrawn: {failed, excluded, without_evidence}, aliases: {added, dropped}}` |
+| | `GET /versions`, `/aliases`, `/results`, `/stand-ins`, `/exclusions` | Results can be filtered by `host`, `guest` and `product` |
 | Tester | `POST /results` | `{results: [{host, guest, product, outcome, note?}]}`, where `outcome` is `pass` or `fail`. Gives `{ids, skipped}`: from 500,000 results on, a repeated pass is skipped |
 | | `POST /results/:id/retraction` | `{reason}` |
 | Engineer | `POST /versions` | `{hosts?, guests?, products?}`, to add to the catalog |
+| | `POST /aliases`, `DELETE /aliases/:id` | An alias. A name that's already a version or an alias on its axis gets 409 `name_taken`, and so does cataloging an alias |
 | | `POST /stand-ins`, `DELETE /stand-ins/:id` | `{axis, tested, covers, mutual?, reason}`. A pass with `tested` counts for `covers` |
 | Manager | `POST /exclusions`, `DELETE /exclusions/:id` | `{selection, reason}`, to keep combinations out whatever the evidence |
-| | `POST /editions` | `{draft, withdrawals?: [{selection?, reason}]}`, where `draft` is the draft's `id`. **These reasons are public** |
+| | `POST /editions` | `{draft, withdrawals?: [{selection?, reason}], alias_reason?}`, where `draft` is the draft's `id`, and `alias_reason` is for the aliases that it drops. **These reasons are public** |
 | Admin | `GET /staff`, `POST /staff` | `{name, password, roles}` |
 | | `PUT /staff/:id/roles`, `DELETE /staff/:id` | The first takes `{roles}` |
 
-Lists other than the catalog come as `{items, next}`, and take `limit` and `from` (the last `next`). Errors are `{error, message}`. Publishing is refused with 409 `stale_draft`, `no_changes`, `unused_notice` or `notice_needed`, and the last lists the `unexplained` rows. At the limits in NOTES.md, it's refused with `too_many_combinations` or `edition_too_large`. Send an `Idempotency-Key` header to make a write safe to retry. `GET /healthz` is a health check.
+Lists other than the catalog come as `{items, next}`, and take `limit` and `from` (the last `next`). Errors are `{error, message}`. Publishing is refused with 409 `stale_draft`, `no_changes`, `unused_notice` or `notice_needed`, and the last lists the `unexplained` rows, which are none if only the `alias_reason` is missing. At the limits in NOTES.md, it's refused with `too_many_combinations` or `edition_too_large`. Send an `Idempotency-Key` header to make a write safe to retry. `GET /healthz` is a health check.
 
 ## What's proved
 These hold for all inputs, taking the store's word for what it holds. They say nothing of a request that panics or runs out of time or memory, and they stop at the value that a route sends, before it's written as JSON.
@@ -69,34 +74,38 @@ These hold for all inputs, taking the store's word for what it holds. They say n
 
 **Publishing** (src/approval.stet, src/withdrawals.stet, src/main.stet)
 - The edition that's saved has exactly the combinations that are approved at that moment, in rows whose id is the one that the manager sent.
-- That holds when the work done beforehand is reused, too. It's reused only if the revision is the same, and every route raises the revision when it changes a result, a stand-in, an exclusion or the editions. The proof takes it as given that a request's write starts from the state that it read, or a later one of the same store, which is tested under faults.
+- That holds when the work done beforehand is reused, too. It's reused only if the revision is the same, and every route raises the revision when it changes a result, an alias, a stand-in, an exclusion or the editions. The proof takes it as given that a request's write starts from the state that it read, or a later one of the same store, which is tested under faults.
 - Taking that same thing as given, every change to the store either adds no edition, or adds one that holds exactly the combinations that are approved in the state that it's saved with. This claim, in src/main.stet, is about what's saved and not which function saves it, so a second saving function with a route that republishes old rows fails `stet prove`. Only the handler of `POST /editions` can carry out an approval. Editions that are already on disk aren't checked again.
+- By the same claim, a new edition carries exactly the declared aliases, in some spelling, of the versions that are in its rows, the previous edition's rows or an earlier notice. Each of the previous edition's aliases keeps its meaning, or is among those that it says it dropped. Their order and spelling, and the draft's lists of them, are only tested.
 - Each withdrawal is in the notice of the first explanation that matches it, with that explanation's reason.
-- An approval is accepted if it has the current draft's id, the rows differ from the table's, and its explanations name only cataloged versions, cover every withdrawal and are all used. The store may still refuse to save it, as when it's too large. If it's refused for its explanations, the one or the rows that the refusal names are the ones at fault. "Current" is as of the request's read, or of its write if the revision has moved.
+- An approval is accepted if it has the current draft's id, the rows or the aliases differ from the table's, it has an `alias_reason` just if an alias is dropped, and its explanations name only cataloged versions or their aliases, cover every withdrawal and are all used. The store may still refuse to save it, as when it's too large. If it's refused for its explanations, the one or the rows that the refusal names are the ones at fault. "Current" is as of the request's read, or of its write if the revision has moved.
 
 **Every route** (`State.rules` in src/state.stet)
 - No edition's number is skipped, and each edition's notices name every combination that the one before had and it lacks, and no other. This is proved of a new store and of each change. Editions that are already on disk aren't checked again.
-- Only testers change results, only engineers change stand-ins or add versions, only managers change exclusions or publish, and only admins change roles. No version or edition is ever changed or removed, and a result can only be retracted, once. These are also checked before each change is saved.
+- Only testers change results, only engineers change stand-ins or aliases or add versions, only managers change exclusions or publish, and only admins change roles. No version or edition is ever changed or removed, and a result can only be retracted, once. These are also checked before each change is saved.
 
-**A check** (src/checks.stet, src/nearest.stet)
-- It says "supported" exactly when the latest edition has the setup, under any spelling. Which names are the same version is only tested.
-- Otherwise it gives the latest notice that names the setup, and gives none only if no notice does. So if any edition ever had the setup, it's either supported or comes with a later edition's notice.
+**A check** (src/checks.stet, src/readings.stet, src/options.stet, src/nearest.stet)
+- It says "supported" exactly when the latest edition has the setup, under any spelling, with each of that edition's aliases read as its version. Which names are the same version is only tested.
+- Otherwise it gives the latest notice that names that setup or drops an alias that it was typed with, preferring the first kind within an edition. It gives none only if there's none.
+- So if a check of what was typed ever said "supported", it still does, or gives a later edition's notice. This needs no alias to have the name of a published version, which is checked for every draft.
+- For an unsupported setup, `unknown` has just the parts that are in neither the latest edition's rows or aliases, nor any withdrawal notice. For a supported one it's empty. `setup` is only tested.
 - It then offers five different combinations from the latest edition, or all of them if there are fewer, and says which parts each one changes.
 - Given how far each version is from the customer's, the search puts the nearest first and misses none that's nearer. Measuring those gaps, and their order of importance, are only tested.
+- The rows of `/options` expand to exactly the latest edition's combinations that have the given parts, read in the same way. Its `setup` and `unknown` are only tested.
 
 **What outsiders can see** (src/main.stet, src/customers.stet)
-- Every route needs a sign-in, apart from logging in, the health check and the five that show editions or check a setup.
-- The routes in src/customers.stet reach the store only through `read_published`, a one-line function that hands over the editions and nothing else. So none of their replies or refusals can depend on results, stand-ins, exclusions, the draft or the catalog. This says nothing of how long a reply takes.
+- Every route needs a sign-in, apart from logging in, the health check and the seven that show editions or check a setup.
+- The routes in src/customers.stet reach the store only through `read_published`, a one-line function that hands over the editions and nothing else. So none of their replies or refusals can depend on results, stand-ins, exclusions, unpublished aliases, the draft or the catalog. This says nothing of how long a reply takes.
 
 ## What's checked as it runs, or only tested
-- Every change is checked, before it's saved, for the quotas, including that passes leave the last 100,000 places free, that it spells each name as the catalog does, and that each new reason has a visible character. Publishing also checks that the notices were written against the latest edition.
-- A plain model of the rules is compared with the whole server over generated histories, with crashes. It covers the draft's rows and labels, the table, its notices and checks.
+- Every change is checked, before it's saved, for the quotas, including that passes leave the last 100,000 places free, that it spells each name as the catalog does, that no name is two aliases or both an alias and a version, and that each new reason has a visible character. Publishing also checks that the notices were written against the latest edition.
+- A plain model of the rules is compared with the whole server over generated histories, with crashes. It covers the draft's rows, labels and aliases, the table, its notices, checks and options.
 - The server is run with and without some unpublished data, and has to answer outsiders alike. That includes someone who's signed in but has no role.
-- Only tested: that each route saves what it was sent, and passes its inputs to the proved code; that the table's routes send the stored edition, and don't say who published it; which staff may read what, and that removing someone ends their access; that a draft's id changes with its rows and only then, which rests on SHA-256 and on the same combinations always giving the same rows; races, retries and disk failures; matching and ordering names; that the rows are few and don't overlap; and the JSON and the page.
+- Only tested: that each route saves what it was sent, with an alias read as its version, and passes its inputs to the proved code; that the table's routes send the stored edition, and don't say who published it; which staff may read what, and that removing someone ends their access; that a draft's id changes with its rows or aliases and only then, which rests on SHA-256 and on the same combinations always giving the same rows; races, retries and disk failures; matching and ordering names; that the rows are few and don't overlap; and the JSON and the pages.
 - slow/republishing.sh adds a route that republishes old rows to a copy of the project, and checks that the copy isn't proved. Run it by hand after changing the claims in src/main.stet.
 - test/earlier_data is a store that an earlier release wrote, with invisible reasons. A test opens it and publishes again.
 - test/full_store.stet and test/quotas.stet fill the built server's store. The second compares it with a plain model on drawn batches around each quota of results.
-- test/run.stet runs the built server with the most results and combinations that it allows.
+- test/run.stet runs the built server with the most results and combinations that it allows, and test/most_aliases.stet with the most aliases.
 - slow/largest_edition.stet publishes the largest editions, with the longest names. It takes over a minute, so run it by hand, after `stet build`:
 
       DATA=$(mktemp -d) PROGRAM=$PWD/tmp/main URL=http://127.0.0.1:8080 stet run slow/largest_edition.stet

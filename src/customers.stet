@@ -21,7 +21,8 @@ import ./table_page
 import ./withdrawals { Notice }
 
 pub fn add_routes(edit router: http.Router<Text>) {
-  // No reply here can depend on a result, a stand-in, an exclusion or the catalog.
+  // No reply here can depend on a result, a stand-in, an exclusion, the catalog or an unpublished
+  // alias.
   claim never uses saved_state.Store except [read_published]
 
   // These are for the largest editions, whose combinations hardly group at all.

@@ -3,8 +3,8 @@
 ## Open questions
 SPEC.md is silent on these. The program takes the answer that claims less, unless a line says otherwise.
 
-- **Should an alias's spelling be correctable?** One that's deleted, and declared again for the same version with other case or spacing, is the same alias. So the draft doesn't change, and editions keep the published spelling. To respell it, drop it in one edition and add it in the next.
-- **Should the page and `GET /editions` show dropped aliases?** They show only withdrawn combinations. A drop is in `/table`, in `/editions/:number` and in a check that uses the alias.
+- **Should versions whose numbers skip make a range?** Ubuntu 20.04, 22.04 and 24.04 keep their own lines, as do Windows Server 2016, 2019 and 2022, and a range ends between RHEL 8.10 and RHEL 9.0. The editions can't tell a number that never existed from one that failed, and the pages may not read the catalog (rules 6 and 13). Joining them would need staff to publish which version follows which.
+- **Is the pages' wording enough for a version that was never published?** If 3.2.1 failed and no edition has listed it, 3.1, 3.2 and 3.3 still show as "3.1 to 3.3", since splitting them would give 3.2.1 away. The pages say that a range only counts up its last number, and a check of 3.2.1 says that it's unsupported.
 
 ## Rules that must always hold
 1. We never claim a combination unless it passed, or borrows a pass by a declared stand-in.
@@ -20,6 +20,9 @@ SPEC.md is silent on these. The program takes the answer that claims less, unles
 11. An alias never adds support or hides a failure: it's answered as the version that it means.
 12. A setup that a check once called supported, however it was typed, is still supported or comes with a later notice.
 13. Customers learn nothing of an alias or a version until it's published.
+14. A range stands for exactly the names that it replaces, and never spans a published version that its cell lacks.
+15. A range is only a way of showing names on a page. It's in no JSON reply, and no draft's id depends on it.
+16. A name is always shown as plain text, in a range or out of one.
 
 ## Other rules
 - A failure stands until a tester retracts it and gives a reason. A later pass doesn't cancel it, so a flaky test can't pass its way into the table.
@@ -35,6 +38,8 @@ SPEC.md is silent on these. The program takes the answer that claims less, unles
 - An alias is validated and compared as a catalog name is. On one axis, a name is a version or one alias, and whichever comes second gets 409. A deleted alias's name is free at once, though customers get its published meaning until the next edition.
 - An edition carries the current aliases of every version that its rows, or an earlier edition's, list. Customers' requests use only the latest edition's.
 - An alias that now means another version is both dropped and added, or just dropped while that version is unpublished. Dropping any needs an `alias_reason`, which is refused if none is dropped. An unused notice or `alias_reason` is reported before a missing one.
+- An alias that's deleted, and declared again for the same version with other case or spacing, is no change, and editions keep its published spelling. To respell it, drop it in one edition and add it in the next.
+- The page and `GET /editions` don't list dropped aliases. A drop is in `/table`, in `/editions/:number` and in a check that uses the alias.
 - A batch of results is saved whole or not at all. Any tester can retract any result, and it stays on record.
 - A batch's results are taken in order, each by how many are stored at that point, retracted ones too. Below 500,000, all are saved. From then on, a pass is skipped if its combination has an unretracted pass, however full the store is. Any other pass is saved while fewer than 700,000 are stored, and a failure while fewer than 800,000 are. After that, failures are refused for good.
 - A skipped pass is answered with the id of its combination's newest unretracted pass. Its note isn't kept, and retracting that id retracts the earlier pass.
@@ -45,7 +50,9 @@ SPEC.md is silent on these. The program takes the answer that claims less, unles
 - Each combination is in just one row. The rows are few, but not always the fewest possible.
 - A draft's id changes only when its rows, the aliases that it would carry or the latest edition do. A draft that changes nothing can't be published.
 - A withdrawn combination goes in the first notice whose selection matches it. A notice that's left with none is refused.
-- After the latest edition's notices, the page has those of earlier editions, newest first. It shows whole editions, ten at most, and stops before one that would take that section past 1,000 rows, or past 20,000 names, counting repeats. If any are left out, it says so and links to `/editions`, even if none is shown. If no earlier edition has a notice, there's no such section.
+- After the latest edition's notices, the page has those of earlier editions, newest first. It shows whole editions, ten at most, and stops before one that would take that section past 1,000 rows, or past 20,000 names, counting repeats and every name that a range stands for. If any are left out, it says so and links to `/editions`, even if none is shown. If no earlier edition has a notice, there's no such section.
+- Ranges go by all that's been published so far, so a version that's new in the table can split a range in an earlier notice.
+- A range that's typed in is read as any other name is. A version may be cataloged with " to " in its name, and then looks like a range on the pages.
 - A check of an unsupported setup gives its latest withdrawal notice, if it has one, and up to five alternatives. It never says whether the setup failed or is just untested.
 - If the setup is typed with an alias that some edition dropped, that drop counts as a notice, whatever the name means now. The latest edition wins, and within one, an ordinary notice does.
 - A name is `unknown` to customers unless some edition has listed it or the latest has it as an alias, even if it's in the catalog.

@@ -62,3 +62,24 @@ pub fn system_of(name: Str) -> Text {
   key = key_of(name)
   key[..key.bytes.find_where(byte => byte.is_digit()) else key.size]
 }
+
+// Whether `next` is `name` with its last number one higher, as "RHEL 8.10" is for "RHEL 8.9".
+pub fn counts_up_to(name: Name, next: Name) -> Bool {
+  key = key_of(name)
+  last_digit = key.bytes.find_last_where(byte => byte.is_digit()) else return false
+  stem = key[..last_digit + 1]
+  counted_up(stem) + key[stem.size..] == key_of(next)
+}
+
+// Adds one to the number at the end. It works on the digits, so none is too large, and "22.04"
+// gives "22.05" and not "22.5", which is another version.
+fn counted_up(text: Str) -> Text {
+  var end = text.size
+  while end > 0 and text[end - 1] == '9' { end -= 1 }
+  zeros = "0".repeat(text.size - end)
+  if end > 0 and text[end - 1].to_digit(10) is some(digit) {
+    "{text[..end - 1]}{digit + 1}{zeros}"
+  } else {
+    "{text[..end]}1{zeros}"
+  }
+}

@@ -78,3 +78,52 @@ test "a character shows just if it could be a name" {
 expect system_of("Windows Server 2019 R2") == system_of("windows server2022")
 expect system_of("Windows Server 2019") != system_of("Windows 11")
 expect system_of("3.9") == system_of("4")
+
+test "a name counts up in its last number, whatever its case and spacing" {
+  pairs: List<(Name, Name)> = [
+    ("9", "10"),
+    ("RHEL 8.9", "rhel8.10"),
+    ("ESXi 8.0 U1", "ESXi 8.0 U2"),
+    ("RHEL 8.6 EUS", "RHEL 8.7 EUS"),
+    ("22.04", "22.05"),
+    ("22.09", "22.10"),
+    ("3.1 9", "3.1 10"),
+    ("Линукс 99", "ЛИНУКС 100"),
+    ("9".repeat(99), "1" + "0".repeat(99)),
+  ]
+
+  (name, next) = each(pairs)
+  expect counts_up_to(name, next) and not counts_up_to(next, name)
+}
+
+test "a name doesn't count up if a number is skipped, or anything else changes" {
+  pairs: List<(Name, Name)> = [
+    ("KVM", "KVM"),
+    ("KVM", "KVM 1"),
+    ("RHEL 8.7", "RHEL 8.9"),
+    ("RHEL 8.9", "RHEL 9.0"),
+    ("RHEL 8.6", "RHEL 9.7"),
+    ("RHEL 8.6", "RHEL 8.7 EUS"),
+    ("RHEL 8", "Rocky 9"),
+    ("Ubuntu 22.04", "Ubuntu 23.04"),
+    ("ESXi 8.0", "ESXi 8.0 U1"),
+    ("22.04", "22.5"),
+    ("3.1 9", "3.20"),
+    ("3a", "3b"),
+  ]
+
+  (name, next) = each(pairs)
+  expect not counts_up_to(name, next)
+}
+
+test "counting up agrees with arithmetic" {
+  width = each(1, 3)
+  for number in 0..1_100 {
+    for step in [0, 1, 2, 10, 11] {
+      expect counts_up_to("v8.{number.zero_pad(width)}", "v8.{(number + step).zero_pad(width)}")
+        == (step == 1)
+    }
+  }
+}
+
+test "no name counts up to itself" (name: Name) { expect not counts_up_to(name, name) }

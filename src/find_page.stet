@@ -5,6 +5,7 @@ import ./combination { Axis, Combination, Selection }
 import ./editions { Edition, Editions }
 import ./glossary
 import ./options
+import ./ranges { Ranges }
 import ./rows { Row }
 import ./setup_form { Fields }
 import ./table_page
@@ -29,7 +30,7 @@ pub fn render(editions: Editions, fields: Fields) -> (u16, Html)? {
   } else {
     found = try options.options_for(editions, typed)
     html.add("{remarks_on(latest, typed, found.unknown)}")
-    add_matches(edit html, found.rows)
+    add_matches(edit html, found.rows, Ranges(editions))
   }
 
   html.add("</html>")
@@ -52,10 +53,10 @@ fn remarks_on(latest: Edition, typed: Selection, unknown: [Axis]) -> List<Html> 
   lines
 }
 
-fn add_matches(edit html: Html, found: [Row]) {
+fn add_matches(edit html: Html, found: [Row], ranges: Ranges) {
   if found.is_empty() { return html.add("<h2>No supported combinations match</h2>") }
   html.add("<h2>Matching combinations</h2><p>{table_page.how_to_read}</p>")
-  table_page.add_table(edit html, found)
+  table_page.add_table(edit html, found, ranges)
 }
 
 fn describe_verdict(verdict: Verdict) -> Html {

@@ -10,6 +10,7 @@ import ./glossary { Alias }
 import ./rows { Row }
 import ./state { Role }
 import ./withdrawals { Notice }
+import ./names { Name }
 
 fn with_server(scene: fn()) {
   scenarios.run(main, settings: ["ADMIN_NAME=admin", "ADMIN_PASSWORD=admin long password"], scene)
@@ -729,6 +730,14 @@ fn publish_history(row_counts: [Int]) {
   }
 }
 
+// The names that a line stands for, counted as a reader would. A range here is of plain numbers.
+fn names_in(line: Str) -> List<Text> {
+  [first, last] = line.split_text(" to ").list() else return [line]
+  (some(low), some(high)) = (first.to_int(), last.to_int()) else panic("a range has two numbers")
+  expect high - low >= 2
+  List.filled_by(high - low + 1, i => "{low + i}")
+}
+
 // That part of the page has just the edition's notices, as they were published.
 fn expect_notices(html: Str, edition: Int) {
   published = anonymous().get("/editions/{edition}").json_at("withdrawals")
@@ -737,7 +746,7 @@ fn expect_notices(html: Str, edition: Int) {
   expect tables.size == notices.size + 1
   for i, notice in notices {
     expect tables[i].contains("<p>{notice.reason.replace("<", "&lt;")}</p>")
-    shown = tables[i].split_text("<div>").list()[1..].map(rest => rest.cut('<').0)
+    shown = tables[i].split_text("<div>").list()[1..].flat_map(rest => names_in(rest.cut('<').0))
     listed = notice.rows.flat_map(row => row.hosts + row.guests + row.products)
     expect shown.join("/") == listed.join("/")
   }
@@ -1275,6 +1284,128 @@ test "what's typed in the form comes back as plain text, even if it's too long" 
     refused = anonymous().get("/find?guest={"x".repeat(101)}")
     expect refused.status() == 400 and refused.body.contains("That name is too long")
     expect refused.body.contains("value=\"{"x".repeat(101)}\"")
+  })
+}
+
+// Writes each of a page's tables as `rows_at` does, with commas between a cell's lines.
+fn tables_in(page: Str) -> List<Text> {
+  contents_of(page, "table").map(table => {
+    body = contents_of(table, "tr")[1..].map(row => {
+      contents_of(row, "td").map(cell => contents_of(cell, "div").join(",")).join("/")
+    })
+
+    body.join("; ")
+  })
+}
+
+fn contents_of(html: Str, tag: Str) -> List<Text> {
+  html.split_text("<{tag}>").list()[1..].map(rest => copy rest.cut_text("</{tag}>").0)
+}
+
+fn page_tables() -> List<Text> { tables_in(anonymous().get("/").body) }
+
+// Catalogs the row's versions, and records a pass for each of its combinations.
+fn record_passes(team: Team, row: Row) {
+  expect team.engineer.post("/versions", json.encode(row)).status() == 204
+  lines = row.combinations().map(c => "{c.host}/{c.guest}/{c.product}/pass")
+  expect record(team.tester, lines).status() == 201
+}
+
+const long_row = Row {
+  hosts: ["ESXi 8.0 U1", "ESXi 8.0 U2", "ESXi 8.0 U3", "KVM"],
+  guests: ["Debian 11", "Debian 12", "RHEL 8.6", "RHEL 8.7", "RHEL 8.8", "RHEL 8.9", "RHEL 8.10"],
+  products: ["3.1", "3.2", "3.3"],
+}
+
+const short_hosts = "ESXi 8.0 U1 to ESXi 8.0 U3,KVM"
+const short_guests = "Debian 11,Debian 12,RHEL 8.6 to RHEL 8.10"
+
+fn short_row_with(guests: Str) -> Text { "{short_hosts}/{guests}/3.1 to 3.3" }
+
+fn publish_row(row: Row) -> Team {
+  team = set_up_team()
+  record_passes(team, row)
+  expect publish(team.manager).int_at("edition") == 1
+  team
+}
+
+test "the page shows runs as ranges, and the JSON has every name" with scenarios {
+  with_server(() => {
+    _ = publish_row(long_row)
+    expect page_tables() == [short_row_with(short_guests)]
+    expect anonymous().get("/").contains("A range counts up by one")
+    for path in ["/table", "/options", "/editions/1"] {
+      expect anonymous().get(path).json_at("rows") == "[{json.encode(long_row)}]"
+    }
+  })
+}
+
+test "matching rows have ranges, and the form suggests single names" with scenarios {
+  with_server(() => {
+    _ = publish_row(long_row)
+    (by_product, by_guest) = (find("product=3.2"), find("guest=RHEL+8.8"))
+    expect tables_in(by_product) == ["{short_hosts}/{short_guests}/3.2"]
+    expect tables_in(by_guest) == [short_row_with("RHEL 8.8")]
+    for page in [by_product, by_guest] {
+      expect suggested(page, "guest") == long_row.guests.join(",")
+    }
+  })
+}
+
+fn withdraw_guests(manager: TestClient, guests: List<Text>) {
+  for guest in guests {
+    _ = exclude(manager, json.object().put("guest", guest).finish())
+  }
+
+  expect publish(manager, `[{"reason":"End of life"}]`).status() == 201
+}
+
+test "a range shrinks when its first version is withdrawn" with scenarios {
+  with_server(() => {
+    withdraw_guests(publish_row(long_row).manager, ["RHEL 8.6"])
+    expect page_tables()
+      == [short_row_with("Debian 11,Debian 12,RHEL 8.7 to RHEL 8.10"), short_row_with("RHEL 8.6")]
+  })
+}
+
+test "the latest notices and the earlier ones have ranges" with scenarios {
+  with_server(() => {
+    team = publish_row(long_row)
+    withdraw_guests(team.manager, ["RHEL 8.6", "RHEL 8.7", "RHEL 8.8"])
+    supported = short_row_with("Debian 11,Debian 12,RHEL 8.9,RHEL 8.10")
+    withdrawn = short_row_with("RHEL 8.6 to RHEL 8.8")
+    expect page_tables() == [supported, withdrawn] and earlier_section() is none
+
+    _ = add_alias(team.engineer, "Bookworm", "Debian 12", "guest")
+    expect publish(team.manager).int_at("edition") == 3
+    expect page_tables() == [supported, withdrawn]
+    expect earlier_section() is some(section) and tables_in(section) == [withdrawn]
+  })
+}
+
+test "a range that's typed in is an unknown name" with scenarios {
+  with_server(() => {
+    _ = publish_row(long_row)
+    verdict = check("KVM", "RHEL 8.6 to RHEL 8.10", "3.2")
+    expect verdict.json_at("supported") == "false" and verdict.json_at("unknown") == `["guest"]`
+
+    page = find("host=KVM&guest=RHEL+8.6+to+RHEL+8.10&product=3.2")
+    expect contents_of(page, "tr")[1..].sorted() == [10, 6, 7, 8, 9].map(minor => {
+      "<td>KVM</td><td><mark>RHEL 8.{minor}</mark> (changed)</td><td>3.2</td>"
+    })
+  })
+}
+
+test "a range's names are plain text, as the edition spells them" with scenarios {
+  with_server(() => {
+    last = each("Lab 3", "LAB3")
+    hosts: List<Name> = ["<b>Lab 1", "<b>Lab 2", "<b>{last}"]
+    _ = publish_row(Row { hosts, guests: ["Debian 12"], products: ["3.2"] })
+    for path in ["/", "/find"] {
+      page = anonymous().get(path).body
+      expect tables_in(page) == ["&lt;b&gt;Lab 1 to &lt;b&gt;{last}/Debian 12/3.2"]
+      expect not page.contains("<b>")
+    }
   })
 }
 

@@ -3,9 +3,20 @@
 // A reader takes a range to include whatever is between its ends. Being neighbors in the editions
 // isn't enough, since a version that failed may never have been published, so the numbers have to
 // count up too. The catalog would know of that version, but a page that used it would give it away.
+import ./editions { Editions }
 import ./names { Name }
 
 const min_run_size = 3
+
+pub data Ranges { hosts: Successors, guests: Successors, products: Successors }
+
+pub fn Ranges.new(editions: Editions) -> Ranges {
+  Ranges {
+    hosts: Successors(editions.listed_on(:host).keys()),
+    guests: Successors(editions.listed_on(:guest).keys()),
+    products: Successors(editions.listed_on(:product).keys()),
+  }
+}
 
 // For the versions on one axis, the one that may come next in a range.
 pub type Successors { by_name: Map<Name, Name> }

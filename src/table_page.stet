@@ -3,6 +3,7 @@ import markup
 import time
 import ./editions { Edition, Editions }
 import ./names { Name }
+import ./ranges { Ranges, Successors }
 import ./rows { Row }
 import ./setup_form
 import ./withdrawals { Notice }
@@ -26,6 +27,7 @@ const style: Html = """
 
 pub const how_to_read =
   "Each host in a row is supported with each guest system and each product version in that row."
+    + " A range counts up by one in the last number of its names, and includes no other version."
 
 pub const column_names: Html =
   "<tr><th>Hosts</th><th>Guest systems</th><th>Product versions</th></tr>"
@@ -43,6 +45,7 @@ pub fn top(title: Str) -> Html {
 // There's no page before the first edition.
 pub fn render(editions: Editions) -> Html? {
   latest = try editions.latest()
+  ranges = Ranges(editions)
   var html: Html = """
     {top("Supported configurations")}
     <p>{title_of(editions.latest_number(), latest)}.
@@ -50,14 +53,14 @@ pub fn render(editions: Editions) -> Html? {
     {setup_form.render(latest)}
     """
 
-  add_table(edit html, latest.rows)
+  add_table(edit html, latest.rows, ranges)
   if not latest.notices.is_empty() { html.add("<h2>Withdrawn in this edition</h2>") }
-  add_notices(edit html, latest.notices)
-  html.add("{earlier_withdrawals(editions)}\n</html>")
+  add_notices(edit html, latest.notices, ranges)
+  html.add("{earlier_withdrawals(editions, ranges)}\n</html>")
   html
 }
 
-fn earlier_withdrawals(editions: Editions) -> Html {
+fn earlier_withdrawals(editions: Editions, ranges: Ranges) -> Html {
   var parts = List<Html>(), row_count = 0, name_count = 0
   for entry in editions.by_number.all().before(editions.latest_number()).reversed() {
     edition = entry.value()
@@ -72,7 +75,7 @@ fn earlier_withdrawals(editions: Editions) -> Html {
     }
 
     var part: Html = "<h3>{title_of(entry.key(), edition)}</h3>"
-    add_notices(edit part, edition.notices)
+    add_notices(edit part, edition.notices, ranges)
     parts.push(part)
   }
 
@@ -92,26 +95,33 @@ pub fn title_of(number: Int, edition: Edition) -> Text {
   "Edition {number}, published {time.format(edition.published.at).first_bytes(10)}"
 }
 
-fn add_notices(edit html: Html, notices: [Notice]) {
+fn add_notices(edit html: Html, notices: [Notice], ranges: Ranges) {
   for notice in notices {
     html.add("<p>{notice.reason}</p>")
-    add_table(edit html, notice.rows)
+    add_table(edit html, notice.rows, ranges)
   }
 }
 
 // It's written in place, since a request hasn't the memory for two copies of the largest table.
-pub fn add_table(edit html: Html, listed: [Row]) {
+pub fn add_table(edit html: Html, listed: [Row], ranges: Ranges) {
   html.add("<table>{column_names}")
   for row in listed {
-    html.add("<tr>{cell(row.hosts)}{cell(row.guests)}{cell(row.products)}</tr>")
+    hosts = cell(row.hosts, ranges.hosts)
+    guests = cell(row.guests, ranges.guests)
+    products = cell(row.products, ranges.products)
+    html.add("<tr>{hosts}{guests}{products}</tr>")
   }
 
   html.add("</table>")
 }
 
-// A name may have a comma, so each gets a line of its own.
-fn cell(versions: [Name]) -> Html {
+// A name may have a comma, so each name or range gets a line of its own.
+fn cell(versions: [Name], successors: Successors) -> Html {
   var lines = List<Html>()
-  for name in versions { lines.push("<div>{name}</div>") }
+  for line in successors.lines_of(versions) {
+    (first, last) = (line[0], line[line.size - 1])
+    lines.push(if line.size == 1 { "<div>{first}</div>" } else { "<div>{first} to {last}</div>" })
+  }
+
   "<td>{lines}</td>"
 }

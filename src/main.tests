@@ -1409,6 +1409,54 @@ test "a range's names are plain text, as the edition spells them" with scenarios
   })
 }
 
+fn row_of(products: List<Name>) -> Row { Row { hosts: ["KVM"], guests: ["Debian 12"], products } }
+
+test "no range covers a number that failed, though it was never published" with scenarios {
+  with_server(() => {
+    team = set_up_team()
+    record_passes(team, row_of(["3.1", "3.2", "3.3", "3.4", "3.5", "3.6"]))
+    _ = record(team.tester, ["KVM/Debian 12/3.3/fail"])
+    _ = publish(team.manager)
+    expect page_tables() == ["KVM/Debian 12/3.1,3.2,3.4 to 3.6"]
+  })
+}
+
+test "no range spans a version that's in another row, or was withdrawn" with scenarios {
+  with_server(() => {
+    team = publish_row(Row { ..row_of(["3.2.1"]), hosts: ["Xen"] })
+    record_passes(team, row_of(["3.1", "3.2", "3.3"]))
+    _ = publish(team.manager)
+    expect page_tables() == ["KVM/Debian 12/3.1,3.2,3.3; Xen/Debian 12/3.2.1"]
+    expect tables_in(find("host=KVM")) == ["KVM/Debian 12/3.1,3.2,3.3"]
+
+    _ = record(team.tester, ["Xen/Debian 12/3.2.1/fail"])
+    _ = publish(team.manager, `[{"reason":"Restore hangs"}]`)
+    record_passes(team, row_of(["3.4", "3.5"]))
+    expect publish(team.manager).int_at("edition") == 4
+    expect page_tables() == ["KVM/Debian 12/3.1,3.2,3.3 to 3.5", "Xen/Debian 12/3.2.1"]
+  })
+}
+
+test "no range in a notice spans a version that's still supported" with scenarios {
+  with_server(() => {
+    team = publish_row(row_of(["3.1", "3.2", "3.2.1", "3.3"]))
+    _ = record(team.tester, ["3.1", "3.2", "3.3"].map(product => "KVM/Debian 12/{product}/fail"))
+    _ = publish(team.manager, `[{"reason":"Restore hangs"}]`)
+    expect page_tables() == ["KVM/Debian 12/3.2.1", "KVM/Debian 12/3.1,3.2,3.3"]
+  })
+}
+
+test "a range doesn't give away a version that hasn't been published" with scenarios {
+  with_server(() => {
+    team = set_up_team()
+    record_passes(team, row_of(["3.1", "3.2", "3.2.1", "3.3"]))
+    _ = record(team.tester, ["KVM/Debian 12/3.2.1/fail"])
+    _ = publish(team.manager)
+    expect tables_in(anonymous().get(each("/", "/find")).body) == ["KVM/Debian 12/3.1 to 3.3"]
+    expect check("KVM", "Debian 12", "3.2.1").json_at("supported") == "false"
+  })
+}
+
 // `simulate` runs these many times. With `only: []` there are no faults, and just the order of the
 // server's tasks changes.
 test "when two managers publish at once, there's one edition" with scenarios {
@@ -1722,6 +1770,9 @@ fn setups_at(reply: Reply, path: Str) -> List<Setup> {
   })
 }
 
+// How the page should show a reply's rows. Here the only run is all three versions.
+fn shortened(reply: Reply, path: Str) -> Text { rows_at(reply, path).replace("0,1,2", "0 to 2") }
+
 fn has_version(setups: [Setup], axis: Int, version: Int) -> Bool {
   setups.any(setup => setup[axis] == version)
 }
@@ -1909,6 +1960,7 @@ test "the server agrees with a plain model" (
 
       table = anonymous().get("/table")
       expect setups_at(table, "rows") == model.table
+      expect page_tables()[0] == shortened(table, "rows")
       expect table.json_at("aliases") == entries_of(model.meanings)
     }
 

@@ -29,3 +29,34 @@ test "a run ends at any published version that comes between" {
 test "neither of an earlier release's two spellings is hidden in a range" {
   expect split("a1 a2 a3 A3 a4") == "a1 a2 a3 | A3 | a4"
 }
+
+type Place = in_cell | elsewhere | unpublished
+type Minor = Int where 0 <= it < 12
+
+// The versions are 8.0 to 8.11, which are in the cell unless they're moved, and 8.0.1 to 8.11.1,
+// which are unpublished unless they're moved.
+test "the lines agree with a plain model" (moves: [(Minor, Bool, Place); 5]) {
+  var releases = [Place.in_cell; 12], patches = [Place.unpublished; 12]
+  for (minor, is_patch, place) in moves {
+    if is_patch { patches[minor] = place } else { releases[minor] = place }
+  }
+
+  // `marked` is the cell, with a "/" wherever a run can't go on.
+  var marked = "", others = ""
+  for minor in 0..12 {
+    marked.add(if releases[minor] is :in_cell { " 8.{minor} " } else { "/" })
+    if releases[minor] is :elsewhere { others.add(" 8.{minor}") }
+    match patches[minor] {
+      :in_cell => marked.add("/ 8.{minor}.1 /")
+      :elsewhere => {
+        marked.add("/")
+        others.add(" 8.{minor}.1")
+      }
+      :unpublished => {}
+    }
+  }
+
+  groups = marked.split('/').map(part => names_in(part)).filter(group => not group.is_empty())
+  expected = groups.map(group => group.join(if group.size < 3 { " | " } else { " " }))
+  expect split(marked.replace("/", ""), others) == expected.join(" | ")
+}

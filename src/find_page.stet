@@ -30,7 +30,7 @@ pub fn render(editions: Editions, fields: Fields) -> (u16, Html)? {
   } else {
     found = try options.options_for(editions, typed)
     html.add("{remarks_on(latest, typed, found.unknown)}")
-    add_matches(edit html, found.rows, Ranges(editions))
+    add_matches(edit html, found.rows, editions)
   }
 
   html.add("</html>")
@@ -53,10 +53,10 @@ fn remarks_on(latest: Edition, typed: Selection, unknown: [Axis]) -> List<Html> 
   lines
 }
 
-fn add_matches(edit html: Html, found: [Row], ranges: Ranges) {
+fn add_matches(edit html: Html, found: [Row], editions: Editions) {
   if found.is_empty() { return html.add("<h2>No supported combinations match</h2>") }
   html.add("<h2>Matching combinations</h2><p>{table_page.how_to_read}</p>")
-  table_page.add_table(edit html, found, ranges)
+  table_page.add_table(edit html, found, Ranges(editions))
 }
 
 fn describe_verdict(verdict: Verdict) -> Html {

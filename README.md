@@ -59,6 +59,20 @@ A *row* is `{hosts, guests, products}`, and stands for every combination of its 
 
 Lists other than the catalog come as `{items, next}`, and take `limit` and `from` (the last `next`). Errors are `{error, message}`. Publishing is refused with 409 `stale_draft`, `no_changes`, `unused_notice` or `notice_needed`, and the last lists the `unexplained` rows, which are none if only the `alias_reason` is missing. At the limits in NOTES.md, it's refused with `too_many_combinations` or `edition_too_large`. Send an `Idempotency-Key` header to make a write safe to retry. `GET /healthz` is a health check.
 
+## Ranges on the pages
+In the table, the withdrawal notices and the matching rows on `/find`, a *run* of versions takes one line, with its first and last names. A run is three or more names in a row in one cell, where:
+- Each is the one before it with its last number one higher. Nothing else differs, apart from case and spacing. So 8.10 follows 8.9, 22.05 follows 22.04, and "ESXi 8.0 U2" follows "ESXi 8.0 U1".
+- No other version that any edition has listed on that axis comes between them.
+
+| The cell has | Its lines |
+|-|-|
+| RHEL 8.6, 8.7, 8.8, 8.9 and 8.10 | "RHEL 8.6 to RHEL 8.10" |
+| RHEL 8.6, 8.8, 8.9, 8.10 and 9.0 | "RHEL 8.6", "RHEL 8.8 to RHEL 8.10" and "RHEL 9.0" |
+| Ubuntu 20.04, 22.04 and 24.04 | One each, since a range would seem to include 22.10 |
+| 3.1, 3.2 and 3.3, where some edition has listed 3.2.1 | One each, since a range would seem to include 3.2.1 |
+
+A range includes only the names that it counts through, and the pages say so. The JSON, the form and the alternatives always have single names.
+
 ## What's proved
 These hold for all inputs, taking the store's word for what it holds. They say nothing of a request that panics or runs out of time or memory, and they stop at the value that a route sends, before it's written as JSON.
 
@@ -93,13 +107,18 @@ These hold for all inputs, taking the store's word for what it holds. They say n
 - Given how far each version is from the customer's, the search puts the nearest first and misses none that's nearer. Measuring those gaps, and their order of importance, are only tested.
 - The rows of `/options` expand to exactly the latest edition's combinations that have the given parts, read in the same way. Its `setup` and `unknown` are only tested.
 
+**Ranges** (src/ranges.stet)
+- The lines that a cell is split into hold exactly its names, in order. Each is one name, or three or more that count up.
+- Given the published versions, a range stands for every one of them that's between its ends.
+- These are only tested: which names count up and how they're ordered, that each run becomes one whole range, and that the pages pass in the published versions and write each line's ends.
+
 **What outsiders can see** (src/main.stet, src/customers.stet)
 - Every route needs a sign-in, apart from logging in, the health check and the seven that show editions or check a setup.
 - The routes in src/customers.stet reach the store only through `read_published`, a one-line function that hands over the editions and nothing else. So none of their replies or refusals can depend on results, stand-ins, exclusions, unpublished aliases, the draft or the catalog. This says nothing of how long a reply takes.
 
 ## What's checked as it runs, or only tested
 - Every change is checked, before it's saved, for the quotas, including that passes leave the last 100,000 places free, that it spells each name as the catalog does, that no name is two aliases or both an alias and a version, and that each new reason has a visible character. Publishing also checks that the notices were written against the latest edition.
-- A plain model of the rules is compared with the whole server over generated histories, with crashes. It covers the draft's rows, labels and aliases, the table, its notices, checks and options.
+- A plain model of the rules is compared with the whole server over generated histories, with crashes. It covers the draft's rows, labels and aliases, the table and its ranges, its notices, checks and options. Another is compared with the lines of drawn cells that have gaps.
 - The server is run with and without some unpublished data, and has to answer outsiders alike. That includes someone who's signed in but has no role.
 - Only tested: that each route saves what it was sent, with an alias read as its version, and passes its inputs to the proved code; that the table's routes send the stored edition, and don't say who published it; which staff may read what, and that removing someone ends their access; that a draft's id changes with its rows or aliases and only then, which rests on SHA-256 and on the same combinations always giving the same rows; races, retries and disk failures; matching and ordering names; that the rows are few and don't overlap; and the JSON and the pages.
 - slow/republishing.sh adds a route that republishes old rows to a copy of the project, and checks that the copy isn't proved. Run it by hand after changing the claims in src/main.stet.

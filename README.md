@@ -74,47 +74,56 @@ In the table, the withdrawal notices and the matching rows on `/find`, a *run* o
 A range includes only the names that it counts through, and the pages say so. The JSON, the form and the alternatives always have single names.
 
 ## What's proved
-These hold for all inputs, taking the store's word for what it holds. They say nothing of a request that panics or runs out of time or memory, and they stop at the value that a route sends, before it's written as JSON.
+These hold for all inputs, within these limits:
+- They say nothing of a request that panics or runs out of time or memory.
+- They're about the code that works out an answer. Passing a request to that code, and writing its answer as JSON or as a page, are only tested.
+- Where they say that something is accepted, the store may still refuse to save it, as when an edition is too large or a check in the next section fails.
+- They trust the store for what it holds, and that a request never writes to older data than it read. Editions that are already on disk aren't checked again.
+- Which spellings count as the same name is only tested.
 
 **A batch of results** (src/batches.stet)
 - If it's accepted, each failure is saved as it was sent, under a new id that the reply gives. Each pass is saved likewise, or is answered with the id of an unretracted pass of the same combination. Which passes are skipped, and that the id is the newest such pass's, are only tested.
-- Afterward, the same combinations have an unretracted pass, and an unretracted failure, as if nothing had been skipped. That's all that the draft takes from results.
-- Failures that are sent on their own aren't refused for the quota if they fit within 800,000.
+- Skipping a pass leaves the draft with the same combinations as saving it would have, at that moment.
+- Failures that are sent on their own are accepted if they fit within 800,000 results.
 
 **The draft** (src/draft.stet, `view_draft` in src/publishing.stet)
 - Its rows expand to exactly the approved combinations: those that have no failure, aren't excluded, and either passed or are one declared stand-in away from one that passed and has no failure. Retracted results don't count. So grouping adds and loses nothing, and a direct failure outweighs any pass.
-- It shows every difference from the latest edition, each under the right label. `tested` has a pass of its own and `borrowed` has none. `failed` has a failure, `excluded` still has evidence, and `without_evidence` has neither.
+- It shows every combination that it would add or withdraw, each under the right label. `tested` has a pass of its own and `borrowed` has none. `failed` has a failure, `excluded` still has evidence, and `without_evidence` has neither.
 - It's refused for its size exactly when over 200,000 combinations have evidence.
 
 **Publishing** (src/approval.stet, src/withdrawals.stet, src/main.stet)
-- The edition that's saved has exactly the combinations that are approved at that moment, in rows whose id is the one that the manager sent.
-- That holds when the work done beforehand is reused, too. It's reused only if the revision is the same, and every route raises the revision when it changes a result, an alias, a stand-in, an exclusion or the editions. The proof takes it as given that a request's write starts from the state that it read, or a later one of the same store, which is tested under faults.
-- Taking that same thing as given, every change to the store either adds no edition, or adds one that holds exactly the combinations that are approved in the state that it's saved with. This claim, in src/main.stet, is about what's saved and not which function saves it, so a second saving function with a route that republishes old rows fails `stet prove`. Only the handler of `POST /editions` can carry out an approval. Editions that are already on disk aren't checked again.
-- By the same claim, a new edition carries exactly the declared aliases, in some spelling, of the versions that are in its rows, the previous edition's rows or an earlier notice. Each of the previous edition's aliases keeps its meaning, or is among those that it says it dropped. Their order and spelling, and the draft's lists of them, are only tested.
-- Each withdrawal is in the notice of the first explanation that matches it, with that explanation's reason.
-- An approval is accepted if it has the current draft's id, the rows or the aliases differ from the table's, it has an `alias_reason` just if an alias is dropped, and its explanations name only cataloged versions or their aliases, cover every withdrawal and are all used. The store may still refuse to save it, as when it's too large. If it's refused for its explanations, the one or the rows that the refusal names are the ones at fault. "Current" is as of the request's read, or of its write if the revision has moved.
+- Only `POST /editions` adds an edition. It has exactly the combinations that are approved when it's saved, even if staff record something while it's being published. A later failure doesn't reach customers until the next edition.
+- Its rows and aliases have the draft id that the manager sent. That different drafts have different ids is only tested.
+- It carries exactly the declared aliases of the versions that it or an earlier edition lists. Each of the previous edition's aliases keeps its meaning, or is listed as dropped. Their order and spelling, that no other is listed as dropped, and the draft's lists of aliases are only tested.
+- Each withdrawn combination is in the first of the manager's notices that matches it, with that notice's reason.
+- Publishing is accepted if all of these hold:
+  - The id is the current draft's, and that draft changes the rows or the aliases.
+  - The notices name only cataloged versions or their aliases, cover every withdrawal, and are all used.
+  - There's an `alias_reason` if an alias is dropped, and none otherwise.
+- If it's refused for an unused or missing withdrawal notice, the refusal names the notice or the rows at fault.
 
 **Every route** (`State.rules` in src/state.stet)
-- No edition's number is skipped, and each edition's notices name every combination that the one before had and it lacks, and no other. This is proved of a new store and of each change. Editions that are already on disk aren't checked again.
+- No edition's number is skipped. Each edition's notices name exactly the combinations that the one before had and it lacks.
 - Only testers change results, only engineers change stand-ins or aliases or add versions, only managers change exclusions or publish, and only admins change roles. No version or edition is ever changed or removed, and a result can only be retracted, once. These are also checked before each change is saved.
 
 **A check** (src/checks.stet, src/readings.stet, src/options.stet, src/nearest.stet)
-- It says "supported" exactly when the latest edition has the setup, under any spelling, with each of that edition's aliases read as its version. Which names are the same version is only tested.
+- It says "supported" exactly when the latest edition has the setup, with each of that edition's aliases read as its version.
 - Otherwise it gives the latest notice that names that setup or drops an alias that it was typed with, preferring the first kind within an edition. It gives none only if there's none.
 - So if a check of what was typed ever said "supported", it still does, or gives a later edition's notice. This needs no alias to have the name of a published version, which is checked for every draft.
-- For an unsupported setup, `unknown` has just the parts that are in neither the latest edition's rows or aliases, nor any withdrawal notice. For a supported one it's empty. `setup` is only tested.
-- It then offers five different combinations from the latest edition, or all of them if there are fewer, and says which parts each one changes.
-- Given how far each version is from the customer's, the search puts the nearest first and misses none that's nearer. Measuring those gaps, and their order of importance, are only tested.
-- The rows of `/options` expand to exactly the latest edition's combinations that have the given parts, read in the same way. Its `setup` and `unknown` are only tested.
+- For an unsupported setup, `unknown` has just the parts that no edition has listed and that aren't aliases in the latest. For a supported one it's empty. `setup` is only tested.
+- An unsupported setup gets five different alternatives from the latest edition, or all that it has if there are fewer, each with the parts that it changes.
+- The search for them misses none that's nearer, by the distances that it's given. Measuring those distances, what counts most in them, and that the reply keeps the nearest first are only tested.
+- The rows of `/options` expand to exactly the latest edition's combinations that have the given parts, with aliases read in the same way. Its `setup` and `unknown` are only tested.
 
 **Ranges** (src/ranges.stet)
-- The lines that a cell is split into hold exactly its names, in order. Each is one name, or three or more that count up.
-- Given the published versions, a range stands for every one of them that's between its ends.
-- These are only tested: which names count up and how they're ordered, that each run becomes one whole range, and that the pages pass in the published versions and write each line's ends.
+- Splitting a cell into lines adds, loses and reorders no name. Each line is one name, or a range of three or more that count up.
+- A range never spans a published version that its cell lacks. It can span one that was never published, even one that failed, as "3.1 to 3.3" does 3.2.1.
+- These are only tested: which names count up and how they're ordered, that each run becomes one whole range, and that the pages use the full list of published versions.
 
 **What outsiders can see** (src/main.stet, src/customers.stet)
 - Every route needs a sign-in, apart from logging in, the health check and the seven that show editions or check a setup.
-- The routes in src/customers.stet reach the store only through `read_published`, a one-line function that hands over the editions and nothing else. So none of their replies or refusals can depend on results, stand-ins, exclusions, unpublished aliases, the draft or the catalog. This says nothing of how long a reply takes.
+- The routes in src/customers.stet can read only the editions. So none of their replies or refusals can depend on results, stand-ins, exclusions, unpublished aliases, the draft or the catalog. This says nothing of how long a reply takes.
+- All seven are in that file today, but no proof keeps them there.
 
 ## What's checked as it runs, or only tested
 - Every change is checked, before it's saved, for the quotas, including that passes leave the last 100,000 places free, that it spells each name as the catalog does, that no name is two aliases or both an alias and a version, and that each new reason has a visible character. Publishing also checks that the notices were written against the latest edition.

@@ -1,10 +1,7 @@
 # Notes
 
 ## Open questions
-SPEC.md is silent on these. The program takes the answer that claims less, unless a line says otherwise.
-
-- **Should versions whose numbers skip make a range?** Ubuntu 20.04, 22.04 and 24.04 keep their own lines, as do Windows Server 2016, 2019 and 2022, and a range ends between RHEL 8.10 and RHEL 9.0. The editions can't tell a number that never existed from one that failed, and the pages may not read the catalog (rules 6 and 13). Joining them would need staff to publish which version follows which.
-- **Is the pages' wording enough for a version that was never published?** If 3.2.1 failed and no edition has listed it, 3.1, 3.2 and 3.3 still show as "3.1 to 3.3", since splitting them would give 3.2.1 away. The pages say that a range only counts up its last number, and a check of 3.2.1 says that it's unsupported.
+None.
 
 ## Rules that must always hold
 1. We never claim a combination unless it passed, or borrows a pass by a declared stand-in.
@@ -51,6 +48,8 @@ SPEC.md is silent on these. The program takes the answer that claims less, unles
 - A draft's id changes only when its rows, the aliases that it would carry or the latest edition do. A draft that changes nothing can't be published.
 - A withdrawn combination goes in the first notice whose selection matches it. A notice that's left with none is refused.
 - After the latest edition's notices, the page has those of earlier editions, newest first. It shows whole editions, ten at most, and stops before one that would take that section past 1,000 rows, or past 20,000 names, counting repeats and every name that a range stands for. If any are left out, it says so and links to `/editions`, even if none is shown. If no earlier edition has a notice, there's no such section.
+- Versions whose numbers skip keep their own lines, as Windows Server 2016, 2019 and 2022 do, since the editions can't tell a number that never existed from one that failed.
+- A version that no edition has listed doesn't split a range, since that would give it away. So 3.1, 3.2 and 3.3 show as "3.1 to 3.3" even if 3.2.1 failed. The pages say that a range only counts up its last number.
 - Ranges go by all that's been published so far, so a version that's new in the table can split a range in an earlier notice.
 - A range that's typed in is read as any other name is. A version may be cataloged with " to " in its name, and then looks like a range on the pages.
 - A check of an unsupported setup gives its latest withdrawal notice, if it has one, and up to five alternatives. It never says whether the setup failed or is just untested.

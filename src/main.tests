@@ -1457,6 +1457,65 @@ test "a range doesn't give away a version that hasn't been published" with scena
   })
 }
 
+// An earlier release wrote this store. It has the hosts "ESXi 8" and "ESXi8", the guest Debian 11
+// and the products 3.1 and 3.2. All four combinations have passed, and are in edition 1.
+const two_spellings = embed "../test/two_spellings/"
+
+// The scene is given someone who has every role.
+fn with_two_spellings(scene: fn(TestClient)) {
+  scenarios.run(main, autostart: false, () => {
+    for (name, bytes) in two_spellings { scenarios.write_file("data/{name}", bytes) }
+    _ = add_person(add_admin("successor"), "ann", ["tester", "engineer", "manager"])
+    scene(log_in("ann"))
+  })
+}
+
+// Returns a check of a setup with Debian 11, once it has seen that /find says the same.
+fn check_and_find(host: Str, product: Str) -> Reply {
+  verdict = check(host, "Debian 11", product)
+  page = find("host={host.percent_encode()}&guest=Debian+11&product={product.percent_encode()}")
+  expect page.contains("This setup is supported") == (verdict.json_at("supported") == "true")
+  expect page.contains("doesn't know") == (verdict.json_at("unknown") != "[]")
+  if verdict.json_at("withdrawn") == "null" {
+    expect not page.contains("Withdrawn in edition")
+  } else {
+    (edition, reason) = (verdict.int_at("withdrawn.edition"), verdict.text_at("withdrawn.reason"))
+    expect page.contains("Withdrawn in edition {edition}: {reason}")
+  }
+
+  verdict
+}
+
+test "a failure counts against both spellings in an earlier release's catalog" with scenarios {
+  with_two_spellings(ann => {
+    failure = record(ann, ["{each("ESXi 8", "ESXi8")}/Debian 11/3.2/fail"]).text_at("ids.0")
+    expect rows_at(ann.get("/draft"), "withdrawn.failed") == "ESXi 8,ESXi8/Debian 11/3.2"
+    expect publish(ann, `[{"reason":"Data loss"}]`).int_at("edition") == 2
+    for host in ["ESXi 8", "ESXi8"] {
+      verdict = check_and_find(host, "3.2")
+      expect verdict.json_at("supported") == "false"
+      expect verdict.json_at("withdrawn") == `{"edition":2,"reason":"Data loss"}`
+      expect check_and_find(host, "3.1").json_at("supported") == "true"
+    }
+
+    _ = retract(ann, failure)
+    expect rows_at(ann.get("/draft"), "added.tested") == "ESXi 8,ESXi8/Debian 11/3.2"
+  })
+}
+
+test "an exclusion counts against both spellings in an earlier release's catalog" with scenarios {
+  with_two_spellings(ann => {
+    _ = exclude(ann, each(`{"host":"ESXi8"}`, `{"host":"ESXi 8"}`))
+    expect rows_at(ann.get("/draft"), "withdrawn.excluded") == "ESXi 8,ESXi8/Debian 11/3.1,3.2"
+    expect publish(ann, `[{"reason":"End of life"}]`).int_at("edition") == 2
+    for host in ["ESXi 8", "ESXi8"] {
+      for product in ["3.1", "3.2"] {
+        expect check_and_find(host, product).json_at("supported") == "false"
+      }
+    }
+  })
+}
+
 // `simulate` runs these many times. With `only: []` there are no faults, and just the order of the
 // server's tasks changes.
 test "when two managers publish at once, there's one edition" with scenarios {

@@ -1,0 +1,2 @@
+
+32622361 6088 11 2 4332

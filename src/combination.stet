@@ -25,6 +25,17 @@ pub fn Combination.with_part(self, axis: Axis, name: Name) -> Combination {
   }
 }
 
+// What all the spellings of a combination have in common.
+pub data Identity { host: Text, guest: Text, product: Text }
+
+pub spec fn Combination.identity(self) -> Identity {
+  Identity {
+    host: names.key_of(@host),
+    guest: names.key_of(@guest),
+    product: names.key_of(@product),
+  }
+}
+
 // The combinations that have these parts. A part that's left out matches every version. A null or
 // a blank is refused, so that a form's empty box can't select everything.
 pub data Selection { host: Name? = none, guest: Name? = none, product: Name? = none }
@@ -48,4 +59,11 @@ pub fn Selection.matches(self, c: Combination) -> Bool {
   (@host is none or @host == c.host)
     and (@guest is none or @guest == c.guest)
     and (@product is none or @product == c.product)
+}
+
+// Unlike `matches`, it takes any spelling of each part.
+pub spec fn Selection.reaches(self, c: Combination) -> Bool {
+  (@host is not some(host) or names.key_of(host) == names.key_of(c.host))
+    and (@guest is not some(guest) or names.key_of(guest) == names.key_of(c.guest))
+    and (@product is not some(product) or names.key_of(product) == names.key_of(c.product))
 }

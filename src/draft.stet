@@ -23,6 +23,14 @@ spec fn has_result(state: State, c: Combination, outcome: Outcome) -> Bool {
   has_standing(state.results, c, outcome)
 }
 
+// A catalog from an earlier release may have two spellings of a version. A failure counts against
+// them all, though a pass counts only for its own.
+spec fn has_failure(state: State, c: Combination) -> Bool {
+  any tested: Combination {
+    has_result(state, tested, :failure) and tested.identity() == c.identity()
+  }
+}
+
 spec fn declares(stand_in: StandIn, axis: Axis, tested: Name, covers: Name) -> Bool {
   stand_in.axis == axis
     and ((stand_in.tested == tested and stand_in.covers == covers)
@@ -43,15 +51,15 @@ spec fn may_lend(state: State, pass: Combination, c: Combination) -> Bool {
 
 // Rules 1 and 2 of NOTES.md, in terms of what staff have stored.
 spec fn has_evidence(state: State, c: Combination) -> Bool {
-  not has_result(state, c, :failure) and any pass: Combination {
+  not has_failure(state, c) and any pass: Combination {
     has_result(state, pass, :pass)
-      and not has_result(state, pass, :failure)
+      and not has_failure(state, pass)
       and (pass == c or may_lend(state, pass, c))
   }
 }
 
 spec fn is_excluded(state: State, c: Combination) -> Bool {
-  any _, exclusion in state.exclusions.contents() { exclusion.selection.matches(c) }
+  any _, exclusion in state.exclusions.contents() { exclusion.selection.reaches(c) }
 }
 
 pub spec fn is_approved(state: State, c: Combination) -> Bool {
@@ -249,7 +257,7 @@ pub type Draft {
 pub spec fn Draft.is_of(self, state: State) -> Bool {
   @follows == state.editions.latest_number() and every c: Combination {
     @evidence.passed.has(c) == has_result(state, c, :pass)
-      and @evidence.failed.has(c) == has_result(state, c, :failure)
+      and @evidence.failed.has(c) == has_failure(state, c)
       and @supported.has(c) == has_evidence(state, c)
       and @approved.has(c) == is_approved(state, c)
   }
@@ -315,7 +323,7 @@ pub spec fn Additions.are_right_for(self, state: State) -> Bool {
 pub spec fn Withdrawals.are_right_for(self, state: State) -> Bool {
   every c: Combination {
     is_published = in_rows(state.editions.current_rows(), c)
-    has_failed = has_result(state, c, :failure)
+    has_failed = has_failure(state, c)
     in_rows(@failed, c) == (is_published and has_failed)
       and in_rows(@excluded, c)
         == (is_published and has_evidence(state, c) and is_excluded(state, c))

@@ -123,6 +123,8 @@ pub type State {
 
 pub State is store.Tables
 
+pub fn State.new() -> State { State {} }
+
 pub fn State.roles_of(self, member: Str) -> List<Role> { @roles.get(member) else [] }
 
 // If the catalog has two spellings of a version, each finds itself, as the results under it expect.

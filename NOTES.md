@@ -1,11 +1,11 @@
 # Notes
 
 ## Open questions
-None.
+- **Should a notice's selection, or a filter on `/results`, match every spelling of a version?** They match only the spelling that's given, which matters only if a catalog from an earlier release has two. So when a failure withdraws both, a notice that selects "ESXi 8" leaves "ESXi8" to another notice, and `/results?host=ESXi8` doesn't list a failure that was saved under "ESXi 8". A notice that doesn't select by that axis covers both.
 
 ## Rules that must always hold
 1. We never claim a combination unless it passed, or borrows a pass by a declared stand-in.
-2. A direct failure always outweighs a borrowed pass.
+2. A direct failure outweighs any pass, however either one spells the version.
 3. Expanding the published rows gives exactly the approved combinations. Grouping adds none and loses none.
 4. Support never disappears between editions without a withdrawal notice that names the affected combinations.
 5. What's published is the draft that the product manager saw, and it never changes afterward.
@@ -30,7 +30,7 @@ None.
 - Staff can only name versions that an engineer has put in the catalog, by those names or by their current aliases, so that a misspelled failure can't be missed. The catalog's name is what's saved. A version keeps its first spelling, and is never removed.
 - Names that differ only in case, spacing or invisible characters are the same version, so "esxi8" is "ESXi 8". A space counts only between two digits. "ESXi 8" and "ESXi 8.0" are different versions. An invisible character can't be cataloged.
 - Look-alike names are different versions. "ESXi-8", or "ESXi 8" with a Cyrillic E, can be cataloged beside "ESXi 8", and a failure under one doesn't count against the other.
-- If a catalog from an earlier release has two spellings of one version, their results stay apart, and a check says "supported" if either is in the table.
+- If a catalog from an earlier release has two spellings of one version, a failure or an exclusion under either counts against both, whenever it was saved, and no spelling of a failed combination lends a pass. Passes and stand-ins stay under their own spelling, and a check says "supported" if either is in the table.
 - Versions are ordered by their names, with numbers by value. So 3.9 is before 3.10, and "3.0-beta" is after "3.0".
 - An alias is validated and compared as a catalog name is. On one axis, a name is a version or one alias, and whichever comes second gets 409. A deleted alias's name is free at once, though customers get its published meaning until the next edition.
 - An edition carries the current aliases of every version that its rows, or an earlier edition's, list. Customers' requests use only the latest edition's.

@@ -87,7 +87,7 @@ These hold for all inputs, within these limits:
 - Failures that are sent on their own are accepted if they fit within 800,000 results.
 
 **The draft** (src/draft.stet, `view_draft` in src/publishing.stet)
-- Its rows expand to exactly the approved combinations: those that have no failure, aren't excluded, and either passed or are one declared stand-in away from one that passed and has no failure. Retracted results don't count. So grouping adds and loses nothing, and a direct failure outweighs any pass.
+- Its rows expand to exactly the approved combinations: those that have no failure, aren't excluded, and either passed or are one declared stand-in away from one that passed and has no failure. Retracted results don't count. A failure or an exclusion counts under any spelling, and a pass only under its own. So grouping adds and loses nothing, and a direct failure outweighs any pass.
 - It shows every combination that it would add or withdraw, each under the right label. `tested` has a pass of its own and `borrowed` has none. `failed` has a failure, `excluded` still has evidence, and `without_evidence` has neither.
 - It's refused for its size exactly when over 200,000 combinations have evidence.
 
@@ -132,6 +132,7 @@ These hold for all inputs, within these limits:
 - Only tested: that each route saves what it was sent, with an alias read as its version, and passes its inputs to the proved code; that the table's routes send the stored edition, and don't say who published it; which staff may read what, and that removing someone ends their access; that a draft's id changes with its rows or aliases and only then, which rests on SHA-256 and on the same combinations always giving the same rows; races, retries and disk failures; matching and ordering names; that the rows are few and don't overlap; and the JSON and the pages.
 - slow/republishing.sh adds a route that republishes old rows to a copy of the project, and checks that the copy isn't proved. Run it by hand after changing the claims in src/main.stet.
 - test/earlier_data is a store that an earlier release wrote, with invisible reasons. A test opens it and publishes again.
+- test/two_spellings is another, whose catalog has both "ESXi 8" and "ESXi8". The draft's labels are also compared with a plain model on drawn catalogs of that kind.
 - test/full_store.stet and test/quotas.stet fill the built server's store. The second compares it with a plain model on drawn batches around each quota of results.
 - test/run.stet runs the built server with the most results and combinations that it allows, and test/most_aliases.stet with the most aliases.
 - slow/largest_edition.stet publishes the largest editions, with the longest names. It takes over a minute, so run it by hand, after `stet build`:

@@ -125,16 +125,19 @@ pub fn Prepared.new(state: State, approval: Approval) -> Prepared {
   }
 }
 
-// The change adds one edition, which has exactly what's approved in the state that it's saved with,
-// and the right aliases. `comes_after` holds of any later state of the store that this was prepared
+// The change adds one edition, which has exactly what's approved and the right aliases, and doesn't
+// alter what's approved. `comes_after` holds of any later state of the store that this was prepared
 // from.
 pub spec fn Prepared.vouches_for(self, before: State, after: State) -> Bool {
   after.editions.latest_number() == before.editions.latest_number() + 1
+    and identical(after.results, before.results)
+    and identical(after.stand_ins, before.stand_ins)
+    and identical(after.exclusions, before.exclusions)
     and (if before.editions.is_unbroken() and before.editions.announces_drops() {
       after.editions.announces_drops()
     })
     and if before.comes_after(@basis) {
-      draft.lists_approved(after.editions.current_rows(), after)
+      draft.lists_approved(after.editions.current_rows(), before)
         and draft.are_aliases_for(
           after.editions.current_aliases(),
           after.editions.current_rows(),

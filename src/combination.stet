@@ -28,12 +28,10 @@ pub fn Combination.with_part(self, axis: Axis, name: Name) -> Combination {
 // What all the spellings of a combination have in common.
 pub data Identity { host: Text, guest: Text, product: Text }
 
-pub spec fn Combination.identity(self) -> Identity {
-  Identity {
-    host: names.key_of(@host),
-    guest: names.key_of(@guest),
-    product: names.key_of(@product),
-  }
+pub spec fn Combination.has_identity(self, identity: Identity) -> Bool {
+  names.has_key(@host, identity.host)
+    and names.has_key(@guest, identity.guest)
+    and names.has_key(@product, identity.product)
 }
 
 // The combinations that have these parts. A part that's left out matches every version. A null or
@@ -62,8 +60,8 @@ pub fn Selection.matches(self, c: Combination) -> Bool {
 }
 
 // Unlike `matches`, it takes any spelling of each part.
-pub spec fn Selection.reaches(self, c: Combination) -> Bool {
-  (@host is not some(host) or names.key_of(host) == names.key_of(c.host))
-    and (@guest is not some(guest) or names.key_of(guest) == names.key_of(c.guest))
-    and (@product is not some(product) or names.key_of(product) == names.key_of(c.product))
+pub spec fn Selection.reaches(self, identity: Identity) -> Bool {
+  (@host is not some(host) or names.has_key(host, identity.host))
+    and (@guest is not some(guest) or names.has_key(guest, identity.guest))
+    and (@product is not some(product) or names.has_key(product, identity.product))
 }

@@ -3,9 +3,10 @@
 import codec
 import json { Json }
 import sha256
-import ./combination { Axis, Combination }
+import ./combination { Axis, Combination, Identity }
 import ./editions { Editions }
 import ./glossary { Alias }
+import ./identities { Identities, Reach }
 import ./names { Name }
 import ./rows { Row, in_rows }
 import ./state { Outcome, Results, StandIn, State }
@@ -26,8 +27,10 @@ spec fn has_result(state: State, c: Combination, outcome: Outcome) -> Bool {
 // A catalog from an earlier release may have two spellings of a version. A failure counts against
 // them all, though a pass counts only for its own.
 spec fn has_failure(state: State, c: Combination) -> Bool {
-  any tested: Combination {
-    has_result(state, tested, :failure) and tested.identity() == c.identity()
+  any tested: Combination, identity: Identity {
+    has_result(state, tested, :failure)
+      and tested.has_identity(identity)
+      and c.has_identity(identity)
   }
 }
 
@@ -59,7 +62,10 @@ spec fn has_evidence(state: State, c: Combination) -> Bool {
 }
 
 spec fn is_excluded(state: State, c: Combination) -> Bool {
-  any _, exclusion in state.exclusions.contents() { exclusion.selection.reaches(c) }
+  any identity: Identity {
+    c.has_identity(identity)
+      and any _, exclusion in state.exclusions.contents() { exclusion.selection.reaches(identity) }
+  }
 }
 
 pub spec fn is_approved(state: State, c: Combination) -> Bool {
@@ -171,6 +177,51 @@ fn add_link(edit links: Links, axis: Axis, tested: Name, covers: Name) {
   links.get_or_insert((axis, tested), []).push(covers)
 }
 
+fn evidence_in(state: State) -> Evidence {
+  claim every c: Combination {
+    result.passed.has(c) == has_result(state, c, :pass)
+      and result.counts_against(c) == has_failure(state, c)
+  }
+
+  claim every axis: Axis, tested: Name, covers: Name {
+    support.stands_in(result.links, axis, tested, covers)
+      == is_declared(state, axis, tested, covers)
+  }
+
+  identities = Identities(state.versions.all().values())
+  failed = identities.of_all(with_outcome(state, :failure))
+  Evidence { passed: with_outcome(state, :pass), failed, links: links_in(state), identities }
+}
+
+fn not_excluded(
+  supported: Set<Combination>,
+  state: State,
+  identities: Identities,
+) -> Set<Combination> {
+  claim every c: Combination {
+    result.has(c) == (supported.has(c) and not is_excluded(state, c))
+  }
+
+  reaches = state.exclusions.all().values().map(exclusion => Reach(exclusion.selection))
+  prove every identity: Identity {
+    reaches.any(reach => reach.has(identity))
+      == any _, exclusion in state.exclusions.contents() { exclusion.selection.reaches(identity) }
+  }
+
+  var kept = Set<Combination>()
+  for c in supported {
+    invariant every done: Combination {
+      kept.has(done)
+        == (supported.has(done) and not _rest.has(done) and not is_excluded(state, done))
+    }
+
+    identity = identities.of(c)
+    if not reaches.any(reach => reach.has(identity)) { kept.add(c) }
+  }
+
+  kept
+}
+
 // These rows list the version, or an edition already has.
 spec fn is_listed(axis: Axis, version: Name, table: [Row], state: State) -> Bool {
   rows.has_name(table, axis, version) or state.editions.has_listed(axis, version)
@@ -257,7 +308,7 @@ pub type Draft {
 pub spec fn Draft.is_of(self, state: State) -> Bool {
   @follows == state.editions.latest_number() and every c: Combination {
     @evidence.passed.has(c) == has_result(state, c, :pass)
-      and @evidence.failed.has(c) == has_failure(state, c)
+      and @evidence.counts_against(c) == has_failure(state, c)
       and @supported.has(c) == has_evidence(state, c)
       and @approved.has(c) == is_approved(state, c)
   }
@@ -268,11 +319,7 @@ pub fn Draft.new(state: State) -> Draft {
   claim if succeeds { result.is_of(state) and lists_approved(result.rows, state) }
   claim if succeeds { are_aliases_for(result.aliases, result.rows, state) }
 
-  evidence = Evidence {
-    passed: with_outcome(state, :pass),
-    failed: with_outcome(state, :failure),
-    links: links_in(state),
-  }
+  evidence = evidence_in(state)
 
   prove every pass: Combination, c: Combination {
     support.lends(evidence.links, pass, c) == may_lend(state, pass, c)
@@ -282,8 +329,7 @@ pub fn Draft.new(state: State) -> Draft {
   prove support.supports_over(evidence, max_supported) == has_too_many(state)
   supported = support.supported(evidence, max_supported)
   prove every c: Combination { supported.has(c) == has_evidence(state, c) }
-  exclusions = state.exclusions.all().values()
-  approved = supported.filter(c => not exclusions.any(exclusion => exclusion.selection.matches(c)))
+  approved = not_excluded(supported, state, evidence.identities)
   prove every c: Combination { approved.has(c) == is_approved(state, c) }
   table = rows.condense(approved)
   aliases = aliases_for(table, state)
@@ -358,10 +404,12 @@ pub fn Draft.changes(self, state: State) -> (Additions, Withdrawals) {
     borrowed: rows.condense(added.difference(@evidence.passed)),
   }
 
+  failed = withdrawn.filter(c => @evidence.has_failed(c))
+  prove every c in withdrawn { failed.has(c) == has_failure(state, c) }
   withdrawals = Withdrawals {
-    failed: rows.condense(withdrawn.intersection(@evidence.failed)),
+    failed: rows.condense(failed),
     excluded: rows.condense(withdrawn.intersection(@supported)),
-    without_evidence: rows.condense(withdrawn.difference(@evidence.failed).difference(@supported)),
+    without_evidence: rows.condense(withdrawn.difference(failed).difference(@supported)),
   }
 
   (additions, withdrawals)

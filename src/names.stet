@@ -32,6 +32,11 @@ pub fn key_of(name: Str) -> Text {
   key
 }
 
+// A proof can't tell that `key_of` always returns, so this says nothing of a call that doesn't.
+pub spec fn has_key(name: Name, key: Text) -> Bool {
+  key_of(name) returns _ and key_of(name) == key
+}
+
 pub fn are_same(a: Name, b: Name) -> Bool { a == b or key_of(a) == key_of(b) }
 
 // A key that sorts numbers by value, so that 3.9 comes before 3.10. A number is written as its

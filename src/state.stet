@@ -265,8 +265,8 @@ pub State is saved_state.Stored {
       tx.keeps_rule("only a manager publishes an edition, and it never changes", only_published)
     proved require kept_editions
 
-    // Names are compared exactly once they're saved, so a failure or an exclusion under a second
-    // spelling would be missed.
+    // Passes, stand-ins and aliases are matched by their exact names once they're saved, and
+    // editions show those names.
     well_spelled = results.all_new_values(
       before.results,
       stored => stored.tested,

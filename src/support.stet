@@ -1,12 +1,28 @@
 // Which combinations have evidence. This is rules 1 and 2 of NOTES.md.
-import ./combination { Axis, Combination }
+import ./combination { Axis, Combination, Identity }
+import ./identities { Identities }
 import ./names { Name }
 
 // For each version, the versions on its axis that it stands in for.
 pub type Links = Map<(Axis, Name), List<Name>>
 
-// A combination that has both passed and failed is in both sets.
-pub data Evidence { passed: Set<Combination>, failed: Set<Combination>, links: Links }
+// A pass is of one spelling, and a failure is of them all. A combination may have both.
+pub data Evidence {
+  passed: Set<Combination>,
+  failed: Set<Identity>,
+  links: Links,
+  identities: Identities,
+}
+
+pub spec fn Evidence.counts_against(self, c: Combination) -> Bool {
+  any identity in @failed { c.has_identity(identity) }
+}
+
+pub fn Evidence.has_failed(self, c: Combination) -> Bool {
+  claim result == @counts_against(c)
+
+  @failed.has(@identities.of(c))
+}
 
 pub spec fn stands_in(links: Links, axis: Axis, tested: Name, covers: Name) -> Bool {
   links.get((axis, tested)) is some(covered) and covered.has(covers)
@@ -26,8 +42,8 @@ pub spec fn lends(links: Links, lender: Combination, c: Combination) -> Bool {
 }
 
 pub spec fn is_supported(evidence: Evidence, c: Combination) -> Bool {
-  not evidence.failed.has(c) and any pass in evidence.passed {
-    not evidence.failed.has(pass) and (pass == c or lends(evidence.links, pass, c))
+  not evidence.counts_against(c) and any pass in evidence.passed {
+    not evidence.counts_against(pass) and (pass == c or lends(evidence.links, pass, c))
   }
 }
 
@@ -70,16 +86,17 @@ pub fn supported(evidence: Evidence, limit: Size) -> Set<Combination> {
     invariant found.size <= limit
     invariant every c: Combination {
       found.has(c)
-        == (not evidence.failed.has(c) and any done in evidence.passed {
+        == (not evidence.counts_against(c) and any done in evidence.passed {
           not _rest.has(done)
-            and not evidence.failed.has(done)
+            and not evidence.counts_against(done)
             and (done == c or lends(evidence.links, done, c))
         })
     }
 
-    if evidence.failed.has(pass) { continue }
+    if evidence.has_failed(pass) { continue }
     found.add(pass)
-    found.extend(borrowers(evidence.links, pass).filter(c => not evidence.failed.has(c)))
+    unseen = borrowers(evidence.links, pass).filter(c => not found.has(c))
+    found.extend(unseen.filter(c => not evidence.has_failed(c)))
     prove every c in found { is_supported(evidence, c) }
     if found.size > limit { fail TooMany {} }
   }
@@ -101,8 +118,8 @@ spec fn differences(a: Combination, b: Combination) -> Int {
 // nothing is supported that's more than one part away from a real pass.
 pub proof fn support_is_never_far_from_a_pass(evidence: Evidence, c: Combination) {
   require is_supported(evidence, c)
-  claim not evidence.failed.has(c)
+  claim not evidence.counts_against(c)
   claim any pass: Combination {
-    evidence.passed.has(pass) and not evidence.failed.has(pass) and differences(pass, c) <= 1
+    evidence.passed.has(pass) and not evidence.counts_against(pass) and differences(pass, c) <= 1
   }
 }

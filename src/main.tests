@@ -1516,6 +1516,60 @@ test "an exclusion counts against both spellings in an earlier release's catalog
   })
 }
 
+// Catalogs the hosts ESXi 7 and ESXi 8, the guests Debian 11 and Debian 12, and 3.1 and 3.2.
+fn set_up_debian() -> Team {
+  team = set_up_team()
+  versions = `{"guests":["Debian 11","Debian 12"],"products":["3.1","3.2"]}`
+  expect team.engineer.post("/versions", versions).status() == 204
+  team
+}
+
+fn publish_debian(setups: List<Text>) -> Team {
+  team = set_up_debian()
+  _ = record(team.tester, setups.map(setup => "{setup}/pass"))
+  expect publish(team.manager).int_at("edition") == 1
+  team
+}
+
+const both_hosts: List<Text> = ["ESXi 7/Debian 11/3.2", "ESXi 8/Debian 11/3.2"]
+
+test "a draft is stale once what it withdraws has another label" with scenarios {
+  with_server(() => {
+    Team { tester, manager, .. } = publish_debian(both_hosts)
+    _ = exclude(manager, `{"host":"ESXi 7"}`)
+    seen = manager.get("/draft")
+    _ = record(tester, ["ESXi 8/Debian 11/3.2/pass"])
+    expect manager.get("/draft").body == seen.body
+
+    _ = record(tester, ["ESXi 7/Debian 11/3.2/fail"])
+    refused = manager.post("/editions", approval_of(seen, `[{"reason":"End of life"}]`))
+    expect refused.status() == 409 and refused.text_at("error") == "stale_draft"
+    expect anonymous().get("/table").int_at("edition") == 1
+
+    draft = manager.get("/draft")
+    expect draft.text_at("id") != seen.text_at("id")
+    expect rows_at(draft, "withdrawn.failed") == "ESXi 7/Debian 11/3.2"
+    expect publish(manager, `[{"reason":"Restores hang"}]`).int_at("edition") == 2
+  })
+}
+
+test "a draft is stale once what it adds has another label" with scenarios {
+  with_server(() => {
+    Team { tester, engineer, manager, .. } = set_up_debian()
+    passes = record(tester, both_hosts.map(setup => "{setup}/pass"))
+    _ = declare(engineer, "host", "ESXi 8", "ESXi 7")
+    seen = manager.get("/draft")
+    expect rows_at(seen, "added.tested") == "ESXi 7,ESXi 8/Debian 11/3.2"
+
+    _ = retract(tester, passes.text_at("ids.0"))
+    draft = manager.get("/draft")
+    expect draft.json_at("rows") == seen.json_at("rows")
+    expect rows_at(draft, "added.borrowed") == "ESXi 7/Debian 11/3.2"
+    refused = manager.post("/editions", approval_of(seen))
+    expect refused.status() == 409 and refused.text_at("error") == "stale_draft"
+  })
+}
+
 // `simulate` runs these many times. With `only: []` there are no faults, and just the order of the
 // server's tasks changes.
 test "when two managers publish at once, there's one edition" with scenarios {

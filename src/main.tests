@@ -1613,6 +1613,30 @@ test "a failure that races with publishing either stops it, or comes after it" w
   })
 }
 
+test "a new label that races with publishing either stops it, or comes after it" with scenarios {
+  with_server(() => {
+    Team { tester, manager, .. } = publish_debian(both_hosts)
+    _ = exclude(manager, `{"host":"ESXi 7"}`)
+    approval = approval_of(manager.get("/draft"), `[{"reason":"End of life"}]`)
+    replies = simulate(only: [], () => tasks.map_index(2, i => {
+      if i == 0 {
+        manager.post("/editions", approval)
+      } else {
+        record(tester, ["ESXi 7/Debian 11/3.2/fail"])
+      }
+    }))
+
+    draft = manager.get("/draft")
+    if replies[0].status() == 201 {
+      expect draft.text_at("follows.published.at")
+        <= tester.get("/results").text_at("items.0.recorded.at")
+    } else {
+      expect replies[0].text_at("error") == "stale_draft"
+      expect rows_at(draft, "withdrawn.failed") == "ESXi 7/Debian 11/3.2"
+    }
+  })
+}
+
 test "an alias's deletion that races with publishing either stops it, or comes after it"
     with scenarios {
   with_server(() => {

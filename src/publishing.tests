@@ -145,3 +145,25 @@ test "a failure or an exclusion reaches every spelling, and a pass only its own"
     }) == [expected]
   }
 }
+
+// It's the whole reply but for the id, so it would cover a field that's added later.
+fn DraftView.as_read(self) -> Text { json.encode(DraftView { ..self, id: "" }) }
+
+test "an id is good for just as long as the draft reads the same" (
+  published: [Setup; 12],
+  passes: [Setup; 6],
+  facts: Facts,
+) {
+  var state = state_with(rows_with(published), passes.map(setup => Fact.pass(setup)))
+  for i, fact in facts {
+    seen = view_draft(state)
+    save(edit state, "later {i}", fact)
+    now = view_draft(state)
+    reads_the_same = now.as_read() == seen.as_read()
+    expect (now.id == seen.id) == reads_the_same
+
+    var after = copy state
+    decision = Prepared(state, Approval { draft: seen.id }).carry_out(edit after, some_stamp)
+    expect (decision is :stale) == not reads_the_same
+  }
+}

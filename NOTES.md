@@ -8,7 +8,7 @@
 2. A direct failure outweighs any pass, however either one spells the version.
 3. Expanding the published rows gives exactly the approved combinations. Grouping adds none and loses none.
 4. Support never disappears between editions without a withdrawal notice that names the affected combinations.
-5. What's published is the draft that the product manager saw, and it never changes afterward.
+5. What's published is the draft that the product manager saw, labels included, and it never changes afterward.
 6. Customers learn nothing about test results, stand-ins or drafts, beyond what has been published.
 7. Only testers record results, only engineers declare stand-ins and aliases, and only product managers publish.
 8. Passes never take the last 100,000 places for results, and a failure that was accepted is always on record.
@@ -45,7 +45,7 @@
 - An excluded combination still lends its pass.
 - The draft gives each change one cause. A withdrawal is `failed` if it has a failure, even if it's excluded too, and is `excluded` only if it still has evidence.
 - Each combination is in just one row. The rows are few, but not always the fewest possible.
-- A draft's id changes only when its rows, the aliases that it would carry or the latest edition do. A draft that changes nothing can't be published.
+- A draft's id changes just when its rows, the label of a combination that it adds or withdraws, the aliases that it would carry or the latest edition do. A draft that changes nothing can't be published.
 - A withdrawn combination goes in the first notice whose selection matches it. A notice that's left with none is refused.
 - After the latest edition's notices, the page has those of earlier editions, newest first. It shows whole editions, ten at most, and stops before one that would take that section past 1,000 rows, or past 20,000 names, counting repeats and every name that a range stands for. If any are left out, it says so and links to `/editions`, even if none is shown. If no earlier edition has a notice, there's no such section.
 - Versions whose numbers skip keep their own lines, as Windows Server 2016, 2019 and 2022 do, since the editions can't tell a number that never existed from one that failed.

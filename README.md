@@ -93,7 +93,7 @@ These hold for all inputs, within these limits:
 
 **Publishing** (src/approval.stet, src/withdrawals.stet, src/main.stet)
 - Only `POST /editions` adds an edition. It has exactly the combinations that are approved when it's saved, even if staff record something while it's being published. A later failure doesn't reach customers until the next edition.
-- Its rows and aliases have the draft id that the manager sent. That different drafts have different ids is only tested.
+- Its rows and aliases, with the labels that its changes have as it's saved, have the draft id that the manager sent. That different drafts have different ids is only tested.
 - It carries exactly the declared aliases of the versions that it or an earlier edition lists. Each of the previous edition's aliases keeps its meaning, or is listed as dropped. Their order and spelling, that no other is listed as dropped, and the draft's lists of aliases are only tested.
 - Each withdrawn combination is in the first of the manager's notices that matches it, with that notice's reason.
 - Publishing is accepted if all of these hold:
@@ -129,7 +129,7 @@ These hold for all inputs, within these limits:
 - Every change is checked, before it's saved, for the quotas, including that passes leave the last 100,000 places free, that it spells each name as the catalog does, that no name is two aliases or both an alias and a version, and that each new reason has a visible character. Publishing also checks that the notices were written against the latest edition.
 - A plain model of the rules is compared with the whole server over generated histories, with crashes. It covers the draft's rows, labels and aliases, the table and its ranges, its notices, checks and options. Another is compared with the lines of drawn cells that have gaps.
 - The server is run with and without some unpublished data, and has to answer outsiders alike. That includes someone who's signed in but has no role.
-- Only tested: that each route saves what it was sent, with an alias read as its version, and passes its inputs to the proved code; that the table's routes send the stored edition, and don't say who published it; which staff may read what, and that removing someone ends their access; that a draft's id changes with its rows or aliases and only then, which rests on SHA-256 and on the same combinations always giving the same rows; races, retries and disk failures; matching and ordering names; that the rows are few and don't overlap; and the JSON and the pages.
+- Only tested: that each route saves what it was sent, with an alias read as its version, and passes its inputs to the proved code; that the table's routes send the stored edition, and don't say who published it; which staff may read what, and that removing someone ends their access; that a draft's id changes with its rows, labels or aliases and only then, which rests on SHA-256 and on the same combinations always giving the same rows; races, retries and disk failures; matching and ordering names; that the rows are few and don't overlap; and the JSON and the pages.
 - slow/republishing.sh adds a route that republishes old rows to a copy of the project, and checks that the copy isn't proved. Run it by hand after changing the claims in src/main.stet.
 - test/earlier_data is a store that an earlier release wrote, with invisible reasons. A test opens it and publishes again.
 - test/two_spellings is another, whose catalog has both "ESXi 8" and "ESXi8". The draft's labels are also compared with a plain model on drawn catalogs of that kind.

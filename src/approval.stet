@@ -40,7 +40,7 @@ fn explanations_in(state: State, approval: Approval) -> List<Explanation> {
   })
 }
 
-// It leads from this state's table to its approved combinations, in the rows that the manager read.
+// It leads from this state's table to its approved combinations, just as the manager read them.
 spec fn is_next_step(
   step: Succession,
   aliases: AliasSuccession,
@@ -50,7 +50,7 @@ spec fn is_next_step(
   step.before == state.editions.current_rows()
     and draft.lists_approved(step.after, state)
     and draft.are_aliases_for(aliases.after, step.after, state)
-    and draft.id_of(state.editions.latest_number(), step.after, aliases.after) == approval.draft
+    and draft.is_id_of(approval.draft, step.after, aliases.after, state)
 }
 
 fn decide(state: State, approval: Approval) -> Decision {
@@ -159,11 +159,12 @@ pub fn Prepared.carry_out(self, edit state: State, stamp: Stamp) -> Decision {
         old state,
       )
       and state.editions.hides_no_version()
-      and draft.id_of(
-        (old state).editions.latest_number(),
+      and draft.is_id_of(
+        @approval.draft,
         state.editions.current_rows(),
         state.editions.current_aliases(),
-      ) == @approval.draft
+        old state,
+      )
   }
 
   claim if (old state).editions.is_unbroken() and (old state).editions.announces_drops() {
@@ -192,6 +193,7 @@ pub fn Prepared.carry_out(self, edit state: State, stamp: Stamp) -> Decision {
   prove if state.comes_after(@basis) and decision is :ready(step, aliases) {
     draft.lists_approved(step.after, state)
       and draft.are_aliases_for(aliases.after, step.after, state)
+      and draft.is_id_of(@approval.draft, step.after, aliases.after, state)
   } by {
     if state.revision == @revision {
       draft.same_revision_same_draft(@basis, state)

@@ -1,7 +1,7 @@
 // The draft is the table that the stored evidence would give now. It's worked out when it's asked
 // for, and never saved, so it can't be out of date.
 import codec
-import json { Json }
+import json
 import sha256
 import ./combination { Axis, Combination, Identity }
 import ./editions { Editions }
@@ -86,6 +86,9 @@ pub spec fn has_too_many(state: State) -> Bool {
 pub proof fn same_revision_same_draft(earlier: State, later: State) {
   require later.comes_after(earlier) and later.revision == earlier.revision
   claim every c: Combination { is_approved(later, c) == is_approved(earlier, c) }
+  claim every changes: Changes {
+    if changes.are_right_for(earlier) { changes.are_right_for(later) }
+  }
 
   prove every c: Combination, outcome: Outcome {
     has_result(later, c, outcome) == has_result(earlier, c, outcome)
@@ -105,7 +108,9 @@ pub proof fn same_revision_same_draft(earlier: State, later: State) {
 
   prove every c: Combination { is_excluded(later, c) == is_excluded(earlier, c) }
 
+  prove every c: Combination { has_failure(later, c) == has_failure(earlier, c) }
   prove every c: Combination { has_evidence(later, c) == has_evidence(earlier, c) }
+  prove later.editions.current_rows() == earlier.editions.current_rows()
 }
 
 pub proof fn same_revision_same_aliases(earlier: State, later: State) {
@@ -297,26 +302,17 @@ fn aliases_on(axis: Axis, table: [Row], state: State) -> List<Alias> {
 pub type Draft {
   pub readonly rows: List<Row>,
   pub readonly aliases: List<Alias>,
+  pub readonly changes: Changes,
   follows: Int,  // the number of the latest edition
-  evidence: Evidence,
-  supported: Set<Combination>,
-  approved: Set<Combination>,
-}
-  claim every c: Combination { @approved.has(c) == in_rows(@rows, c) }
-
-// It was worked out from what this state has.
-pub spec fn Draft.is_of(self, state: State) -> Bool {
-  @follows == state.editions.latest_number() and every c: Combination {
-    @evidence.passed.has(c) == has_result(state, c, :pass)
-      and @evidence.counts_against(c) == has_failure(state, c)
-      and @supported.has(c) == has_evidence(state, c)
-      and @approved.has(c) == is_approved(state, c)
-  }
 }
 
 pub fn Draft.new(state: State) -> Draft {
   claim fails == has_too_many(state)
-  claim if succeeds { result.is_of(state) and lists_approved(result.rows, state) }
+  claim if succeeds { result.follows == state.editions.latest_number() }
+  claim if succeeds {
+    lists_approved(result.rows, state) and result.changes.are_right_for(state)
+  }
+
   claim if succeeds { are_aliases_for(result.aliases, result.rows, state) }
 
   evidence = evidence_in(state)
@@ -332,85 +328,97 @@ pub fn Draft.new(state: State) -> Draft {
   approved = not_excluded(supported, state, evidence.identities)
   prove every c: Combination { approved.has(c) == is_approved(state, c) }
   table = rows.condense(approved)
-  aliases = aliases_for(table, state)
   Draft {
     rows: table,
-    aliases,
+    aliases: aliases_for(table, state),
+    changes: changes_in(state, evidence, supported, approved),
     follows: state.editions.latest_number(),
-    evidence,
-    supported,
-    approved,
   }
 }
 
-// It changes just when the rows or the aliases do, or the edition that they'd replace. So a result
-// that alters nothing doesn't make a manager read the draft again.
-pub fn id_of(follows: Int, table: List<Row>, aliases: List<Alias>) -> Text {
-  entries = aliases.map(entry => json.encode(entry)).join("")
-  codec.hex(sha256.sha256("{follows} {json.encode(table)}{entries}"))
+// It changes just when what a manager reads does, or the edition that it would replace. So a result
+// that alters nothing doesn't make them read the draft again.
+pub fn id_of(follows: Int, table: List<Row>, aliases: List<Alias>, changes: Changes) -> Text {
+  Changes { tested, borrowed, failed, excluded, without_evidence } = changes
+  labels = [tested, borrowed, failed, excluded, without_evidence].map(found => {
+    found.map(c => (c.host, c.guest, c.product)).sorted()
+  })
+
+  contents = "{follows} {json.encode(table)}{json.encode(aliases)}{json.encode(labels)}"
+  codec.hex(sha256.sha256(contents))
 }
 
-pub fn Draft.id(self) -> Text { id_of(@follows, @rows, @aliases) }
+pub fn Draft.id(self) -> Text { id_of(@follows, @rows, @aliases, @changes) }
 
-pub data Additions is Json { tested: List<Row>, borrowed: List<Row> }
-pub data Withdrawals is Json { failed: List<Row>, excluded: List<Row>, without_evidence: List<Row> }
-
-// A combination is shown as tested only if it has a pass of its own.
-pub spec fn Additions.are_right_for(self, state: State) -> Bool {
-  every c: Combination {
-    is_added = is_approved(state, c) and not in_rows(state.editions.current_rows(), c)
-    in_rows(@tested, c) == (is_added and has_result(state, c, :pass))
-      and in_rows(@borrowed, c) == (is_added and not has_result(state, c, :pass))
+// The id is that of these rows and aliases, with the labels that they have in this state.
+pub spec fn is_id_of(id: Text, table: List<Row>, aliases: List<Alias>, state: State) -> Bool {
+  any changes: Changes {
+    changes.are_right_for(state)
+      and id_of(state.editions.latest_number(), table, aliases, changes) == id
   }
 }
 
-// A failure is shown as one even if it's excluded too. What's shown as excluded would come back if
-// the exclusions were lifted.
-pub spec fn Withdrawals.are_right_for(self, state: State) -> Bool {
+// What publishing a draft would add to the table and withdraw from it, by label. They're grouped
+// into rows only to be shown, since that can take seconds.
+pub data Changes {
+  tested: Set<Combination>,
+  borrowed: Set<Combination>,
+  failed: Set<Combination>,
+  excluded: Set<Combination>,
+  without_evidence: Set<Combination>,
+}
+
+// A combination is `tested` only if it has a pass of its own. A failure is shown as one even if
+// it's excluded too. What's shown as excluded would come back if the exclusions were lifted.
+pub spec fn Changes.are_right_for(self, state: State) -> Bool {
   every c: Combination {
     is_published = in_rows(state.editions.current_rows(), c)
+    is_added = is_approved(state, c) and not is_published
     has_failed = has_failure(state, c)
-    in_rows(@failed, c) == (is_published and has_failed)
-      and in_rows(@excluded, c)
-        == (is_published and has_evidence(state, c) and is_excluded(state, c))
-      and in_rows(@without_evidence, c)
+    @tested.has(c) == (is_added and has_result(state, c, :pass))
+      and @borrowed.has(c) == (is_added and not has_result(state, c, :pass))
+      and @failed.has(c) == (is_published and has_failed)
+      and @excluded.has(c) == (is_published and has_evidence(state, c) and is_excluded(state, c))
+      and @without_evidence.has(c)
         == (is_published and not has_failed and not has_evidence(state, c))
   }
 }
 
-// What publishing it would add to the table and withdraw from it, and why.
-pub fn Draft.changes(self, state: State) -> (Additions, Withdrawals) {
-  proved require @is_of(state)
-  claim result.0.are_right_for(state) and result.1.are_right_for(state)
+fn changes_in(
+  state: State,
+  evidence: Evidence,
+  supported: Set<Combination>,
+  approved: Set<Combination>,
+) -> Changes {
+  proved require every c: Combination {
+    evidence.passed.has(c) == has_result(state, c, :pass)
+      and evidence.counts_against(c) == has_failure(state, c)
+      and supported.has(c) == has_evidence(state, c)
+      and approved.has(c) == is_approved(state, c)
+  }
+
+  claim result.are_right_for(state)
 
   // Between them, the labels show every difference from the table.
   spec published = state.editions.current_rows()
   claim every c: Combination {
-    (in_rows(result.0.tested, c) or in_rows(result.0.borrowed, c))
-      == (in_rows(@rows, c) and not in_rows(published, c))
+    (result.tested.has(c) or result.borrowed.has(c))
+      == (approved.has(c) and not in_rows(published, c))
   }
 
   claim every c: Combination {
-    (in_rows(result.1.failed, c)
-        or in_rows(result.1.excluded, c)
-        or in_rows(result.1.without_evidence, c))
-      == (in_rows(published, c) and not in_rows(@rows, c))
+    (result.failed.has(c) or result.excluded.has(c) or result.without_evidence.has(c))
+      == (in_rows(published, c) and not approved.has(c))
   }
 
   before = rows.expand(state.editions.current_rows())
-  (added, withdrawn) = (@approved.difference(before), before.difference(@approved))
-  additions = Additions {
-    tested: rows.condense(added.intersection(@evidence.passed)),
-    borrowed: rows.condense(added.difference(@evidence.passed)),
+  (added, withdrawn) = (approved.difference(before), before.difference(approved))
+  failed = evidence.failed_among(withdrawn)
+  Changes {
+    tested: added.intersection(evidence.passed),
+    borrowed: added.difference(evidence.passed),
+    failed,
+    excluded: withdrawn.intersection(supported),
+    without_evidence: withdrawn.difference(failed).difference(supported),
   }
-
-  failed = withdrawn.filter(c => @evidence.has_failed(c))
-  prove every c in withdrawn { failed.has(c) == has_failure(state, c) }
-  withdrawals = Withdrawals {
-    failed: rows.condense(failed),
-    excluded: rows.condense(withdrawn.intersection(@supported)),
-    without_evidence: rows.condense(withdrawn.difference(failed).difference(@supported)),
-  }
-
-  (additions, withdrawals)
 }

@@ -5,10 +5,11 @@ import server/http { Created, Reply, Request, Response, SignedIn }
 import server/verbs { Verbs }
 import ./access
 import ./approval { Approval, Prepared }
-import ./draft { Additions, Draft, Withdrawals }
+import ./combination { Combination }
+import ./draft { Changes, Draft }
 import ./glossary { Alias }
 import ./remarks { Stamp }
-import ./rows { Row }
+import ./rows { Row, in_rows }
 import ./state { database, State }
 import ./support
 import ./withdrawals { Notice }
@@ -29,6 +30,8 @@ fn too_large() -> error.Error {
 }
 
 data Published is Json { edition: Int, published: Stamp }
+data Additions is Json { tested: List<Row>, borrowed: List<Row> }
+data Withdrawals is Json { failed: List<Row>, excluded: List<Row>, without_evidence: List<Row> }
 data AliasChanges is Json { added: List<Alias>, dropped: List<Alias> }
 
 data DraftView {
@@ -42,6 +45,16 @@ data DraftView {
 
 DraftView is Json { writes_null = true }
 
+spec fn DraftView.shows(self, changes: Changes) -> Bool {
+  every c: Combination {
+    in_rows(@added.tested, c) == changes.tested.has(c)
+      and in_rows(@added.borrowed, c) == changes.borrowed.has(c)
+      and in_rows(@withdrawn.failed, c) == changes.failed.has(c)
+      and in_rows(@withdrawn.excluded, c) == changes.excluded.has(c)
+      and in_rows(@withdrawn.without_evidence, c) == changes.without_evidence.has(c)
+  }
+}
+
 fn show_draft(caller: SignedIn<Text>, request: Request) -> DraftView {
   database.read(request, state => {
     access.permit(state, caller.id, :see_evidence)
@@ -54,17 +67,30 @@ fn view_draft(state: State) -> DraftView {
   claim if Draft(state) returns current {
     succeeds
       and result.id == current.id()
-      and result.id == draft.id_of(state.editions.latest_number(), result.rows, current.aliases)
+      and result.id == draft.id_of(
+        state.editions.latest_number(),
+        result.rows,
+        current.aliases,
+        current.changes,
+      )
+      and current.changes.are_right_for(state)
+      and result.shows(current.changes)
   }
 
-  claim if succeeds {
-    draft.lists_approved(result.rows, state)
-      and result.added.are_right_for(state)
-      and result.withdrawn.are_right_for(state)
-  }
+  claim if succeeds { draft.lists_approved(result.rows, state) }
 
   current = Draft(state) catch support.TooMany(_) { fail too_large() }
-  (added, withdrawn) = current.changes(state)
+  added = Additions {
+    tested: rows.condense(current.changes.tested),
+    borrowed: rows.condense(current.changes.borrowed),
+  }
+
+  withdrawn = Withdrawals {
+    failed: rows.condense(current.changes.failed),
+    excluded: rows.condense(current.changes.excluded),
+    without_evidence: rows.condense(current.changes.without_evidence),
+  }
+
   follows = state.editions.latest().map(latest => Published {
     edition: state.editions.latest_number(),
     published: latest.published,

@@ -18,10 +18,23 @@ pub spec fn Evidence.counts_against(self, c: Combination) -> Bool {
   any identity in @failed { c.has_identity(identity) }
 }
 
-pub fn Evidence.has_failed(self, c: Combination) -> Bool {
+fn Evidence.has_failed(self, c: Combination) -> Bool {
   claim result == @counts_against(c)
 
   @failed.has(@identities.of(c))
+}
+
+pub fn Evidence.failed_among(self, combinations: Set<Combination>) -> Set<Combination> {
+  claim every c: Combination {
+    result.has(c) == (combinations.has(c) and @counts_against(c))
+  }
+
+  var found = Set<Combination>()
+  for c in combinations {
+    if @has_failed(c) { found.add(c) }
+  }
+
+  found
 }
 
 pub spec fn stands_in(links: Links, axis: Axis, tested: Name, covers: Name) -> Bool {

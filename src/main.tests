@@ -1516,6 +1516,22 @@ test "an exclusion counts against both spellings in an earlier release's catalog
   })
 }
 
+test "passes that are recorded again under two spellings change nothing" with scenarios {
+  with_two_spellings(ann => {
+    _ = ann.post("/versions", `{"guests":["Alma 9"],"products":["3.3"]}`)
+    again: List<Text> = ["ESXi 8/Alma 9/3.1/pass", "ESXi 8/Alma 9/3.2/pass"]
+    first = record(ann, again + ["ESXi8/Alma 9/3.1/pass", "ESXi8/Alma 9/3.3/pass"])
+    _ = exclude(ann, `{"guest":"Debian 11"}`)
+    expect publish(ann, `[{"reason":"End of life"}]`).int_at("edition") == 2
+    seen = ann.get("/draft")
+
+    _ = record(ann, again)
+    for i in 0..2 { _ = retract(ann, first.text_at("ids.{i}")) }
+    expect ann.get("/draft").body == seen.body
+    expect publish(ann).text_at("error") == "no_changes"
+  })
+}
+
 // Catalogs the hosts ESXi 7 and ESXi 8, the guests Debian 11 and Debian 12, and 3.1 and 3.2.
 fn set_up_debian() -> Team {
   team = set_up_team()

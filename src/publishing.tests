@@ -167,3 +167,22 @@ test "an id is good for just as long as the draft reads the same" (
     expect (decision is :stale) == not reads_the_same
   }
 }
+
+test "the order in which facts were saved shows nowhere in the draft" (
+  published: [Setup; 12],
+  passes: [Setup; 12],
+  others: Facts,
+) {
+  (table, facts) = (rows_with(published), passes.map(setup => Fact.pass(setup)) + others)
+  expect view_draft(state_with(table, facts)) == view_draft(state_with(table, facts.reversed()))
+}
+
+// An earlier release may have put its rows in another order.
+test "the same combinations aren't published again, however the table has them" (
+  passes: [Setup; 12],
+) {
+  table = rows_with(passes).reversed()
+  var state = state_with(table, passes.map(setup => Fact.pass(setup)))
+  prepared = Prepared(state, Approval { draft: view_draft(state).id })
+  expect prepared.carry_out(edit state, some_stamp) is :unchanged
+}

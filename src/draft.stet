@@ -314,6 +314,9 @@ pub fn Draft.new(state: State) -> Draft {
   }
 
   claim if succeeds { are_aliases_for(result.aliases, result.rows, state) }
+  claim if succeeds {
+    result.changes.is_empty() == rows.say_the_same(result.rows, state.editions.current_rows())
+  }
 
   evidence = evidence_in(state)
 
@@ -368,6 +371,10 @@ pub data Changes {
   without_evidence: Set<Combination>,
 }
 
+pub fn Changes.is_empty(self) -> Bool {
+  @tested.size + @borrowed.size + @failed.size + @excluded.size + @without_evidence.size == 0
+}
+
 // A combination is `tested` only if it has a pass of its own. A failure is shown as one even if
 // it's excluded too. What's shown as excluded would come back if the exclusions were lifted.
 pub spec fn Changes.are_right_for(self, state: State) -> Bool {
@@ -410,6 +417,8 @@ fn changes_in(
     (result.failed.has(c) or result.excluded.has(c) or result.without_evidence.has(c))
       == (in_rows(published, c) and not approved.has(c))
   }
+
+  claim result.is_empty() == every c: Combination { approved.has(c) == in_rows(published, c) }
 
   before = rows.expand(state.editions.current_rows())
   (added, withdrawn) = (approved.difference(before), before.difference(approved))

@@ -16,6 +16,10 @@ pub spec fn in_rows(rows: [Row], c: Combination) -> Bool {
   any row in rows { in_row(row, c) }
 }
 
+pub spec fn say_the_same(a: [Row], b: [Row]) -> Bool {
+  every c: Combination { in_rows(a, c) == in_rows(b, c) }
+}
+
 pub fn lists(rows: [Row], c: Combination) -> Bool {
   claim result == in_rows(rows, c)
 
@@ -119,7 +123,9 @@ fn in_reading_order(rows: [Row]) -> List<Row> {
     products: names.in_order(row.products),
   })
 
-  tidy.sorted_by(
-    row => Axis.all.map(axis => row.names_on(axis).first_items(1).map(name => names.order_of(name)))
-  )
+  // The names themselves break a tie between two spellings of a version.
+  tidy.sorted_by(row => {
+    first = Axis.all.flat_map(axis => row.names_on(axis).first_items(1))
+    (first.map(name => names.order_of(name)), first)
+  })
 }

@@ -69,12 +69,14 @@ fn decide(state: State, approval: Approval) -> Decision {
     succeeds and match result {
       :too_large => false
       :stale => not is_current
-      :unchanged => is_current and rows.say_the_same(current.rows, before) and current.aliases == published
+      :unchanged =>
+        is_current and rows.say_the_same(current.rows, before) and current.aliases == published
       :mismatch(why) => not withdrawals.fit(explanations, before, current.rows)
         and why.is_true_of(explanations, before, current.rows)
       :alias_reason_needed => drops_any and approval.alias_reason is none
       :alias_reason_unused => not drops_any and approval.alias_reason is not none
-      :ready(step, aliases) => (not rows.say_the_same(step.after, before) or aliases.after != published)
+      :ready(step, aliases) => (not rows.say_the_same(step.after, before)
+          or aliases.after != published)
         and aliases.notice?.reason == approval.alias_reason
         and withdrawals.are_written_from(step.notices, explanations, before, step.after)
     }

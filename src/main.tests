@@ -1586,6 +1586,62 @@ test "a draft is stale once what it adds has another label" with scenarios {
   })
 }
 
+test "an alias that's added again hides no notice, unless it means another version" with scenarios {
+  with_server(() => {
+    team = set_up_debian()
+    _ = record(team.tester, [
+      "ESXi 8/Debian 11/3.1/pass",
+      "ESXi 8/Debian 11/3.2/pass",
+      "ESXi 8/Debian 12/3.1/pass",
+      "ESXi 7/Debian 11/3.1/pass",
+    ])
+    id = publish_alias(team, "vsphere 8", "ESXi 8")
+    _ = record(team.tester, ["ESXi 8/Debian 11/3.2/fail"])
+    _ = publish(team.manager, `[{"reason":"Restores lose data"}]`)
+    _ = team.engineer.delete("/aliases/{id}")
+    _ = publish_dropping(team.manager, "Spelling fixed")
+    drop = `{"edition":3,"reason":"Spelling fixed"}`
+    expect check_and_find("vSphere 8", "3.2").json_at("withdrawn") == drop
+
+    (version, once_supported, never_supported) = each(
+      ("ESXi 8", `{"edition":2,"reason":"Restores lose data"}`, "null"),
+      ("ESXi 7", drop, drop),
+    )
+    _ = publish_alias(team, "vSphere 8", version)
+    expect check_and_find("vSphere 8", "3.2").json_at("withdrawn") == once_supported
+    other = check("vSphere 8", "Debian 12", "3.2")
+    expect other.json_at("supported") == "false" and other.json_at("withdrawn") == never_supported
+  })
+}
+
+test "an alias that's added again for another spelling of its version is back" with scenarios {
+  with_two_spellings(ann => {
+    id = add_alias(ann, "vSphere 8", "ESXi 8").text_at("id")
+    _ = publish(ann)
+    _ = ann.delete("/aliases/{id}")
+    _ = publish_dropping(ann)
+    _ = add_alias(ann, "vSphere 8", "ESXi8")
+    expect publish(ann).int_at("edition") == 4
+    expect check_and_find("vSphere 8", "3.3").json_at("withdrawn") == "null"
+  })
+}
+
+test "a drop still counts for a setup with another of its aliases that isn't back" with scenarios {
+  with_server(() => {
+    Team { engineer, manager, .. } = publish_debian(both_hosts)
+    declared = [
+      add_alias(engineer, "vSphere 8", "ESXi 8"),
+      add_alias(engineer, "Bullseye", "Debian 11", "guest"),
+    ]
+    _ = publish(manager)
+    for reply in declared { _ = engineer.delete("/aliases/{reply.text_at("id")}") }
+    _ = publish_dropping(manager)
+    _ = add_alias(engineer, "vSphere 8", "ESXi 8")
+    expect publish(manager).int_at("edition") == 4
+    expect check("vSphere 8", "Bullseye", "3.2").json_at("withdrawn") == drop_notice
+  })
+}
+
 // `simulate` runs these many times. With `only: []` there are no faults, and just the order of the
 // server's tasks changes.
 test "when two managers publish at once, there's one edition" with scenarios {

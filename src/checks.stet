@@ -47,10 +47,11 @@ spec fn withdraws(edition: Edition, meant: Combination) -> Bool {
   any notice in edition.notices { has_setup(notice.rows, meant) }
 }
 
-spec fn has_drop(editions: Editions, number: Int, typed: Combination) -> Bool {
+// A drop doesn't count while the alias is back, for the version that it meant then.
+spec fn has_drop(editions: Editions, number: Int, typed: Combination, meant: Combination) -> Bool {
   editions.by_number.row(number) is some(edition)
     and edition.alias_notice is some(drop)
-    and glossary.is_typed_with(drop.dropped, typed)
+    and glossary.has_lost_meaning(drop.dropped, typed, meant)
 }
 
 // That edition withdrew the setup that's meant, or dropped an alias that it was typed with.
@@ -61,7 +62,7 @@ spec fn has_notice(
   meant: Combination,
 ) -> Bool {
   (editions.by_number.row(number) is some(edition) and withdraws(edition, meant))
-    or has_drop(editions, number, typed)
+    or has_drop(editions, number, typed, meant)
 }
 
 // It's the latest notice, and is none only if there's none. An edition's withdrawal comes before
@@ -84,7 +85,7 @@ spec fn is_last_notice(
         } else {
           edition.alias_notice is some(drop)
             and drop.reason == given.reason
-            and glossary.is_typed_with(drop.dropped, typed)
+            and glossary.has_lost_meaning(drop.dropped, typed, meant)
         }
     }
 }
@@ -216,7 +217,7 @@ proof fn meaning_is_kept(editions: Editions, typed: Combination, first: Int) {
   require editions.is_unbroken(), editions.announces_drops(), editions.hides_no_version()
   require has_setup(editions.rows_in(first), meant_in(editions, first, typed))
   require every number in first + 1..=editions.latest_number() {
-    not has_drop(editions, number, typed)
+    not has_drop(editions, number, typed, meant_in(editions, editions.latest_number(), typed))
   }
 
   claim meant_in(editions, editions.latest_number(), typed) == meant_in(editions, first, typed)
@@ -244,7 +245,10 @@ proof fn meaning_is_kept(editions: Editions, typed: Combination, first: Int) {
 proof fn aliases_are_kept(editions: Editions, typed: Combination, first: Int, last: Int) {
   require editions.is_unbroken(), editions.announces_drops()
   require 1 <= first <= last <= editions.latest_number()
-  require every number in first + 1..=last { not has_drop(editions, number, typed) }
+  require every number in first + 1..=last {
+    not has_drop(editions, number, typed, meant_in(editions, editions.latest_number(), typed))
+  }
+
   claim every axis: Axis {
     if glossary.meaning_of(editions.aliases_in(first), axis, typed.part(axis)) is some(version) {
       glossary.meaning_of(editions.aliases_in(last), axis, typed.part(axis)) == version

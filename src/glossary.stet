@@ -96,6 +96,14 @@ pub spec fn is_typed_with(aliases: [Alias], typed: Combination) -> Bool {
   any axis: Axis { meaning_of(aliases, axis, typed.part(axis)) is not none }
 }
 
+// The setup was typed with one of these aliases, whose version isn't the one that's now meant.
+pub spec fn has_lost_meaning(dropped: [Alias], typed: Combination, meant: Combination) -> Bool {
+  any axis: Axis {
+    meaning_of(dropped, axis, typed.part(axis)) is some(version)
+      and not names.are_same(version, meant.part(axis))
+  }
+}
+
 pub fn AliasNotice.affects(self, typed: Combination) -> Bool {
   claim result == is_typed_with(@dropped, typed)
 

@@ -1907,8 +1907,8 @@ type Step =
 
 type Steps = List<Step> where it.size <= 30
 
-// What an edition withdrew, and the axes whose alias it dropped.
-data Loss { setups: List<Setup>, alias_axes: List<Int> }
+// What an edition withdrew, and the axis and the version of each alias that it dropped.
+data Loss { setups: List<Setup>, aliases: List<(Int, Digit?)> }
 
 // The lists have what's still in force, with its id.
 data Model {
@@ -2031,7 +2031,7 @@ fn Model.publish(edit self, manager: TestClient) {
     }
   }
 
-  @losses.push(Loss { setups: lost, alias_axes: dropped })
+  @losses.push(Loss { setups: lost, aliases: dropped.map(axis => (axis, @meanings[axis])) })
   @ever_listed.extend(approved)
   @table = approved
   @meanings = meanings
@@ -2056,7 +2056,9 @@ fn Model.check(edit self, typed: Spelling) {
 
   last = @losses.find_last_where(loss => {
     loss.setups.any(other => other == setup)
-      or loss.alias_axes.any(axis => typed[axis] == alias_name)
+      or loss.aliases.any(
+        ((axis, version)) => typed[axis] == alias_name and @meanings[axis] != version
+      )
   })
 
   if not is_supported and last is some(position) {
@@ -2139,6 +2141,13 @@ fn Model.take_step(edit self, team: Team, step: Step) {
   }
 }
 
+fn set_up_digits() -> Team {
+  team = set_up_team()
+  digits = `{"hosts":["0","1","2"],"guests":["0","1","2"],"products":["0","1","2"]}`
+  _ = team.engineer.post("/versions", digits)
+  team
+}
+
 test "the server agrees with a plain model" (
   first_passes: [Setup; 5],
   first_meanings: Setup,
@@ -2146,9 +2155,7 @@ test "the server agrees with a plain model" (
 ) with scenarios {
   set_time_limit(5m)
   with_server(() => {
-    team = set_up_team()
-    digits = `{"hosts":["0","1","2"],"guests":["0","1","2"],"products":["0","1","2"]}`
-    _ = team.engineer.post("/versions", digits)
+    team = set_up_digits()
 
     // It starts from a published table, so that there's something to borrow from and to withdraw.
     var model = Model {}
@@ -2176,6 +2183,26 @@ test "the server agrees with a plain model" (
     for typed in every_spelling() {
       model.check(typed)
       model.check_options(typed, [0, 1, 2].filter(axis => typed[axis] != first_passes[0][axis]))
+    }
+  })
+}
+
+// Drawn steps seldom bring an alias back, so this tries every history of one over four editions.
+test "checks agree with the plain model as an alias comes and goes" with scenarios {
+  set_time_limit(5m)
+  (gone, same, other) = (Step.delete_oldest_alias, Step.alias(0, 0), Step.alias(0, 1))
+  history = [same, each(gone, same, other), each(gone, same, other), each(gone, same, other)]
+  with_server(() => {
+    team = set_up_digits()
+    var model = Model {}
+    for step in [Step.pass([0, 0, 0]), :pass([0, 0, 1]), :pass([1, 0, 0])] {
+      model.take_step(team, step)
+    }
+
+    for i, step in history {
+      model.take_step(team, step)
+      if i == 1 { model.take_step(team, :failure([0, 0, 1])) }
+      model.publish(team.manager)
     }
   })
 }

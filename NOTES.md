@@ -53,7 +53,7 @@
 - Ranges go by all that's been published so far, so a version that's new in the table can split a range in an earlier notice.
 - A range that's typed in is read as any other name is. A version may be cataloged with " to " in its name, and then looks like a range on the pages.
 - A check of an unsupported setup gives its latest withdrawal notice, if it has one, and up to five alternatives. It never says whether the setup failed or is just untested.
-- If the setup is typed with an alias that some edition dropped, that drop counts as a notice, whatever the name means now. The latest edition wins, and within one, an ordinary notice does.
+- If the setup is typed with an alias that some edition dropped, that drop counts as a notice, unless the latest edition has the alias again, for the version that it meant when it was dropped. The latest edition wins, and within one, an ordinary notice does.
 - A name is `unknown` to customers unless some edition has listed it or the latest has it as an alias, even if it's in the catalog.
 - The form suggests the versions in the latest edition's rows, and their aliases. A version that's wholly withdrawn is still understood, but isn't suggested.
 - `/find` takes a field with nothing visible in it as left out. `/check` and `/options` give 400 for an empty one. All three give 400 for a name of over 100 bytes, which `/find` does with its form.

@@ -143,7 +143,7 @@ pub fn verdict_on(editions: Editions, typed: Combination) -> Verdict? {
     changes: Axis.all.filter(axis => not names.are_same(other.part(axis), meant.part(axis))),
   })
 
-  withdrawn = last_withdrawal(editions, spellings, typed, proof_only(meant))
+  withdrawn = last_withdrawal(editions, spellings, typed, meant)
   unknown = readings.unknown_axes([host, guest, product])
   Verdict { edition, supported: false, withdrawn, alternatives, unknown, setup }
 }
@@ -168,7 +168,7 @@ fn last_withdrawal(
   editions: Editions,
   spellings: Row,
   typed: Combination,
-  meant: ProofOnly<Combination>,
+  meant: Combination,
 ) -> Withdrawn? {
   proved require are_spellings_of(spellings, editions, meant)
   claim is_last_notice(result, editions, typed, meant)
@@ -188,7 +188,7 @@ fn last_withdrawal(
       return Withdrawn { edition: number, reason: notice.reason }
     }
 
-    if edition.alias_notice is some(drop) and drop.affects(typed) {
+    if edition.alias_notice is some(drop) and drop.affects(typed, meant) {
       return Withdrawn { edition: number, reason: drop.reason }
     }
   }
@@ -208,22 +208,22 @@ pub proof fn support_never_ends_silently(editions: Editions, typed: Combination,
   last = editions.latest_number()
   meant = meant_in(editions, last, typed)
   if every later in number + 1..=last { not has_notice(editions, later, typed, meant) } {
-    meaning_is_kept(editions, typed, number)
+    meaning_is_kept(editions, typed, meant, number)
     kept_without_notice(editions, typed, meant, number, last)
   }
 }
 
-proof fn meaning_is_kept(editions: Editions, typed: Combination, first: Int) {
+proof fn meaning_is_kept(editions: Editions, typed: Combination, meant: Combination, first: Int) {
   require editions.is_unbroken(), editions.announces_drops(), editions.hides_no_version()
+  require meant == meant_in(editions, editions.latest_number(), typed)
   require has_setup(editions.rows_in(first), meant_in(editions, first, typed))
   require every number in first + 1..=editions.latest_number() {
-    not has_drop(editions, number, typed, meant_in(editions, editions.latest_number(), typed))
+    not has_drop(editions, number, typed, meant)
   }
 
-  claim meant_in(editions, editions.latest_number(), typed) == meant_in(editions, first, typed)
+  claim has_setup(editions.rows_in(first), meant)
 
-  last = editions.latest_number()
-  aliases_are_kept(editions, typed, first, last)
+  aliases_are_kept(editions, typed, meant, first, editions.latest_number())
   stays_mentioned(editions, first)
 
   // A name that wasn't an alias was a published version, so it isn't an alias now.
@@ -242,22 +242,27 @@ proof fn meaning_is_kept(editions: Editions, typed: Combination, first: Int) {
   }
 }
 
-proof fn aliases_are_kept(editions: Editions, typed: Combination, first: Int, last: Int) {
+// An alias has kept its version so far, or else it was dropped and is back.
+proof fn aliases_are_kept(
+  editions: Editions,
+  typed: Combination,
+  meant: Combination,
+  first: Int,
+  last: Int,
+) {
   require editions.is_unbroken(), editions.announces_drops()
   require 1 <= first <= last <= editions.latest_number()
-  require every number in first + 1..=last {
-    not has_drop(editions, number, typed, meant_in(editions, editions.latest_number(), typed))
-  }
-
+  require every number in first + 1..=last { not has_drop(editions, number, typed, meant) }
   claim every axis: Axis {
     if glossary.meaning_of(editions.aliases_in(first), axis, typed.part(axis)) is some(version) {
       glossary.meaning_of(editions.aliases_in(last), axis, typed.part(axis)) == version
+        or names.are_same(version, meant.part(axis))
     }
   }
 
   decreases last - first
 
-  if first < last { aliases_are_kept(editions, typed, first, last - 1) }
+  if first < last { aliases_are_kept(editions, typed, meant, first, last - 1) }
 }
 
 proof fn stays_mentioned(editions: Editions, number: Int) {

@@ -92,10 +92,6 @@ pub fn arrange(aliases: [Alias], published: [Alias]) -> List<Alias> {
 // The aliases that an edition dropped, with the versions that they used to mean.
 pub data AliasNotice { reason: Reason, dropped: List<Alias> }
 
-pub spec fn is_typed_with(aliases: [Alias], typed: Combination) -> Bool {
-  any axis: Axis { meaning_of(aliases, axis, typed.part(axis)) is not none }
-}
-
 // The setup was typed with one of these aliases, whose version isn't the one that's now meant.
 pub spec fn has_lost_meaning(dropped: [Alias], typed: Combination, meant: Combination) -> Bool {
   any axis: Axis {
@@ -104,18 +100,21 @@ pub spec fn has_lost_meaning(dropped: [Alias], typed: Combination, meant: Combin
   }
 }
 
-pub fn AliasNotice.affects(self, typed: Combination) -> Bool {
-  claim result == is_typed_with(@dropped, typed)
+pub fn AliasNotice.affects(self, typed: Combination, meant: Combination) -> Bool {
+  claim result == has_lost_meaning(@dropped, typed, meant)
 
-  Axis.all.any(axis => version_for(@dropped, axis, typed.part(axis)) is not none)
+  Axis.all.any(axis => {
+    version = version_for(@dropped, axis, typed.part(axis)) else return false
+    not names.are_same(version, meant.part(axis))
+  })
 }
 
-// Each alias keeps its meaning, or is in the notice.
+// Each alias keeps its meaning, or is in the notice with it.
 pub spec fn accounts_for(notice: AliasNotice?, before: [Alias], after: [Alias]) -> Bool {
   opaque
   every key: Key {
     if entry_for(before, key) is some(entry) and entry_for(after, key)?.version != entry.version {
-      notice is some(given) and entry_for(given.dropped, key) is not none
+      notice is some(given) and entry_for(given.dropped, key)?.version == entry.version
     }
   }
 }

@@ -1642,6 +1642,42 @@ test "a drop still counts for a setup with another of its aliases that isn't bac
   })
 }
 
+test "a control character in a name is ignored, unless it's spacing" with scenarios {
+  with_server(() => {
+    Team { tester, engineer, manager, .. } = publish_debian(both_hosts)
+    control = each("\u{7f}", "\u{0}", "\u{2}", "\u{1b}", "\u{9d}")
+    (host, product) = ("ESXi 7{control}", "3\u{0}.2")
+    verdict = check_and_find(host, product)
+    expect verdict.json_at("supported") == "true" and verdict.json_at("unknown") == "[]"
+    expect verdict.json_at("setup") == `{"host":"ESXi 7","guest":"Debian 11","product":"3.2"}`
+    expect rows_at(anonymous().get("/options?host={host.percent_encode()}"), "rows")
+      == both_hosts[0]
+    expect check("ESXi 7", "Debian 1\t1", "3.2").json_at("unknown") == `["guest"]`
+
+    expect record(tester, ["{host}/Debian 11/3.2/fail"]).status() == 201
+    expect tester.get("/results").text_at("items.0.host") == "ESXi 7"
+    _ = add_alias(engineer, "vSphere 7", host)
+    _ = publish(manager, `[{"reason":"Restores hang"}]`)
+    for typed in [host, "vSp{control}here 7"] {
+      expect check_and_find(typed, product).json_at("withdrawn")
+        == `{"edition":2,"reason":"Restores hang"}`
+    }
+
+    new_hosts: List<Text> = ["ESXi 9{control}"]
+    expect engineer.post("/versions", json.object().put("hosts", new_hosts).finish()).status()
+      == 400
+    expect add_alias(engineer, "Lab{control}", "ESXi 8").status() == 400
+  })
+}
+
+test "an unseen character doesn't move a pass to its version's other spelling" with scenarios {
+  with_two_spellings(ann => {
+    host = each("ESXi 8", "ESXi8")
+    expect record(ann, ["{host}{each("\u{1b}", "\u{200b}")}/Debian 11/3.1/pass"]).status() == 201
+    expect ann.get("/results").text_at("items.0.host") == host
+  })
+}
+
 // `simulate` runs these many times. With `only: []` there are no faults, and just the order of the
 // server's tasks changes.
 test "when two managers publish at once, there's one edition" with scenarios {

@@ -68,6 +68,19 @@ test "no blank or invisible character makes another version, or gets into the ca
   }
 }
 
+// Such a character can't tell two versions apart, so it mustn't keep a typed name from matching.
+test "a character is ignored or read as a space just if the catalog refuses it" {
+  for code in u32(0)..=0x10_ffff {
+    c = Char.of(code) else continue
+    is_unseen = not is_tidy("{c}")
+    expect is_unseen or not "{c}".has_controls()
+    expect are_same("ESXi 7{c}", "ESXi 7") == is_unseen
+    if is_unseen {
+      expect key_of("{c}E{c}\u{301}{c} 1{c}1") == if c.is_space() { "e\u{301}1 1" } else { "é11" }
+    }
+  }
+}
+
 test "a character shows just if it could be a name" {
   for code in u32(0)..=0x10_ffff {
     c = Char.of(code) else continue

@@ -28,7 +28,7 @@
 - Stand-ins neither chain nor combine. A borrowed pass differs from a real one in just one part, by one declaration. If A stands in for B and B for C, A says nothing about C. A stand-in is mutual only if the engineer says so.
 - A combination is "approved" if it has evidence, isn't excluded by a product manager, and was in the draft that a product manager published.
 - Staff can only name versions that an engineer has put in the catalog, by those names or by their current aliases, so that a misspelled failure can't be missed. The catalog's name is what's saved. A version keeps its first spelling, and is never removed.
-- Names that differ only in case, spacing or invisible characters are the same version, so "esxi8" is "ESXi 8". A space counts only between two digits. "ESXi 8" and "ESXi 8.0" are different versions. An invisible character can't be cataloged.
+- Names that differ only in case, spacing or invisible characters are the same version, so "esxi8" is "ESXi 8". A space counts only between two digits. "ESXi 8" and "ESXi 8.0" are different versions. A control character is invisible, or is a space if it's spacing, as a tab is. Neither it nor any other invisible character can be cataloged.
 - Look-alike names are different versions. "ESXi-8", or "ESXi 8" with a Cyrillic E, can be cataloged beside "ESXi 8", and a failure under one doesn't count against the other.
 - If a catalog from an earlier release has two spellings of one version, a failure or an exclusion under either counts against both, whenever it was saved, and no spelling of a failed combination lends a pass. Passes and stand-ins stay under their own spelling, and a check says "supported" if either is in the table.
 - Versions are ordered by their names, with numbers by value. So 3.9 is before 3.10, and "3.0-beta" is after "3.0".

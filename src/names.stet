@@ -18,11 +18,15 @@ fn is_visible(c: Char) -> Bool {
 
 pub fn shows_anything(text: Str) -> Bool { text.char_list().any(c => is_visible(c)) }
 
+// Leaves out the characters that are neither visible nor spacing, such as controls.
+pub fn without_invisibles(name: Str) -> Text {
+  unicode.split_where(name, c => not (is_visible(c) or c.is_space())).join("")
+}
+
 // Two spellings name the same version if they differ only in case, spacing or invisible characters.
 // A space counts only between two digits, so that "3.1 1" isn't "3.11".
 pub fn key_of(name: Str) -> Text {
-  folded =
-    unicode.name_key(unicode.split_where(name, c => unicode.is_default_ignorable(c)).join(""))
+  folded = unicode.name_key(without_invisibles(name))
   var key = ""
   for word in unicode.words(folded) {
     if key.bytes.last() is some(last) and last.is_digit() and word[0].is_digit() { key.push(' ') }

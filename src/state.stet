@@ -130,6 +130,7 @@ pub fn State.roles_of(self, member: Str) -> List<Role> { @roles.get(member) else
 // If the catalog has two spellings of a version, each finds itself, as the results under it expect.
 pub fn State.spelling_of(self, axis: Axis, name: Str) -> Name? {
   @versions.get((axis.name, unicode.name_key(name)))
+    else @versions.get((axis.name, unicode.name_key(names.without_invisibles(name))))
     else @versions.all_with_key(it => it.version, (axis.name, names.key_of(name))).values().first()
 }
 

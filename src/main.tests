@@ -5,6 +5,7 @@ import server/access_test { Customer }
 import server/request_search
 import server/scenarios { Reply, TestClient, anonymous, as_user, kill, start, wait }
 import server/two_worlds
+import ./checks { Alternative }
 import ./combination { Axis }
 import ./glossary { Alias }
 import ./rows { Row }
@@ -1675,6 +1676,39 @@ test "an unseen character doesn't move a pass to its version's other spelling" w
     host = each("ESXi 8", "ESXi8")
     expect record(ann, ["{host}{each("\u{1b}", "\u{200b}")}/Debian 11/3.1/pass"]).status() == 201
     expect ann.get("/results").text_at("items.0.host") == host
+  })
+}
+
+// The alternatives in a check, each written as "ESXi 7/Debian 11/3.2".
+fn offered_in(verdict: Reply) -> List<Text> {
+  found = json.decode<List<Alternative>>(verdict.json_at("alternatives"))
+  found.map(other => "{other.setup.host}/{other.setup.guest}/{other.setup.product}")
+}
+
+test "of equally near setups, one that keeps the guest comes before a newer host" with scenarios {
+  cases: List<List<Text>> = [
+    ["ESXi 7/Debian 11/3.2", "ESXi 8/Debian 12/3.1"],
+    ["ESXi 8/Debian 11/3.1", "ESXi 7/Debian 11/3.1"],
+  ]
+
+  in_order = each(cases)
+  with_server(() => {
+    _ = publish_debian(in_order)
+    expect offered_in(check_and_find("KVM", "3.1")) == in_order
+    lines = contents_of(find("host=KVM&guest=Debian+11&product=3.1"), "tr")[1..]
+    expect lines.flat_map(line => contents_of(line, "mark").first_items(1))
+      == in_order.map(setup => copy setup.cut('/').0)
+  })
+}
+
+test "a setup that has the host under another spelling keeps the host" with scenarios {
+  with_two_spellings(ann => {
+    _ = ann.post("/versions", `{"guests":["Alma 9"]}`)
+    _ = record(ann, ["ESXi 8/Alma 9/3.2/pass", "ESXi8/Alma 9/3.1/pass"])
+    _ = exclude(ann, `{"guest":"Debian 11"}`)
+    _ = publish(ann, `[{"reason":"End of life"}]`)
+    (product, nearest) = each(("3.2", "ESXi 8/Alma 9/3.2"), ("3.1", "ESXi8/Alma 9/3.1"))
+    expect offered_in(check("ESXi 8", "Alma 10", product))[0] == nearest
   })
 }
 

@@ -63,17 +63,52 @@ test "it finds the same five as ranking them all" (
   mine: List<Int> = [own.0, own.1, own.2]
   in_table = [Set.of(all.map(c => c.0)), Set.of(all.map(c => c.1)), Set.of(all.map(c => c.2))]
   ranked = all.map(c => List.filled_by(3, i => [c.0, c.1, c.2][i])).sorted_by(parts => {
-    var changes = 0, steps = 0, downgrades = 0, ties = List<Int>()
+    var changes = 0, steps = 0, downgrades = 0
     for i, part in parts {
       if part != mine[i] { changes += 1 }
       if part < mine[i] { downgrades += 1 }
       steps += in_table[i].count(v => mine[i] < v <= part or part <= v < mine[i])
-      ties.push(if part == mine[i] { 0 } else { 10 - part })
     }
 
-    (changes, steps, downgrades, ties)
+    kept_first = (parts[0] != mine[0], parts[1] != mine[1])
+    newest_first = parts.map(part => -part)
+    (changes, steps, downgrades, kept_first, newest_first)
   })
 
   expected = ranked.first_items(5).map(parts => "{parts[0]}/{parts[1]}/{parts[2]}")
   expect offered("{own.0}/{own.1}/{own.2}", all.map(c => "{c.0}/{c.1}/{c.2}")) == expected
+}
+
+type Few = Int where 0 <= it <= 2
+
+// A version of a system that the customer doesn't have is no steps away, so these often tie.
+test "among equals, it keeps the host, then the guest, and only then takes the newest" (
+  picks: [[Few; 3]; 8],
+) {
+  all = Set.of(picks).keys()
+  written = all.map(parts => parts.map(part => ["own", "other 1", "other 2"][part]).join("/"))
+  ranked = List.filled_by(all.size, i => i).sorted_by(i => {
+    [host, guest, product] = all[i]
+    (all[i].count(part => part != 0), host != 0, guest != 0, -host, -guest, -product)
+  })
+
+  expect offered("own/own/own", written) == ranked.first_items(5).map(i => written[i])
+}
+
+test "how the table spells a version changes nothing that's offered" (
+  picks: [([Few; 3], [Bool; 3]); 8],
+  own: [Few; 3],
+) {
+  var plain = List<Text>(), respelled = List<Text>()
+  for (parts, has_space) in picks {
+    text = parts.map(part => "v{part}").join("/")
+    if plain.has(text) { continue }
+    plain.push(text)
+    respelled.push(
+      [0, 1, 2].map(i => if has_space[i] { "v {parts[i]}" } else { "v{parts[i]}" }).join("/")
+    )
+  }
+
+  setup = own.map(part => "v{part}").join("/")
+  expect offered(setup, respelled).map(text => text.replace(" ", "")) == offered(setup, plain)
 }

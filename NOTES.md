@@ -57,7 +57,7 @@
 - A name is `unknown` to customers unless some edition has listed it or the latest has it as an alias, even if it's in the catalog.
 - The form suggests the versions in the latest edition's rows, and their aliases. A version that's wholly withdrawn is still understood, but isn't suggested.
 - `/find` takes a field with nothing visible in it as left out. `/check` and `/options` give 400 for an empty one. All three give 400 for a name of over 100 bytes, which `/find` does with its form.
-- The nearest alternative has the fewest different systems, then the fewest changed parts, then the fewest steps along the table's versions, and then the fewest downgrades. After that, it keeps the host and then the guest, and takes the newest. A version's system is what comes before its first digit.
+- The nearest alternative has the fewest different systems, then the fewest changed parts, then the fewest steps along the table's versions, and then the fewest downgrades. After that, one that keeps the host comes first, and then one that keeps the guest. Only then comes the newest host, then the newest guest, and then the newest product. Two spellings of a version are equally near, and a setup that's published under both may be offered under both. A version's system is what comes before its first digit.
 - An admin has no role by being one, but can give anyone a role, including themselves. They choose each person's first password. Someone who forgets theirs is removed and added again. An admin can't remove themselves or a later admin.
 - What someone recorded or declared stays in force after they leave.
 - A new reason gets 400 if it has only spaces and characters that are too invisible for a name, which include control characters. One that's already saved stays as it is.

@@ -19,13 +19,15 @@ data Gap {
 
 Gap is Ordered
 
-// The sum of a combination's gaps. The ranks stay apart, so that a customer would rather keep their
-// host than their guest, and their guest than their product.
+// The sum of a combination's gaps, and what breaks a tie: keeping the host, then keeping the guest,
+// and only then having the newest host, guest and product.
 data Distance {
   other_systems: Int,
   changes: Int,
   steps: Int,
   downgrades: Int,
+  host_changes: Int,
+  guest_changes: Int,
   ranks: (Int, Int, Int),
 }
 
@@ -37,6 +39,8 @@ fn total(host: Gap, guest: Gap, product: Gap) -> Distance {
     changes: host.changes + guest.changes + product.changes,
     steps: host.steps + guest.steps + product.steps,
     downgrades: host.downgrades + guest.downgrades + product.downgrades,
+    host_changes: host.changes,
+    guest_changes: guest.changes,
     ranks: (host.rank, guest.rank, product.rank),
   }
 }
@@ -46,15 +50,19 @@ fn gaps_on(table: [Row], axis: Axis, own: Name) -> Map<Name, Gap> {
   var listed = Set.of([own])
   rows.add_names(edit listed, table, axis)
 
+  // Places go by keys, so that two spellings of a version have the same gap.
   ordered = names.in_order(listed.keys())
   own_system = names.system_of(own)
-  siblings = Set.of(ordered.filter(name => names.system_of(name) == own_system))
-  own_place = siblings.position(own) else panic("a version is of its own system")
+  versions = keys_of(ordered)
+  siblings = keys_of(ordered.filter(name => names.system_of(name) == own_system))
+  own_place = siblings.position(names.key_of(own)) else panic("a version is of its own system")
 
   var gaps = Map<Name, Gap>()
-  for i, name in ordered {
-    changed = Gap { changes: 1, rank: ordered.size - i }
-    gaps[name] = match siblings.position(name) {
+  for name in ordered {
+    key = names.key_of(name)
+    position = versions.position(key) else panic("every name's key is listed")
+    changed = Gap { changes: 1, rank: versions.size - position }
+    gaps[name] = match siblings.position(key) {
       none => Gap { ..changed, other_systems: 1 }
       some(place) if place > own_place => Gap { ..changed, steps: place - own_place }
       some(place) if place < own_place => Gap { ..changed, steps: own_place - place, downgrades: 1 }
@@ -64,6 +72,8 @@ fn gaps_on(table: [Row], axis: Axis, own: Name) -> Map<Name, Gap> {
 
   gaps
 }
+
+fn keys_of(versions: [Name]) -> Set<Text> { Set.of(versions.map(name => names.key_of(name))) }
 
 data Gaps { hosts: Map<Name, Gap>, guests: Map<Name, Gap>, products: Map<Name, Gap> }
 

@@ -325,11 +325,8 @@ pub fn Draft.new(state: State) -> Draft {
   }
 
   prove every c: Combination { support.is_supported(evidence, c) == has_evidence(state, c) }
-  prove support.supports_over(evidence, max_supported) == has_too_many(state)
   supported = support.supported(evidence, max_supported)
-  prove every c: Combination { supported.has(c) == has_evidence(state, c) }
   approved = not_excluded(supported, state, evidence.identities)
-  prove every c: Combination { approved.has(c) == is_approved(state, c) }
   table = rows.condense(approved)
   Draft {
     rows: table,

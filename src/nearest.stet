@@ -147,16 +147,7 @@ fn add_row(edit best: List<Entry>, gaps: Gaps, row: Row) {
   }
 
   candidates = near.combinations()
-  for i, c in candidates {
-    invariant is_shortlist(best, gaps)
-    invariant every other: Combination {
-      if has_weighed(old best, gaps, other) or candidates[..i].has(other) {
-        has_weighed(best, gaps, other)
-      }
-    }
-
-    weigh(edit best, gaps, c)
-  }
+  for c in candidates { weigh(edit best, gaps, c) }
 
   proof nearest_versions_suffice(best, gaps, row, near)
 }

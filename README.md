@@ -93,11 +93,11 @@ These hold for all inputs, within these limits:
 
 **Publishing** (src/approval.stet, src/withdrawals.stet, src/main.stet)
 - Only `POST /editions` adds an edition. It has exactly the combinations that are approved when it's saved, even if staff record something while it's being published. A later failure doesn't reach customers until the next edition.
-- Its rows and aliases, with the labels that its changes have as it's saved, have the draft id that the manager sent. That different drafts have different ids is only tested.
+- Its rows and aliases, with the labels that its changes have as it's saved, have the draft id that the manager sent. That drafts with different rows, labels or aliases have different ids is only tested.
 - It carries exactly the declared aliases of the versions that it or an earlier edition lists. Each of the previous edition's aliases keeps its meaning, or is listed as dropped, with the version that it meant. Their order and spelling, that no other is listed as dropped, and the draft's lists of aliases are only tested.
 - Each withdrawn combination is in the first of the manager's notices that matches it, with that notice's reason.
 - Publishing is accepted if all of these hold:
-  - The id is the current draft's, and that draft changes the rows or the aliases.
+  - The id is the current draft's, and that draft adds or withdraws a combination, or changes the aliases.
   - The notices name only cataloged versions or their aliases, cover every withdrawal, and are all used.
   - There's an `alias_reason` if an alias is dropped, and none otherwise.
 - If it's refused for an unused or missing withdrawal notice, the refusal names the notice or the rows at fault.
@@ -111,7 +111,7 @@ These hold for all inputs, within these limits:
 - Otherwise it gives the latest notice that names that setup or drops an alias that it was typed with, preferring the first kind within an edition. A drop doesn't count while that name again means the version that it did. It gives none only if there's none.
 - So if a check of what was typed ever said "supported", it still does, or gives a later edition's notice. This needs no alias to have the name of a published version, which is checked for every draft.
 - For an unsupported setup, `unknown` has just the parts that no edition has listed and that aren't aliases in the latest. For a supported one it's empty. `setup` is only tested.
-- An unsupported setup gets five different alternatives from the latest edition, or all that it has if there are fewer, each with the parts that it changes.
+- An unsupported setup gets five different alternatives from the latest edition, or all that it has if there are fewer, each with the parts that it changes. Two spellings of one setup count as two.
 - The search for them misses none that's nearer, by the distances that it's given. Measuring those distances, what counts most in them, and that the reply keeps the nearest first are only tested.
 - The rows of `/options` expand to exactly the latest edition's combinations that have the given parts, with aliases read in the same way. Its `setup` and `unknown` are only tested.
 

@@ -108,8 +108,10 @@ pub fn supported(evidence: Evidence, limit: Size) -> Set<Combination> {
 
     if evidence.has_failed(pass) { continue }
     found.add(pass)
-    unseen = borrowers(evidence.links, pass).filter(c => not found.has(c))
-    found.extend(unseen.filter(c => not evidence.has_failed(c)))
+
+    // Many passes may lend to one combination, and asking whether it has failed is the slower test.
+    others = borrowers(evidence.links, pass).filter(c => not found.has(c))
+    found.extend(others.filter(c => not evidence.has_failed(c)))
     prove every c in found { is_supported(evidence, c) }
     if found.size > limit { fail TooMany {} }
   }

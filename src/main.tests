@@ -2140,7 +2140,7 @@ fn Model.check(edit self, typed: Spelling) {
     expect verdict.json_at("withdrawn") == "null"
   }
 
-  // Rule 12, going only by what the server has said.
+  // Rule 4, going only by what the server has said.
   if verdict.json_at("supported") == "true" {
     @promises[typed] = verdict.int_at("edition")
   } else if @promises.get(typed) is some(edition) {

@@ -1,4 +1,4 @@
-// Which of a cell's names the pages show as a range. This is rule 14 of NOTES.md.
+// Which of a cell's names the pages show as a range. This is rule 11 of NOTES.md.
 //
 // A reader takes a range to include whatever is between its ends. Being neighbors in the editions
 // isn't enough, since a version that failed may never have been published, so the numbers have to

@@ -3,29 +3,22 @@ import json
 import tasks
 import server/access_test { Customer }
 import server/request_search
-import server/scenarios { Reply, TestClient, anonymous, as_user, kill, start, wait }
+import server/scenarios { Reply, TestClient, anonymous, kill, start, wait }
 import server/two_worlds
-import ./checks { Alternative }
 import ./combination { Axis }
 import ./glossary { Alias }
+import ./names { Name }
 import ./rows { Row }
 import ./state { Role }
-import ./withdrawals { Notice }
-import ./names { Name }
-
-fn with_server(scene: fn()) {
-  scenarios.run(main, settings: ["ADMIN_NAME=admin", "ADMIN_PASSWORD=admin long password"], scene)
+import ./scenes/helpers/replies {
+  aliases_at, contents_of, draft_rows, earlier_section, expect_notices, offered_in, page_tables,
+  read_history, rows_at, suggested, tables_in,
 }
-
-fn log_in(name: Str) -> TestClient {
-  login = json.object().put("name", name).put("password", "{name} long password").finish()
-  as_user(name).with_login(anonymous().post("/login", login))
+import ./scenes/helpers/requests {
+  add_alias, add_person, approval_of, check, check_and_find, declare, exclude, find, log_in,
+  publish, record, retract,
 }
-
-fn add_person(admin: TestClient, name: Str, roles: List<Text>) -> Reply {
-  person = json.object().put("name", name).put("password", "{name} long password")
-  admin.post("/staff", person.put("roles", roles).finish())
-}
+import ./scenes/helpers/setups { Team, add_admin, set_up_team, with_server, with_two_spellings }
 
 test "only an admin adds people, who can log in after a crash" with scenarios {
   with_server(() => {
@@ -61,12 +54,6 @@ test "an admin lists people, changes their roles and removes them" with scenario
     expect tess.post("/logout", "").status() == 401
     expect admin.delete("/staff/{admin.get("/staff").text_at("items.0.id")}").status() == 403
   })
-}
-
-// The operator restarts the server with a new name in its settings.
-fn add_admin(name: Str) -> TestClient {
-  start(["ADMIN_NAME={name}", "ADMIN_PASSWORD={name} long password"])
-  log_in(name)
 }
 
 test "an admin who has left can be removed by a new one" with scenarios {
@@ -121,30 +108,6 @@ test "a new password replaces the one that the admin chose" with scenarios {
   })
 }
 
-data Team { admin: TestClient, tester: TestClient, engineer: TestClient, manager: TestClient }
-
-// One person for each role, and a small catalog.
-fn set_up_team() -> Team {
-  admin = log_in("admin")
-  for role in ["tester", "engineer", "manager"] {
-    expect add_person(admin, role, [role]).status() == 201
-  }
-
-  team = Team {
-    admin,
-    tester: log_in("tester"),
-    engineer: log_in("engineer"),
-    manager: log_in("manager"),
-  }
-
-  versions = """
-    \{"hosts": ["ESXi 7", "ESXi 8", "KVM 6"], "guests": ["Ubuntu 22", "Ubuntu 24", "Windows 11"],
-     "products": ["3.9", "3.10"]}
-    """
-  expect team.engineer.post("/versions", versions).status() == 204
-  team
-}
-
 test "the catalog keeps one spelling of each version, in order" with scenarios {
   with_server(() => {
     Team { admin, tester, engineer, .. } = set_up_team()
@@ -154,25 +117,6 @@ test "the catalog keeps one spelling of each version, in order" with scenarios {
     expect tester.get("/versions").json_at("hosts") == `["ESXi 7","ESXi 8","ESXi 10","KVM 6"]`
     expect admin.get("/versions").status() == 403
   })
-}
-
-// Each line is a host, a guest, a product version and an outcome, as in "KVM 6/Ubuntu 22/3.9/pass".
-fn record(tester: TestClient, lines: List<Text>) -> Reply {
-  objects = lines.map(line => {
-    [host, guest, product, outcome] = line.split('/').list() else panic("a line has four parts")
-    json.object()
-      .put("host", host)
-      .put("guest", guest)
-      .put("product", product)
-      .put("outcome", outcome)
-      .finish()
-  })
-
-  tester.post("/results", "\{\"results\":[{objects.join(",")}]}")
-}
-
-fn retract(tester: TestClient, id: Str) -> Reply {
-  tester.post("/results/{id}/retraction", `{"reason":"the lab's disk was bad"}`)
 }
 
 test "results are saved under the catalog's spelling, all or none" with scenarios {
@@ -219,17 +163,6 @@ test "a retracted result stays on record, with the reason" with scenarios {
   })
 }
 
-fn declare(
-  engineer: TestClient,
-  axis: Str,
-  tested: Str,
-  covers: Str,
-  mutual: Bool = false,
-) -> Reply {
-  versions = json.object().put("axis", axis).put("tested", tested).put("covers", covers)
-  engineer.post("/stand-ins", versions.put("mutual", mutual).put("reason", "same kernel").finish())
-}
-
 test "an engineer declares each direction of a stand-in once, and can revoke it" with scenarios {
   with_server(() => {
     Team { tester, engineer, .. } = set_up_team()
@@ -250,10 +183,6 @@ test "an engineer declares each direction of a stand-in once, and can revoke it"
   })
 }
 
-fn exclude(manager: TestClient, selection: Str) -> Reply {
-  manager.post("/exclusions", "\{\"selection\":{selection},\"reason\":\"not released yet\"}")
-}
-
 test "a manager excludes versions that are in the catalog, and can lift that" with scenarios {
   with_server(() => {
     Team { tester, manager, .. } = set_up_team()
@@ -270,16 +199,6 @@ test "a manager excludes versions that are in the catalog, and can lift that" wi
     expect manager.delete("/exclusions/{id}").status() == 404
   })
 }
-
-// Writes the rows in a reply as "ESXi 7,ESXi 8/Ubuntu 22/3.9", with "; " between rows.
-fn rows_at(reply: Reply, path: Str) -> Text {
-  found = json.decode<List<Row>>(reply.json_at(path))
-  found
-    .map(row => [row.hosts.join(","), row.guests.join(","), row.products.join(",")].join("/"))
-    .join("; ")
-}
-
-fn draft_rows(client: TestClient) -> Text { rows_at(client.get("/draft"), "rows") }
 
 test "the draft follows results, stand-ins and exclusions" with scenarios {
   with_server(() => {
@@ -302,14 +221,6 @@ test "the draft follows results, stand-ins and exclusions" with scenarios {
     _ = engineer.delete("/stand-ins/{stand_in}")
     expect draft_rows(manager) == "ESXi 8/Ubuntu 22/3.10"
   })
-}
-
-fn approval_of(draft: Reply, withdrawals: Str = "[]") -> Text {
-  "\{\"draft\":{draft.json_at("id")},\"withdrawals\":{withdrawals}}"
-}
-
-fn publish(manager: TestClient, withdrawals: Str = "[]") -> Reply {
-  manager.post("/editions", approval_of(manager.get("/draft"), withdrawals))
 }
 
 test "a manager publishes only the draft that they saw, and only once" with scenarios {
@@ -543,11 +454,6 @@ test "customers see the latest edition and every earlier one, but not the draft"
   })
 }
 
-fn check(host: Str, guest: Str, product: Str) -> Reply {
-  query = "host={host.percent_encode()}&guest={guest.percent_encode()}"
-  anonymous().get("/check?{query}&product={product.percent_encode()}")
-}
-
 test "a customer checks a setup, however it's spelled, and is offered the nearest" with scenarios {
   with_server(() => {
     Team { tester, manager, .. } = set_up_team()
@@ -678,10 +584,6 @@ test "the page has the rows and the notices, escaped" with scenarios {
   })
 }
 
-fn earlier_section() -> Text? {
-  anonymous().get("/").body.cut_text("<h2>Withdrawn in earlier editions</h2>").1
-}
-
 test "a notice stays on the page when another edition is out" with scenarios {
   with_server(() => {
     Team { tester, engineer, manager, .. } = set_up_team()
@@ -729,44 +631,6 @@ fn publish_history(row_counts: [Int]) {
     ]
     expect publish(manager, "[{notices.first_items(count).join(",")}]").int_at("edition") == edition
   }
-}
-
-// The names that a line stands for, counted as a reader would. A range here is of plain numbers.
-fn names_in(line: Str) -> List<Text> {
-  [first, last] = line.split_text(" to ").list() else return [line]
-  (some(low), some(high)) = (first.to_int(), last.to_int()) else panic("a range has two numbers")
-  expect high - low >= 2
-  List.filled_by(high - low + 1, i => "{low + i}")
-}
-
-// That part of the page has just the edition's notices, as they were published.
-fn expect_notices(html: Str, edition: Int) {
-  published = anonymous().get("/editions/{edition}").json_at("withdrawals")
-  notices = json.decode<List<Notice>>(published)
-  tables = html.split_text("</table>").list()
-  expect tables.size == notices.size + 1
-  for i, notice in notices {
-    expect tables[i].contains("<p>{notice.reason.replace("<", "&lt;")}</p>")
-    shown = tables[i].split_text("<div>").list()[1..].flat_map(rest => names_in(rest.cut('<').0))
-    listed = notice.rows.flat_map(row => row.hosts + row.guests + row.products)
-    expect shown.join("/") == listed.join("/")
-  }
-}
-
-// Returns the earlier editions that the page shows, and whether it says that any are left out.
-fn read_history() -> (List<Int>, Bool) {
-  section = earlier_section() else return ([], false)
-  var numbers = List<Int>()
-  for part in section.split_text("<h3>Edition ").list()[1..] {
-    number = part.cut(',').0.to_int() else panic("a heading has a number")
-    expect_notices(part, number)
-    numbers.push(number)
-  }
-
-  leaves_out = section.contains("left out")
-  expect section.contains(`<a href="/editions">`) == leaves_out
-  expect leaves_out or not numbers.is_empty()
-  (numbers, leaves_out)
 }
 
 test "the page has each earlier notice, or says where it is" (draws: [Digit; 18]) with scenarios {
@@ -860,11 +724,6 @@ fn set_up_first_edition() -> Team {
   ])
   expect publish(team.manager).int_at("edition") == 1
   team
-}
-
-fn add_alias(engineer: TestClient, alias: Str, version: Str, axis: Str = "host") -> Reply {
-  entry = json.object().put("axis", axis).put("alias", alias).put("version", version)
-  engineer.post("/aliases", entry.finish())
 }
 
 test "an engineer declares and deletes aliases, and any role lists them" with scenarios {
@@ -974,12 +833,6 @@ fn publish_alias(team: Team, alias: Str, version: Str) -> Text {
   id = add_alias(team.engineer, alias, version).text_at("id")
   expect publish(team.manager).status() == 201
   id
-}
-
-// Writes the aliases in a reply as "PVE 8=Proxmox 8", with "; " between them.
-fn aliases_at(reply: Reply, path: Str) -> Text {
-  found = json.decode<List<Alias>>(reply.json_at(path))
-  found.map(entry => "{entry.alias}={entry.version}").join("; ")
 }
 
 fn check_host(host: Str, product: Str) -> Reply { check(host, "Ubuntu 22.04", product) }
@@ -1205,14 +1058,6 @@ test "a customer asks what goes with part of a setup" with scenarios {
   })
 }
 
-// What a page's field suggests, with commas between the names.
-fn suggested(page: Str, axis: Str) -> Text {
-  expect page.contains("name=\"{axis}\" list=\"{axis}s\"")
-  rest = page.cut_text("<datalist id=\"{axis}s\">").1 else panic("each field has a list")
-  choices = rest.cut_text("</datalist>").0.split_text(`<option value="`).list()
-  choices[1..].map(choice => choice.cut('"').0).join(",")
-}
-
 test "the form is above the table, and suggests its versions and their aliases" with scenarios {
   with_server(() => {
     team = set_up_first_edition()
@@ -1229,12 +1074,6 @@ test "the form is above the table, and suggests its versions and their aliases" 
     expect suggested(form, "guest") == "Jammy,Ubuntu 22.04"
     expect suggested(form, "product") == "3.2,3.3"
   })
-}
-
-fn find(query: Str) -> Text {
-  reply = anonymous().get("/find?{query}")
-  expect reply.status() == 200 and reply.body.contains(`<a href="/">`)
-  reply.body
 }
 
 test "the form answers a whole setup in words" with scenarios {
@@ -1287,23 +1126,6 @@ test "what's typed in the form comes back as plain text, even if it's too long" 
     expect refused.body.contains("value=\"{"x".repeat(101)}\"")
   })
 }
-
-// Writes each of a page's tables as `rows_at` does, with commas between a cell's lines.
-fn tables_in(page: Str) -> List<Text> {
-  contents_of(page, "table").map(table => {
-    body = contents_of(table, "tr")[1..].map(row => {
-      contents_of(row, "td").map(cell => contents_of(cell, "div").join(",")).join("/")
-    })
-
-    body.join("; ")
-  })
-}
-
-fn contents_of(html: Str, tag: Str) -> List<Text> {
-  html.split_text("<{tag}>").list()[1..].map(rest => copy rest.cut_text("</{tag}>").0)
-}
-
-fn page_tables() -> List<Text> { tables_in(anonymous().get("/").body) }
 
 // Catalogs the row's versions, and records a pass for each of its combinations.
 fn record_passes(team: Team, row: Row) {
@@ -1456,35 +1278,6 @@ test "a range doesn't give away a version that hasn't been published" with scena
     expect tables_in(anonymous().get(each("/", "/find")).body) == ["KVM/Debian 12/3.1 to 3.3"]
     expect check("KVM", "Debian 12", "3.2.1").json_at("supported") == "false"
   })
-}
-
-// An earlier release wrote this store. It has the hosts "ESXi 8" and "ESXi8", the guest Debian 11
-// and the products 3.1 and 3.2. All four combinations have passed, and are in edition 1.
-const two_spellings = embed "../test/two_spellings/"
-
-// The scene is given someone who has every role.
-fn with_two_spellings(scene: fn(TestClient)) {
-  scenarios.run(main, autostart: false, () => {
-    for (name, bytes) in two_spellings { scenarios.write_file("data/{name}", bytes) }
-    _ = add_person(add_admin("successor"), "ann", ["tester", "engineer", "manager"])
-    scene(log_in("ann"))
-  })
-}
-
-// Returns a check of a setup with Debian 11, once it has seen that /find says the same.
-fn check_and_find(host: Str, product: Str) -> Reply {
-  verdict = check(host, "Debian 11", product)
-  page = find("host={host.percent_encode()}&guest=Debian+11&product={product.percent_encode()}")
-  expect page.contains("This setup is supported") == (verdict.json_at("supported") == "true")
-  expect page.contains("doesn't know") == (verdict.json_at("unknown") != "[]")
-  if verdict.json_at("withdrawn") == "null" {
-    expect not page.contains("Withdrawn in edition")
-  } else {
-    (edition, reason) = (verdict.int_at("withdrawn.edition"), verdict.text_at("withdrawn.reason"))
-    expect page.contains("Withdrawn in edition {edition}: {reason}")
-  }
-
-  verdict
 }
 
 test "a failure counts against both spellings in an earlier release's catalog" with scenarios {
@@ -1677,12 +1470,6 @@ test "an unseen character doesn't move a pass to its version's other spelling" w
     expect record(ann, ["{host}{each("\u{1b}", "\u{200b}")}/Debian 11/3.1/pass"]).status() == 201
     expect ann.get("/results").text_at("items.0.host") == host
   })
-}
-
-// The alternatives in a check, each written as "ESXi 7/Debian 11/3.2".
-fn offered_in(verdict: Reply) -> List<Text> {
-  found = json.decode<List<Alternative>>(verdict.json_at("alternatives"))
-  found.map(other => "{other.setup.host}/{other.setup.guest}/{other.setup.product}")
 }
 
 test "of equally near setups, one that keeps the guest comes before a newer host" with scenarios {

@@ -7,7 +7,6 @@ import server/scenarios { Reply, TestClient, anonymous, kill, start, wait }
 import server/two_worlds
 import ./combination { Axis }
 import ./glossary { Alias }
-import ./names { Name }
 import ./rows { Row }
 import ./state { Role }
 import ./scenes/helpers/replies {
@@ -18,7 +17,10 @@ import ./scenes/helpers/requests {
   add_alias, add_person, approval_of, check, check_and_find, declare, exclude, find, log_in,
   publish, record, retract,
 }
-import ./scenes/helpers/setups { Team, add_admin, set_up_team, with_server, with_two_spellings }
+import ./scenes/helpers/setups {
+  Team, add_admin, add_numbered_versions, both_hosts, parse_row, record_passes, set_up_edition,
+  set_up_sample_edition, set_up_team, with_earlier_store, with_server,
+}
 
 test "only an admin adds people, who can log in after a crash" with scenarios {
   with_server(() => {
@@ -266,9 +268,7 @@ test "an old approval can't bring back a setup that has since failed" with scena
 
 // One host stands in for 49 others, so 4,000 passes give evidence for 200,000 combinations.
 fn outgrow_the_draft(team: Team) {
-  numbers = List.filled_by(80, i => "{i}")
-  versions = json.object().put("hosts", numbers).put("guests", numbers).put("products", numbers)
-  _ = team.engineer.post("/versions", versions.finish())
+  add_numbered_versions(team, 80)
   for host in 1..50 { _ = declare(team.engineer, "host", "0", "{host}") }
   for first in 0..4_000 by 1_000 {
     passes = List.filled_by(1_000, i => "0/{(first + i) / 80}/{(first + i) % 80}/pass")
@@ -379,10 +379,7 @@ test "a reason is accepted just if some of it can be seen" (picks: [u8; 3], at: 
 const earlier_data = embed "../test/earlier_data/"
 
 test "an earlier release's invisible reasons still load, unchanged" with scenarios {
-  scenarios.run(main, autostart: false, () => {
-    for (name, bytes) in earlier_data { scenarios.write_file("data/{name}", bytes) }
-    _ = add_person(add_admin("successor"), "ann", ["tester", "manager"])
-    ann = log_in("ann")
+  with_earlier_store(earlier_data, ann => {
     expect ann.get("/stand-ins").text_at("items.0.reason") == "\u{ad}"
     expect ann.get("/results").text_at("items.1.retraction.reason") == "\u{ad}"
     expect ann.get("/exclusions").text_at("items.0.reason") == "\u{ad}"
@@ -616,10 +613,9 @@ fn record_for_edition(tester: TestClient, edition: Int, count: Int, outcome: Str
 // Publishes an edition for each count, whose notices have that many rows. The first has to be 0.
 // One with several rows has two notices.
 fn publish_history(row_counts: [Int]) {
-  Team { tester, engineer, manager, .. } = set_up_team()
-  numbers = List.filled_by(32, i => "{i}")
-  versions = json.object().put("hosts", numbers).put("guests", numbers).put("products", numbers)
-  _ = engineer.post("/versions", versions.finish())
+  team = set_up_team()
+  Team { tester, manager, .. } = team
+  add_numbered_versions(team, 32)
   for i, count in row_counts {
     edition = i + 1
     _ = record(tester, ["KVM 6/Ubuntu 22/{edition}/pass"])
@@ -674,10 +670,9 @@ test "the page shows whole earlier editions, up to 1,000 rows" with scenarios {
 
 // Editions 2 and 3 each withdraw 12 rows, with that many names in all. Edition 4 withdraws nothing.
 fn publish_wide_notices(name_counts: [Int; 2]) {
-  Team { tester, engineer, manager, .. } = set_up_team()
-  numbers = List.filled_by(1_000, i => "{i}")
-  versions = json.object().put("hosts", numbers).put("guests", numbers).put("products", numbers)
-  _ = engineer.post("/versions", versions.finish())
+  team = set_up_team()
+  Team { tester, manager, .. } = team
+  add_numbered_versions(team, 1_000)
   for row in 0..24 {
     product_count = (name_counts[row / 12] + row % 12) / 12 - 2
     _ = record(tester, List.filled_by(product_count, product => "{row}/{row}/{product}/pass"))
@@ -708,27 +703,9 @@ test "the page shows whole earlier editions, up to 20,000 names" with scenarios 
   })
 }
 
-// Edition 1 has ESXi 7 and ESXi 8 with 3.2 and 3.3, and Proxmox 8 with 3.2, all with Ubuntu 22.04.
-fn set_up_first_edition() -> Team {
-  team = set_up_team()
-  versions = """
-    \{"hosts": ["ESXi 9", "Proxmox 8"], "guests": ["Ubuntu 22.04", "Ubuntu 24.04"],
-     "products": ["3.2", "3.3"]}
-    """
-  _ = team.engineer.post("/versions", versions)
-  _ = declare(team.engineer, "host", "ESXi 8", "ESXi 7")
-  _ = record(team.tester, [
-    "ESXi 8/Ubuntu 22.04/3.2/pass",
-    "ESXi 8/Ubuntu 22.04/3.3/pass",
-    "Proxmox 8/Ubuntu 22.04/3.2/pass",
-  ])
-  expect publish(team.manager).int_at("edition") == 1
-  team
-}
-
 test "an engineer declares and deletes aliases, and any role lists them" with scenarios {
   with_server(() => {
-    Team { admin, tester, engineer, .. } = set_up_first_edition()
+    Team { admin, tester, engineer, .. } = set_up_sample_edition()
     expect add_alias(tester, "VMware ESXi 8", "ESXi 8").status() == 403
     expect add_alias(engineer, "VMware ESXi 10", "ESXi 10").status() == 400
     for untidy in ["", "VMware  8", "VMware\u{200b}8", "v".repeat(101)] {
@@ -750,7 +727,7 @@ test "an engineer declares and deletes aliases, and any role lists them" with sc
 
 test "a name has one meaning on its axis" with scenarios {
   with_server(() => {
-    Team { engineer, .. } = set_up_first_edition()
+    Team { engineer, .. } = set_up_sample_edition()
     _ = add_alias(engineer, "VMware ESXi 8", "ESXi 8")
     _ = add_alias(engineer, "Jammy", "Ubuntu 22.04", "guest")
     _ = add_alias(engineer, "LTS", "3.2", "product")
@@ -785,7 +762,7 @@ test "when a name is claimed three ways at once, one wins" with scenarios {
 
 test "staff can use an alias at once, and the catalog's name is saved" with scenarios {
   with_server(() => {
-    Team { engineer, manager, .. } = set_up_first_edition()
+    Team { engineer, manager, .. } = set_up_sample_edition()
     _ = add_alias(engineer, "VMware ESXi 8", "ESXi 8")
     expect declare(engineer, "host", "VMware ESXi 8", "ESXi 8").text_at("error") == "same_version"
     expect declare(engineer, "host", "ESXi 9", "vmware esxi8").text_at("covers") == "ESXi 8"
@@ -799,7 +776,7 @@ test "staff can use an alias at once, and the catalog's name is saved" with scen
 
 test "a failure that's recorded under an alias outlasts the alias" with scenarios {
   with_server(() => {
-    Team { tester, engineer, manager, .. } = set_up_first_edition()
+    Team { tester, engineer, manager, .. } = set_up_sample_edition()
     id = add_alias(engineer, "vSphere 7", "ESXi 7").text_at("id")
     _ = record(tester, ["vSphere 7/Ubuntu 22.04/3.2/fail"])
     found = tester.get("/results?host=vSphere+7")
@@ -839,7 +816,7 @@ fn check_host(host: Str, product: Str) -> Reply { check(host, "Ubuntu 22.04", pr
 
 test "a draft that only adds an alias can be published" with scenarios {
   with_server(() => {
-    Team { engineer, manager, .. } = set_up_first_edition()
+    Team { engineer, manager, .. } = set_up_sample_edition()
     first = anonymous().get("/table")
     outdated = approval_of(manager.get("/draft"))
     _ = add_alias(engineer, "VMware ESXi 8", "ESXi 8")
@@ -859,7 +836,7 @@ test "a draft that only adds an alias can be published" with scenarios {
 
 test "an alias waits until its version is published" with scenarios {
   with_server(() => {
-    team = set_up_first_edition()
+    team = set_up_sample_edition()
     draft = team.manager.get("/draft")
     _ = add_alias(team.engineer, "Next", "ESXi 9")
     expect team.manager.get("/draft").body == draft.body
@@ -880,7 +857,7 @@ test "an alias waits until its version is published" with scenarios {
 
 test "aliases are ordered by axis, and then as names are" with scenarios {
   with_server(() => {
-    Team { engineer, manager, .. } = set_up_first_edition()
+    Team { engineer, manager, .. } = set_up_sample_edition()
     declared = [
       add_alias(engineer, "A", "3.2", "product"),
       add_alias(engineer, "Lab 10", "ESXi 7"),
@@ -898,7 +875,7 @@ test "aliases are ordered by axis, and then as names are" with scenarios {
 
 test "an alias that's given to another version is dropped, with a reason" with scenarios {
   with_server(() => {
-    team = set_up_first_edition()
+    team = set_up_sample_edition()
     _ = team.engineer.delete("/aliases/{publish_alias(team, "Lab host", "ESXi 8")}")
     (version, added) = each(("Proxmox 8", "Lab host=Proxmox 8"), ("ESXi 9", ""))
     _ = add_alias(team.engineer, "Lab host", version)
@@ -922,7 +899,7 @@ test "an alias that's given to another version is dropped, with a reason" with s
 
 test "an alias that's declared again, in any spelling, is no change" with scenarios {
   with_server(() => {
-    team = set_up_first_edition()
+    team = set_up_sample_edition()
     id = publish_alias(team, "Lab host", "ESXi 8")
     draft = team.manager.get("/draft")
     _ = team.engineer.delete("/aliases/{id}")
@@ -934,7 +911,7 @@ test "an alias that's declared again, in any spelling, is no change" with scenar
 
 test "a check knows an alias only once it's published" with scenarios {
   with_server(() => {
-    Team { engineer, manager, .. } = set_up_first_edition()
+    Team { engineer, manager, .. } = set_up_sample_edition()
     before = check_host("VMware ESXi 8", "3.2")
     expect before.json_at("supported") == "false" and before.json_at("unknown") == `["host"]`
     _ = add_alias(engineer, "VMware ESXi 8", "ESXi 8")
@@ -953,7 +930,7 @@ test "a check knows an alias only once it's published" with scenarios {
 
 // Edition 2 has the alias "PVE 8", and edition 3 withdraws its version's one combination.
 fn withdraw_aliased_host() {
-  team = set_up_first_edition()
+  team = set_up_sample_edition()
   _ = publish_alias(team, "PVE 8", "Proxmox 8")
   _ = record(team.tester, ["Proxmox 8/Ubuntu 22.04/3.2/fail"])
   expect publish(team.manager, `[{"reason":"Restore hangs"}]`).int_at("edition") == 3
@@ -977,7 +954,7 @@ const drop_notice = `{"edition":3,"reason":"Named in error"}`
 
 test "a drop is a notice for what's no longer supported under that name" with scenarios {
   with_server(() => {
-    team = set_up_first_edition()
+    team = set_up_sample_edition()
     _ = team.engineer.delete("/aliases/{publish_alias(team, "Lab host", "ESXi 8")}")
     becomes_version = each(false, true)
     if becomes_version {
@@ -999,7 +976,7 @@ test "a drop is a notice for what's no longer supported under that name" with sc
 
 test "a deleted alias keeps its notice in later editions" with scenarios {
   with_server(() => {
-    team = set_up_first_edition()
+    team = set_up_sample_edition()
     _ = team.engineer.delete("/aliases/{publish_alias(team, "Lab host", "ESXi 8")}")
     _ = publish_dropping(team.manager)
     if each(false, true) { _ = publish_alias(team, "PVE 8", "Proxmox 8") }
@@ -1013,7 +990,7 @@ test "a deleted alias keeps its notice in later editions" with scenarios {
 
 test "the latest notice wins, and within an edition a withdrawal does" with scenarios {
   with_server(() => {
-    team = set_up_first_edition()
+    team = set_up_sample_edition()
     id = publish_alias(team, "Lab host", "ESXi 8")
     (dropped_in, withdrawn_in) = each((3, 4), (4, 3), (3, 3))
     last = max(dropped_in, withdrawn_in)
@@ -1040,7 +1017,7 @@ test "a customer asks what goes with part of a setup" with scenarios {
   with_server(() => {
     customer = anonymous()
     expect customer.get("/options").status() == 404
-    _ = publish_alias(set_up_first_edition(), "VMware ESXi 8", "ESXi 8")
+    _ = publish_alias(set_up_sample_edition(), "VMware ESXi 8", "ESXi 8")
     expect customer.get("/options?host=VMware+ESXi+8&guest=ubuntu22.04").body
       == `{"edition":2,"setup":{"host":"ESXi 8","guest":"Ubuntu 22.04"},"unknown":[],`
         + `"rows":[{"hosts":["ESXi 8"],"guests":["Ubuntu 22.04"],"products":["3.2","3.3"]}]}`
@@ -1060,7 +1037,7 @@ test "a customer asks what goes with part of a setup" with scenarios {
 
 test "the form is above the table, and suggests its versions and their aliases" with scenarios {
   with_server(() => {
-    team = set_up_first_edition()
+    team = set_up_sample_edition()
     _ = add_alias(team.engineer, "Next", "ESXi 9")
     _ = add_alias(team.engineer, "Jammy", "Ubuntu 22.04", "guest")
     _ = publish_alias(team, "VMware ESXi 8", "ESXi 8")
@@ -1097,7 +1074,7 @@ test "the form answers a whole setup in words" with scenarios {
 test "the form answers part of a setup with the rows that match" with scenarios {
   with_server(() => {
     expect anonymous().get("/find").status() == 404
-    _ = publish_alias(set_up_first_edition(), "VMware ESXi 8", "ESXi 8")
+    _ = publish_alias(set_up_sample_edition(), "VMware ESXi 8", "ESXi 8")
     for blank in ["", "+", "%C2%A0%09"] {
       page = find("host=VMware+ESXi+8&guest=ubuntu22.04&product={blank}")
       expect page.contains(`value="ubuntu22.04"`) and not page.contains("doesn't know")
@@ -1116,7 +1093,7 @@ test "the form answers part of a setup with the rows that match" with scenarios 
 
 test "what's typed in the form comes back as plain text, even if it's too long" with scenarios {
   with_server(() => {
-    _ = set_up_first_edition()
+    _ = set_up_sample_edition()
     page = find("host={`"><b>x`.percent_encode()}{each("", "&guest=a&product=b")}")
     expect page.contains(`value="&quot;&gt;&lt;b&gt;x"`) and not page.contains("<b>")
     expect page.contains("doesn't know the host")
@@ -1127,51 +1104,32 @@ test "what's typed in the form comes back as plain text, even if it's too long" 
   })
 }
 
-// Catalogs the row's versions, and records a pass for each of its combinations.
-fn record_passes(team: Team, row: Row) {
-  expect team.engineer.post("/versions", json.encode(row)).status() == 204
-  lines = row.combinations().map(c => "{c.host}/{c.guest}/{c.product}/pass")
-  expect record(team.tester, lines).status() == 201
-}
-
-const long_row = Row {
-  hosts: ["ESXi 8.0 U1", "ESXi 8.0 U2", "ESXi 8.0 U3", "KVM"],
-  guests: ["Debian 11", "Debian 12", "RHEL 8.6", "RHEL 8.7", "RHEL 8.8", "RHEL 8.9", "RHEL 8.10"],
-  products: ["3.1", "3.2", "3.3"],
-}
+const long_guests = "Debian 11,Debian 12,RHEL 8.6,RHEL 8.7,RHEL 8.8,RHEL 8.9,RHEL 8.10"
+const long_row = "ESXi 8.0 U1,ESXi 8.0 U2,ESXi 8.0 U3,KVM/{long_guests}/3.1,3.2,3.3"
 
 const short_hosts = "ESXi 8.0 U1 to ESXi 8.0 U3,KVM"
 const short_guests = "Debian 11,Debian 12,RHEL 8.6 to RHEL 8.10"
 
 fn short_row_with(guests: Str) -> Text { "{short_hosts}/{guests}/3.1 to 3.3" }
 
-fn publish_row(row: Row) -> Team {
-  team = set_up_team()
-  record_passes(team, row)
-  expect publish(team.manager).int_at("edition") == 1
-  team
-}
-
 test "the page shows runs as ranges, and the JSON has every name" with scenarios {
   with_server(() => {
-    _ = publish_row(long_row)
+    _ = set_up_edition([long_row])
     expect page_tables() == [short_row_with(short_guests)]
     expect anonymous().get("/").contains("A range counts up by one")
     for path in ["/table", "/options", "/editions/1"] {
-      expect anonymous().get(path).json_at("rows") == "[{json.encode(long_row)}]"
+      expect anonymous().get(path).json_at("rows") == "[{json.encode(parse_row(long_row))}]"
     }
   })
 }
 
 test "matching rows have ranges, and the form suggests single names" with scenarios {
   with_server(() => {
-    _ = publish_row(long_row)
+    _ = set_up_edition([long_row])
     (by_product, by_guest) = (find("product=3.2"), find("guest=RHEL+8.8"))
     expect tables_in(by_product) == ["{short_hosts}/{short_guests}/3.2"]
     expect tables_in(by_guest) == [short_row_with("RHEL 8.8")]
-    for page in [by_product, by_guest] {
-      expect suggested(page, "guest") == long_row.guests.join(",")
-    }
+    for page in [by_product, by_guest] { expect suggested(page, "guest") == long_guests }
   })
 }
 
@@ -1185,7 +1143,7 @@ fn withdraw_guests(manager: TestClient, guests: List<Text>) {
 
 test "a range shrinks when its first version is withdrawn" with scenarios {
   with_server(() => {
-    withdraw_guests(publish_row(long_row).manager, ["RHEL 8.6"])
+    withdraw_guests(set_up_edition([long_row]).manager, ["RHEL 8.6"])
     expect page_tables()
       == [short_row_with("Debian 11,Debian 12,RHEL 8.7 to RHEL 8.10"), short_row_with("RHEL 8.6")]
   })
@@ -1193,7 +1151,7 @@ test "a range shrinks when its first version is withdrawn" with scenarios {
 
 test "the latest notices and the earlier ones have ranges" with scenarios {
   with_server(() => {
-    team = publish_row(long_row)
+    team = set_up_edition([long_row])
     withdraw_guests(team.manager, ["RHEL 8.6", "RHEL 8.7", "RHEL 8.8"])
     supported = short_row_with("Debian 11,Debian 12,RHEL 8.9,RHEL 8.10")
     withdrawn = short_row_with("RHEL 8.6 to RHEL 8.8")
@@ -1208,7 +1166,7 @@ test "the latest notices and the earlier ones have ranges" with scenarios {
 
 test "a range that's typed in is an unknown name" with scenarios {
   with_server(() => {
-    _ = publish_row(long_row)
+    _ = set_up_edition([long_row])
     verdict = check("KVM", "RHEL 8.6 to RHEL 8.10", "3.2")
     expect verdict.json_at("supported") == "false" and verdict.json_at("unknown") == `["guest"]`
 
@@ -1222,8 +1180,7 @@ test "a range that's typed in is an unknown name" with scenarios {
 test "a range's names are plain text, as the edition spells them" with scenarios {
   with_server(() => {
     last = each("Lab 3", "LAB3")
-    hosts: List<Name> = ["<b>Lab 1", "<b>Lab 2", "<b>{last}"]
-    _ = publish_row(Row { hosts, guests: ["Debian 12"], products: ["3.2"] })
+    _ = set_up_edition(["<b>Lab 1,<b>Lab 2,<b>{last}/Debian 12/3.2"])
     for path in ["/", "/find"] {
       page = anonymous().get(path).body
       expect tables_in(page) == ["&lt;b&gt;Lab 1 to &lt;b&gt;{last}/Debian 12/3.2"]
@@ -1232,12 +1189,10 @@ test "a range's names are plain text, as the edition spells them" with scenarios
   })
 }
 
-fn row_of(products: List<Name>) -> Row { Row { hosts: ["KVM"], guests: ["Debian 12"], products } }
-
 test "no range covers a number that failed, though it was never published" with scenarios {
   with_server(() => {
     team = set_up_team()
-    record_passes(team, row_of(["3.1", "3.2", "3.3", "3.4", "3.5", "3.6"]))
+    _ = record_passes(team, ["KVM/Debian 12/3.1,3.2,3.3,3.4,3.5,3.6"])
     _ = record(team.tester, ["KVM/Debian 12/3.3/fail"])
     _ = publish(team.manager)
     expect page_tables() == ["KVM/Debian 12/3.1,3.2,3.4 to 3.6"]
@@ -1246,15 +1201,15 @@ test "no range covers a number that failed, though it was never published" with 
 
 test "no range spans a version that's in another row, or was withdrawn" with scenarios {
   with_server(() => {
-    team = publish_row(Row { ..row_of(["3.2.1"]), hosts: ["Xen"] })
-    record_passes(team, row_of(["3.1", "3.2", "3.3"]))
+    team = set_up_edition(["Xen/Debian 12/3.2.1"])
+    _ = record_passes(team, ["KVM/Debian 12/3.1,3.2,3.3"])
     _ = publish(team.manager)
     expect page_tables() == ["KVM/Debian 12/3.1,3.2,3.3; Xen/Debian 12/3.2.1"]
     expect tables_in(find("host=KVM")) == ["KVM/Debian 12/3.1,3.2,3.3"]
 
     _ = record(team.tester, ["Xen/Debian 12/3.2.1/fail"])
     _ = publish(team.manager, `[{"reason":"Restore hangs"}]`)
-    record_passes(team, row_of(["3.4", "3.5"]))
+    _ = record_passes(team, ["KVM/Debian 12/3.4,3.5"])
     expect publish(team.manager).int_at("edition") == 4
     expect page_tables() == ["KVM/Debian 12/3.1,3.2,3.3 to 3.5", "Xen/Debian 12/3.2.1"]
   })
@@ -1262,7 +1217,7 @@ test "no range spans a version that's in another row, or was withdrawn" with sce
 
 test "no range in a notice spans a version that's still supported" with scenarios {
   with_server(() => {
-    team = publish_row(row_of(["3.1", "3.2", "3.2.1", "3.3"]))
+    team = set_up_edition(["KVM/Debian 12/3.1,3.2,3.2.1,3.3"])
     _ = record(team.tester, ["3.1", "3.2", "3.3"].map(product => "KVM/Debian 12/{product}/fail"))
     _ = publish(team.manager, `[{"reason":"Restore hangs"}]`)
     expect page_tables() == ["KVM/Debian 12/3.2.1", "KVM/Debian 12/3.1,3.2,3.3"]
@@ -1272,7 +1227,7 @@ test "no range in a notice spans a version that's still supported" with scenario
 test "a range doesn't give away a version that hasn't been published" with scenarios {
   with_server(() => {
     team = set_up_team()
-    record_passes(team, row_of(["3.1", "3.2", "3.2.1", "3.3"]))
+    _ = record_passes(team, ["KVM/Debian 12/3.1,3.2,3.2.1,3.3"])
     _ = record(team.tester, ["KVM/Debian 12/3.2.1/fail"])
     _ = publish(team.manager)
     expect tables_in(anonymous().get(each("/", "/find")).body) == ["KVM/Debian 12/3.1 to 3.3"]
@@ -1280,8 +1235,12 @@ test "a range doesn't give away a version that hasn't been published" with scena
   })
 }
 
+// An earlier release wrote this store. It has the hosts "ESXi 8" and "ESXi8", the guest Debian 11
+// and the products 3.1 and 3.2. All four combinations have passed, and are in edition 1.
+const two_spellings = embed "../test/two_spellings/"
+
 test "a failure counts against both spellings in an earlier release's catalog" with scenarios {
-  with_two_spellings(ann => {
+  with_earlier_store(two_spellings, ann => {
     failure = record(ann, ["{each("ESXi 8", "ESXi8")}/Debian 11/3.2/fail"]).text_at("ids.0")
     expect rows_at(ann.get("/draft"), "withdrawn.failed") == "ESXi 8,ESXi8/Debian 11/3.2"
     expect publish(ann, `[{"reason":"Data loss"}]`).int_at("edition") == 2
@@ -1298,7 +1257,7 @@ test "a failure counts against both spellings in an earlier release's catalog" w
 }
 
 test "an exclusion counts against both spellings in an earlier release's catalog" with scenarios {
-  with_two_spellings(ann => {
+  with_earlier_store(two_spellings, ann => {
     _ = exclude(ann, each(`{"host":"ESXi8"}`, `{"host":"ESXi 8"}`))
     expect rows_at(ann.get("/draft"), "withdrawn.excluded") == "ESXi 8,ESXi8/Debian 11/3.1,3.2"
     expect publish(ann, `[{"reason":"End of life"}]`).int_at("edition") == 2
@@ -1311,7 +1270,7 @@ test "an exclusion counts against both spellings in an earlier release's catalog
 }
 
 test "passes that are recorded again under two spellings change nothing" with scenarios {
-  with_two_spellings(ann => {
+  with_earlier_store(two_spellings, ann => {
     _ = ann.post("/versions", `{"guests":["Alma 9"],"products":["3.3"]}`)
     again: List<Text> = ["ESXi 8/Alma 9/3.1/pass", "ESXi 8/Alma 9/3.2/pass"]
     first = record(ann, again + ["ESXi8/Alma 9/3.1/pass", "ESXi8/Alma 9/3.3/pass"])
@@ -1326,26 +1285,9 @@ test "passes that are recorded again under two spellings change nothing" with sc
   })
 }
 
-// Catalogs the hosts ESXi 7 and ESXi 8, the guests Debian 11 and Debian 12, and 3.1 and 3.2.
-fn set_up_debian() -> Team {
-  team = set_up_team()
-  versions = `{"guests":["Debian 11","Debian 12"],"products":["3.1","3.2"]}`
-  expect team.engineer.post("/versions", versions).status() == 204
-  team
-}
-
-fn publish_debian(setups: List<Text>) -> Team {
-  team = set_up_debian()
-  _ = record(team.tester, setups.map(setup => "{setup}/pass"))
-  expect publish(team.manager).int_at("edition") == 1
-  team
-}
-
-const both_hosts: List<Text> = ["ESXi 7/Debian 11/3.2", "ESXi 8/Debian 11/3.2"]
-
 test "a draft is stale once what it withdraws has another label" with scenarios {
   with_server(() => {
-    Team { tester, manager, .. } = publish_debian(both_hosts)
+    Team { tester, manager, .. } = set_up_edition([both_hosts])
     _ = exclude(manager, `{"host":"ESXi 7"}`)
     seen = manager.get("/draft")
     _ = record(tester, ["ESXi 8/Debian 11/3.2/pass"])
@@ -1365,8 +1307,9 @@ test "a draft is stale once what it withdraws has another label" with scenarios 
 
 test "a draft is stale once what it adds has another label" with scenarios {
   with_server(() => {
-    Team { tester, engineer, manager, .. } = set_up_debian()
-    passes = record(tester, both_hosts.map(setup => "{setup}/pass"))
+    team = set_up_team()
+    Team { tester, engineer, manager, .. } = team
+    passes = record_passes(team, [both_hosts])
     _ = declare(engineer, "host", "ESXi 8", "ESXi 7")
     seen = manager.get("/draft")
     expect rows_at(seen, "added.tested") == "ESXi 7,ESXi 8/Debian 11/3.2"
@@ -1382,12 +1325,11 @@ test "a draft is stale once what it adds has another label" with scenarios {
 
 test "an alias that's added again hides no notice, unless it means another version" with scenarios {
   with_server(() => {
-    team = set_up_debian()
-    _ = record(team.tester, [
-      "ESXi 8/Debian 11/3.1/pass",
-      "ESXi 8/Debian 11/3.2/pass",
-      "ESXi 8/Debian 12/3.1/pass",
-      "ESXi 7/Debian 11/3.1/pass",
+    team = set_up_team()
+    _ = record_passes(team, [
+      "ESXi 8/Debian 11/3.1,3.2",
+      "ESXi 8/Debian 12/3.1",
+      "ESXi 7/Debian 11/3.1",
     ])
     id = publish_alias(team, "vsphere 8", "ESXi 8")
     _ = record(team.tester, ["ESXi 8/Debian 11/3.2/fail"])
@@ -1409,7 +1351,7 @@ test "an alias that's added again hides no notice, unless it means another versi
 }
 
 test "an alias that's added again for another spelling of its version is back" with scenarios {
-  with_two_spellings(ann => {
+  with_earlier_store(two_spellings, ann => {
     id = add_alias(ann, "vSphere 8", "ESXi 8").text_at("id")
     _ = publish(ann)
     _ = ann.delete("/aliases/{id}")
@@ -1422,7 +1364,7 @@ test "an alias that's added again for another spelling of its version is back" w
 
 test "a drop still counts for a setup with another of its aliases that isn't back" with scenarios {
   with_server(() => {
-    Team { engineer, manager, .. } = publish_debian(both_hosts)
+    Team { engineer, manager, .. } = set_up_edition([both_hosts])
     declared = [
       add_alias(engineer, "vSphere 8", "ESXi 8"),
       add_alias(engineer, "Bullseye", "Debian 11", "guest"),
@@ -1438,14 +1380,14 @@ test "a drop still counts for a setup with another of its aliases that isn't bac
 
 test "a control character in a name is ignored, unless it's spacing" with scenarios {
   with_server(() => {
-    Team { tester, engineer, manager, .. } = publish_debian(both_hosts)
+    Team { tester, engineer, manager, .. } = set_up_edition([both_hosts])
     control = each("\u{7f}", "\u{0}", "\u{2}", "\u{1b}", "\u{9d}")
     (host, product) = ("ESXi 7{control}", "3\u{0}.2")
     verdict = check_and_find(host, product)
     expect verdict.json_at("supported") == "true" and verdict.json_at("unknown") == "[]"
     expect verdict.json_at("setup") == `{"host":"ESXi 7","guest":"Debian 11","product":"3.2"}`
     expect rows_at(anonymous().get("/options?host={host.percent_encode()}"), "rows")
-      == both_hosts[0]
+      == "ESXi 7/Debian 11/3.2"
     expect check("ESXi 7", "Debian 1\t1", "3.2").json_at("unknown") == `["guest"]`
 
     expect record(tester, ["{host}/Debian 11/3.2/fail"]).status() == 201
@@ -1465,7 +1407,7 @@ test "a control character in a name is ignored, unless it's spacing" with scenar
 }
 
 test "an unseen character doesn't move a pass to its version's other spelling" with scenarios {
-  with_two_spellings(ann => {
+  with_earlier_store(two_spellings, ann => {
     host = each("ESXi 8", "ESXi8")
     expect record(ann, ["{host}{each("\u{1b}", "\u{200b}")}/Debian 11/3.1/pass"]).status() == 201
     expect ann.get("/results").text_at("items.0.host") == host
@@ -1480,7 +1422,7 @@ test "of equally near setups, one that keeps the guest comes before a newer host
 
   in_order = each(cases)
   with_server(() => {
-    _ = publish_debian(in_order)
+    _ = set_up_edition(in_order)
     expect offered_in(check_and_find("KVM", "3.1")) == in_order
     lines = contents_of(find("host=KVM&guest=Debian+11&product=3.1"), "tr")[1..]
     expect lines.flat_map(line => contents_of(line, "mark").first_items(1))
@@ -1489,7 +1431,7 @@ test "of equally near setups, one that keeps the guest comes before a newer host
 }
 
 test "a setup that has the host under another spelling keeps the host" with scenarios {
-  with_two_spellings(ann => {
+  with_earlier_store(two_spellings, ann => {
     _ = ann.post("/versions", `{"guests":["Alma 9"]}`)
     _ = record(ann, ["ESXi 8/Alma 9/3.2/pass", "ESXi8/Alma 9/3.1/pass"])
     _ = exclude(ann, `{"guest":"Debian 11"}`)
@@ -1544,7 +1486,7 @@ test "a failure that races with publishing either stops it, or comes after it" w
 
 test "a new label that races with publishing either stops it, or comes after it" with scenarios {
   with_server(() => {
-    Team { tester, manager, .. } = publish_debian(both_hosts)
+    Team { tester, manager, .. } = set_up_edition([both_hosts])
     _ = exclude(manager, `{"host":"ESXi 7"}`)
     approval = approval_of(manager.get("/draft"), `[{"reason":"End of life"}]`)
     replies = simulate(only: [], () => tasks.map_index(2, i => {
@@ -1569,7 +1511,7 @@ test "a new label that races with publishing either stops it, or comes after it"
 test "an alias's deletion that races with publishing either stops it, or comes after it"
     with scenarios {
   with_server(() => {
-    Team { engineer, manager, .. } = set_up_first_edition()
+    Team { engineer, manager, .. } = set_up_sample_edition()
     id = add_alias(engineer, "Lab host", "ESXi 8").text_at("id")
     approval = approval_of(manager.get("/draft"))
     replies = simulate(only: [], () => tasks.map_index(2, i => {
@@ -1998,13 +1940,6 @@ fn Model.take_step(edit self, team: Team, step: Step) {
   }
 }
 
-fn set_up_digits() -> Team {
-  team = set_up_team()
-  digits = `{"hosts":["0","1","2"],"guests":["0","1","2"],"products":["0","1","2"]}`
-  _ = team.engineer.post("/versions", digits)
-  team
-}
-
 test "the server agrees with a plain model" (
   first_passes: [Setup; 5],
   first_meanings: Setup,
@@ -2012,7 +1947,8 @@ test "the server agrees with a plain model" (
 ) with scenarios {
   set_time_limit(5m)
   with_server(() => {
-    team = set_up_digits()
+    team = set_up_team()
+    add_numbered_versions(team, 3)
 
     // It starts from a published table, so that there's something to borrow from and to withdraw.
     var model = Model {}
@@ -2050,7 +1986,8 @@ test "checks agree with the plain model as an alias comes and goes" with scenari
   (gone, same, other) = (Step.delete_oldest_alias, Step.alias(0, 0), Step.alias(0, 1))
   history = [same, each(gone, same, other), each(gone, same, other), each(gone, same, other)]
   with_server(() => {
-    team = set_up_digits()
+    team = set_up_team()
+    add_numbered_versions(team, 3)
     var model = Model {}
     for step in [Step.pass([0, 0, 0]), :pass([0, 0, 1]), :pass([1, 0, 0])] {
       model.take_step(team, step)

@@ -1,7 +1,10 @@
 // How scenes begin. Each runs the real server on a simulated network, disk and clock.
-import server/scenarios { TestClient, start }
+import json
+import server/scenarios { Reply, TestClient, start }
 import ../../main
-import ./requests { add_person, log_in }
+import ../../names { Name }
+import ../../rows { Row }
+import ./requests { add_person, declare, log_in, publish, record }
 
 pub fn with_server(scene: fn()) {
   scenarios.run(
@@ -11,14 +14,10 @@ pub fn with_server(scene: fn()) {
   )
 }
 
-// An earlier release wrote this store. It has the hosts "ESXi 8" and "ESXi8", the guest Debian 11
-// and the products 3.1 and 3.2. All four combinations have passed, and are in edition 1.
-const two_spellings = embed "../../../test/two_spellings/"
-
-// The scene is given someone who has every role.
-pub fn with_two_spellings(scene: fn(TestClient)) {
+// Starts from a store that an earlier release wrote. The scene is given someone who has every role.
+pub fn with_earlier_store(files: [(Str, [u8])], scene: fn(TestClient)) {
   scenarios.run(main.main, autostart: false, () => {
-    for (name, bytes) in two_spellings { scenarios.write_file("data/{name}", bytes) }
+    for (name, bytes) in files { scenarios.write_file("data/{name}", bytes) }
     _ = add_person(add_admin("successor"), "ann", ["tester", "engineer", "manager"])
     scene(log_in("ann"))
   })
@@ -46,10 +45,53 @@ pub fn set_up_team() -> Team {
     manager: log_in("manager"),
   }
 
-  versions = """
-    \{"hosts": ["ESXi 7", "ESXi 8", "KVM 6"], "guests": ["Ubuntu 22", "Ubuntu 24", "Windows 11"],
-     "products": ["3.9", "3.10"]}
-    """
-  expect team.engineer.post("/versions", versions).status() == 204
+  add_versions(team, "ESXi 7,ESXi 8,KVM 6/Ubuntu 22,Ubuntu 24,Windows 11/3.9,3.10")
+  team
+}
+
+// Reads a row that's written as "ESXi 7,ESXi 8/Debian 11/3.2", as `replies.rows_at` writes one.
+pub fn parse_row(row: Str) -> Row {
+  cells = row.split('/').map(cell => cell.split(',').map(name => Name(name)))
+  [hosts, guests, products] = cells else panic("a row has three cells")
+  Row { hosts, guests, products }
+}
+
+pub fn add_versions(team: Team, row: Str) {
+  expect team.engineer.post("/versions", json.encode(parse_row(row))).status() == 204
+}
+
+// Catalogs that many versions on each axis, whose names are the numbers from 0.
+pub fn add_numbered_versions(team: Team, count: Int) {
+  numbers = List.filled_by(count, i => "{i}").join(",")
+  add_versions(team, "{numbers}/{numbers}/{numbers}")
+}
+
+// Catalogs the rows' versions, and records a pass for each of their combinations.
+pub fn record_passes(team: Team, rows: List<Text>) -> Reply {
+  for row in rows { add_versions(team, row) }
+  passes = rows.flat_map(row => parse_row(row).combinations())
+  recorded = record(team.tester, passes.map(c => "{c.host}/{c.guest}/{c.product}/pass"))
+  expect recorded.status() == 201
+  recorded
+}
+
+// Edition 1 has these rows, all of which passed.
+pub fn set_up_edition(rows: List<Text>) -> Team {
+  team = set_up_team()
+  _ = record_passes(team, rows)
+  expect publish(team.manager).int_at("edition") == 1
+  team
+}
+
+pub const both_hosts = "ESXi 7,ESXi 8/Debian 11/3.2"
+
+// Edition 1 has ESXi 7 and ESXi 8 with 3.2 and 3.3, and Proxmox 8 with 3.2, all with Ubuntu 22.04.
+// ESXi 7 borrows its passes, and ESXi 9 and Ubuntu 24.04 are only in the catalog.
+pub fn set_up_sample_edition() -> Team {
+  team = set_up_team()
+  add_versions(team, "ESXi 9/Ubuntu 24.04/3.3")
+  _ = declare(team.engineer, "host", "ESXi 8", "ESXi 7")
+  _ = record_passes(team, ["ESXi 8/Ubuntu 22.04/3.2,3.3", "Proxmox 8/Ubuntu 22.04/3.2"])
+  expect publish(team.manager).int_at("edition") == 1
   team
 }

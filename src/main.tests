@@ -793,18 +793,6 @@ test "a failure that's recorded under an alias outlasts the alias" with scenario
   })
 }
 
-fn publish_dropping(manager: TestClient, reason: Str = "Named in error") -> Reply {
-  approval = json.object().put("draft", manager.get("/draft").text_at("id"))
-  manager.post("/editions", approval.put("alias_reason", reason).finish())
-}
-
-fn publish_with_notices(manager: TestClient, withdraws: Bool, drops: Bool) -> Reply {
-  var fields: List<Text> = ["\"draft\":{manager.get("/draft").json_at("id")}"]
-  if withdraws { fields.push(`"withdrawals":[{"reason":"Restore hangs"}]`) }
-  if drops { fields.push(`"alias_reason":"Named in error"`) }
-  manager.post("/editions", "\{{fields.join(",")}}")
-}
-
 // Returns the alias's id.
 fn publish_alias(team: Team, alias: Str, version: Str) -> Text {
   id = add_alias(team.engineer, alias, version).text_at("id")
@@ -823,7 +811,7 @@ test "a draft that only adds an alias can be published" with scenarios {
     entries = `[{"axis":"host","alias":"VMware ESXi 8","version":"ESXi 8"}]`
     expect manager.get("/draft").json_at("aliases") == "\{\"added\":{entries},\"dropped\":[]}"
     expect manager.post("/editions", outdated).text_at("error") == "stale_draft"
-    expect publish_dropping(manager).text_at("error") == "unused_notice"
+    expect publish(manager, alias_reason: "Named in error").text_at("error") == "unused_notice"
     expect anonymous().get("/table").body == first.body
 
     expect publish(manager).int_at("edition") == 2
@@ -886,10 +874,10 @@ test "an alias that's given to another version is dropped, with a reason" with s
     refused = publish(team.manager)
     expect refused.status() == 409 and refused.text_at("error") == "notice_needed"
     for reason in ["", " ", "\u{ad}", "r".repeat(1_001)] {
-      expect publish_dropping(team.manager, reason).status() == 400
+      expect publish(team.manager, alias_reason: reason).status() == 400
     }
 
-    expect publish_dropping(team.manager).int_at("edition") == 3
+    expect publish(team.manager, alias_reason: "Named in error").int_at("edition") == 3
     third = anonymous().get("/table")
     expect aliases_at(third, "aliases") == added and not third.contains("ESXi 9")
     expect third.json_at("dropped_aliases")
@@ -966,7 +954,7 @@ test "a drop is a notice for what's no longer supported under that name" with sc
 
     expect check_host("Lab host", "3.3").json_at("supported") == "true"
 
-    _ = publish_dropping(team.manager)
+    _ = publish(team.manager, alias_reason: "Named in error")
     (lost, kept) = (check_host("labhost", "3.3"), check_host("Lab host", "3.2"))
     expect lost.json_at("supported") == "false" and lost.json_at("withdrawn") == drop_notice
     expect kept.json_at("supported") == "true" and kept.json_at("withdrawn") == "null"
@@ -978,7 +966,7 @@ test "a deleted alias keeps its notice in later editions" with scenarios {
   with_server(() => {
     team = set_up_sample_edition()
     _ = team.engineer.delete("/aliases/{publish_alias(team, "Lab host", "ESXi 8")}")
-    _ = publish_dropping(team.manager)
+    _ = publish(team.manager, alias_reason: "Named in error")
     if each(false, true) { _ = publish_alias(team, "PVE 8", "Proxmox 8") }
     for product in ["3.2", "3.3"] {
       verdict = check_host("Lab host", product)
@@ -1002,7 +990,11 @@ test "the latest notice wins, and within an edition a withdrawal does" with scen
 
       if edition == withdrawn_in { _ = record(team.tester, ["Proxmox 8/Ubuntu 22.04/3.2/fail"]) }
 
-      published = publish_with_notices(team.manager, edition == withdrawn_in, edition == dropped_in)
+      published = publish(
+        team.manager,
+        withdrawals: if edition == withdrawn_in { `[{"reason":"Restore hangs"}]` } else { none },
+        alias_reason: if edition == dropped_in { "Named in error" } else { none },
+      )
       expect published.int_at("edition") == edition
     }
 
@@ -1335,7 +1327,7 @@ test "an alias that's added again hides no notice, unless it means another versi
     _ = record(team.tester, ["ESXi 8/Debian 11/3.2/fail"])
     _ = publish(team.manager, `[{"reason":"Restores lose data"}]`)
     _ = team.engineer.delete("/aliases/{id}")
-    _ = publish_dropping(team.manager, "Spelling fixed")
+    _ = publish(team.manager, alias_reason: "Spelling fixed")
     drop = `{"edition":3,"reason":"Spelling fixed"}`
     expect check_and_find("vSphere 8", "3.2").json_at("withdrawn") == drop
 
@@ -1355,7 +1347,7 @@ test "an alias that's added again for another spelling of its version is back" w
     id = add_alias(ann, "vSphere 8", "ESXi 8").text_at("id")
     _ = publish(ann)
     _ = ann.delete("/aliases/{id}")
-    _ = publish_dropping(ann)
+    _ = publish(ann, alias_reason: "Named in error")
     _ = add_alias(ann, "vSphere 8", "ESXi8")
     expect publish(ann).int_at("edition") == 4
     expect check_and_find("vSphere 8", "3.3").json_at("withdrawn") == "null"
@@ -1371,7 +1363,7 @@ test "a drop still counts for a setup with another of its aliases that isn't bac
     ]
     _ = publish(manager)
     for reply in declared { _ = engineer.delete("/aliases/{reply.text_at("id")}") }
-    _ = publish_dropping(manager)
+    _ = publish(manager, alias_reason: "Named in error")
     _ = add_alias(engineer, "vSphere 8", "ESXi 8")
     expect publish(manager).int_at("edition") == 4
     expect check("vSphere 8", "Bullseye", "3.2").json_at("withdrawn") == drop_notice
@@ -1441,20 +1433,25 @@ test "a setup that has the host under another spelling keeps the host" with scen
   })
 }
 
+// Sends the approval and the rival's request at once, and returns their replies in that order.
+fn race(manager: TestClient, approval: Str, rival: concurrent fn() -> Reply) -> List<Reply> {
+  tasks.map_index(2, i => if i == 0 { manager.post("/editions", approval) } else { rival() })
+}
+
 // `simulate` runs these many times. With `only: []` there are no faults, and just the order of the
 // server's tasks changes.
 test "when two managers publish at once, there's one edition" with scenarios {
   with_server(() => {
     Team { admin, tester, manager, .. } = set_up_team()
     _ = add_person(admin, "deputy", ["manager"])
-    managers = [manager, log_in("deputy")]
+    deputy = log_in("deputy")
     _ = record(tester, ["KVM 6/Ubuntu 22/3.9/pass"])
     approval = approval_of(manager.get("/draft"))
-    statuses = simulate(
-      only: [],
-      () => tasks.map_index(2, i => managers[i].post("/editions", approval).status()),
-    )
-    expect statuses.sorted() == [201, 409]
+    replies = simulate(only: [], () => {
+      race(manager, approval, () => deputy.post("/editions", approval))
+    })
+
+    expect replies.map(reply => reply.status()).sorted() == [201, 409]
     expect anonymous().get("/editions").int_at("items.size") == 1
   })
 }
@@ -1464,13 +1461,9 @@ test "a failure that races with publishing either stops it, or comes after it" w
     Team { tester, manager, .. } = set_up_team()
     _ = record(tester, ["KVM 6/Ubuntu 22/3.9/pass"])
     approval = approval_of(manager.get("/draft"))
-    replies = simulate(only: [], () => tasks.map_index(2, i => {
-      if i == 0 {
-        manager.post("/editions", approval)
-      } else {
-        record(tester, ["KVM 6/Ubuntu 22/3.9/fail"])
-      }
-    }))
+    replies = simulate(only: [], () => {
+      race(manager, approval, () => record(tester, ["KVM 6/Ubuntu 22/3.9/fail"]))
+    })
 
     draft = manager.get("/draft")
     expect replies[1].status() == 201 and rows_at(draft, "rows") == ""
@@ -1489,13 +1482,9 @@ test "a new label that races with publishing either stops it, or comes after it"
     Team { tester, manager, .. } = set_up_edition([both_hosts])
     _ = exclude(manager, `{"host":"ESXi 7"}`)
     approval = approval_of(manager.get("/draft"), `[{"reason":"End of life"}]`)
-    replies = simulate(only: [], () => tasks.map_index(2, i => {
-      if i == 0 {
-        manager.post("/editions", approval)
-      } else {
-        record(tester, ["ESXi 7/Debian 11/3.2/fail"])
-      }
-    }))
+    replies = simulate(only: [], () => {
+      race(manager, approval, () => record(tester, ["ESXi 7/Debian 11/3.2/fail"]))
+    })
 
     draft = manager.get("/draft")
     if replies[0].status() == 201 {
@@ -1514,9 +1503,9 @@ test "an alias's deletion that races with publishing either stops it, or comes a
     Team { engineer, manager, .. } = set_up_sample_edition()
     id = add_alias(engineer, "Lab host", "ESXi 8").text_at("id")
     approval = approval_of(manager.get("/draft"))
-    replies = simulate(only: [], () => tasks.map_index(2, i => {
-      if i == 0 { manager.post("/editions", approval) } else { engineer.delete("/aliases/{id}") }
-    }))
+    replies = simulate(only: [], () => {
+      race(manager, approval, () => engineer.delete("/aliases/{id}"))
+    })
 
     dropped = aliases_at(manager.get("/draft"), "aliases.dropped")
     if replies[0].status() == 201 {
@@ -1535,11 +1524,10 @@ test "whatever fails, what's acknowledged is kept and a retry doesn't repeat it"
     _ = publish(manager)
     _ = record(tester, ["KVM 6/Ubuntu 22/3.9/fail"])
     approval = approval_of(manager.get("/draft"), `[{"reason":"It hangs"}]`)
-    clients = [
-      manager.with_header("idempotency-key", "k"),
-      tester.with_header("idempotency-key", "k"),
-    ]
-    replies = simulate(() => publish_and_record(clients, approval))
+    failures: List<Text> = ["ESXi 7/Ubuntu 22/3.9/fail", "ESXi 8/Ubuntu 22/3.9/fail"]
+    publisher = manager.with_header("idempotency-key", "k")
+    recorder = tester.with_header("idempotency-key", "k")
+    replies = simulate(() => race(publisher, approval, () => record(recorder, failures)))
 
     // The new rows and their notice arrive together, or not at all.
     table = anonymous().get("/table")
@@ -1549,7 +1537,8 @@ test "whatever fails, what's acknowledged is kept and a retry doesn't repeat it"
     expect table.contains("It hangs") == is_published
     if replies[1].end is :status(201) { expect tester.get("/results").int_at("items.size") == 5 }
 
-    expect publish_and_record(clients, approval).all(reply => reply.status() == 201)
+    retries = race(publisher, approval, () => record(recorder, failures))
+    expect retries.all(reply => reply.status() == 201)
     expect anonymous().get("/table").int_at("edition") == 2
     expect tester.get("/results").int_at("items.size") == 5
   })
@@ -1573,16 +1562,6 @@ test "whatever fails, no edition rests on a pass that wasn't saved" with scenari
 
     if anonymous().get("/table").status() == 200 {
       expect draft_rows(manager) == "KVM 6/Ubuntu 22/3.9"
-    }
-  })
-}
-
-fn publish_and_record(clients: [TestClient], approval: Str) -> List<Reply> {
-  tasks.map_index(2, i => {
-    if i == 0 {
-      clients[0].post("/editions", approval)
-    } else {
-      record(clients[1], ["ESXi 7/Ubuntu 22/3.9/fail", "ESXi 8/Ubuntu 22/3.9/fail"])
     }
   })
 }
@@ -1823,8 +1802,12 @@ fn Model.publish(edit self, manager: TestClient) {
     expect without_notice.status() == 201
   } else {
     expect setups_at(without_notice, "unexplained") == lost
-    expect publish_with_notices(manager, not lost.is_empty(), not dropped.is_empty()).status()
-      == 201
+    with_notices = publish(
+      manager,
+      withdrawals: if lost.is_empty() { none } else { `[{"reason":"Restore hangs"}]` },
+      alias_reason: if dropped.is_empty() { none } else { "Named in error" },
+    )
+    expect with_notices.status() == 201
     if not lost.is_empty() {
       expect setups_at(anonymous().get("/table"), "withdrawals.0.rows") == lost
     }

@@ -51,12 +51,17 @@ pub fn add_alias(engineer: TestClient, alias: Str, version: Str, axis: Str = "ho
   engineer.post("/aliases", entry.finish())
 }
 
-pub fn approval_of(draft: Reply, withdrawals: Str = "[]") -> Text {
-  "\{\"draft\":{draft.json_at("id")},\"withdrawals\":{withdrawals}}"
+// `withdrawals` is JSON. A field that's none is left out.
+pub fn approval_of(draft: Reply, withdrawals: Str? = none, alias_reason: Str? = none) -> Text {
+  var fields: List<Text> = ["\"draft\":{draft.json_at("id")}"]
+  if withdrawals is some(notices) { fields.push("\"withdrawals\":{notices}") }
+  if alias_reason is some(reason) { fields.push("\"alias_reason\":{json.quote(reason)}") }
+  "\{{fields.join(",")}}"
 }
 
-pub fn publish(manager: TestClient, withdrawals: Str = "[]") -> Reply {
-  manager.post("/editions", approval_of(manager.get("/draft"), withdrawals))
+// Reads the draft, and approves it.
+pub fn publish(manager: TestClient, withdrawals: Str? = none, alias_reason: Str? = none) -> Reply {
+  manager.post("/editions", approval_of(manager.get("/draft"), withdrawals, alias_reason))
 }
 
 pub fn check(host: Str, guest: Str, product: Str) -> Reply {

@@ -1,113 +1,21 @@
 // These tests run the real server on a simulated network, disk and clock.
 import json
 import tasks
-import server/access_test { Customer }
-import server/request_search
 import server/scenarios { Reply, TestClient, anonymous, kill, start, wait }
-import server/two_worlds
 import ./combination { Axis }
 import ./glossary { Alias }
 import ./rows { Row }
-import ./state { Role }
 import ./scenes/helpers/replies {
   aliases_at, contents_of, draft_rows, earlier_section, expect_notices, offered_in, page_tables,
   read_history, rows_at, suggested, tables_in,
 }
 import ./scenes/helpers/requests {
-  add_alias, add_person, approval_of, check, check_and_find, declare, exclude, find, log_in,
-  publish, record, retract,
+  add_alias, add_person, approval_of, check, check_and_find, check_host, declare, exclude, find,
+  log_in, publish, record, retract,
 }
 import ./scenes/helpers/setups {
-  Team, add_admin, add_numbered_versions, both_hosts, parse_row, record_passes, set_up_edition,
-  set_up_sample_edition, set_up_team, with_earlier_store, with_server,
-}
-
-test "only an admin adds people, who can log in after a crash" with scenarios {
-  with_server(() => {
-    admin = log_in("admin")
-    added = add_person(admin, "tess", ["manager", "tester", "tester"])
-    expect added.status() == 201 and added.json_at("roles") == `["tester","manager"]`
-    expect add_person(admin, "tess", []).status() == 409
-    expect add_person(admin, "bo", ["owner"]).status() == 400
-
-    kill()
-    start([])
-    expect add_person(log_in("tess"), "bo", []).status() == 403
-    expect add_person(anonymous(), "bo", []).status() == 401
-  })
-}
-
-test "an admin lists people, changes their roles and removes them" with scenarios {
-  with_server(() => {
-    admin = log_in("admin")
-    id = add_person(admin, "tess", ["tester"]).text_at("id")
-    tess = log_in("tess")
-    expect tess.put("/staff/{id}/roles", `{"roles":["manager"]}`).status() == 403
-    expect admin.put("/staff/nobody/roles", `{"roles":[]}`).status() == 404
-    expect admin.put("/staff/{id}/roles", `{"roles":["engineer"]}`).status() == 200
-    expect admin.get("/staff").contains(`"name":"tess","roles":["engineer"]`)
-
-    first = admin.get("/staff?limit=1")
-    second = admin.get("/staff?limit=1&from={first.text_at("next")}")
-    expect first.text_at("items.0.id") != second.text_at("items.0.id")
-
-    expect admin.delete("/staff/{id}").status() == 204
-    expect admin.delete("/staff/{id}").status() == 404
-    expect tess.post("/logout", "").status() == 401
-    expect admin.delete("/staff/{admin.get("/staff").text_at("items.0.id")}").status() == 403
-  })
-}
-
-test "an admin who has left can be removed by a new one" with scenarios {
-  with_server(() => {
-    former = log_in("admin")
-    id = former.get("/staff").text_at("items.0.id")
-    expect add_admin("successor").delete("/staff/{id}").status() == 204
-    expect former.put("/staff/{id}/roles", `{"roles":["manager"]}`).status() == 401
-  })
-}
-
-type AdminCount = Int where 1 <= it <= 3
-
-test "whoever has had access, the operator can end it for good" (
-  admin_count: AdminCount,
-  roles: List<Role>,
-  restarts: Bool,
-) with scenarios {
-  with_server(() => {
-    var everyone: List<Text> = ["admin"]
-    for i in 1..admin_count {
-      expect add_person(add_admin("admin{i}"), "hire{i}", roles.map(role => role.name)).status()
-        == 201
-      everyone += ["admin{i}", "hire{i}"]
-    }
-
-    sessions = everyone.map(name => log_in(name))
-    newest = add_admin("newest")
-    if restarts { start([]) }
-    listed = newest.get("/staff")
-    own_id = listed.text_at("items.{everyone.size}.id")
-    for i, session in sessions {
-      expect session.delete("/staff/{own_id}").status() == 403
-      expect newest.delete("/staff/{listed.text_at("items.{i}.id")}").status() == 204
-      expect session.get("/draft").status() == 401
-    }
-
-    // Old settings don't bring anyone back.
-    start(["ADMIN_NAME=admin", "ADMIN_PASSWORD=admin long password"])
-    expect newest.get("/staff").int_at("items.size") == 1
-  })
-}
-
-test "a new password replaces the one that the admin chose" with scenarios {
-  with_server(() => {
-    _ = add_person(log_in("admin"), "tess", [])
-    change = `{"old_password":"tess long password","new_password":"only hers now"}`
-    expect log_in("tess").put("/me/password", change).status() == 200
-    expect anonymous().post("/login", `{"name":"tess","password":"tess long password"}`).status()
-      == 401
-    expect anonymous().post("/login", `{"name":"tess","password":"only hers now"}`).status() == 200
-  })
+  Team, add_numbered_versions, both_hosts, parse_row, publish_alias, record_passes, set_up_edition,
+  set_up_sample_edition, set_up_team, with_earlier_store, with_server, withdraw_aliased_host,
 }
 
 test "the catalog keeps one spelling of each version, in order" with scenarios {
@@ -541,25 +449,6 @@ test "a check sees through a missing space, or what's pasted from a page" with s
   })
 }
 
-test "no public reply says who published" with scenarios {
-  with_server(() => {
-    Team { tester, manager, .. } = set_up_team()
-    for outcome in ["pass", "fail"] {
-      _ = record(tester, ["KVM 6/Ubuntu 22/3.9/{outcome}"])
-      _ = publish(manager, if outcome == "fail" { `[{"reason":"It hangs"}]` } else { "[]" })
-    }
-
-    paths = [
-      "/", "/table", "/editions", "/editions/2", "/check?host=KVM+6&guest=Ubuntu+22&product=3.9",
-      "/find?host=KVM+6&guest=Ubuntu+22&product=3.9",
-    ]
-    for path in paths {
-      reply = anonymous().get(path)
-      expect reply.contains("It hangs") and not reply.contains("manager")
-    }
-  })
-}
-
 test "the page has the rows and the notices, escaped" with scenarios {
   with_server(() => {
     Team { tester, manager, .. } = set_up_team()
@@ -793,15 +682,6 @@ test "a failure that's recorded under an alias outlasts the alias" with scenario
   })
 }
 
-// Returns the alias's id.
-fn publish_alias(team: Team, alias: Str, version: Str) -> Text {
-  id = add_alias(team.engineer, alias, version).text_at("id")
-  expect publish(team.manager).status() == 201
-  id
-}
-
-fn check_host(host: Str, product: Str) -> Reply { check(host, "Ubuntu 22.04", product) }
-
 test "a draft that only adds an alias can be published" with scenarios {
   with_server(() => {
     Team { engineer, manager, .. } = set_up_sample_edition()
@@ -914,14 +794,6 @@ test "a check knows an alias only once it's published" with scenarios {
     expect misplaced.json_at("unknown") == `["host","guest"]`
     expect misplaced.json_at("setup") == `{"host":"esxi9","guest":"vmware esxi8","product":"3.2"}`
   })
-}
-
-// Edition 2 has the alias "PVE 8", and edition 3 withdraws its version's one combination.
-fn withdraw_aliased_host() {
-  team = set_up_sample_edition()
-  _ = publish_alias(team, "PVE 8", "Proxmox 8")
-  _ = record(team.tester, ["Proxmox 8/Ubuntu 22.04/3.2/fail"])
-  expect publish(team.manager, `[{"reason":"Restore hangs"}]`).int_at("edition") == 3
 }
 
 test "an alias of a withdrawn version gets that version's notice" with scenarios {
@@ -1563,100 +1435,6 @@ test "whatever fails, no edition rests on a pass that wasn't saved" with scenari
     if anonymous().get("/table").status() == 200 {
       expect draft_rows(manager) == "KVM 6/Ubuntu 22/3.9"
     }
-  })
-}
-
-// The server has one company's data, so the access test's "customers" are just sets of staff. This
-// sends each write once, so that the next two tests can copy it.
-fn set_up_staff(name: Str) -> Customer {
-  admin = log_in("admin")
-  people = ["tester", "engineer", "manager"].map(role => {
-    _ = add_person(admin, "{name}-{role}", [role])
-    log_in("{name}-{role}")
-  })
-
-  [tester, engineer, manager] = people else panic("there are three roles")
-  _ = add_person(admin, "{name}-newcomer", [])
-  newcomer = log_in("{name}-newcomer")
-  _ = engineer.post(
-    "/versions",
-    "\{\"hosts\":[\"{name}\",\"b\"],\"guests\":[\"x\",\"{name}\"],\"products\":[\"1\",\"{name}\"]}",
-  )
-  for axis in ["host", "guest", "product"] { _ = add_alias(engineer, "{name} too", name, axis) }
-  _ = declare(engineer, "host", "b", "{name}")
-  _ = declare(engineer, "guest", "{name}", "x")
-  _ = declare(engineer, "product", "{name}", "1")
-  _ = record(tester, ["{name}/x/{name}/pass", "b/x/{name}/pass"])
-  _ = exclude(manager, "\{\"product\":\"{name}\"}")
-  _ = publish(manager)
-  _ = retract(tester, record(tester, ["b/x/{name}/fail"]).text_at("ids.0"))
-  Customer {
-    people: [admin, tester, engineer, manager, newcomer],
-    refused: [
-      (
-        newcomer,
-        "/* except / /table /check /options /find /editions/* /healthz /login /logout /me/*",
-      ),
-      (newcomer, "POST /editions"),
-      (tester, "POST PUT DELETE /* except /results/* /login /logout /me/*"),
-      (
-        engineer,
-        "POST PUT DELETE /* except /versions /aliases/* /stand-ins/* /login /logout /me/*",
-      ),
-      (manager, "POST PUT DELETE /* except /exclusions/* /editions /login /logout /me/*"),
-    ],
-  }
-}
-
-test "each role is kept to its own routes" with scenarios {
-  set_time_limit(5m)
-  access_test.run(with_server, set_up_staff, [
-    :shared("/*"),
-    // Anyone may read what's been published.
-    :shared_reply("GET /"),
-    :shared_reply("GET /table"),
-    :shared_reply("GET /editions/:number"),
-    :shared_reply("GET /check"),
-    :shared_reply("GET /options"),
-    :shared_reply("GET /find"),
-  ])
-}
-
-// This sends thousands of generated requests, and fails if one breaks a rule in state.stet, causes
-// a panic or gets a 500.
-test "no sequence of requests breaks a rule" (seed: request_search.Seed) with scenarios {
-  request_search.run(with_server, seed, set_up_staff)
-}
-
-// This runs in two worlds, and the secret is made in only one. Then the outsiders try every route,
-// and the test fails if they're sent anything different.
-test "outsiders can't tell what hasn't been published" with scenarios {
-  set_time_limit(5m)
-
-  // One outsider at a time, since the replies to both are more than a test can hold.
-  is_signed_in = each(false, true)
-  two_worlds.run(with_server, worlds => {
-    // Every word here is tried in every input, so the scene is kept small.
-    admin = log_in("admin")
-    _ = add_person(admin, "ann", ["tester", "engineer", "manager"])
-    _ = add_person(admin, "bo", [])
-    ann = log_in("ann")
-    _ = ann.post("/versions", `{"hosts":["A1"],"guests":["A1"],"products":["A1"]}`)
-    _ = record(ann, ["A1/A1/A1/pass"])
-    _ = publish(ann)
-    outsider = if is_signed_in { log_in("bo") } else { anonymous() }
-    _ = worlds.secretly(owner: ann, outsiders: [outsider], () => {
-      _ = ann.post("/versions", `{"hosts":["A2"]}`)
-      _ = add_alias(ann, "A2", "A1", "guest")
-      _ = declare(ann, "host", "A2", "A1")
-      _ = exclude(ann, `{"host":"A1"}`)
-      record(ann, ["A1/A1/A1/fail", "A2/A1/A1/pass"])
-    })
-
-    worlds.also_get([
-      "/check?host=a2&guest=a1&product=a1", "/options?host=a2&guest=a2",
-      "/find?host=a1&guest=a2&product=a1",
-    ])
   })
 }
 

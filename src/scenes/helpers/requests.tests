@@ -90,3 +90,5 @@ pub fn check_and_find(host: Str, product: Str) -> Reply {
 
   verdict
 }
+
+pub fn check_host(host: Str, product: Str) -> Reply { check(host, "Ubuntu 22.04", product) }

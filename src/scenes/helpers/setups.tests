@@ -4,7 +4,7 @@ import server/scenarios { Reply, TestClient, start }
 import ../../main
 import ../../names { Name }
 import ../../rows { Row }
-import ./requests { add_person, declare, log_in, publish, record }
+import ./requests { add_alias, add_person, declare, log_in, publish, record }
 
 pub fn with_server(scene: fn()) {
   scenarios.run(
@@ -94,4 +94,19 @@ pub fn set_up_sample_edition() -> Team {
   _ = record_passes(team, ["ESXi 8/Ubuntu 22.04/3.2,3.3", "Proxmox 8/Ubuntu 22.04/3.2"])
   expect publish(team.manager).int_at("edition") == 1
   team
+}
+
+// Returns the alias's id.
+pub fn publish_alias(team: Team, alias: Str, version: Str) -> Text {
+  id = add_alias(team.engineer, alias, version).text_at("id")
+  expect publish(team.manager).status() == 201
+  id
+}
+
+// Edition 2 has the alias "PVE 8", and edition 3 withdraws its version's one combination.
+pub fn withdraw_aliased_host() {
+  team = set_up_sample_edition()
+  _ = publish_alias(team, "PVE 8", "Proxmox 8")
+  _ = record(team.tester, ["Proxmox 8/Ubuntu 22.04/3.2/fail"])
+  expect publish(team.manager, `[{"reason":"Restore hangs"}]`).int_at("edition") == 3
 }

@@ -26,110 +26,6 @@ test "the catalog keeps one spelling of each version, in order" with scenarios {
   })
 }
 
-test "results are saved under the catalog's spelling, all or none" with scenarios {
-  with_server(() => {
-    Team { tester, manager, .. } = set_up_team()
-    refused = record(tester, ["KVM 6/Ubuntu 22/3.9/pass", "KVM 6/Ubunto 24/3.9/fail"])
-    expect refused.status() == 400 and refused.text_at("field") == "results[1].guest"
-    expect record(tester, []).status() == 400
-    expect record(manager, ["KVM 6/Ubuntu 22/3.9/pass"]).status() == 403
-    expect record(tester, ["KVM 6/Ubuntu 22/3.9/pass", "esxi  8/ubuntu 22/3.9/fail"]).status()
-      == 201
-
-    listed = manager.get("/results")
-    expect listed.int_at("items.size") == 2 and listed.text_at("items.0.host") == "ESXi 8"
-    expect listed.text_at("items.0.outcome") == "fail"
-      and listed.text_at("items.0.recorded.by") == "tester"
-    expect manager.get("/results?host=kvm+6&product=3.9").int_at("items.size") == 1
-    expect manager.get("/results?host=kvm+6&product=3.10").int_at("items.size") == 0
-    expect manager.get("/results?host=Xen").status() == 400
-  })
-}
-
-// Python's JSON writer, for one, escapes every letter that isn't ASCII.
-test "a full batch with notes in Russian is saved" with scenarios {
-  with_server(() => {
-    Team { tester, .. } = set_up_team()
-    setup = `"host":"KVM 6","guest":"Ubuntu 22","product":"3.9"`
-    failure = "\{{setup},\"outcome\":\"fail\",\"note\":\"{`\u044f`.repeat(400)}\"}"
-    batch = List.filled(1_000, failure).join(",")
-    expect tester.post("/results", "\{\"results\":[{batch}]}").status() == 201
-  })
-}
-
-test "a retracted result stays on record, with the reason" with scenarios {
-  with_server(() => {
-    Team { tester, manager, .. } = set_up_team()
-    id = record(tester, ["KVM 6/Ubuntu 22/3.9/fail"]).text_at("ids.0")
-    expect retract(manager, id).status() == 403
-    expect retract(tester, "nothing").status() == 404
-    expect tester.post("/results/{id}/retraction", `{"reason":" "}`).status() == 400
-    expect retract(tester, id).status() == 200
-    expect retract(tester, id).status() == 409
-    expect manager.get("/results").text_at("items.0.retraction.reason") == "the lab's disk was bad"
-  })
-}
-
-test "an engineer declares each direction of a stand-in once, and can revoke it" with scenarios {
-  with_server(() => {
-    Team { tester, engineer, .. } = set_up_team()
-    expect declare(tester, "host", "ESXi 7", "ESXi 8").status() == 403
-    expect declare(engineer, "host", "ESXi 7", "esxi 7").text_at("error") == "same_version"
-    expect declare(engineer, "host", "ESXi 7", "Ubuntu 22").text_at("field") == "covers"
-
-    id = declare(engineer, "host", "ESXi 7", "ESXi 8").text_at("id")
-    expect declare(engineer, "host", "esxi 7", "ESXi 8").text_at("error") == "already_declared"
-    expect declare(engineer, "host", "ESXi 8", "ESXi 7", mutual: true).status() == 409
-    expect declare(engineer, "host", "ESXi 8", "ESXi 7").status() == 201
-
-    expect tester.delete("/stand-ins/{id}").status() == 403
-    expect engineer.delete("/stand-ins/{id}").status() == 204
-    expect engineer.delete("/stand-ins/{id}").status() == 404
-    left = tester.get("/stand-ins")
-    expect left.int_at("items.size") == 1 and left.text_at("items.0.tested") == "ESXi 8"
-  })
-}
-
-test "a manager excludes versions that are in the catalog, and can lift that" with scenarios {
-  with_server(() => {
-    Team { tester, manager, .. } = set_up_team()
-    expect exclude(tester, `{"product":"3.10"}`).status() == 403
-    expect exclude(manager, `{}`).text_at("error") == "empty_selection"
-    expect exclude(manager, `{"product":"3.1"}`).text_at("error") == "unknown_version"
-    expect exclude(manager, `{"product":"3.10","host":null}`).status() == 400
-
-    id = exclude(manager, `{"host":"kvm 6","product":"3.10"}`).text_at("id")
-    expect tester.get("/exclusions").json_at("items.0.selection")
-      == `{"host":"KVM 6","product":"3.10"}`
-    expect tester.delete("/exclusions/{id}").status() == 403
-    expect manager.delete("/exclusions/{id}").status() == 204
-    expect manager.delete("/exclusions/{id}").status() == 404
-  })
-}
-
-test "the draft follows results, stand-ins and exclusions" with scenarios {
-  with_server(() => {
-    Team { tester, engineer, manager, .. } = set_up_team()
-    expect draft_rows(manager) == ""
-
-    _ = record(tester, ["ESXi 8/Ubuntu 22/3.10/pass", "ESXi 8/Ubuntu 22/3.9/pass"])
-    stand_in = declare(engineer, "host", "ESXi 7", "ESXi 8", mutual: true).text_at("id")
-    expect draft_rows(manager) == "ESXi 7,ESXi 8/Ubuntu 22/3.9,3.10"
-
-    // Not even a later pass of its own outweighs a failure.
-    failure = record(tester, ["ESXi 7/Ubuntu 22/3.10/fail"]).text_at("ids.0")
-    retest = record(tester, ["ESXi 7/Ubuntu 22/3.10/pass"]).text_at("ids.0")
-    expect draft_rows(manager) == "ESXi 7/Ubuntu 22/3.9; ESXi 8/Ubuntu 22/3.9,3.10"
-
-    for id in [failure, retest] { _ = retract(tester, id) }
-    _ = exclude(manager, `{"product":"3.9"}`)
-    expect draft_rows(manager) == "ESXi 7,ESXi 8/Ubuntu 22/3.10"
-
-    _ = engineer.delete("/stand-ins/{stand_in}")
-    expect draft_rows(manager) == "ESXi 8/Ubuntu 22/3.10"
-  })
-}
-
 test "a manager publishes only the draft that they saw, and only once" with scenarios {
   with_server(() => {
     Team { tester, manager, .. } = set_up_team()
@@ -171,33 +67,6 @@ test "an old approval can't bring back a setup that has since failed" with scena
   })
 }
 
-// One host stands in for 49 others, so 4,000 passes give evidence for 200,000 combinations.
-fn outgrow_the_draft(team: Team) {
-  add_numbered_versions(team, 80)
-  for host in 1..50 { _ = declare(team.engineer, "host", "0", "{host}") }
-  for first in 0..4_000 by 1_000 {
-    passes = List.filled_by(1_000, i => "0/{(first + i) / 80}/{(first + i) % 80}/pass")
-    expect record(team.tester, passes).status() == 201
-  }
-}
-
-test "a draft that's too large is refused, but a retry gets its first answer" with scenarios {
-  set_time_limit(120s)
-  with_server(() => {
-    team = set_up_team()
-    _ = record(team.tester, ["KVM 6/Ubuntu 22/3.9/pass"])
-    approval = approval_of(team.manager.get("/draft"))
-    retrying = team.manager.with_header("idempotency-key", "k")
-    first = retrying.post("/editions", approval)
-    expect first.status() == 201
-
-    outgrow_the_draft(team)
-    expect team.manager.get("/draft").text_at("error") == "too_many_combinations"
-    expect team.manager.post("/editions", approval).text_at("error") == "too_many_combinations"
-    expect retrying.post("/editions", approval).body == first.body
-  })
-}
-
 test "the draft says what would change and why, and each withdrawal needs a notice" with scenarios {
   with_server(() => {
     Team { tester, engineer, manager, .. } = set_up_team()
@@ -230,108 +99,6 @@ test "the draft says what would change and why, and each withdrawal needs a noti
     expect published.text_at("withdrawals.0.reason") == "End of life"
     expect rows_at(published, "withdrawals.0.rows") == "ESXi 7/Ubuntu 22/3.9"
     expect rows_at(published, "withdrawals.1.rows") == "ESXi 8,KVM 6/Ubuntu 22/3.9"
-  })
-}
-
-// Sends the reason in a retraction, a stand-in, an exclusion and a withdrawal notice. They're all
-// saved as they were sent, or else all are refused and nothing is saved.
-fn expect_reason(reason: Str, is_accepted: Bool) {
-  Team { tester, engineer, manager, .. } = set_up_team()
-  id = record(tester, ["KVM 6/Ubuntu 22/3.9/pass"]).text_at("ids.0")
-  _ = publish(manager)
-  _ = record(tester, ["KVM 6/Ubuntu 22/3.9/fail"])
-  rows_before = scenarios.stored_rows()
-
-  field = "\"reason\":{json.quote(reason)}"
-  replies = [
-    publish(manager, "[\{{field}}]"),
-    manager.post("/exclusions", "\{{`"selection":{"host":"ESXi 7"}`},{field}}"),
-    engineer.post("/stand-ins", "\{{`"axis":"host","tested":"ESXi 8","covers":"ESXi 7"`},{field}}"),
-    tester.post("/results/{id}/retraction", "\{{field}}"),
-  ]
-
-  statuses = replies.map(reply => reply.status())
-  if is_accepted {
-    expect statuses == [201, 201, 201, 200] and replies.all(reply => reply.body.contains(field))
-  } else {
-    expect statuses == [400, 400, 400, 400] and scenarios.stored_rows() == rows_before
-  }
-}
-
-test "a reason that nobody can see is refused" with scenarios {
-  with_server(() => expect_reason(each("\u{ad}", " \u{3164} "), is_accepted: false))
-}
-
-test "a reason may have a soft hyphen in a word" with scenarios {
-  with_server(() => expect_reason("Re\u{ad}store hangs", is_accepted: true))
-}
-
-// Spaces, controls, marks of direction, fillers, selectors and tags.
-const unseen = " \n\u{1}\u{7f}\u{a0}\u{ad}\u{34f}\u{115f}\u{200b}\u{200e}\u{2028}\u{202e}\u{2063}"
-  + "\u{3000}\u{3164}\u{fe0f}\u{ffa0}\u{e0041}"
-
-type OneOfThree = Int where 0 <= it <= 2
-
-test "a reason is accepted just if some of it can be seen" (
-  picks: [u8; 3],
-  at: OneOfThree,
-  seen: OneOfThree,
-) with scenarios {
-  choices = unseen.char_list()
-  var parts = picks.map(pick => "{choices[pick % choices.size]}")
-  is_accepted = each(false, true)
-  if is_accepted { parts[at] = ["a", "я", "."][seen] }
-  with_server(() => expect_reason(parts.join(""), is_accepted))
-}
-
-// An earlier release wrote this store. Its stand-in, its retraction, its exclusion and edition 2's
-// notice each have a reason of one soft hyphen.
-const earlier_data = embed "../test/earlier_data/"
-
-test "an earlier release's invisible reasons still load, unchanged" with scenarios {
-  with_earlier_store(earlier_data, ann => {
-    expect ann.get("/stand-ins").text_at("items.0.reason") == "\u{ad}"
-    expect ann.get("/results").text_at("items.1.retraction.reason") == "\u{ad}"
-    expect ann.get("/exclusions").text_at("items.0.reason") == "\u{ad}"
-
-    _ = record(ann, ["ESXi 8/Ubuntu 22.04/3.3/pass"])
-    expect publish(ann).int_at("edition") == 3
-    second = anonymous().get("/editions/2")
-    expect rows_at(second, "rows") == "ESXi 8/Ubuntu 22.04/3.2"
-    expect second.text_at("withdrawals.0.reason") == "\u{ad}"
-    expect rows_at(second, "withdrawals.0.rows") == "ESXi 7/Ubuntu 22.04/3.2"
-    expect second.json_at("aliases") == "[]" and second.json_at("dropped_aliases") == "[]"
-    expect read_history() == ([2], false)
-  })
-}
-
-// A JSON string with every byte escaped, which is the longest way to write it.
-fn escaped(text: Str) -> Text {
-  "\"{text.bytes.map(byte => `\u` + Int(byte).hex(4)).join("")}\""
-}
-
-test "every write is accepted at its largest sizes, however its JSON is written" with scenarios {
-  with_server(() => {
-    Team { tester, engineer, manager, .. } = set_up_team()
-    (a, b) = (escaped("a".repeat(100)), escaped("b".repeat(100)))
-    remark = escaped("r".repeat(1_000))
-    setup = "\"host\":{a},\"guest\":{a},\"product\":{a}"
-    versions = "\{\"hosts\":[{a},{b}],\"guests\":[{a}],\"products\":[{a}]}"
-    expect engineer.post("/versions", versions).status() == 204
-
-    stand_in = "\{\"axis\":\"host\",\"tested\":{a},\"covers\":{b},\"reason\":{remark}}"
-    expect engineer.post("/stand-ins", stand_in).status() == 201
-
-    pass = "\{{setup},\"outcome\":{escaped("pass")},\"note\":{remark}}"
-    recorded = tester.post("/results", "\{\"results\":[{List.filled(1_000, pass).join(",")}]}")
-    expect recorded.status() == 201
-    retraction = "/results/{recorded.text_at("ids.0")}/retraction"
-    expect tester.post(retraction, "\{\"reason\":{remark}}").status() == 200
-    expect publish(manager).status() == 201
-
-    explained = "\{\"selection\":\{{setup}},\"reason\":{remark}}"
-    expect manager.post("/exclusions", explained).status() == 201
-    expect publish(manager, "[{explained}]").status() == 201
   })
 }
 

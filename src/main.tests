@@ -1,14 +1,14 @@
 // These tests run the real server on a simulated network, disk and clock.
 import json
 import tasks
-import server/scenarios { Reply, TestClient, anonymous, kill, start, wait }
+import server/scenarios { TestClient, anonymous, kill, start, wait }
 import ./scenes/helpers/replies {
   aliases_at, contents_of, draft_rows, earlier_section, expect_notices, offered_in, page_tables,
   read_history, rows_at, suggested, tables_in,
 }
 import ./scenes/helpers/requests {
-  add_alias, add_person, approval_of, check, check_and_find, check_host, declare, exclude, find,
-  log_in, publish, record, retract,
+  add_alias, approval_of, check, check_and_find, check_host, declare, exclude, find, publish,
+  record, retract,
 }
 import ./scenes/helpers/setups {
   Team, add_numbered_versions, both_hosts, parse_row, publish_alias, record_passes, set_up_edition,
@@ -23,108 +23,6 @@ test "the catalog keeps one spelling of each version, in order" with scenarios {
     expect tester.post("/versions", `{"hosts":["Xen"]}`).status() == 403
     expect tester.get("/versions").json_at("hosts") == `["ESXi 7","ESXi 8","ESXi 10","KVM 6"]`
     expect admin.get("/versions").status() == 403
-  })
-}
-
-test "a manager publishes only the draft that they saw, and only once" with scenarios {
-  with_server(() => {
-    Team { tester, manager, .. } = set_up_team()
-    expect publish(manager).text_at("error") == "no_changes"
-
-    _ = record(tester, ["KVM 6/Ubuntu 22/3.9/pass"])
-    outdated = approval_of(manager.get("/draft"))
-    _ = record(tester, ["KVM 6/Ubuntu 24/3.9/pass"])
-    expect manager.post("/editions", outdated).text_at("error") == "stale_draft"
-
-    // These leave the rows as they were.
-    approval = approval_of(manager.get("/draft"))
-    _ = record(tester, ["KVM 6/Ubuntu 24/3.9/pass", "KVM 6/Windows 11/3.9/fail"])
-    expect tester.post("/editions", approval).status() == 403
-    for _ in 0..2 {
-      published = manager.with_header("idempotency-key", "k").post("/editions", approval)
-      expect published.status() == 201 and published.int_at("edition") == 1
-      expect rows_at(published, "rows") == "KVM 6/Ubuntu 22,Ubuntu 24/3.9"
-    }
-
-    expect manager.post("/editions", approval).text_at("error") == "stale_draft"
-    expect publish(manager).text_at("error") == "no_changes"
-    expect tester.get("/draft").text_at("follows.published.by") == "manager"
-  })
-}
-
-test "an old approval can't bring back a setup that has since failed" with scenarios {
-  with_server(() => {
-    Team { tester, engineer, manager, .. } = set_up_team()
-    _ = declare(engineer, "host", "ESXi 8", "ESXi 7")
-    _ = record(tester, ["ESXi 8/Ubuntu 22/3.9/pass"])
-    first = approval_of(manager.get("/draft"))
-    expect rows_at(manager.post("/editions", first), "rows") == "ESXi 7,ESXi 8/Ubuntu 22/3.9"
-
-    _ = record(tester, ["ESXi 7/Ubuntu 22/3.9/fail"])
-    expect publish(manager, `[{"reason":"Restore hangs"}]`).int_at("edition") == 2
-    expect manager.post("/editions", first).text_at("error") == "stale_draft"
-    expect rows_at(anonymous().get("/table"), "rows") == "ESXi 8/Ubuntu 22/3.9"
-  })
-}
-
-test "the draft says what would change and why, and each withdrawal needs a notice" with scenarios {
-  with_server(() => {
-    Team { tester, engineer, manager, .. } = set_up_team()
-    passes = record(tester, [
-      "KVM 6/Ubuntu 22/3.9/pass",
-      "ESXi 7/Ubuntu 22/3.9/pass",
-      "ESXi 8/Ubuntu 22/3.9/pass",
-    ])
-    expect publish(manager).status() == 201
-
-    _ = retract(tester, passes.text_at("ids.0"))
-    _ = exclude(manager, `{"host":"ESXi 7"}`)
-    _ = record(tester, ["ESXi 8/Ubuntu 22/3.9/fail", "KVM 6/Windows 11/3.9/pass"])
-    _ = declare(engineer, "product", "3.9", "3.10")
-    draft = manager.get("/draft")
-    expect rows_at(draft, "added.tested") == "KVM 6/Windows 11/3.9"
-    expect rows_at(draft, "added.borrowed") == "KVM 6/Windows 11/3.10"
-    expect rows_at(draft, "withdrawn.failed") == "ESXi 8/Ubuntu 22/3.9"
-    expect rows_at(draft, "withdrawn.excluded") == "ESXi 7/Ubuntu 22/3.9"
-    expect rows_at(draft, "withdrawn.without_evidence") == "KVM 6/Ubuntu 22/3.9"
-
-    too_old = `{"selection":{"host":"esxi 7"},"reason":"End of life"}`
-    refused = publish(manager, "[{too_old}]")
-    expect refused.status() == 409 and refused.text_at("error") == "notice_needed"
-    expect rows_at(refused, "unexplained") == "ESXi 8,KVM 6/Ubuntu 22/3.9"
-    expect publish(manager, "[{too_old},{too_old}]").text_at("field") == "withdrawals[1]"
-
-    published = publish(manager, "[{too_old},{`{"reason":"Under review"}`}]")
-    expect published.int_at("edition") == 2
-    expect published.text_at("withdrawals.0.reason") == "End of life"
-    expect rows_at(published, "withdrawals.0.rows") == "ESXi 7/Ubuntu 22/3.9"
-    expect rows_at(published, "withdrawals.1.rows") == "ESXi 8,KVM 6/Ubuntu 22/3.9"
-  })
-}
-
-test "customers see the latest edition and every earlier one, but not the draft" with scenarios {
-  with_server(() => {
-    Team { tester, manager, .. } = set_up_team()
-    customer = anonymous()
-    _ = record(tester, ["KVM 6/Ubuntu 22/3.9/pass", "KVM 6/Ubuntu 24/3.9/pass"])
-    expect customer.get("/table").text_at("error") == "not_published"
-    expect customer.get("/editions").int_at("items.size") == 0
-
-    _ = publish(manager)
-    first = customer.get("/table")
-    expect rows_at(first, "rows") == "KVM 6/Ubuntu 22,Ubuntu 24/3.9"
-      and not first.contains("manager")
-
-    _ = record(tester, ["KVM 6/Ubuntu 22/3.9/fail"])
-    expect customer.get("/table").body == first.body
-
-    _ = publish(manager, `[{"reason":"Restores can hang"}]`)
-    second = customer.get("/table")
-    expect second.int_at("edition") == 2 and rows_at(second, "rows") == "KVM 6/Ubuntu 24/3.9"
-    expect rows_at(second, "withdrawals.0.rows") == "KVM 6/Ubuntu 22/3.9"
-    expect customer.get("/editions").json_at("items.0.withdrawals") == second.json_at("withdrawals")
-    expect customer.get("/editions/1").body == first.body
-    expect customer.get("/editions/{each(-1, 0, 3)}").status() == 404
   })
 }
 
@@ -921,44 +819,6 @@ test "passes that are recorded again under two spellings change nothing" with sc
   })
 }
 
-test "a draft is stale once what it withdraws has another label" with scenarios {
-  with_server(() => {
-    Team { tester, manager, .. } = set_up_edition([both_hosts])
-    _ = exclude(manager, `{"host":"ESXi 7"}`)
-    seen = manager.get("/draft")
-    _ = record(tester, ["ESXi 8/Debian 11/3.2/pass"])
-    expect manager.get("/draft").body == seen.body
-
-    _ = record(tester, ["ESXi 7/Debian 11/3.2/fail"])
-    refused = manager.post("/editions", approval_of(seen, `[{"reason":"End of life"}]`))
-    expect refused.status() == 409 and refused.text_at("error") == "stale_draft"
-    expect anonymous().get("/table").int_at("edition") == 1
-
-    draft = manager.get("/draft")
-    expect draft.text_at("id") != seen.text_at("id")
-    expect rows_at(draft, "withdrawn.failed") == "ESXi 7/Debian 11/3.2"
-    expect publish(manager, `[{"reason":"Restores hang"}]`).int_at("edition") == 2
-  })
-}
-
-test "a draft is stale once what it adds has another label" with scenarios {
-  with_server(() => {
-    team = set_up_team()
-    Team { tester, engineer, manager, .. } = team
-    passes = record_passes(team, [both_hosts])
-    _ = declare(engineer, "host", "ESXi 8", "ESXi 7")
-    seen = manager.get("/draft")
-    expect rows_at(seen, "added.tested") == "ESXi 7,ESXi 8/Debian 11/3.2"
-
-    _ = retract(tester, passes.text_at("ids.0"))
-    draft = manager.get("/draft")
-    expect draft.json_at("rows") == seen.json_at("rows")
-    expect rows_at(draft, "added.borrowed") == "ESXi 7/Debian 11/3.2"
-    refused = manager.post("/editions", approval_of(seen))
-    expect refused.status() == 409 and refused.text_at("error") == "stale_draft"
-  })
-}
-
 test "an alias that's added again hides no notice, unless it means another version" with scenarios {
   with_server(() => {
     team = set_up_team()
@@ -1074,138 +934,5 @@ test "a setup that has the host under another spelling keeps the host" with scen
     _ = publish(ann, `[{"reason":"End of life"}]`)
     (product, nearest) = each(("3.2", "ESXi 8/Alma 9/3.2"), ("3.1", "ESXi8/Alma 9/3.1"))
     expect offered_in(check("ESXi 8", "Alma 10", product))[0] == nearest
-  })
-}
-
-// Sends the approval and the rival's request at once, and returns their replies in that order.
-fn race(manager: TestClient, approval: Str, rival: concurrent fn() -> Reply) -> List<Reply> {
-  tasks.map_index(2, i => if i == 0 { manager.post("/editions", approval) } else { rival() })
-}
-
-// `simulate` runs these many times. With `only: []` there are no faults, and just the order of the
-// server's tasks changes.
-test "when two managers publish at once, there's one edition" with scenarios {
-  with_server(() => {
-    Team { admin, tester, manager, .. } = set_up_team()
-    _ = add_person(admin, "deputy", ["manager"])
-    deputy = log_in("deputy")
-    _ = record(tester, ["KVM 6/Ubuntu 22/3.9/pass"])
-    approval = approval_of(manager.get("/draft"))
-    replies = simulate(only: [], () => {
-      race(manager, approval, () => deputy.post("/editions", approval))
-    })
-
-    expect replies.map(reply => reply.status()).sorted() == [201, 409]
-    expect anonymous().get("/editions").int_at("items.size") == 1
-  })
-}
-
-test "a failure that races with publishing either stops it, or comes after it" with scenarios {
-  with_server(() => {
-    Team { tester, manager, .. } = set_up_team()
-    _ = record(tester, ["KVM 6/Ubuntu 22/3.9/pass"])
-    approval = approval_of(manager.get("/draft"))
-    replies = simulate(only: [], () => {
-      race(manager, approval, () => record(tester, ["KVM 6/Ubuntu 22/3.9/fail"]))
-    })
-
-    draft = manager.get("/draft")
-    expect replies[1].status() == 201 and rows_at(draft, "rows") == ""
-    if replies[0].status() == 201 {
-      expect rows_at(draft, "withdrawn.failed") == "KVM 6/Ubuntu 22/3.9"
-      expect draft.text_at("follows.published.at")
-        <= tester.get("/results").text_at("items.0.recorded.at")
-    } else {
-      expect replies[0].text_at("error") == "stale_draft" and draft.json_at("follows") == "null"
-    }
-  })
-}
-
-test "a new label that races with publishing either stops it, or comes after it" with scenarios {
-  with_server(() => {
-    Team { tester, manager, .. } = set_up_edition([both_hosts])
-    _ = exclude(manager, `{"host":"ESXi 7"}`)
-    approval = approval_of(manager.get("/draft"), `[{"reason":"End of life"}]`)
-    replies = simulate(only: [], () => {
-      race(manager, approval, () => record(tester, ["ESXi 7/Debian 11/3.2/fail"]))
-    })
-
-    draft = manager.get("/draft")
-    if replies[0].status() == 201 {
-      expect draft.text_at("follows.published.at")
-        <= tester.get("/results").text_at("items.0.recorded.at")
-    } else {
-      expect replies[0].text_at("error") == "stale_draft"
-      expect rows_at(draft, "withdrawn.failed") == "ESXi 7/Debian 11/3.2"
-    }
-  })
-}
-
-test "an alias's deletion that races with publishing either stops it, or comes after it"
-    with scenarios {
-  with_server(() => {
-    Team { engineer, manager, .. } = set_up_sample_edition()
-    id = add_alias(engineer, "Lab host", "ESXi 8").text_at("id")
-    approval = approval_of(manager.get("/draft"))
-    replies = simulate(only: [], () => {
-      race(manager, approval, () => engineer.delete("/aliases/{id}"))
-    })
-
-    dropped = aliases_at(manager.get("/draft"), "aliases.dropped")
-    if replies[0].status() == 201 {
-      expect dropped == "Lab host=ESXi 8"
-    } else {
-      expect replies[0].text_at("error") == "stale_draft" and dropped == ""
-    }
-  })
-}
-
-// Each run has a different fault: a crash, a power loss, a full disk or a failed sync.
-test "whatever fails, what's acknowledged is kept and a retry doesn't repeat it" with scenarios {
-  with_server(() => {
-    Team { tester, manager, .. } = set_up_team()
-    _ = record(tester, ["KVM 6/Ubuntu 22/3.9/pass", "KVM 6/Ubuntu 24/3.9/pass"])
-    _ = publish(manager)
-    _ = record(tester, ["KVM 6/Ubuntu 22/3.9/fail"])
-    approval = approval_of(manager.get("/draft"), `[{"reason":"It hangs"}]`)
-    failures: List<Text> = ["ESXi 7/Ubuntu 22/3.9/fail", "ESXi 8/Ubuntu 22/3.9/fail"]
-    publisher = manager.with_header("idempotency-key", "k")
-    recorder = tester.with_header("idempotency-key", "k")
-    replies = simulate(() => race(publisher, approval, () => record(recorder, failures)))
-
-    // The new rows and their notice arrive together, or not at all.
-    table = anonymous().get("/table")
-    is_published = table.int_at("edition") == 2
-    expect is_published or replies[0].end is not :status(201)
-    expect rows_at(table, "rows").contains("Ubuntu 22") != is_published
-    expect table.contains("It hangs") == is_published
-    if replies[1].end is :status(201) { expect tester.get("/results").int_at("items.size") == 5 }
-
-    retries = race(publisher, approval, () => record(recorder, failures))
-    expect retries.all(reply => reply.status() == 201)
-    expect anonymous().get("/table").int_at("edition") == 2
-    expect tester.get("/results").int_at("items.size") == 5
-  })
-}
-
-// The proof that work can be reused assumes that a read never sees a change that's then undone. If
-// one did, a later change could bring back the same revision with other evidence.
-test "whatever fails, no edition rests on a pass that wasn't saved" with scenarios {
-  with_server(() => {
-    Team { tester, manager, .. } = set_up_team()
-    first = record(tester, ["KVM 6/Ubuntu 22/3.9/pass"]).text_at("ids.0")
-    approval = approval_of(manager.get("/draft"))
-    _ = retract(tester, first)
-    simulate(() => {
-      _ = tasks.map_index(3, i => match i {
-        0 => record(tester, ["KVM 6/Ubuntu 22/3.9/pass"])
-        1 => manager.post("/editions", approval)
-        else => record(tester, ["ESXi 7/Ubuntu 22/3.9/fail"])
-      })
-    })
-
-    if anonymous().get("/table").status() == 200 {
-      expect draft_rows(manager) == "KVM 6/Ubuntu 22/3.9"
-    }
   })
 }

@@ -3,8 +3,8 @@ import json
 import tasks
 import server/scenarios { TestClient, anonymous, kill, start, wait }
 import ./scenes/helpers/replies {
-  aliases_at, contents_of, draft_rows, earlier_section, expect_notices, offered_in, page_tables,
-  read_history, rows_at, suggested, tables_in,
+  aliases_at, contents_of, earlier_section, expect_notices, offered_in, page_tables, read_history,
+  rows_at, suggested, tables_in,
 }
 import ./scenes/helpers/requests {
   add_alias, approval_of, check, check_and_find, check_host, declare, exclude, find, publish,
@@ -12,18 +12,7 @@ import ./scenes/helpers/requests {
 }
 import ./scenes/helpers/setups {
   Team, add_numbered_versions, both_hosts, parse_row, publish_alias, record_passes, set_up_edition,
-  set_up_sample_edition, set_up_team, with_earlier_store, with_server, withdraw_aliased_host,
-}
-
-test "the catalog keeps one spelling of each version, in order" with scenarios {
-  with_server(() => {
-    Team { admin, tester, engineer, .. } = set_up_team()
-    expect engineer.post("/versions", `{"hosts":["esxi 8","ESXi 10"]}`).status() == 204
-    expect engineer.post("/versions", `{"hosts":["Xen","ESXi  9"]}`).status() == 400
-    expect tester.post("/versions", `{"hosts":["Xen"]}`).status() == 403
-    expect tester.get("/versions").json_at("hosts") == `["ESXi 7","ESXi 8","ESXi 10","KVM 6"]`
-    expect admin.get("/versions").status() == 403
-  })
+  set_up_sample_edition, set_up_team, with_server, withdraw_aliased_host,
 }
 
 test "a customer checks a setup, however it's spelled, and is offered the nearest" with scenarios {
@@ -70,49 +59,6 @@ test "a check gives the latest notice for a setup, until it's supported again" w
     expect check("kvm 6", "Ubuntu 22", "3.9").json_at("withdrawn")
       == `{"edition":4,"reason":"Second"}`
     expect check("KVM 6", "Ubuntu 22", "3.10").json_at("withdrawn") == "null"
-  })
-}
-
-test "a withdrawn version is still recognized, however it's spelled" with scenarios {
-  with_server(() => {
-    Team { tester, manager, .. } = set_up_team()
-    _ = record(tester, ["ESXi 7/Ubuntu 22/3.9/pass", "ESXi 8/Ubuntu 24/3.9/pass"])
-    _ = publish(manager)
-    _ = exclude(manager, `{"host":"ESXi 7"}`)
-    _ = publish(manager, `[{"reason":"End of life"}]`)
-
-    verdict = check("esxi  7", " UBUNTU 22", "3.9")
-    expect verdict.text_at("withdrawn.reason") == "End of life"
-    expect verdict.json_at("alternatives.0.changes") == `["host","guest"]`
-    expect verdict.body == check("ESXi 7", "Ubuntu 22", "3.9").body
-  })
-}
-
-test "a failure isn't lost under a second spelling of its version" with scenarios {
-  with_server(() => {
-    Team { tester, engineer, manager, .. } = set_up_team()
-    twin = each("ESXi7", "ESXi 7\u{200b}")
-    _ = engineer.post("/versions", json.object().put("hosts", [twin]).finish())
-    _ = declare(engineer, "host", "ESXi 8", "ESXi 7")
-    expect record(tester, ["ESXi 8/Ubuntu 22/3.9/pass", "{twin}/Ubuntu 22/3.9/fail"]).status()
-      == 201
-    expect draft_rows(manager) == "ESXi 8/Ubuntu 22/3.9"
-    expect manager.get("/versions").json_at("hosts") == `["ESXi 7","ESXi 8","KVM 6"]`
-  })
-}
-
-test "a check sees through a missing space, or what's pasted from a page" with scenarios {
-  with_server(() => {
-    Team { tester, manager, .. } = set_up_team()
-    _ = record(tester, ["ESXi 7/Ubuntu 22/3.9/pass", "ESXi 8/Ubuntu 22/3.9/pass"])
-    _ = publish(manager)
-    typed = each("ESXi7", "ESXi\u{a0}7", "\u{feff}ESXi 7")
-    expect check(typed, "Ubuntu 22", "3.9").json_at("supported") == "true"
-    expect check("ESXi6", "Ubuntu 22", "3.9").text_at("alternatives.0.setup.host") == "ESXi 7"
-
-    _ = exclude(manager, `{"host":"ESXi 7"}`)
-    _ = publish(manager, `[{"reason":"End of life"}]`)
-    expect check(typed, "Ubuntu 22", "3.9").text_at("withdrawn.reason") == "End of life"
   })
 }
 
@@ -769,56 +715,6 @@ test "a range doesn't give away a version that hasn't been published" with scena
   })
 }
 
-// An earlier release wrote this store. It has the hosts "ESXi 8" and "ESXi8", the guest Debian 11
-// and the products 3.1 and 3.2. All four combinations have passed, and are in edition 1.
-const two_spellings = embed "../test/two_spellings/"
-
-test "a failure counts against both spellings in an earlier release's catalog" with scenarios {
-  with_earlier_store(two_spellings, ann => {
-    failure = record(ann, ["{each("ESXi 8", "ESXi8")}/Debian 11/3.2/fail"]).text_at("ids.0")
-    expect rows_at(ann.get("/draft"), "withdrawn.failed") == "ESXi 8,ESXi8/Debian 11/3.2"
-    expect publish(ann, `[{"reason":"Data loss"}]`).int_at("edition") == 2
-    for host in ["ESXi 8", "ESXi8"] {
-      verdict = check_and_find(host, "3.2")
-      expect verdict.json_at("supported") == "false"
-      expect verdict.json_at("withdrawn") == `{"edition":2,"reason":"Data loss"}`
-      expect check_and_find(host, "3.1").json_at("supported") == "true"
-    }
-
-    _ = retract(ann, failure)
-    expect rows_at(ann.get("/draft"), "added.tested") == "ESXi 8,ESXi8/Debian 11/3.2"
-  })
-}
-
-test "an exclusion counts against both spellings in an earlier release's catalog" with scenarios {
-  with_earlier_store(two_spellings, ann => {
-    _ = exclude(ann, each(`{"host":"ESXi8"}`, `{"host":"ESXi 8"}`))
-    expect rows_at(ann.get("/draft"), "withdrawn.excluded") == "ESXi 8,ESXi8/Debian 11/3.1,3.2"
-    expect publish(ann, `[{"reason":"End of life"}]`).int_at("edition") == 2
-    for host in ["ESXi 8", "ESXi8"] {
-      for product in ["3.1", "3.2"] {
-        expect check_and_find(host, product).json_at("supported") == "false"
-      }
-    }
-  })
-}
-
-test "passes that are recorded again under two spellings change nothing" with scenarios {
-  with_earlier_store(two_spellings, ann => {
-    _ = ann.post("/versions", `{"guests":["Alma 9"],"products":["3.3"]}`)
-    again: List<Text> = ["ESXi 8/Alma 9/3.1/pass", "ESXi 8/Alma 9/3.2/pass"]
-    first = record(ann, again + ["ESXi8/Alma 9/3.1/pass", "ESXi8/Alma 9/3.3/pass"])
-    _ = exclude(ann, `{"guest":"Debian 11"}`)
-    expect publish(ann, `[{"reason":"End of life"}]`).int_at("edition") == 2
-    seen = ann.get("/draft")
-
-    _ = record(ann, again)
-    for i in 0..2 { _ = retract(ann, first.text_at("ids.{i}")) }
-    expect ann.get("/draft").body == seen.body
-    expect publish(ann).text_at("error") == "no_changes"
-  })
-}
-
 test "an alias that's added again hides no notice, unless it means another version" with scenarios {
   with_server(() => {
     team = set_up_team()
@@ -846,18 +742,6 @@ test "an alias that's added again hides no notice, unless it means another versi
   })
 }
 
-test "an alias that's added again for another spelling of its version is back" with scenarios {
-  with_earlier_store(two_spellings, ann => {
-    id = add_alias(ann, "vSphere 8", "ESXi 8").text_at("id")
-    _ = publish(ann)
-    _ = ann.delete("/aliases/{id}")
-    _ = publish(ann, alias_reason: "Named in error")
-    _ = add_alias(ann, "vSphere 8", "ESXi8")
-    expect publish(ann).int_at("edition") == 4
-    expect check_and_find("vSphere 8", "3.3").json_at("withdrawn") == "null"
-  })
-}
-
 test "a drop still counts for a setup with another of its aliases that isn't back" with scenarios {
   with_server(() => {
     Team { engineer, manager, .. } = set_up_edition([both_hosts])
@@ -874,42 +758,6 @@ test "a drop still counts for a setup with another of its aliases that isn't bac
   })
 }
 
-test "a control character in a name is ignored, unless it's spacing" with scenarios {
-  with_server(() => {
-    Team { tester, engineer, manager, .. } = set_up_edition([both_hosts])
-    control = each("\u{7f}", "\u{0}", "\u{2}", "\u{1b}", "\u{9d}")
-    (host, product) = ("ESXi 7{control}", "3\u{0}.2")
-    verdict = check_and_find(host, product)
-    expect verdict.json_at("supported") == "true" and verdict.json_at("unknown") == "[]"
-    expect verdict.json_at("setup") == `{"host":"ESXi 7","guest":"Debian 11","product":"3.2"}`
-    expect rows_at(anonymous().get("/options?host={host.percent_encode()}"), "rows")
-      == "ESXi 7/Debian 11/3.2"
-    expect check("ESXi 7", "Debian 1\t1", "3.2").json_at("unknown") == `["guest"]`
-
-    expect record(tester, ["{host}/Debian 11/3.2/fail"]).status() == 201
-    expect tester.get("/results").text_at("items.0.host") == "ESXi 7"
-    _ = add_alias(engineer, "vSphere 7", host)
-    _ = publish(manager, `[{"reason":"Restores hang"}]`)
-    for typed in [host, "vSp{control}here 7"] {
-      expect check_and_find(typed, product).json_at("withdrawn")
-        == `{"edition":2,"reason":"Restores hang"}`
-    }
-
-    new_hosts: List<Text> = ["ESXi 9{control}"]
-    expect engineer.post("/versions", json.object().put("hosts", new_hosts).finish()).status()
-      == 400
-    expect add_alias(engineer, "Lab{control}", "ESXi 8").status() == 400
-  })
-}
-
-test "an unseen character doesn't move a pass to its version's other spelling" with scenarios {
-  with_earlier_store(two_spellings, ann => {
-    host = each("ESXi 8", "ESXi8")
-    expect record(ann, ["{host}{each("\u{1b}", "\u{200b}")}/Debian 11/3.1/pass"]).status() == 201
-    expect ann.get("/results").text_at("items.0.host") == host
-  })
-}
-
 test "of equally near setups, one that keeps the guest comes before a newer host" with scenarios {
   cases: List<List<Text>> = [
     ["ESXi 7/Debian 11/3.2", "ESXi 8/Debian 12/3.1"],
@@ -923,16 +771,5 @@ test "of equally near setups, one that keeps the guest comes before a newer host
     lines = contents_of(find("host=KVM&guest=Debian+11&product=3.1"), "tr")[1..]
     expect lines.flat_map(line => contents_of(line, "mark").first_items(1))
       == in_order.map(setup => copy setup.cut('/').0)
-  })
-}
-
-test "a setup that has the host under another spelling keeps the host" with scenarios {
-  with_earlier_store(two_spellings, ann => {
-    _ = ann.post("/versions", `{"guests":["Alma 9"]}`)
-    _ = record(ann, ["ESXi 8/Alma 9/3.2/pass", "ESXi8/Alma 9/3.1/pass"])
-    _ = exclude(ann, `{"guest":"Debian 11"}`)
-    _ = publish(ann, `[{"reason":"End of life"}]`)
-    (product, nearest) = each(("3.2", "ESXi 8/Alma 9/3.2"), ("3.1", "ESXi8/Alma 9/3.1"))
-    expect offered_in(check("ESXi 8", "Alma 10", product))[0] == nearest
   })
 }

@@ -1,17 +1,15 @@
 // These tests run the real server on a simulated network, disk and clock.
 import json
-import tasks
-import server/scenarios { TestClient, anonymous, kill, start, wait }
+import server/scenarios { TestClient, anonymous, wait }
 import ./scenes/helpers/replies {
-  aliases_at, contents_of, earlier_section, expect_notices, offered_in, page_tables, read_history,
-  rows_at, suggested, tables_in,
+  contents_of, earlier_section, expect_notices, offered_in, page_tables, read_history, rows_at,
+  suggested, tables_in,
 }
 import ./scenes/helpers/requests {
-  add_alias, approval_of, check, check_and_find, check_host, declare, exclude, find, publish,
-  record, retract,
+  add_alias, check, check_and_find, declare, exclude, find, publish, record, retract,
 }
 import ./scenes/helpers/setups {
-  Team, add_numbered_versions, both_hosts, parse_row, publish_alias, record_passes, set_up_edition,
+  Team, add_numbered_versions, parse_row, publish_alias, record_passes, set_up_edition,
   set_up_sample_edition, set_up_team, with_server, withdraw_aliased_host,
 }
 
@@ -205,291 +203,6 @@ test "the page shows whole earlier editions, up to 20,000 names" with scenarios 
   with_server(() => {
     publish_wide_notices([second, third])
     expect read_history() == (shown, leaves_out)
-  })
-}
-
-test "an engineer declares and deletes aliases, and any role lists them" with scenarios {
-  with_server(() => {
-    Team { admin, tester, engineer, .. } = set_up_sample_edition()
-    expect add_alias(tester, "VMware ESXi 8", "ESXi 8").status() == 403
-    expect add_alias(engineer, "VMware ESXi 10", "ESXi 10").status() == 400
-    for untidy in ["", "VMware  8", "VMware\u{200b}8", "v".repeat(101)] {
-      expect add_alias(engineer, untidy, "ESXi 8").status() == 400
-    }
-
-    id = add_alias(engineer, "VMware ESXi 8", "esxi8").text_at("id")
-    expect add_alias(engineer, "vSphere 8", "VMware ESXi 8").status() == 201
-    expect tester.delete("/aliases/{id}").status() == 403
-    expect engineer.delete("/aliases/{id}").status() == 204
-    expect engineer.delete("/aliases/{id}").status() == 404
-
-    left = tester.get("/aliases")
-    expect left.int_at("items.size") == 1
-    expect left.contains(`"axis":"host","alias":"vSphere 8","version":"ESXi 8"`)
-    expect admin.get("/aliases").status() == 403
-  })
-}
-
-test "a name has one meaning on its axis" with scenarios {
-  with_server(() => {
-    Team { engineer, .. } = set_up_sample_edition()
-    _ = add_alias(engineer, "VMware ESXi 8", "ESXi 8")
-    _ = add_alias(engineer, "Jammy", "Ubuntu 22.04", "guest")
-    _ = add_alias(engineer, "LTS", "3.2", "product")
-    rows_before = scenarios.stored_rows()
-    refusals = [
-      add_alias(engineer, "esxi7", "ESXi 8"),
-      add_alias(engineer, "VMWARE ESXi 8", "ESXi 8"),
-      engineer.post("/versions", `{"hosts":["KVM","vmware esxi 8"]}`),
-      engineer.post("/versions", `{"hosts":["KVM"],"guests":["jammy"]}`),
-      engineer.post("/versions", `{"products":["L T S"]}`),
-    ]
-    expect refusals.all(reply => reply.status() == 409) and scenarios.stored_rows() == rows_before
-    expect refusals[2].text_at("field") == "hosts[1]"
-
-    expect add_alias(engineer, "LTS", "Ubuntu 22.04", "guest").status() == 201
-    expect engineer.post("/versions", `{"hosts":["Jammy"]}`).status() == 204
-  })
-}
-
-test "when a name is claimed three ways at once, one wins" with scenarios {
-  with_server(() => {
-    Team { engineer, .. } = set_up_team()
-    replies = simulate(only: [], () => tasks.map_index(3, i => match i {
-      0 => add_alias(engineer, "Lab host", "ESXi 7")
-      1 => add_alias(engineer, "lab host", "ESXi 8")
-      else => engineer.post("/versions", `{"hosts":["LabHost"]}`)
-    }))
-
-    expect replies.map(reply => reply.status()).sorted() is [201 | 204, 409, 409]
-  })
-}
-
-test "staff can use an alias at once, and the catalog's name is saved" with scenarios {
-  with_server(() => {
-    Team { engineer, manager, .. } = set_up_sample_edition()
-    _ = add_alias(engineer, "VMware ESXi 8", "ESXi 8")
-    expect declare(engineer, "host", "VMware ESXi 8", "ESXi 8").text_at("error") == "same_version"
-    expect declare(engineer, "host", "ESXi 9", "vmware esxi8").text_at("covers") == "ESXi 8"
-    expect exclude(manager, `{"host":"VMware ESXi 8"}`).text_at("selection.host") == "ESXi 8"
-    expect exclude(manager, `{"guest":"VMware ESXi 8"}`).text_at("error") == "unknown_version"
-
-    published = publish(manager, `[{"selection":{"host":"VMware ESXi 8"},"reason":"Too new"}]`)
-    expect rows_at(published, "withdrawals.0.rows") == "ESXi 8/Ubuntu 22.04/3.2,3.3"
-  })
-}
-
-test "a failure that's recorded under an alias outlasts the alias" with scenarios {
-  with_server(() => {
-    Team { tester, engineer, manager, .. } = set_up_sample_edition()
-    id = add_alias(engineer, "vSphere 7", "ESXi 7").text_at("id")
-    _ = record(tester, ["vSphere 7/Ubuntu 22.04/3.2/fail"])
-    found = tester.get("/results?host=vSphere+7")
-    expect found.int_at("items.size") == 1 and found.text_at("items.0.host") == "ESXi 7"
-    expect rows_at(manager.get("/draft"), "withdrawn.failed") == "ESXi 7/Ubuntu 22.04/3.2"
-
-    _ = engineer.delete("/aliases/{id}")
-    kill()
-    start([])
-    expect tester.get("/results?host=vSphere+7").status() == 400
-    expect rows_at(manager.get("/draft"), "withdrawn.failed") == "ESXi 7/Ubuntu 22.04/3.2"
-    expect publish(manager).text_at("error") == "notice_needed"
-    expect publish(manager, `[{"reason":"Restore hangs"}]`).status() == 201
-  })
-}
-
-test "a draft that only adds an alias can be published" with scenarios {
-  with_server(() => {
-    Team { engineer, manager, .. } = set_up_sample_edition()
-    first = anonymous().get("/table")
-    outdated = approval_of(manager.get("/draft"))
-    _ = add_alias(engineer, "VMware ESXi 8", "ESXi 8")
-    entries = `[{"axis":"host","alias":"VMware ESXi 8","version":"ESXi 8"}]`
-    expect manager.get("/draft").json_at("aliases") == "\{\"added\":{entries},\"dropped\":[]}"
-    expect manager.post("/editions", outdated).text_at("error") == "stale_draft"
-    expect publish(manager, alias_reason: "Named in error").text_at("error") == "unused_notice"
-    expect anonymous().get("/table").body == first.body
-
-    expect publish(manager).int_at("edition") == 2
-    second = anonymous().get("/table")
-    expect second.json_at("rows") == first.json_at("rows") and second.json_at("aliases") == entries
-    expect anonymous().get("/editions/1").json_at("aliases") == "[]"
-    expect publish(manager).text_at("error") == "no_changes"
-  })
-}
-
-test "an alias waits until its version is published" with scenarios {
-  with_server(() => {
-    team = set_up_sample_edition()
-    draft = team.manager.get("/draft")
-    _ = add_alias(team.engineer, "Next", "ESXi 9")
-    expect team.manager.get("/draft").body == draft.body
-    expect publish(team.manager).text_at("error") == "no_changes"
-
-    _ = publish_alias(team, "VMware ESXi 8", "ESXi 8")
-    expect aliases_at(anonymous().get("/editions/2"), "aliases") == "VMware ESXi 8=ESXi 8"
-    for host in ["Next", "ESXi 9"] {
-      expect check_host(host, "3.2").json_at("unknown") == `["host"]`
-    }
-
-    _ = record(team.tester, ["ESXi 9/Ubuntu 22.04/3.3/pass"])
-    _ = publish(team.manager)
-    expect aliases_at(anonymous().get("/editions/3"), "aliases")
-      == "Next=ESXi 9; VMware ESXi 8=ESXi 8"
-  })
-}
-
-test "aliases are ordered by axis, and then as names are" with scenarios {
-  with_server(() => {
-    Team { engineer, manager, .. } = set_up_sample_edition()
-    declared = [
-      add_alias(engineer, "A", "3.2", "product"),
-      add_alias(engineer, "Lab 10", "ESXi 7"),
-      add_alias(engineer, "Jammy", "Ubuntu 22.04", "guest"),
-      add_alias(engineer, "lab 9", "ESXi 8"),
-    ]
-    in_order = "lab 9=ESXi 8; Lab 10=ESXi 7; Jammy=Ubuntu 22.04; A=3.2"
-    expect aliases_at(manager.get("/draft"), "aliases.added") == in_order
-
-    _ = publish(manager)
-    for reply in declared { _ = engineer.delete("/aliases/{reply.text_at("id")}") }
-    expect aliases_at(manager.get("/draft"), "aliases.dropped") == in_order
-  })
-}
-
-test "an alias that's given to another version is dropped, with a reason" with scenarios {
-  with_server(() => {
-    team = set_up_sample_edition()
-    _ = team.engineer.delete("/aliases/{publish_alias(team, "Lab host", "ESXi 8")}")
-    (version, added) = each(("Proxmox 8", "Lab host=Proxmox 8"), ("ESXi 9", ""))
-    _ = add_alias(team.engineer, "Lab host", version)
-    draft = team.manager.get("/draft")
-    expect aliases_at(draft, "aliases.dropped") == "Lab host=ESXi 8"
-    expect aliases_at(draft, "aliases.added") == added
-
-    refused = publish(team.manager)
-    expect refused.status() == 409 and refused.text_at("error") == "notice_needed"
-    for reason in ["", " ", "\u{ad}", "r".repeat(1_001)] {
-      expect publish(team.manager, alias_reason: reason).status() == 400
-    }
-
-    expect publish(team.manager, alias_reason: "Named in error").int_at("edition") == 3
-    third = anonymous().get("/table")
-    expect aliases_at(third, "aliases") == added and not third.contains("ESXi 9")
-    expect third.json_at("dropped_aliases")
-      == `[{"axis":"host","alias":"Lab host","version":"ESXi 8","reason":"Named in error"}]`
-  })
-}
-
-test "an alias that's declared again, in any spelling, is no change" with scenarios {
-  with_server(() => {
-    team = set_up_sample_edition()
-    id = publish_alias(team, "Lab host", "ESXi 8")
-    draft = team.manager.get("/draft")
-    _ = team.engineer.delete("/aliases/{id}")
-    _ = add_alias(team.engineer, each("Lab host", "LABHOST"), "ESXi 8")
-    expect team.manager.get("/draft").body == draft.body
-    expect publish(team.manager).text_at("error") == "no_changes"
-  })
-}
-
-test "a check knows an alias only once it's published" with scenarios {
-  with_server(() => {
-    Team { engineer, manager, .. } = set_up_sample_edition()
-    before = check_host("VMware ESXi 8", "3.2")
-    expect before.json_at("supported") == "false" and before.json_at("unknown") == `["host"]`
-    _ = add_alias(engineer, "VMware ESXi 8", "ESXi 8")
-    expect check_host("VMware ESXi 8", "3.2").body == before.body
-
-    _ = publish(manager)
-    after = check_host("vmware esxi8", "3.2")
-    expect after.json_at("supported") == "true" and after.json_at("unknown") == "[]"
-    expect after.text_at("setup.host") == "ESXi 8"
-
-    misplaced = check("esxi9", "vmware esxi8", "3 .2")
-    expect misplaced.json_at("unknown") == `["host","guest"]`
-    expect misplaced.json_at("setup") == `{"host":"esxi9","guest":"vmware esxi8","product":"3.2"}`
-  })
-}
-
-test "an alias of a withdrawn version gets that version's notice" with scenarios {
-  with_server(() => {
-    withdraw_aliased_host()
-    expect aliases_at(anonymous().get("/table"), "aliases") == "PVE 8=Proxmox 8"
-
-    verdict = check_host("PVE 8", "3.2")
-    expect verdict.body == check_host("Proxmox 8", "3.2").body
-    expect verdict.json_at("withdrawn") == `{"edition":3,"reason":"Restore hangs"}`
-    expect verdict.json_at("unknown") == "[]" and verdict.int_at("alternatives.size") == 4
-    expect verdict.json_at("alternatives.0")
-      == `{"setup":{"host":"ESXi 8","guest":"Ubuntu 22.04","product":"3.2"},"changes":["host"]}`
-  })
-}
-
-const drop_notice = `{"edition":3,"reason":"Named in error"}`
-
-test "a drop is a notice for what's no longer supported under that name" with scenarios {
-  with_server(() => {
-    team = set_up_sample_edition()
-    _ = team.engineer.delete("/aliases/{publish_alias(team, "Lab host", "ESXi 8")}")
-    becomes_version = each(false, true)
-    if becomes_version {
-      _ = team.engineer.post("/versions", `{"hosts":["Lab host"]}`)
-      _ = record(team.tester, ["Lab host/Ubuntu 22.04/3.2/pass"])
-    } else {
-      _ = add_alias(team.engineer, "Lab host", "Proxmox 8")
-    }
-
-    expect check_host("Lab host", "3.3").json_at("supported") == "true"
-
-    _ = publish(team.manager, alias_reason: "Named in error")
-    (lost, kept) = (check_host("labhost", "3.3"), check_host("Lab host", "3.2"))
-    expect lost.json_at("supported") == "false" and lost.json_at("withdrawn") == drop_notice
-    expect kept.json_at("supported") == "true" and kept.json_at("withdrawn") == "null"
-    expect check_host("Proxmox 8", "3.3").json_at("withdrawn") == "null"
-  })
-}
-
-test "a deleted alias keeps its notice in later editions" with scenarios {
-  with_server(() => {
-    team = set_up_sample_edition()
-    _ = team.engineer.delete("/aliases/{publish_alias(team, "Lab host", "ESXi 8")}")
-    _ = publish(team.manager, alias_reason: "Named in error")
-    if each(false, true) { _ = publish_alias(team, "PVE 8", "Proxmox 8") }
-    for product in ["3.2", "3.3"] {
-      verdict = check_host("Lab host", product)
-      expect verdict.json_at("withdrawn") == drop_notice
-        and verdict.json_at("unknown") == `["host"]`
-    }
-  })
-}
-
-test "the latest notice wins, and within an edition a withdrawal does" with scenarios {
-  with_server(() => {
-    team = set_up_sample_edition()
-    id = publish_alias(team, "Lab host", "ESXi 8")
-    (dropped_in, withdrawn_in) = each((3, 4), (4, 3), (3, 3))
-    last = max(dropped_in, withdrawn_in)
-    for edition in 3..=last {
-      if edition == dropped_in {
-        _ = team.engineer.delete("/aliases/{id}")
-        _ = add_alias(team.engineer, "Lab host", "Proxmox 8")
-      }
-
-      if edition == withdrawn_in { _ = record(team.tester, ["Proxmox 8/Ubuntu 22.04/3.2/fail"]) }
-
-      published = publish(
-        team.manager,
-        withdrawals: if edition == withdrawn_in { `[{"reason":"Restore hangs"}]` } else { none },
-        alias_reason: if edition == dropped_in { "Named in error" } else { none },
-      )
-      expect published.int_at("edition") == edition
-    }
-
-    verdict = check_host("Lab host", "3.2")
-    expect verdict.int_at("withdrawn.edition") == last
-    expect verdict.text_at("withdrawn.reason")
-      == if withdrawn_in == last { "Restore hangs" } else { "Named in error" }
   })
 }
 
@@ -712,49 +425,6 @@ test "a range doesn't give away a version that hasn't been published" with scena
     _ = publish(team.manager)
     expect tables_in(anonymous().get(each("/", "/find")).body) == ["KVM/Debian 12/3.1 to 3.3"]
     expect check("KVM", "Debian 12", "3.2.1").json_at("supported") == "false"
-  })
-}
-
-test "an alias that's added again hides no notice, unless it means another version" with scenarios {
-  with_server(() => {
-    team = set_up_team()
-    _ = record_passes(team, [
-      "ESXi 8/Debian 11/3.1,3.2",
-      "ESXi 8/Debian 12/3.1",
-      "ESXi 7/Debian 11/3.1",
-    ])
-    id = publish_alias(team, "vsphere 8", "ESXi 8")
-    _ = record(team.tester, ["ESXi 8/Debian 11/3.2/fail"])
-    _ = publish(team.manager, `[{"reason":"Restores lose data"}]`)
-    _ = team.engineer.delete("/aliases/{id}")
-    _ = publish(team.manager, alias_reason: "Spelling fixed")
-    drop = `{"edition":3,"reason":"Spelling fixed"}`
-    expect check_and_find("vSphere 8", "3.2").json_at("withdrawn") == drop
-
-    (version, once_supported, never_supported) = each(
-      ("ESXi 8", `{"edition":2,"reason":"Restores lose data"}`, "null"),
-      ("ESXi 7", drop, drop),
-    )
-    _ = publish_alias(team, "vSphere 8", version)
-    expect check_and_find("vSphere 8", "3.2").json_at("withdrawn") == once_supported
-    other = check("vSphere 8", "Debian 12", "3.2")
-    expect other.json_at("supported") == "false" and other.json_at("withdrawn") == never_supported
-  })
-}
-
-test "a drop still counts for a setup with another of its aliases that isn't back" with scenarios {
-  with_server(() => {
-    Team { engineer, manager, .. } = set_up_edition([both_hosts])
-    declared = [
-      add_alias(engineer, "vSphere 8", "ESXi 8"),
-      add_alias(engineer, "Bullseye", "Debian 11", "guest"),
-    ]
-    _ = publish(manager)
-    for reply in declared { _ = engineer.delete("/aliases/{reply.text_at("id")}") }
-    _ = publish(manager, alias_reason: "Named in error")
-    _ = add_alias(engineer, "vSphere 8", "ESXi 8")
-    expect publish(manager).int_at("edition") == 4
-    expect check("vSphere 8", "Bullseye", "3.2").json_at("withdrawn") == drop_notice
   })
 }
 

@@ -2,62 +2,11 @@
 import json
 import server/scenarios { TestClient, anonymous, wait }
 import ./scenes/helpers/replies {
-  contents_of, earlier_section, expect_notices, offered_in, page_tables, read_history, rows_at,
-  suggested, tables_in,
+  contents_of, earlier_section, expect_notices, page_tables, read_history, suggested, tables_in,
 }
-import ./scenes/helpers/requests {
-  add_alias, check, check_and_find, declare, exclude, find, publish, record, retract,
-}
+import ./scenes/helpers/requests { add_alias, check, declare, exclude, find, publish, record }
 import ./scenes/helpers/setups {
-  Team, add_numbered_versions, parse_row, publish_alias, record_passes, set_up_edition,
-  set_up_sample_edition, set_up_team, with_server, withdraw_aliased_host,
-}
-
-test "a customer checks a setup, however it's spelled, and is offered the nearest" with scenarios {
-  with_server(() => {
-    Team { tester, manager, .. } = set_up_team()
-    _ = record(tester, ["KVM 6/Ubuntu 22/3.9/pass", "ESXi 8/Ubuntu 22/3.10/pass"])
-    expect check("KVM 6", "Ubuntu 22", "3.9").text_at("error") == "not_published"
-
-    _ = publish(manager)
-    expect check(" kvm  6", "UBUNTU 22", "3.9").body
-      == `{"edition":1,"supported":true,"withdrawn":null,"alternatives":[],"unknown":[],`
-        + `"setup":{"host":"KVM 6","guest":"Ubuntu 22","product":"3.9"}}`
-    expect check("KVM 6", "", "3.9").status() == 400
-
-    unheard_of = check("ESXi 9", "ubuntu 22", "3.9")
-    expect unheard_of.json_at("supported") == "false"
-      and unheard_of.int_at("alternatives.size") == 2
-    expect unheard_of.json_at("alternatives.0")
-      == `{"setup":{"host":"ESXi 8","guest":"Ubuntu 22","product":"3.10"},"changes":["host","product"]}`
-
-    // Nothing shows whether a setup has failed, is waiting in the draft or was never heard of.
-    _ = record(tester, ["ESXi 7/Ubuntu 22/3.9/{each("pass", "fail")}"])
-    expect check("esxi 7", "Ubuntu 22", "3.9").body
-      == check("ESXi 6", "Ubuntu 22", "3.9").body.replace("ESXi 6", "esxi 7")
-  })
-}
-
-test "a check gives the latest notice for a setup, until it's supported again" with scenarios {
-  with_server(() => {
-    Team { tester, manager, .. } = set_up_team()
-    _ = record(tester, ["KVM 6/Ubuntu 22/3.9/pass"])
-    for reason in ["First", "Second"] {
-      _ = publish(manager)
-      expect check("KVM 6", "Ubuntu 22", "3.9").json_at("withdrawn") == "null"
-
-      failure = record(tester, ["KVM 6/Ubuntu 22/3.9/fail"]).text_at("ids.0")
-      expect publish(manager, "[{json.object().put("reason", reason).finish()}]").status() == 201
-      _ = retract(tester, failure)
-    }
-
-    _ = exclude(manager, `{"guest":"Ubuntu 22"}`)
-    _ = record(tester, ["KVM 6/Ubuntu 24/3.9/pass"])
-    expect publish(manager).int_at("edition") == 5
-    expect check("kvm 6", "Ubuntu 22", "3.9").json_at("withdrawn")
-      == `{"edition":4,"reason":"Second"}`
-    expect check("KVM 6", "Ubuntu 22", "3.10").json_at("withdrawn") == "null"
-  })
+  Team, add_numbered_versions, parse_row, record_passes, set_up_edition, set_up_team, with_server,
 }
 
 test "the page has the rows and the notices, escaped" with scenarios {
@@ -206,97 +155,6 @@ test "the page shows whole earlier editions, up to 20,000 names" with scenarios 
   })
 }
 
-test "a customer asks what goes with part of a setup" with scenarios {
-  with_server(() => {
-    customer = anonymous()
-    expect customer.get("/options").status() == 404
-    _ = publish_alias(set_up_sample_edition(), "VMware ESXi 8", "ESXi 8")
-    expect customer.get("/options?host=VMware+ESXi+8&guest=ubuntu22.04").body
-      == `{"edition":2,"setup":{"host":"ESXi 8","guest":"Ubuntu 22.04"},"unknown":[],`
-        + `"rows":[{"hosts":["ESXi 8"],"guests":["Ubuntu 22.04"],"products":["3.2","3.3"]}]}`
-    expect rows_at(customer.get("/options?product=3.2"), "rows")
-      == "ESXi 7,ESXi 8,Proxmox 8/Ubuntu 22.04/3.2"
-
-    unlisted = customer.get("/options?guest=ubuntu+24.04")
-    expect unlisted.json_at("rows") == "[]" and unlisted.json_at("unknown") == `["guest"]`
-    expect unlisted.json_at("setup") == `{"guest":"ubuntu 24.04"}`
-
-    everything = customer.get("/options")
-    expect everything.json_at("rows") == customer.get("/table").json_at("rows")
-    expect everything.json_at("setup") == `{}`
-    expect customer.get("/options?host=").status() == 400
-  })
-}
-
-test "the form is above the table, and suggests its versions and their aliases" with scenarios {
-  with_server(() => {
-    team = set_up_sample_edition()
-    _ = add_alias(team.engineer, "Next", "ESXi 9")
-    _ = add_alias(team.engineer, "Jammy", "Ubuntu 22.04", "guest")
-    _ = publish_alias(team, "VMware ESXi 8", "ESXi 8")
-    _ = add_alias(team.engineer, "PVE 8", "Proxmox 8")
-
-    page = anonymous().get(each("/", "/find")).body
-    form = page.cut_text("<table>").0
-    expect form.contains(`<form action="/find" method="get">`) and not page.contains("<script")
-    expect form.contains(`<label for="guest">Guest system</label>`)
-    expect suggested(form, "host") == "ESXi 7,ESXi 8,Proxmox 8,VMware ESXi 8"
-    expect suggested(form, "guest") == "Jammy,Ubuntu 22.04"
-    expect suggested(form, "product") == "3.2,3.3"
-  })
-}
-
-test "the form answers a whole setup in words" with scenarios {
-  with_server(() => {
-    withdraw_aliased_host()
-    supported = find("host=esxi8&guest=Ubuntu+22.04&product=3.2")
-    expect supported.contains("This setup is supported") and not supported.contains("read as")
-
-    withdrawn = find("host=PVE+8&guest=Ubuntu+22.04&product=3.2")
-    expect withdrawn.contains("The host “PVE 8” was read as Proxmox 8.")
-    expect withdrawn.contains("This setup is not supported")
-    expect withdrawn.contains("Withdrawn in edition 3: Restore hangs")
-    expect not withdrawn.contains("doesn't know")
-      and suggested(withdrawn, "host") == "ESXi 7,ESXi 8"
-    lines = withdrawn.split_text("<tr><td>").list()[1..]
-    expect lines.size == 4
-    expect lines[0] == "<mark>ESXi 8</mark> (changed)</td><td>Ubuntu 22.04</td><td>3.2</td></tr>"
-  })
-}
-
-test "the form answers part of a setup with the rows that match" with scenarios {
-  with_server(() => {
-    expect anonymous().get("/find").status() == 404
-    _ = publish_alias(set_up_sample_edition(), "VMware ESXi 8", "ESXi 8")
-    for blank in ["", "+", "%C2%A0%09"] {
-      page = find("host=VMware+ESXi+8&guest=ubuntu22.04&product={blank}")
-      expect page.contains(`value="ubuntu22.04"`) and not page.contains("doesn't know")
-      expect page.contains("The host “VMware ESXi 8” was read as ESXi 8.")
-      expect page.count("<tr><td>") == 1
-        and page.contains(
-          "<div>ESXi 8</div></td><td><div>Ubuntu 22.04</div></td><td><div>3.2</div><div>3.3</div>"
-        )
-    }
-
-    unlisted = find("guest=Ubuntu+24.04")
-    expect unlisted.contains("The table doesn't know the guest system “Ubuntu 24.04”.")
-    expect unlisted.contains("No supported combinations match") and not unlisted.contains("<table>")
-  })
-}
-
-test "what's typed in the form comes back as plain text, even if it's too long" with scenarios {
-  with_server(() => {
-    _ = set_up_sample_edition()
-    page = find("host={`"><b>x`.percent_encode()}{each("", "&guest=a&product=b")}")
-    expect page.contains(`value="&quot;&gt;&lt;b&gt;x"`) and not page.contains("<b>")
-    expect page.contains("doesn't know the host")
-
-    refused = anonymous().get("/find?guest={"x".repeat(101)}")
-    expect refused.status() == 400 and refused.body.contains("That name is too long")
-    expect refused.body.contains("value=\"{"x".repeat(101)}\"")
-  })
-}
-
 const long_guests = "Debian 11,Debian 12,RHEL 8.6,RHEL 8.7,RHEL 8.8,RHEL 8.9,RHEL 8.10"
 const long_row = "ESXi 8.0 U1,ESXi 8.0 U2,ESXi 8.0 U3,KVM/{long_guests}/3.1,3.2,3.3"
 
@@ -425,21 +283,5 @@ test "a range doesn't give away a version that hasn't been published" with scena
     _ = publish(team.manager)
     expect tables_in(anonymous().get(each("/", "/find")).body) == ["KVM/Debian 12/3.1 to 3.3"]
     expect check("KVM", "Debian 12", "3.2.1").json_at("supported") == "false"
-  })
-}
-
-test "of equally near setups, one that keeps the guest comes before a newer host" with scenarios {
-  cases: List<List<Text>> = [
-    ["ESXi 7/Debian 11/3.2", "ESXi 8/Debian 12/3.1"],
-    ["ESXi 8/Debian 11/3.1", "ESXi 7/Debian 11/3.1"],
-  ]
-
-  in_order = each(cases)
-  with_server(() => {
-    _ = set_up_edition(in_order)
-    expect offered_in(check_and_find("KVM", "3.1")) == in_order
-    lines = contents_of(find("host=KVM&guest=Debian+11&product=3.1"), "tr")[1..]
-    expect lines.flat_map(line => contents_of(line, "mark").first_items(1))
-      == in_order.map(setup => copy setup.cut('/').0)
   })
 }

@@ -1,7 +1,10 @@
-// Requests and drafts at their largest. The scripts in test/ try the largest stores.
-import server/scenarios
-import ./helpers/requests { approval_of, declare, publish, record }
-import ./helpers/setups { Team, add_numbered_versions, set_up_team, with_server }
+// The limits of requests and of drafts. The scripts in test/ try the largest stores.
+import server/scenarios { anonymous }
+import ./helpers/replies { rows_at }
+import ./helpers/requests { approval_of, check, declare, publish, record }
+import ./helpers/setups {
+  Team, add_numbered_versions, both_hosts, set_up_edition, set_up_team, with_server,
+}
 
 // Python's JSON writer, for one, escapes every letter that isn't ASCII.
 test "a full batch with notes in Russian is saved" with scenarios {
@@ -68,5 +71,28 @@ test "a draft that's too large is refused, but a retry gets its first answer" wi
     expect team.manager.get("/draft").text_at("error") == "too_many_combinations"
     expect team.manager.post("/editions", approval).text_at("error") == "too_many_combinations"
     expect retrying.post("/editions", approval).body == first.body
+  })
+}
+
+test "a customer may type a name of 100 bytes, and no more" with scenarios {
+  with_server(() => {
+    _ = set_up_edition([both_hosts])
+    longest = check("x".repeat(100), "Debian 11", "3.2")
+    expect longest.status() == 200 and longest.json_at("unknown") == `["host"]`
+    expect check("x".repeat(101), "Debian 11", "3.2").status() == 400
+    expect anonymous().get("/options?host={"x".repeat(101)}").status() == 400
+  })
+}
+
+test "a filter that a route doesn't know is ignored" with scenarios {
+  with_server(() => {
+    Team { tester, .. } = set_up_edition([both_hosts])
+    options = anonymous().get("/options?hots=Xen")
+    expect rows_at(options, "rows") == both_hosts
+    expect options.body == anonymous().get("/options").body
+
+    listed = tester.get("/results?outcome=fail")
+    expect listed.int_at("items.size") == 2
+    for i in 0..2 { expect listed.text_at("items.{i}.outcome") == "pass" }
   })
 }

@@ -2,7 +2,9 @@
 import server/scenarios { anonymous }
 import ./helpers/replies { rows_at }
 import ./helpers/requests { declare, exclude, publish, record, retract }
-import ./helpers/setups { Team, set_up_team, with_server }
+import ./helpers/setups {
+  Team, both_hosts, publish_alias, record_passes, set_up_edition, set_up_team, with_server,
+}
 
 test "the draft says what would change and why, and each withdrawal needs a notice" with scenarios {
   with_server(() => {
@@ -39,6 +41,27 @@ test "the draft says what would change and why, and each withdrawal needs a noti
   })
 }
 
+test "an unused alias_reason is reported before a missing notice" with scenarios {
+  with_server(() => {
+    Team { tester, manager, .. } = set_up_edition([both_hosts])
+    _ = record(tester, ["ESXi 7/Debian 11/3.2/fail"])
+    refused = publish(manager, alias_reason: "Named in error")
+    expect refused.status() == 409 and refused.text_at("error") == "unused_notice"
+    expect refused.text_at("field") == "alias_reason"
+  })
+}
+
+test "an unused notice is reported before a missing alias_reason" with scenarios {
+  with_server(() => {
+    team = set_up_team()
+    _ = record_passes(team, [both_hosts])
+    _ = team.engineer.delete("/aliases/{publish_alias(team, "vSphere 8", "ESXi 8")}")
+    refused = publish(team.manager, `[{"reason":"End of life"}]`)
+    expect refused.status() == 409 and refused.text_at("error") == "unused_notice"
+    expect refused.text_at("field") == "withdrawals[0]"
+  })
+}
+
 test "customers see the latest edition and every earlier one, but not the draft" with scenarios {
   with_server(() => {
     Team { tester, manager, .. } = set_up_team()
@@ -62,5 +85,26 @@ test "customers see the latest edition and every earlier one, but not the draft"
     expect customer.get("/editions").json_at("items.0.withdrawals") == second.json_at("withdrawals")
     expect customer.get("/editions/1").body == first.body
     expect customer.get("/editions/{each(-1, 0, 3)}").status() == 404
+  })
+}
+
+test "editions are listed newest first, a page at a time" with scenarios {
+  with_server(() => {
+    team = set_up_team()
+    for product in ["3.1", "3.2", "3.3"] {
+      _ = record_passes(team, ["ESXi 8/Debian 11/{product}"])
+      _ = publish(team.manager)
+    }
+
+    first = anonymous().get("/editions?limit=2")
+    expect first.int_at("items.size") == 2
+    expect first.int_at("items.0.edition") == 3 and first.int_at("items.1.edition") == 2
+    second = anonymous().get("/editions?limit=2&from={first.text_at("next")}")
+    expect second.int_at("items.size") == 1 and second.int_at("items.0.edition") == 1
+    expect second.json_at("next") == "null"
+
+    for (limit, status) in [(1_000, 200), (0, 400), (1_001, 400)] {
+      expect anonymous().get("/editions?limit={limit}").status() == status
+    }
   })
 }

@@ -90,6 +90,14 @@ test "a range's names are plain text, as the edition spells them" with scenarios
   })
 }
 
+test "names with another number after the version make no range" with scenarios {
+  with_server(() => {
+    row = "KVM/RHEL 9.0 x86_64,RHEL 9.1 x86_64,RHEL 9.2 x86_64/3.1"
+    _ = set_up_edition([row])
+    expect page_tables() == [row]
+  })
+}
+
 test "no range covers a number that failed, though it was never published" with scenarios {
   with_server(() => {
     team = set_up_team()

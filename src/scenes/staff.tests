@@ -1,8 +1,9 @@
 // Accounts, roles and admins.
 import server/scenarios { anonymous, kill, start }
 import ../state { Role }
-import ./helpers/requests { add_person, log_in }
-import ./helpers/setups { add_admin, with_server }
+import ./helpers/replies { rows_at }
+import ./helpers/requests { add_person, declare, log_in, record }
+import ./helpers/setups { add_admin, add_versions, both_hosts, set_up_team, with_server }
 
 test "only an admin adds people, who can log in after a crash" with scenarios {
   with_server(() => {
@@ -89,5 +90,24 @@ test "whoever has had access, the operator can end it for good" (
     // Old settings don't bring anyone back.
     start(["ADMIN_NAME=admin", "ADMIN_PASSWORD=admin long password"])
     expect newest.get("/staff").int_at("items.size") == 1
+  })
+}
+
+test "what someone recorded stays in force, under their name, once they're removed" with scenarios {
+  with_server(() => {
+    team = set_up_team()
+    add_versions(team, both_hosts)
+    id = add_person(team.admin, "tess", ["tester", "engineer"]).text_at("id")
+    tess = log_in("tess")
+    _ = record(tess, ["ESXi 8/Debian 11/3.2/pass"])
+    _ = declare(tess, "host", "ESXi 8", "ESXi 7")
+    before = team.manager.get("/draft")
+    expect rows_at(before, "rows") == both_hosts
+
+    expect team.admin.delete("/staff/{id}").status() == 204
+    expect team.manager.get("/draft").body == before.body
+    for path in ["/results", "/stand-ins"] {
+      expect team.manager.get(path).text_at("items.0.recorded.by") == "tess"
+    }
   })
 }

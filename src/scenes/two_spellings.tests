@@ -38,6 +38,27 @@ test "an exclusion counts against both spellings in an earlier release's catalog
   })
 }
 
+test "a filter and a notice match one spelling, and each may be an alternative" with scenarios {
+  with_earlier_store(two_spellings, ann => {
+    _ = record(ann, ["ESXi 8/Debian 11/3.2/fail"])
+    listed = ann.get("/results?host=ESXi8&product=3.2")
+    expect listed.int_at("items.size") == 1 and listed.text_at("items.0.host") == "ESXi8"
+    expect listed.text_at("items.0.outcome") == "pass"
+
+    refused = publish(ann, `[{"selection":{"host":"ESXi 8"},"reason":"Data loss"}]`)
+    expect refused.status() == 409 and refused.text_at("error") == "notice_needed"
+    expect rows_at(refused, "unexplained") == "ESXi8/Debian 11/3.2"
+    published = publish(ann, `[{"selection":{"product":"3.2"},"reason":"Data loss"}]`)
+    expect published.int_at("edition") == 2
+
+    verdict = check("ESXi 8", "Debian 11", "3.2")
+    expect offered_in(verdict).sorted() == ["ESXi 8/Debian 11/3.1", "ESXi8/Debian 11/3.1"]
+    for i in 0..2 {
+      expect verdict.json_at("alternatives.{i}.changes") == `["product"]`
+    }
+  })
+}
+
 test "an unseen character doesn't move a pass to its version's other spelling" with scenarios {
   with_earlier_store(two_spellings, ann => {
     host = each("ESXi 8", "ESXi8")

@@ -2,12 +2,12 @@
 // was recorded under a misspelled name would outweigh nothing.
 import error
 import json { Json }
-import unicode
 import server/http { Request, Response, SignedIn }
 import server/verbs { Verbs }
 import ./access
 import ./combination { Axis, Selection }
 import ./names { Name, TidyName }
+import ./spellings
 import ./state { database, State, Versions }
 
 pub fn add_routes(edit router: http.Router<Text>) {
@@ -98,7 +98,7 @@ fn add_on(edit versions: Versions, axis: Axis, new: [TidyName]) {
 
   for name in new {
     if versions.count_by(it => it.version, (axis.name, names.key_of(name))) == 0 {
-      versions.insert((axis.name, unicode.name_key(name)), name)
+      versions.insert((axis.name, spellings.storage_key(name)), name)
     }
   }
 }

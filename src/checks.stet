@@ -8,6 +8,7 @@ import ./nearest
 import ./readings { Reading }
 import ./remarks { Reason }
 import ./rows { Row, in_rows }
+import ./spellings
 
 pub data Withdrawn is Json { edition: Int, reason: Reason }
 pub data Alternative is Json { setup: Combination, changes: List<Axis> }
@@ -25,13 +26,7 @@ pub Verdict is Json { writes_null = true }
 
 // The rows have the customer's setup, however it was typed.
 pub spec fn has_setup(table: [Row], typed: Combination) -> Bool {
-  any c: Combination { in_rows(table, c) and is_spelling_of(c, typed) }
-}
-
-spec fn is_spelling_of(c: Combination, typed: Combination) -> Bool {
-  names.are_same(c.host, typed.host)
-    and names.are_same(c.guest, typed.guest)
-    and names.are_same(c.product, typed.product)
+  any c: Combination { in_rows(table, c) and spellings.are_same(c, typed) }
 }
 
 // The setup that's meant, going by the aliases of that edition.
@@ -135,15 +130,15 @@ pub fn verdict_on(editions: Editions, typed: Combination) -> Verdict? {
   guest = Reading(editions, :guest, typed.guest)
   product = Reading(editions, :product, typed.product)
   setup = Combination { host: host.version(), guest: guest.version(), product: product.version() }
-  spellings = Row { hosts: host.spellings, guests: guest.spellings, products: product.spellings }
-  if lists_any(latest.rows, spellings) { return approving(edition, setup) }
+  listed = Row { hosts: host.spellings, guests: guest.spellings, products: product.spellings }
+  if lists_any(latest.rows, listed) { return approving(edition, setup) }
 
   alternatives = nearest.alternatives(latest.rows, setup).map(other => Alternative {
     setup: other,
     changes: Axis.all.filter(axis => not names.are_same(other.part(axis), meant.part(axis))),
   })
 
-  withdrawn = last_withdrawal(editions, spellings, typed, meant)
+  withdrawn = last_withdrawal(editions, listed, typed, meant)
   unknown = readings.unknown_axes([host, guest, product])
   Verdict { edition, supported: false, withdrawn, alternatives, unknown, setup }
 }
@@ -152,25 +147,25 @@ fn approving(edition: Int, setup: Combination) -> Verdict {
   Verdict { edition, supported: true, withdrawn: none, alternatives: [], unknown: [], setup }
 }
 
-spec fn are_spellings_of(spellings: Row, editions: Editions, typed: Combination) -> Bool {
+spec fn are_spellings_of(listed: Row, editions: Editions, typed: Combination) -> Bool {
   every c: Combination {
-    if editions.mentions(c) { rows.in_row(spellings, c) == is_spelling_of(c, typed) }
+    if editions.mentions(c) { rows.in_row(listed, c) == spellings.are_same(c, typed) }
   }
 }
 
-fn lists_any(table: [Row], spellings: Row) -> Bool {
-  claim result == any c: Combination { rows.in_row(spellings, c) and in_rows(table, c) }
+fn lists_any(table: [Row], listed: Row) -> Bool {
+  claim result == any c: Combination { rows.in_row(listed, c) and in_rows(table, c) }
 
-  spellings.combinations().any(c => rows.lists(table, c))
+  listed.combinations().any(c => rows.lists(table, c))
 }
 
 fn last_withdrawal(
   editions: Editions,
-  spellings: Row,
+  listed: Row,
   typed: Combination,
   meant: Combination,
 ) -> Withdrawn? {
-  proved require are_spellings_of(spellings, editions, meant)
+  proved require are_spellings_of(listed, editions, meant)
   claim is_last_notice(result, editions, typed, meant)
 
   for number in reverse 1..editions.latest_number() + 1 {
@@ -181,10 +176,10 @@ fn last_withdrawal(
     edition = editions.by_number.get(number) else panic("no edition's number is skipped")
     prove every notice in edition.notices {
       has_setup(notice.rows, meant)
-        == any c: Combination { rows.in_row(spellings, c) and in_rows(notice.rows, c) }
+        == any c: Combination { rows.in_row(listed, c) and in_rows(notice.rows, c) }
     }
 
-    if edition.notices.first_where(notice => lists_any(notice.rows, spellings)) is some(notice) {
+    if edition.notices.first_where(notice => lists_any(notice.rows, listed)) is some(notice) {
       return Withdrawn { edition: number, reason: notice.reason }
     }
 

@@ -25,15 +25,6 @@ pub fn Combination.with_part(self, axis: Axis, name: Name) -> Combination {
   }
 }
 
-// What all the spellings of a combination have in common.
-pub data Identity { host: Text, guest: Text, product: Text }
-
-pub spec fn Combination.has_identity(self, identity: Identity) -> Bool {
-  names.has_key(@host, identity.host)
-    and names.has_key(@guest, identity.guest)
-    and names.has_key(@product, identity.product)
-}
-
 // The combinations that have these parts. A part that's left out matches every version. A null or
 // a blank is refused, so that a form's empty box can't select everything.
 pub data Selection { host: Name? = none, guest: Name? = none, product: Name? = none }
@@ -48,6 +39,7 @@ pub fn Selection.part(self, axis: Axis) -> Name? {
   }
 }
 
+// It takes only the spelling that's given. spellings.stet says why.
 pub fn Selection.matches(self, c: Combination) -> Bool {
   claim result
     == not ((@host is some(host) and host != c.host)
@@ -57,11 +49,4 @@ pub fn Selection.matches(self, c: Combination) -> Bool {
   (@host is none or @host == c.host)
     and (@guest is none or @guest == c.guest)
     and (@product is none or @product == c.product)
-}
-
-// Unlike `matches`, it takes any spelling of each part.
-pub spec fn Selection.reaches(self, identity: Identity) -> Bool {
-  (@host is not some(host) or names.has_key(host, identity.host))
-    and (@guest is not some(guest) or names.has_key(guest, identity.guest))
-    and (@product is not some(product) or names.has_key(product, identity.product))
 }

@@ -3,12 +3,12 @@
 import codec
 import json
 import sha256
-import ./combination { Axis, Combination, Identity }
+import ./combination { Axis, Combination }
 import ./editions { Editions }
 import ./glossary { Alias }
-import ./identities { Identities, Reach }
 import ./names { Name }
 import ./rows { Row, in_rows }
+import ./spellings { KeyCache, SetupSet }
 import ./state { Outcome, Results, StandIn, State }
 import ./support { Evidence, Links }
 
@@ -24,13 +24,10 @@ spec fn has_result(state: State, c: Combination, outcome: Outcome) -> Bool {
   has_standing(state.results, c, outcome)
 }
 
-// A catalog from an earlier release may have two spellings of a version. A failure counts against
-// them all, though a pass counts only for its own.
+// A failure counts against every spelling, though a pass counts only for its own.
 spec fn has_failure(state: State, c: Combination) -> Bool {
-  any tested: Combination, identity: Identity {
-    has_result(state, tested, :failure)
-      and tested.has_identity(identity)
-      and c.has_identity(identity)
+  any tested: Combination {
+    has_result(state, tested, :failure) and spellings.are_same(tested, c)
   }
 }
 
@@ -62,10 +59,7 @@ spec fn has_evidence(state: State, c: Combination) -> Bool {
 }
 
 spec fn is_excluded(state: State, c: Combination) -> Bool {
-  any identity: Identity {
-    c.has_identity(identity)
-      and any _, exclusion in state.exclusions.contents() { exclusion.selection.reaches(identity) }
-  }
+  any _, exclusion in state.exclusions.contents() { spellings.selects(exclusion.selection, c) }
 }
 
 pub spec fn is_approved(state: State, c: Combination) -> Bool {
@@ -182,7 +176,7 @@ fn add_link(edit links: Links, axis: Axis, tested: Name, covers: Name) {
   links.get_or_insert((axis, tested), []).push(covers)
 }
 
-fn evidence_in(state: State) -> Evidence {
+fn evidence_in(state: State, cache: KeyCache) -> Evidence {
   claim every c: Combination {
     result.passed.has(c) == has_result(state, c, :pass)
       and result.counts_against(c) == has_failure(state, c)
@@ -193,38 +187,17 @@ fn evidence_in(state: State) -> Evidence {
       == is_declared(state, axis, tested, covers)
   }
 
-  identities = Identities(state.versions.all().values())
-  failed = identities.of_all(with_outcome(state, :failure))
-  Evidence { passed: with_outcome(state, :pass), failed, links: links_in(state), identities }
+  failed = SetupSet(with_outcome(state, :failure), cache)
+  Evidence { passed: with_outcome(state, :pass), failed, links: links_in(state) }
 }
 
-fn not_excluded(
-  supported: Set<Combination>,
-  state: State,
-  identities: Identities,
-) -> Set<Combination> {
+fn not_excluded(supported: Set<Combination>, state: State, cache: KeyCache) -> Set<Combination> {
   claim every c: Combination {
     result.has(c) == (supported.has(c) and not is_excluded(state, c))
   }
 
-  reaches = state.exclusions.all().values().map(exclusion => Reach(exclusion.selection))
-  prove every identity: Identity {
-    reaches.any(reach => reach.has(identity))
-      == any _, exclusion in state.exclusions.contents() { exclusion.selection.reaches(identity) }
-  }
-
-  var kept = Set<Combination>()
-  for c in supported {
-    invariant every done: Combination {
-      kept.has(done)
-        == (supported.has(done) and not _rest.has(done) and not is_excluded(state, done))
-    }
-
-    identity = identities.of(c)
-    if not reaches.any(reach => reach.has(identity)) { kept.add(c) }
-  }
-
-  kept
+  selections = state.exclusions.all().values().map(exclusion => exclusion.selection)
+  spellings.not_selected(supported, selections, cache)
 }
 
 // These rows list the version, or an edition already has.
@@ -318,7 +291,8 @@ pub fn Draft.new(state: State) -> Draft {
     result.changes.is_empty() == rows.say_the_same(result.rows, state.editions.current_rows())
   }
 
-  evidence = evidence_in(state)
+  cache = KeyCache(state.versions.all().values())
+  evidence = evidence_in(state, cache)
 
   prove every pass: Combination, c: Combination {
     support.lends(evidence.links, pass, c) == may_lend(state, pass, c)
@@ -326,7 +300,7 @@ pub fn Draft.new(state: State) -> Draft {
 
   prove every c: Combination { support.is_supported(evidence, c) == has_evidence(state, c) }
   supported = support.supported(evidence, max_supported)
-  approved = not_excluded(supported, state, evidence.identities)
+  approved = not_excluded(supported, state, cache)
   table = rows.condense(approved)
   Draft {
     rows: table,

@@ -60,6 +60,7 @@ pub fn difference(aliases: [Alias], others: [Alias]) -> List<Alias> {
   aliases.filter(entry => known.get(entry.key())?.version != entry.version)
 }
 
+// They differ at most in how the alias is spelled.
 pub spec fn Alias.is_spelling_of(self, other: Alias) -> Bool {
   @axis == other.axis
     and @version == other.version

@@ -24,7 +24,8 @@ pub fn without_invisibles(name: Str) -> Text {
 }
 
 // Two spellings name the same version if they differ only in case, spacing or invisible characters.
-// A space counts only between two digits, so that "3.1 1" isn't "3.11".
+// A space counts only between two digits, so that "3.1 1" isn't "3.11". spellings.stet says where
+// names are compared by this key.
 pub fn key_of(name: Str) -> Text {
   folded = unicode.name_key(without_invisibles(name))
   var key = ""
@@ -34,11 +35,6 @@ pub fn key_of(name: Str) -> Text {
   }
 
   key
-}
-
-// A proof can't tell that `key_of` always returns, so this says nothing of a call that doesn't.
-pub spec fn has_key(name: Name, key: Text) -> Bool {
-  key_of(name) returns _ and key_of(name) == key
 }
 
 pub fn are_same(a: Name, b: Name) -> Bool { a == b or key_of(a) == key_of(b) }

@@ -1,7 +1,6 @@
 // The stored data, and the rules that every change to it has to pass.
 import error
 import json { Json }
-import unicode
 import server/http
 import server/saved_state { Tx }
 import server/store
@@ -10,6 +9,7 @@ import ./editions { Editions }
 import ./glossary { Alias }
 import ./names { Name }
 import ./remarks { Note, Reason, Stamp }
+import ./spellings
 
 // A job at the company. One person may have several, and none includes another.
 pub type Role = tester | engineer | manager
@@ -74,7 +74,7 @@ pub StandInIndexes is store.Indexes<Text, StandIn> {
   }
 }
 
-// The catalog, by axis and `unicode.name_key`.
+// The catalog, by axis and `spellings.storage_key`. Its index finds every spelling of a version.
 pub type Versions = store.Table<(Text, Text), Name, store.InMemory, VersionIndexes>
 
 pub data VersionIndexes { version: store.Index<(Text, Text)> }
@@ -127,11 +127,21 @@ pub fn State.new() -> State { State {} }
 
 pub fn State.roles_of(self, member: Str) -> List<Role> { @roles.get(member) else [] }
 
-// If the catalog has two spellings of a version, each finds itself, as the results under it expect.
+// The catalog's spelling of a name. If it has two, this finds the closer one, so that new results
+// join those that are already under it.
 pub fn State.spelling_of(self, axis: Axis, name: Str) -> Name? {
-  @versions.get((axis.name, unicode.name_key(name)))
-    else @versions.get((axis.name, unicode.name_key(names.without_invisibles(name))))
-    else @versions.all_with_key(it => it.version, (axis.name, names.key_of(name))).values().first()
+  // The same name apart from case. An earlier release may have cataloged its invisible characters.
+  if @stored_as(axis, name) is some(found) { return found }
+
+  // The same apart from invisible characters too, such as those that were pasted in with it.
+  if @stored_as(axis, names.without_invisibles(name)) is some(found) { return found }
+
+  // Any other spelling, such as one with other spacing.
+  @versions.all_with_key(it => it.version, (axis.name, names.key_of(name))).values().first()
+}
+
+fn State.stored_as(self, axis: Axis, name: Str) -> Name? {
+  @versions.get((axis.name, spellings.storage_key(name)))
 }
 
 pub fn State.meaning_of_alias(self, axis: Axis, name: Str) -> Name? {

@@ -1,28 +1,15 @@
 // Which combinations have evidence. This is rules 1 and 2 of NOTES.md.
-import ./combination { Axis, Combination, Identity }
-import ./identities { Identities }
+import ./combination { Axis, Combination }
 import ./names { Name }
+import ./spellings { SetupSet }
 
 // For each version, the versions on its axis that it stands in for.
 pub type Links = Map<(Axis, Name), List<Name>>
 
 // A pass is of one spelling, and a failure is of them all. A combination may have both.
-pub data Evidence {
-  passed: Set<Combination>,
-  failed: Set<Identity>,
-  links: Links,
-  identities: Identities,
-}
+pub data Evidence { passed: Set<Combination>, failed: SetupSet, links: Links }
 
-pub spec fn Evidence.counts_against(self, c: Combination) -> Bool {
-  any identity in @failed { c.has_identity(identity) }
-}
-
-fn Evidence.has_failed(self, c: Combination) -> Bool {
-  claim result == @counts_against(c)
-
-  @failed.has(@identities.of(c))
-}
+pub spec fn Evidence.counts_against(self, c: Combination) -> Bool { @failed.includes(c) }
 
 pub fn Evidence.failed_among(self, combinations: Set<Combination>) -> Set<Combination> {
   claim every c: Combination {
@@ -31,7 +18,7 @@ pub fn Evidence.failed_among(self, combinations: Set<Combination>) -> Set<Combin
 
   var found = Set<Combination>()
   for c in combinations {
-    if @has_failed(c) { found.add(c) }
+    if @failed.has(c) { found.add(c) }
   }
 
   found
@@ -106,12 +93,12 @@ pub fn supported(evidence: Evidence, limit: Size) -> Set<Combination> {
         })
     }
 
-    if evidence.has_failed(pass) { continue }
+    if evidence.failed.has(pass) { continue }
     found.add(pass)
 
     // Many passes may lend to one combination, and asking whether it has failed is the slower test.
     others = borrowers(evidence.links, pass).filter(c => not found.has(c))
-    found.extend(others.filter(c => not evidence.has_failed(c)))
+    found.extend(others.filter(c => not evidence.failed.has(c)))
     prove every c in found { is_supported(evidence, c) }
     if found.size > limit { fail TooMany {} }
   }

@@ -8,9 +8,8 @@ fn all_named(words: Str) -> Set<Combination> { Set.of(words.words().map(word => 
 fn from(passed: Str, failed: Str, declared: List<(Axis, Name, Name)>) -> Set<Combination> {
   var links = Links()
   for (axis, tested, covers) in declared { links.get_or_insert((axis, tested), []).push(covers) }
-  identities = Identities([])
-  failures = Set.of(all_named(failed).map(c => identities.of(c)))
-  supported(Evidence { passed: all_named(passed), failed: failures, links, identities }, 4)
+  failures = SetupSet(all_named(failed), spellings.KeyCache([]))
+  supported(Evidence { passed: all_named(passed), failed: failures, links }, 4)
 }
 
 const a_for_b: (Axis, Name, Name) = (:host, "a", "b")

@@ -7,7 +7,7 @@ import ./editions { Edition, Editions }
 import ./glossary
 import ./names
 import ./nearest
-import ./readings { Reading }
+import ./readings { Meaning, SetupReading }
 import ./remarks { Reason }
 import ./rows { Row, in_rows }
 import ./spellings
@@ -26,9 +26,10 @@ pub data Verdict {
 
 pub Verdict is Json { writes_null = true }
 
-// The rows have the customer's setup, however it was typed.
-pub spec fn has_setup(table: [Row], typed: Combination) -> Bool {
-  any c: Combination { in_rows(table, c) and spellings.are_same(c, typed) }
+// Below, `typed` is a setup as the customer gave it, and `meant` is the same with each alias
+// replaced by its version. This says that the rows have it, under any spelling.
+pub spec fn has_setup(table: [Row], meant: Combination) -> Bool {
+  any c: Combination { in_rows(table, c) and spellings.are_same(c, meant) }
 }
 
 // The setup that's meant, going by the aliases of that edition.
@@ -38,6 +39,10 @@ spec fn meant_in(editions: Editions, number: Int, typed: Combination) -> Combina
     guest: editions.meaning_in(number, :guest, typed.guest),
     product: editions.meaning_in(number, :product, typed.product),
   }
+}
+
+spec fn meant_today(editions: Editions, typed: Combination) -> Combination {
+  meant_in(editions, editions.latest_number(), typed)
 }
 
 spec fn withdraws(edition: Edition, meant: Combination) -> Bool {
@@ -88,18 +93,17 @@ spec fn is_last_notice(
 }
 
 pub fn verdict_on(editions: Editions, typed: Combination) -> Verdict? {
-  spec asked = meant_in(editions, editions.latest_number(), typed)
   claim (result is none) == (editions.latest() is none)
   claim if result is some(verdict) {
     verdict.edition == editions.latest_number()
-      and verdict.supported == has_setup(editions.current_rows(), asked)
+      and verdict.supported == has_setup(editions.current_rows(), meant_today(editions, typed))
   }
 
   claim if result is some(verdict) {
     if verdict.supported {
       verdict.withdrawn is none and verdict.alternatives.is_empty() and verdict.unknown.is_empty()
     } else {
-      is_last_notice(verdict.withdrawn, editions, typed, asked)
+      is_last_notice(verdict.withdrawn, editions, typed, meant_today(editions, typed))
         and nearest.are_five_from(
           verdict.alternatives.map(other => other.setup),
           editions.current_rows(),
@@ -110,7 +114,8 @@ pub fn verdict_on(editions: Editions, typed: Combination) -> Verdict? {
   claim if result is some(verdict) {
     every other in verdict.alternatives {
       in_rows(editions.current_rows(), other.setup) and every axis: Axis {
-        other.changes.has(axis) == not names.are_same(other.setup.part(axis), asked.part(axis))
+        other.changes.has(axis)
+          == not names.are_same(other.setup.part(axis), meant_today(editions, typed).part(axis))
       }
     }
   }
@@ -123,51 +128,61 @@ pub fn verdict_on(editions: Editions, typed: Combination) -> Verdict? {
 
   latest = try editions.latest()
   edition = editions.latest_number()
-  meant = glossary.resolve(latest.aliases, typed)
+  host = Meaning(latest.aliases, :host, typed.host)
+  guest = Meaning(latest.aliases, :guest, typed.guest)
+  product = Meaning(latest.aliases, :product, typed.product)
+  meant = Combination { host: host.name, guest: guest.name, product: product.name }
 
-  // This saves gathering the names.
+  // If the table has the setup in just this spelling, that's the one to show, even if it has
+  // another too. It also spares most checks from reading every edition to look for others.
   if rows.lists(latest.rows, meant) { return approving(edition, meant) }
 
-  host = Reading(editions, :host, typed.host)
-  guest = Reading(editions, :guest, typed.guest)
-  product = Reading(editions, :product, typed.product)
-  setup = Combination { host: host.version(), guest: guest.version(), product: product.version() }
-  listed = Row { hosts: host.spellings, guests: guest.spellings, products: product.spellings }
-  if lists_any(latest.rows, listed) { return approving(edition, setup) }
+  reading = SetupReading {
+    host: host.look_up(editions),
+    guest: guest.look_up(editions),
+    product: product.look_up(editions),
+  }
 
-  alternatives = nearest.alternatives(latest.rows, setup).map(other => Alternative {
+  if lists_any(latest.rows, reading.spellings()) { return approving(edition, reading.versions()) }
+
+  alternatives = nearest.alternatives(latest.rows, reading.versions()).map(other => Alternative {
     setup: other,
     changes: Axis.all.filter(axis => not names.are_same(other.part(axis), meant.part(axis))),
   })
 
-  withdrawn = last_withdrawal(editions, listed, typed, meant)
-  unknown = readings.unknown_axes([host, guest, product])
-  Verdict { edition, supported: false, withdrawn, alternatives, unknown, setup }
+  Verdict {
+    edition,
+    supported: false,
+    withdrawn: last_withdrawal(editions, reading.spellings(), typed, meant),
+    alternatives,
+    unknown: reading.unknown_axes(),
+    setup: reading.versions(),
+  }
 }
 
 fn approving(edition: Int, setup: Combination) -> Verdict {
   Verdict { edition, supported: true, withdrawn: none, alternatives: [], unknown: [], setup }
 }
 
-spec fn are_spellings_of(listed: Row, editions: Editions, typed: Combination) -> Bool {
+spec fn are_spellings_of(variants: Row, editions: Editions, meant: Combination) -> Bool {
   every c: Combination {
-    if editions.mentions(c) { rows.in_row(listed, c) == spellings.are_same(c, typed) }
+    if editions.mentions(c) { rows.in_row(variants, c) == spellings.are_same(c, meant) }
   }
 }
 
-fn lists_any(table: [Row], listed: Row) -> Bool {
-  claim result == any c: Combination { rows.in_row(listed, c) and in_rows(table, c) }
+fn lists_any(table: [Row], variants: Row) -> Bool {
+  claim result == any c: Combination { rows.in_row(variants, c) and in_rows(table, c) }
 
-  listed.combinations().any(c => rows.lists(table, c))
+  variants.combinations().any(c => rows.lists(table, c))
 }
 
 fn last_withdrawal(
   editions: Editions,
-  listed: Row,
+  variants: Row,
   typed: Combination,
   meant: Combination,
 ) -> Withdrawn? {
-  proved require are_spellings_of(listed, editions, meant)
+  proved require are_spellings_of(variants, editions, meant)
   claim is_last_notice(result, editions, typed, meant)
 
   for number in reverse 1..editions.latest_number() + 1 {
@@ -178,10 +193,10 @@ fn last_withdrawal(
     edition = editions.by_number.get(number) else panic("no edition's number is skipped")
     prove every notice in edition.notices {
       has_setup(notice.rows, meant)
-        == any c: Combination { rows.in_row(listed, c) and in_rows(notice.rows, c) }
+        == any c: Combination { rows.in_row(variants, c) and in_rows(notice.rows, c) }
     }
 
-    if edition.notices.first_where(notice => lists_any(notice.rows, listed)) is some(notice) {
+    if edition.notices.first_where(notice => lists_any(notice.rows, variants)) is some(notice) {
       return Withdrawn { edition: number, reason: notice.reason }
     }
 
@@ -203,7 +218,7 @@ pub proof fn support_never_ends_silently(editions: Editions, typed: Combination,
   }
 
   last = editions.latest_number()
-  meant = meant_in(editions, last, typed)
+  meant = meant_today(editions, typed)
   if every later in number + 1..=last { not has_notice(editions, later, typed, meant) } {
     meaning_is_kept(editions, typed, meant, number)
     kept_without_notice(editions, typed, meant, number, last)

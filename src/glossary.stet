@@ -31,15 +31,6 @@ pub fn version_for(aliases: [Alias], axis: Axis, name: Name) -> Name? {
   aliases.first_where(entry => entry.axis == axis and names.key_of(entry.alias) == key)?.version
 }
 
-// Replaces each alias in a setup with its version.
-pub fn resolve(aliases: [Alias], typed: Combination) -> Combination {
-  Combination {
-    host: version_for(aliases, :host, typed.host) else typed.host,
-    guest: version_for(aliases, :guest, typed.guest) else typed.guest,
-    product: version_for(aliases, :product, typed.product) else typed.product,
-  }
-}
-
 fn by_key(aliases: [Alias]) -> Map<Key, Alias> {
   claim every key: Key { result.get(key) == entry_for(aliases, key) }
 

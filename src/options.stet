@@ -3,7 +3,7 @@ import json { Json }
 import ./combination { Axis, Combination, Selection }
 import ./editions { Editions }
 import ./names { Name }
-import ./readings { Reading }
+import ./readings { Meaning, Reading }
 import ./rows { Row, in_rows }
 
 pub data Options is Json { edition: Int, setup: Selection, unknown: List<Axis>, rows: List<Row> }
@@ -27,9 +27,9 @@ pub fn options_for(editions: Editions, typed: Selection) -> Options? {
   }
 
   latest = try editions.latest()
-  host = typed.host.map(name => Reading(editions, :host, name))
-  guest = typed.guest.map(name => Reading(editions, :guest, name))
-  product = typed.product.map(name => Reading(editions, :product, name))
+  host = typed.host.map(name => Meaning(latest.aliases, :host, name).look_up(editions))
+  guest = typed.guest.map(name => Meaning(latest.aliases, :guest, name).look_up(editions))
+  product = typed.product.map(name => Meaning(latest.aliases, :product, name).look_up(editions))
   Options {
     edition: editions.latest_number(),
     setup: Selection {

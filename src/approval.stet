@@ -2,6 +2,7 @@
 // rules 1 to 4 to the edition that is saved.
 import json { Json }
 import ./catalog
+import ./criteria
 import ./draft { Draft }
 import ./glossary { AliasSuccession }
 import ./remarks { NewReason, Stamp }
@@ -49,7 +50,7 @@ spec fn is_next_step(
   approval: Approval,
 ) -> Bool {
   step.before == state.editions.current_rows()
-    and draft.lists_approved(step.after, state)
+    and criteria.lists_approved(step.after, state)
     and draft.are_aliases_for(aliases.after, step.after, state)
     and draft.is_id_of(approval.draft, step.after, aliases.after, state)
 }
@@ -140,7 +141,7 @@ pub spec fn Prepared.vouches_for(self, before: State, after: State) -> Bool {
       after.editions.announces_drops()
     })
     and if before.comes_after(@basis) {
-      draft.lists_approved(after.editions.current_rows(), before)
+      criteria.lists_approved(after.editions.current_rows(), before)
         and draft.are_aliases_for(
           after.editions.current_aliases(),
           after.editions.current_rows(),
@@ -155,7 +156,7 @@ pub fn Prepared.carry_out(self, edit state: State, stamp: Stamp) -> Decision {
   // The edition has exactly what is approved at this moment. The condition holds of any later state
   // of the store that it was prepared from, as `State.comes_after` explains.
   claim if succeeds and result is :ready(_, _) and (old state).comes_after(@basis) {
-    draft.lists_approved(state.editions.current_rows(), old state)
+    criteria.lists_approved(state.editions.current_rows(), old state)
       and draft.are_aliases_for(
         state.editions.current_aliases(),
         state.editions.current_rows(),
@@ -194,7 +195,7 @@ pub fn Prepared.carry_out(self, edit state: State, stamp: Stamp) -> Decision {
 
   decision = if state.revision == @revision { @decision } else { decide(state, @approval) }
   prove if state.comes_after(@basis) and decision is :ready(step, aliases) {
-    draft.lists_approved(step.after, state)
+    criteria.lists_approved(step.after, state)
       and draft.are_aliases_for(aliases.after, step.after, state)
       and draft.is_id_of(@approval.draft, step.after, aliases.after, state)
   } by {

@@ -2,7 +2,7 @@
 import json { Json }
 import server/saved_state { Tx }
 import ./combination { Combination }
-import ./draft
+import ./criteria
 import ./state { Outcome, Results, TestResult, quota_for }
 
 const skipping_from = 500_000
@@ -51,8 +51,8 @@ pub fn add(edit results: Results, batch: [TestResult], edit tx: Tx) -> Recorded 
   // The draft reads results only by `has_standing`, so it's the same as if they had all been saved.
   claim if succeeds {
     every c: Combination, outcome: Outcome {
-      draft.has_standing(results, c, outcome)
-        == (draft.has_standing(old results, c, outcome) or any new in batch {
+      criteria.has_standing(results, c, outcome)
+        == (criteria.has_standing(old results, c, outcome) or any new in batch {
           new.tested == c and new.outcome == outcome and new.retraction is none
         })
     }

@@ -4,7 +4,12 @@ import codec
 import json
 import sha256
 import ./combination { Axis, Combination }
+import ./criteria {
+  has_evidence, has_failure, has_result, has_too_many, is_approved, is_declared, is_excluded,
+  lists_approved, may_lend,
+}
 import ./editions { Editions }
+import ./gathering
 import ./glossary { Alias }
 import ./names { Name }
 import ./rows { Row, in_rows }
@@ -13,69 +18,6 @@ import ./state { Outcome, Results, StandIn, State }
 import ./support { Evidence, Links }
 
 const max_supported = 200_000
-
-pub spec fn has_standing(results: Results, c: Combination, outcome: Outcome) -> Bool {
-  any _, stored in results.contents() {
-    stored.tested == c and stored.outcome == outcome and stored.retraction is none
-  }
-}
-
-spec fn has_result(state: State, c: Combination, outcome: Outcome) -> Bool {
-  has_standing(state.results, c, outcome)
-}
-
-// A failure counts against every spelling, though a pass counts only for its own.
-spec fn has_failure(state: State, c: Combination) -> Bool {
-  any tested: Combination {
-    has_result(state, tested, :failure) and spellings.are_same(tested, c)
-  }
-}
-
-spec fn declares(stand_in: StandIn, axis: Axis, tested: Name, covers: Name) -> Bool {
-  stand_in.axis == axis
-    and ((stand_in.tested == tested and stand_in.covers == covers)
-      or (stand_in.mutual and stand_in.tested == covers and stand_in.covers == tested))
-}
-
-spec fn is_declared(state: State, axis: Axis, tested: Name, covers: Name) -> Bool {
-  any _, stand_in in state.stand_ins.contents() { declares(stand_in, axis, tested, covers) }
-}
-
-spec fn may_lend(state: State, pass: Combination, c: Combination) -> Bool {
-  (c == Combination { ..pass, host: c.host } and is_declared(state, :host, pass.host, c.host))
-    or (c == Combination { ..pass, guest: c.guest }
-      and is_declared(state, :guest, pass.guest, c.guest))
-    or (c == Combination { ..pass, product: c.product }
-      and is_declared(state, :product, pass.product, c.product))
-}
-
-// Rules 1 and 2 of NOTES.md, in terms of what staff have stored.
-spec fn has_evidence(state: State, c: Combination) -> Bool {
-  not has_failure(state, c) and any pass: Combination {
-    has_result(state, pass, :pass)
-      and not has_failure(state, pass)
-      and (pass == c or may_lend(state, pass, c))
-  }
-}
-
-spec fn is_excluded(state: State, c: Combination) -> Bool {
-  any _, exclusion in state.exclusions.contents() { spellings.selects(exclusion.selection, c) }
-}
-
-pub spec fn is_approved(state: State, c: Combination) -> Bool {
-  has_evidence(state, c) and not is_excluded(state, c)
-}
-
-pub spec fn lists_approved(table: [Row], state: State) -> Bool {
-  every c: Combination { in_rows(table, c) == is_approved(state, c) }
-}
-
-// The only reason for there to be no draft. The number is from NOTES.md, and not from the code.
-pub spec fn has_too_many(state: State) -> Bool {
-  any many: Set<Combination> {
-    many.size > 200_000 and every c in many { has_evidence(state, c) }
-  }
-}
 
 pub proof fn same_revision_same_draft(earlier: State, later: State) {
   require later.comes_after(earlier) and later.revision == earlier.revision
@@ -120,84 +62,6 @@ pub proof fn same_revision_same_aliases(earlier: State, later: State) {
   prove every entry: Alias, table: List<Row> {
     should_carry(entry, table, later) == should_carry(entry, table, earlier)
   }
-}
-
-fn with_outcome(state: State, outcome: Outcome) -> Set<Combination> {
-  claim every c: Combination { result.has(c) == has_result(state, c, outcome) }
-
-  var found = Set<Combination>()
-  for row in state.results.all() {
-    invariant every id, earlier in state.results.contents() {
-      if not _rest.rows_left().has(id)
-          and earlier.outcome == outcome
-          and earlier.retraction is none {
-        found.has(earlier.tested)
-      }
-    }
-
-    stored = row.value()
-    if stored.outcome == outcome and stored.retraction is none { found.add(stored.tested) }
-  }
-
-  found
-}
-
-fn links_in(state: State) -> Links {
-  claim every axis: Axis, tested: Name, covers: Name {
-    support.stands_in(result, axis, tested, covers) == is_declared(state, axis, tested, covers)
-  }
-
-  var links = Links()
-  for row in state.stand_ins.all() {
-    invariant every axis: Axis, tested: Name, covers: Name {
-      support.stands_in(links, axis, tested, covers)
-        == any id, earlier in state.stand_ins.contents() {
-          not _rest.rows_left().has(id) and declares(earlier, axis, tested, covers)
-        }
-    }
-
-    stand_in = row.value()
-    add_link(edit links, stand_in.axis, stand_in.tested, stand_in.covers)
-    if stand_in.mutual {
-      add_link(edit links, stand_in.axis, stand_in.covers, stand_in.tested)
-    }
-  }
-
-  links
-}
-
-fn add_link(edit links: Links, axis: Axis, tested: Name, covers: Name) {
-  claim every on: Axis, from: Name, to: Name {
-    support.stands_in(links, on, from, to)
-      == (support.stands_in(old links, on, from, to)
-        or (on == axis and from == tested and to == covers))
-  }
-
-  links.get_or_insert((axis, tested), []).push(covers)
-}
-
-fn evidence_in(state: State, cache: KeyCache) -> Evidence {
-  claim every c: Combination {
-    result.passed.has(c) == has_result(state, c, :pass)
-      and result.counts_against(c) == has_failure(state, c)
-  }
-
-  claim every axis: Axis, tested: Name, covers: Name {
-    support.stands_in(result.links, axis, tested, covers)
-      == is_declared(state, axis, tested, covers)
-  }
-
-  failed = SetupSet(with_outcome(state, :failure), cache)
-  Evidence { passed: with_outcome(state, :pass), failed, links: links_in(state) }
-}
-
-fn not_excluded(supported: Set<Combination>, state: State, cache: KeyCache) -> Set<Combination> {
-  claim every c: Combination {
-    result.has(c) == (supported.has(c) and not is_excluded(state, c))
-  }
-
-  selections = state.exclusions.all().values().map(exclusion => exclusion.selection)
-  spellings.not_selected(supported, selections, cache)
 }
 
 // These rows list the version, or an edition already has.
@@ -292,7 +156,7 @@ pub fn Draft.new(state: State) -> Draft {
   }
 
   cache = KeyCache(state.versions.all().values())
-  evidence = evidence_in(state, cache)
+  evidence = gathering.evidence_in(state, cache)
 
   prove every pass: Combination, c: Combination {
     support.lends(evidence.links, pass, c) == may_lend(state, pass, c)
@@ -300,7 +164,7 @@ pub fn Draft.new(state: State) -> Draft {
 
   prove every c: Combination { support.is_supported(evidence, c) == has_evidence(state, c) }
   supported = support.supported(evidence, max_supported)
-  approved = not_excluded(supported, state, cache)
+  approved = gathering.not_excluded(supported, state, cache)
   table = rows.condense(approved)
   Draft {
     rows: table,

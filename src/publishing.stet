@@ -6,6 +6,7 @@ import server/verbs { Verbs }
 import ./access
 import ./approval { Approval, Prepared }
 import ./combination { Combination }
+import ./criteria
 import ./draft { Changes, Draft }
 import ./glossary { Alias }
 import ./remarks { Stamp }
@@ -63,7 +64,7 @@ fn show_draft(caller: SignedIn<Text>, request: Request) -> DraftView {
 }
 
 fn view_draft(state: State) -> DraftView {
-  claim fails == draft.has_too_many(state)
+  claim fails == criteria.has_too_many(state)
   claim if Draft(state) returns current {
     succeeds
       and result.id == current.id()
@@ -77,7 +78,7 @@ fn view_draft(state: State) -> DraftView {
       and result.shows(current.changes)
   }
 
-  claim if succeeds { draft.lists_approved(result.rows, state) }
+  claim if succeeds { criteria.lists_approved(result.rows, state) }
 
   current = Draft(state) catch support.TooMany(_) { fail too_large() }
   added = Additions {

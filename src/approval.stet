@@ -4,6 +4,7 @@ import json { Json }
 import ./catalog
 import ./criteria
 import ./draft { Draft }
+import ./edition_aliases
 import ./glossary { AliasSuccession }
 import ./remarks { NewReason, Stamp }
 import ./rows
@@ -51,7 +52,7 @@ spec fn is_next_step(
 ) -> Bool {
   step.before == state.editions.current_rows()
     and criteria.lists_approved(step.after, state)
-    and draft.are_aliases_for(aliases.after, step.after, state)
+    and edition_aliases.are_aliases_for(aliases.after, step.after, state)
     and draft.is_id_of(approval.draft, step.after, aliases.after, state)
 }
 
@@ -142,7 +143,7 @@ pub spec fn Prepared.vouches_for(self, before: State, after: State) -> Bool {
     })
     and if before.comes_after(@basis) {
       criteria.lists_approved(after.editions.current_rows(), before)
-        and draft.are_aliases_for(
+        and edition_aliases.are_aliases_for(
           after.editions.current_aliases(),
           after.editions.current_rows(),
           before,
@@ -157,7 +158,7 @@ pub fn Prepared.carry_out(self, edit state: State, stamp: Stamp) -> Decision {
   // of the store that it was prepared from, as `State.comes_after` explains.
   claim if succeeds and result is :ready(_, _) and (old state).comes_after(@basis) {
     criteria.lists_approved(state.editions.current_rows(), old state)
-      and draft.are_aliases_for(
+      and edition_aliases.are_aliases_for(
         state.editions.current_aliases(),
         state.editions.current_rows(),
         old state,
@@ -196,19 +197,19 @@ pub fn Prepared.carry_out(self, edit state: State, stamp: Stamp) -> Decision {
   decision = if state.revision == @revision { @decision } else { decide(state, @approval) }
   prove if state.comes_after(@basis) and decision is :ready(step, aliases) {
     criteria.lists_approved(step.after, state)
-      and draft.are_aliases_for(aliases.after, step.after, state)
+      and edition_aliases.are_aliases_for(aliases.after, step.after, state)
       and draft.is_id_of(@approval.draft, step.after, aliases.after, state)
   } by {
     if state.revision == @revision {
       draft.same_revision_same_draft(@basis, state)
-      draft.same_revision_same_aliases(@basis, state)
+      edition_aliases.same_revision_same_aliases(@basis, state)
     }
   }
 
   if decision is :ready(step, aliases) {
     spec earlier = state
     state.editions.publish(step, aliases, stamp)
-    proof draft.aliases_hide_no_version(earlier, state.editions)
+    proof edition_aliases.aliases_hide_no_version(earlier, state.editions)
   }
 
   decision

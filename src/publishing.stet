@@ -5,9 +5,10 @@ import server/http { Created, Reply, Request, Response, SignedIn }
 import server/verbs { Verbs }
 import ./access
 import ./approval { Approval, Prepared }
+import ./changes { Changes }
 import ./combination { Combination }
 import ./criteria
-import ./draft { Changes, Draft }
+import ./draft { Draft }
 import ./glossary { Alias }
 import ./remarks { Stamp }
 import ./rows { Row, in_rows }

@@ -66,13 +66,14 @@ fn decide(state: State, approval: Approval) -> Decision {
   claim if Draft(state) returns current and explanations_in(state, approval) returns explanations {
     before = state.editions.current_rows()
     published = state.editions.current_aliases()
-    drops_any = not glossary.difference(published, current.aliases).is_empty()
+    drops_any = not glossary.difference(published, current.aliases.after).is_empty()
     is_current = current.id() == approval.draft
     succeeds and match result {
       :too_large => false
       :stale => not is_current
-      :unchanged =>
-        is_current and rows.say_the_same(current.rows, before) and current.aliases == published
+      :unchanged => is_current
+        and rows.say_the_same(current.rows, before)
+        and current.aliases.after == published
       :mismatch(why) => not withdrawals.fit(explanations, before, current.rows)
         and why.is_true_of(explanations, before, current.rows)
       :alias_reason_needed => drops_any and approval.alias_reason is none
@@ -86,20 +87,18 @@ fn decide(state: State, approval: Approval) -> Decision {
 
   current = Draft(state) catch support.TooMany(_) { return :too_large }
   if current.id() != approval.draft { return :stale }
-  before = state.editions.current_rows()
-  published = state.editions.current_aliases()
-  if current.changes.is_empty() and current.aliases == published { return :unchanged }
+  if current.changes.is_empty() and current.aliases.after == current.aliases.before {
+    return :unchanged
+  }
 
   explanations = explanations_in(state, approval)
-  if approval.alias_reason is not none
-      and glossary.difference(published, current.aliases).is_empty() {
+  if approval.alias_reason is not none and current.aliases.dropped.is_empty() {
     return :alias_reason_unused
   }
 
+  before = state.editions.current_rows()
   step = Succession(before, current.rows, explanations) catch e { return :mismatch(e) }
-  aliases = AliasSuccession(
-    published, current.aliases, approval.alias_reason,
-  ) catch glossary.ReasonNeeded(_) {
+  aliases = AliasSuccession(current.aliases, approval.alias_reason) catch glossary.ReasonNeeded(_) {
     return :alias_reason_needed
   }
 

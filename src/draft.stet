@@ -13,18 +13,18 @@ import ./criteria {
 }
 import ./edition_aliases
 import ./gathering
-import ./glossary { Alias }
+import ./glossary { Alias, AliasUpdate }
 import ./names { Name }
-import ./rows { Row, in_rows }
-import ./spellings { KeyCache, SetupSet }
-import ./state { Outcome, Results, StandIn, State }
-import ./support { Evidence, Links }
+import ./rows { Row }
+import ./spellings { KeyCache }
+import ./state { Outcome, State }
+import ./support
 
 const max_supported = 200_000
 
 pub type Draft {
   pub readonly rows: List<Row>,
-  pub readonly aliases: List<Alias>,
+  pub readonly aliases: AliasUpdate,
   pub readonly changes: Changes,
   follows: Int,  // the number of the latest edition
 }
@@ -37,7 +37,8 @@ pub fn Draft.new(state: State) -> Draft {
   }
 
   claim if succeeds {
-    edition_aliases.are_aliases_for(result.aliases, result.rows, state)
+    result.aliases.before == state.editions.current_aliases()
+      and edition_aliases.are_aliases_for(result.aliases.after, result.rows, state)
   }
 
   claim if succeeds {
@@ -55,9 +56,10 @@ pub fn Draft.new(state: State) -> Draft {
   supported = support.supported(evidence, max_supported)
   approved = gathering.not_excluded(supported, state, cache)
   table = rows.condense(approved)
+  carried = edition_aliases.aliases_for(table, state)
   Draft {
     rows: table,
-    aliases: edition_aliases.aliases_for(table, state),
+    aliases: AliasUpdate(state.editions.current_aliases(), carried),
     changes: Changes(state, evidence, supported, approved),
     follows: state.editions.latest_number(),
   }
@@ -75,7 +77,7 @@ pub fn id_of(follows: Int, table: List<Row>, aliases: List<Alias>, changes: Chan
   codec.hex(sha256.sha256(contents))
 }
 
-pub fn Draft.id(self) -> Text { id_of(@follows, @rows, @aliases, @changes) }
+pub fn Draft.id(self) -> Text { id_of(@follows, @rows, @aliases.after, @changes) }
 
 // The id is that of these rows and aliases, with the labels that they have in this state.
 pub spec fn is_id_of(id: Text, table: List<Row>, aliases: List<Alias>, state: State) -> Bool {

@@ -111,6 +111,20 @@ pub spec fn accounts_for(notice: AliasNotice?, before: [Alias], after: [Alias]) 
   }
 }
 
+// One edition's aliases and the next's, with those that lose their meaning on the way.
+pub type AliasUpdate {
+  pub readonly before: List<Alias>,
+  pub readonly after: List<Alias>,
+  pub readonly dropped: List<Alias>,
+}
+  claim difference(@before, @after) returns _ and @dropped == difference(@before, @after)
+
+pub fn AliasUpdate.new(before: [Alias], after: [Alias]) -> AliasUpdate {
+  AliasUpdate { before, after, dropped: difference(before, after) }
+}
+
+pub fn AliasUpdate.added(self) -> List<Alias> { difference(@after, @before) }
+
 // A step from one edition's aliases to the next's. Only these can be published.
 pub type AliasSuccession {
   pub readonly before: List<Alias>,
@@ -121,8 +135,8 @@ pub type AliasSuccession {
 
 pub data ReasonNeeded {}
 
-pub fn AliasSuccession.new(before: [Alias], after: [Alias], reason: Reason?) -> AliasSuccession {
-  dropped = difference(before, after)
+pub fn AliasSuccession.new(update: AliasUpdate, reason: Reason?) -> AliasSuccession {
+  AliasUpdate { before, after, dropped } = update
   if dropped.is_empty() { return AliasSuccession { before, after, notice: none } }
   notice = AliasNotice { reason: reason else fail ReasonNeeded {}, dropped }
   AliasSuccession { before, after, notice }

@@ -72,7 +72,7 @@ fn view_draft(state: State) -> DraftView {
       and result.id == draft.id_of(
         state.editions.latest_number(),
         result.rows,
-        current.aliases,
+        current.aliases.after,
         current.changes,
       )
       and current.changes.are_right_for(state)
@@ -98,12 +98,7 @@ fn view_draft(state: State) -> DraftView {
     published: latest.published,
   })
 
-  published = state.editions.current_aliases()
-  aliases = AliasChanges {
-    added: glossary.difference(current.aliases, published),
-    dropped: glossary.difference(published, current.aliases),
-  }
-
+  aliases = AliasChanges { added: current.aliases.added(), dropped: current.aliases.dropped }
   DraftView { id: current.id(), follows, rows: current.rows, added, withdrawn, aliases }
 }
 

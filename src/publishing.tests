@@ -2,7 +2,7 @@
 // as one from an earlier release may.
 import unicode
 import ./combination { Axis, Combination, Selection }
-import ./glossary { AliasSuccession }
+import ./glossary { AliasSuccession, AliasUpdate }
 import ./names { Name }
 import ./state { Exclusion, Outcome, StandIn, TestResult }
 import ./withdrawals { Succession }
@@ -83,7 +83,11 @@ fn state_with(published: [Row], facts: [Fact]) -> State {
     }
   }
 
-  state.editions.publish(Succession([], published, []), AliasSuccession([], [], none), some_stamp)
+  state.editions.publish(
+    Succession([], published, []),
+    AliasSuccession(AliasUpdate([], []), none),
+    some_stamp,
+  )
   for i, fact in facts { save(edit state, i.zero_pad(3), fact) }
   state
 }

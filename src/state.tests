@@ -1,6 +1,6 @@
 // These tests break each rule in `State.rules` on purpose. The routes never do, so nothing else
 // would notice if a rule were weakened or removed.
-import ./glossary { AliasSuccession }
+import ./glossary { AliasSuccession, AliasUpdate }
 import ./withdrawals { Succession }
 
 fn is_allowed(before: State, user_id: Str, make_edit: fn(edit State)) -> Bool {
@@ -228,8 +228,8 @@ test "every new reason can be seen" {
   expect is_allowed(before, "manager", state => state.exclusions.put("e", exclusion)) == is_seen
 
   (step, entry) = (Succession([], [], []), an_alias("Xen").entry)
-  before.editions.publish(step, AliasSuccession([], [entry], none), some_stamp)
-  drop = AliasSuccession([entry], [], reason)
+  before.editions.publish(step, AliasSuccession(AliasUpdate([], [entry]), none), some_stamp)
+  drop = AliasSuccession(AliasUpdate([entry], []), reason)
   expect is_allowed(before, "manager", state => state.editions.publish(step, drop, some_stamp))
     == is_seen
 }
@@ -246,7 +246,7 @@ test "two spellings in an earlier release's catalog each find themselves" {
 test "only a manager publishes an edition, and it never changes" {
   who = each("manager", "tester", "engineer", "admin", "")
   var before = staffed()
-  (step, aliases) = (Succession([], [], []), AliasSuccession([], [], none))
+  (step, aliases) = (Succession([], [], []), AliasSuccession(AliasUpdate([], []), none))
   before.editions.publish(step, aliases, some_stamp)
   expect is_allowed(before, who, state => state.editions.publish(step, aliases, some_stamp))
     == (who == "manager")

@@ -3,7 +3,7 @@ import ./combination { Axis, Combination }
 import ./criteria { declares, has_failure, has_result, is_declared, is_excluded }
 import ./names { Name }
 import ./spellings { KeyCache, SetupSet }
-import ./state { Outcome, State }
+import ./state { Outcome, StandIn, State }
 import ./support { Evidence, Links }
 
 pub fn evidence_in(state: State, cache: KeyCache) -> Evidence {
@@ -55,24 +55,29 @@ fn links_in(state: State) -> Links {
         }
     }
 
-    stand_in = row.value()
-    add_link(edit links, stand_in.axis, stand_in.tested, stand_in.covers)
-    if stand_in.mutual {
-      add_link(edit links, stand_in.axis, stand_in.covers, stand_in.tested)
-    }
+    add_links(edit links, row.value())
   }
 
   links
 }
 
-fn add_link(edit links: Links, axis: Axis, tested: Name, covers: Name) {
-  claim every on: Axis, from: Name, to: Name {
-    support.stands_in(links, on, from, to)
-      == (support.stands_in(old links, on, from, to)
-        or (on == axis and from == tested and to == covers))
+fn add_links(edit links: Links, stand_in: StandIn) {
+  claim every axis: Axis, tested: Name, covers: Name {
+    support.stands_in(links, axis, tested, covers)
+      == (support.stands_in(old links, axis, tested, covers)
+        or declares(stand_in, axis, tested, covers))
   }
 
-  links.get_or_insert((axis, tested), []).push(covers)
+  directions = stand_in.directions()
+  for done, (lender, borrower) in directions {
+    invariant every axis: Axis, tested: Name, covers: Name {
+      support.stands_in(links, axis, tested, covers)
+        == (support.stands_in(old links, axis, tested, covers)
+          or (axis == stand_in.axis and directions[..done].has((tested, covers))))
+    }
+
+    links.get_or_insert((stand_in.axis, lender), []).push(borrower)
+  }
 }
 
 pub fn not_excluded(

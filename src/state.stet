@@ -1,4 +1,6 @@
 // The stored data, and the rules that every change to it has to pass.
+part state_rules
+
 import error
 import json { Json }
 import server/http
@@ -154,10 +156,6 @@ pub fn State.version_named(self, axis: Axis, name: Str) -> Name? {
   @spelling_of(axis, name) else @meaning_of_alias(axis, name)
 }
 
-fn State.is_cataloged(self, axis: Axis, name: Name?) -> Bool {
-  name is not some(given) or @spelling_of(axis, given) == given
-}
-
 pub proof fn a_new_store_is_unbroken() {
   claim State {}.editions.is_unbroken() and State {}.editions.announces_drops()
 }
@@ -209,151 +207,21 @@ pub State is saved_state.Stored {
     if not same_draft { after.revision += 1 }
   }
 
-  // The routes make their own refusals. These are for the day that one has a bug.
+  // The routes make their own refusals, so all but the quotas are for the day that one has a bug.
+  // The quotas come last, since a change is refused for the first rule that it breaks.
   fn rules(before: State, after: State, edit tx: Tx) {
-    // A new table won't compile until it's listed here.
-    State { roles, versions, aliases, results, stand_ins, exclusions, editions, revision: _ } =
-      after
-
-    by_admin = roles.all_changes(before.roles, (_, _, _) => tx.role >= admin_rank)
-    kept_roles = tx.keeps_rule("only an admin changes roles", by_admin)
-    proved require kept_roles
-
-    is_engineer = before.roles_of(tx.user_id).has(:engineer)
-    only_added = versions.all_changes(before.versions, (_, was, _) => is_engineer and was is none)
-    kept_versions =
-      tx.keeps_rule("only an engineer adds a version, and it never changes", only_added)
-    proved require kept_versions
-
-    by_engineer = stand_ins.all_changes(before.stand_ins, (_, _, _) => is_engineer)
-    kept_stand_ins = tx.keeps_rule("only an engineer changes stand-ins", by_engineer)
-    proved require kept_stand_ins
-
-    aliased_by_engineer = aliases.all_changes(before.aliases, (_, _, _) => is_engineer)
-    kept_aliases = tx.keeps_rule("only an engineer changes aliases", aliased_by_engineer)
-    proved require kept_aliases
-
-    one_meaning = aliases.all_new_values(
-      before.aliases,
-      it => it.entry,
-      new => after.spelling_of(new.axis, new.alias) is none,
-    )
-      and versions.all_changes(before.versions, (id, _, now) => {
-        now is not some(name) or aliases.count_by(it => it.name, (id.0, names.key_of(name))) == 0
-      })
-
-    tx.guard_rule("no name is both a version and an alias", one_meaning)
-
-    is_tester = before.roles_of(tx.user_id).has(:tester)
-    by_tester = results.all_changes(before.results, (_, _, _) => is_tester)
-    kept_results = tx.keeps_rule("only a tester changes results", by_tester)
-    proved require kept_results
-
-    only_retracted = results.all_changes(before.results, (_, was, now) => {
-      was is not some(earlier)
-        or (now is some(later) and TestResult { ..later, retraction: none } == earlier)
-    })
-
-    kept_on_record = tx.keeps_rule("a result can only be retracted, and only once", only_retracted)
-    proved require kept_on_record
-
-    new_passes =
-      results.total_change(before.results, stored => if stored.outcome == :pass { 1 } else { 0 })
-    within_quotas = results.size() <= max(before.results.size(), quota_for(:failure))
-      and (new_passes == 0 or before.results.size() + new_passes <= quota_for(:pass))
-    tx.guard_rule("the quotas of results, which keep room for failures", within_quotas)
-
-    is_manager = before.roles_of(tx.user_id).has(:manager)
-    by_manager = exclusions.all_changes(before.exclusions, (_, _, _) => is_manager)
-    kept_exclusions = tx.keeps_rule("only a manager changes exclusions", by_manager)
-    proved require kept_exclusions
-
-    only_published = editions.by_number.all_changes(
-      before.editions.by_number,
-      (_, was, _) => is_manager and was is none,
-    )
-    kept_editions =
-      tx.keeps_rule("only a manager publishes an edition, and it never changes", only_published)
-    proved require kept_editions
-
-    // Passes, stand-ins and aliases are matched by their exact names once they're saved, and
-    // editions show those names.
-    well_spelled = results.all_new_values(
-      before.results,
-      stored => stored.tested,
-      c => { Axis.all.all(axis => after.is_cataloged(axis, c.part(axis))) },
-    )
-      and stand_ins.all_changes(before.stand_ins, (_, _, now) => {
-        now is not some(new)
-          or (after.is_cataloged(new.axis, new.tested) and after.is_cataloged(new.axis, new.covers))
-      })
-      and aliases.all_new_values(
-        before.aliases,
-        it => it.entry,
-        new => after.is_cataloged(new.axis, new.version),
-      )
-      and exclusions.all_new_values(
-        before.exclusions,
-        exclusion => exclusion.selection,
-        new => {
-          after.is_cataloged(:host, new.host)
-            and after.is_cataloged(:guest, new.guest)
-            and after.is_cataloged(:product, new.product)
-        },
-      )
-    tx.guard_rule("every name is spelled as the catalog has it", well_spelled)
-
-    can_be_seen = results.all_new_values(
-      before.results,
-      stored => stored.retraction,
-      new => new is not some(retraction) or names.shows_anything(retraction.reason),
-    )
-      and stand_ins.all_new_values(before.stand_ins, it => it.reason, names.shows_anything)
-      and exclusions.all_new_values(before.exclusions, it => it.reason, names.shows_anything)
-      and editions.by_number.all_changes(before.editions.by_number, (_, _, now) => {
-        now is not some(new)
-          or (new.notices.all(notice => names.shows_anything(notice.reason))
-            and (new.alias_notice is not some(notice) or names.shows_anything(notice.reason)))
-      })
-
-    tx.guard_rule("every new reason can be seen", can_be_seen)
+    check_roles(before, after, edit tx)
+    check_retractions(before, after, edit tx)
+    check_names(before, after, edit tx)
+    check_reasons(before, after, edit tx)
 
     // These are too slow to check at each change, so they're only proved. A test that breaks a rule
     // on purpose skips them, and package.stet lets no route do that.
     if not tx.skips_proof {
-      proved require if before.editions.is_unbroken() { editions.is_unbroken() }
+      proved require if before.editions.is_unbroken() { after.editions.is_unbroken() }
       proved require after.comes_after(before)
     }
 
-    // Quotas. A request may break these, and gets 409 with the message.
-    tx.guard_rule(
-      "the quota of versions",
-      Axis.all.all(axis => versions.count_under(axis.name) <= max_versions),
-      message: "There can be at most 2,000 hosts, 2,000 guests and 2,000 product versions.",
-    )
-
-    tx.guard_rule(
-      "the quota of aliases",
-      Axis.all.all(axis => aliases.count_by(it => it.axis, axis.name) <= max_aliases),
-      message: "There can be at most 2,000 aliases on each axis.",
-    )
-
-    tx.guard_rule(
-      "the quota of exclusions",
-      exclusions.size() <= max_exclusions,
-      message: "There can be at most 1,000 exclusions.",
-    )
-
-    few_borrowers = stand_ins.all_changes(before.stand_ins, (_, _, now) => {
-      now is not some(stand_in) or stand_in.directions().all(((tested, _)) => {
-        stand_ins.count_by(it => it.lender, (stand_in.axis.name, tested)) <= max_borrowers
-      })
-    })
-
-    tx.guard_rule(
-      "the quota of stand-ins",
-      few_borrowers,
-      message: "A version can stand in for at most 50 others.",
-    )
+    check_quotas(before, after, edit tx)
   }
 }

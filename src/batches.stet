@@ -3,6 +3,7 @@ import json { Json }
 import server/saved_state { Tx }
 import ./combination { Combination }
 import ./criteria
+import ./quotas { Quota }
 import ./state { Outcome, Results, TestResult, quota_for }
 
 const skipping_from = 500_000
@@ -10,8 +11,8 @@ const skipping_from = 500_000
 // A skipped pass has the id of the pass that it repeats.
 pub data Recorded is Json { ids: List<Text>, skipped: Int }
 
-// It has the outcome of the first result that doesn't fit.
-pub data NoRoom { outcome: Outcome }
+// It has the quota that stops the first result that doesn't fit.
+pub data NoRoom { quota: Quota }
 
 // The id is that of a new row with the result as it was sent, or else of a pass that it repeats.
 spec fn answers(id: Text, new: TestResult, before: Results, after: Results) -> Bool {
@@ -82,7 +83,8 @@ pub fn add(edit results: Results, batch: [TestResult], edit tx: Tx) -> Recorded 
       ids.push(id)
       skipped += 1
     } else {
-      if results.size() >= quota_for(new.outcome) { fail NoRoom { outcome: new.outcome } }
+      quota = quota_for(new.outcome)
+      if results.size() >= quota.limit { fail NoRoom { quota } }
       id = tx.new_id()
       results.insert(id, new)
       ids.push(id)

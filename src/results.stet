@@ -74,18 +74,12 @@ fn record(caller: SignedIn<Text>, request: Request, batch: NewResults) -> Respon
       checked.push(TestResult { tested, outcome: new.outcome, note: new.note, recorded })
     }
 
-    added = batches.add(edit state.results, checked, edit tx) catch e { fail no_room(e.outcome) }
+    added = batches.add(edit state.results, checked, edit tx) catch e {
+      fail error.conflict("{e.quota.message}")
+    }
+
     Created(added).respond()
   })
-}
-
-fn no_room(outcome: Outcome) -> error.Error {
-  match outcome {
-    :pass => error.conflict(
-      "No new pass is saved once there are 700,000 results, but failures can be sent on their own until there are 800,000."
-    )
-    :failure => error.conflict("There can be at most 800,000 results.")
-  }
 }
 
 data NewRetraction is Json { reason: NewReason }

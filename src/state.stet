@@ -10,6 +10,7 @@ import ./combination { Axis, Combination, Selection }
 import ./editions { Editions }
 import ./glossary { Alias }
 import ./names { Name }
+import ./quotas { Quota }
 import ./remarks { Note, Reason, Stamp }
 import ./spellings
 
@@ -101,15 +102,9 @@ pub AliasIndexes is store.Indexes<Text, DeclaredAlias> {
 
 pub data Exclusion { selection: Selection, reason: Reason, recorded: Stamp }
 
-const max_exclusions = 1_000
-const max_borrowers = 50    // for each version
-const max_versions = 2_000  // on each axis
-const max_aliases = 2_000   // on each axis
-
-// A result is saved only while fewer than this are stored, so the last places are for failures.
-pub table quota_for(outcome: Outcome) -> Int {
-  :pass    => 700_000
-  :failure => 800_000
+pub table quota_for(outcome: Outcome) -> Quota {
+  :pass    => :passes
+  :failure => :failures
 }
 
 pub type State {

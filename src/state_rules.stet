@@ -123,38 +123,34 @@ fn check_quotas(before: State, after: State, edit tx: Tx) {
   // batches.stet refuses a result that doesn't fit, so this one has no message.
   new_passes =
     results.total_change(before.results, stored => if stored.outcome == :pass { 1 } else { 0 })
-  within_quotas = results.size() <= max(before.results.size(), quota_for(:failure))
-    and (new_passes == 0 or before.results.size() + new_passes <= quota_for(:pass))
+  within_quotas = results.size() <= max(before.results.size(), Quota.failures.limit)
+    and (new_passes == 0 or before.results.size() + new_passes <= Quota.passes.limit)
   tx.guard_rule("the quotas of results, which keep room for failures", within_quotas)
 
   // A request may break the rest, and gets 409 with the message.
   tx.guard_rule(
     "the quota of versions",
-    Axis.all.all(axis => versions.count_under(axis.name) <= max_versions),
-    message: "There can be at most 2,000 hosts, 2,000 guests and 2,000 product versions.",
+    Axis.all.all(axis => versions.count_under(axis.name) <= Quota.versions.limit),
+    message: Quota.versions.message,
   )
 
   tx.guard_rule(
     "the quota of aliases",
-    Axis.all.all(axis => aliases.count_by(it => it.axis, axis.name) <= max_aliases),
-    message: "There can be at most 2,000 aliases on each axis.",
+    Axis.all.all(axis => aliases.count_by(it => it.axis, axis.name) <= Quota.aliases.limit),
+    message: Quota.aliases.message,
   )
 
   tx.guard_rule(
     "the quota of exclusions",
-    exclusions.size() <= max_exclusions,
-    message: "There can be at most 1,000 exclusions.",
+    exclusions.size() <= Quota.exclusions.limit,
+    message: Quota.exclusions.message,
   )
 
   few_borrowers = stand_ins.all_changes(before.stand_ins, (_, _, now) => {
     now is not some(stand_in) or stand_in.directions().all(((tested, _)) => {
-      stand_ins.count_by(it => it.lender, (stand_in.axis.name, tested)) <= max_borrowers
+      stand_ins.count_by(it => it.lender, (stand_in.axis.name, tested)) <= Quota.stand_ins.limit
     })
   })
 
-  tx.guard_rule(
-    "the quota of stand-ins",
-    few_borrowers,
-    message: "A version can stand in for at most 50 others.",
-  )
+  tx.guard_rule("the quota of stand-ins", few_borrowers, message: Quota.stand_ins.message)
 }

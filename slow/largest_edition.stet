@@ -2,17 +2,14 @@
 // with the longest names. Replacing most of them is too much for one edition, but they can still be
 // withdrawn. It takes over a minute, so the gate doesn't run it, and README.md says how to.
 import exec
-import json { Json }
+import json
 import random
 import web
-import /test/run {
-  Batch, Edition, TestResult, Versions, combination_count, get, post, version_count,
-}
-
-data Refusal is Json { error: Text }
+import /test/helpers/program { combination_count, result_count, version_count }
+import /test/helpers/requests { Catalog, Edition, TestResult, get, post }
 
 // Each takes a failure and a pass.
-const replaced_count = (run.result_count - combination_count) / 2
+const replaced_count = (result_count - combination_count) / 2
 const first_new_product = 1_500  // The replacements have the product versions from this one on.
 
 // Nearly every character needs escaping, which makes the page five times as long.
@@ -21,7 +18,7 @@ fn name_of(number: Int) -> Text { "{number}".pad_start(100, '&') }
 fn add_versions(api: web.Client) {
   for first in 0..version_count by 200 {
     names = List.filled_by(200, i => name_of(first + i))
-    post(api, "/versions", json.encode(Versions { hosts: names, guests: names, products: names }))
+    requests.add_versions(api, Catalog { hosts: names, guests: names, products: names })
   }
 }
 
@@ -45,7 +42,7 @@ fn result_at(position: Int, outcome: Str) -> TestResult {
 fn record(api: web.Client, from: Int, count: Int, outcome: Str) {
   for first in from..from + count by 1_000 {
     results = List.filled_by(1_000, i => result_at(first + i, outcome))
-    post(api, "/results", json.encode(Batch { results }))
+    _ = requests.record(api, results)
   }
 }
 
@@ -57,31 +54,31 @@ fn exclude_new_products(api: web.Client) {
 }
 
 fn main() {
-  var server = run.start()
-  (customer, api) = run.clients()
+  var server = program.start()
+  (customer, api) = program.clients()
   add_versions(api)
   record(api, 0, combination_count, "pass")
-  run.publish(api, "[]")
+  requests.publish(api, "[]")
   _ = get(customer, "/options")
   _ = get(customer, "/find")
 
   record(api, 0, replaced_count, "fail")
   record(api, combination_count, replaced_count, "pass")
   notices = `[{"reason":"Restores can hang"}]`
-  request = web.Request { method: "POST", body: :json(run.approval(api, notices)) }
-  :response(reply) = api.send("/editions", request) else panic("there was no reply")
-  if reply.status != 409 or json.decode<Refusal>(reply.body).error != "edition_too_large" {
-    panic("the refusal is wrong")
-  }
+  refusal = requests.refusal_of(api, "/editions", requests.approval(api, notices))
+  if refusal.error != "edition_too_large" { panic("the refusal is wrong") }
 
   exclude_new_products(api)
-  run.publish(api, notices)
+  requests.publish(api, notices)
 
   _ = exec.stop(server, :kill, 0s)
-  server = run.start()
+  server = program.start()
   latest = json.decode<Edition>(get(customer, "/editions/2"))
-  if run.size_of(latest.rows) != combination_count - replaced_count { panic("the table is wrong") }
-  if latest.withdrawals.map(notice => run.size_of(notice.rows)) != [replaced_count] {
+  if requests.size_of(latest.rows) != combination_count - replaced_count {
+    panic("the table is wrong")
+  }
+
+  if latest.withdrawals.map(notice => requests.size_of(notice.rows)) != [replaced_count] {
     panic("the notice is wrong")
   }
 

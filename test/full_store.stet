@@ -1,74 +1,34 @@
 // Runs the built server with a store that a nightly run has filled with the same passes.
 import exec
-import format
-import json { Json }
+import json
 import tasks
 import web
-import ./run { Batch, TestResult, Versions, get, post }
-
-pub data Recorded is Json { ids: List<Text>, skipped: Int }
+import ./helpers/program
+import ./helpers/requests {
+  Catalog, Recorded, Row, TestResult, each_stored, get, newest_ids, post, record, record_copies,
+  refusal_of_batch, retract,
+}
 
 const a = TestResult { host: "ESXi 8", guest: "Ubuntu 22.04", product: "3.2" }
 const b_fails = TestResult { ..a, host: "ESXi 7", outcome: "fail" }  // B borrows A's pass.
 const c = TestResult { ..a, product: "3.3" }
 
 fn set_up() -> web.Client {
-  (_, api) = run.clients()
-  versions = Versions { hosts: ["ESXi 7", "ESXi 8"], guests: [a.guest], products: ["3.2", "3.3"] }
-  post(api, "/versions", json.encode(versions))
+  (_, api) = program.clients()
+  versions = Catalog { hosts: ["ESXi 7", "ESXi 8"], guests: [a.guest], products: ["3.2", "3.3"] }
+  requests.add_versions(api, versions)
   post(api, "/stand-ins", `{"axis":"host","tested":"ESXi 8","covers":"ESXi 7","reason":"same API"}`)
   api
 }
 
-pub fn record(api: web.Client, results: List<TestResult>) -> Recorded {
-  api.post_json<Recorded>("/results", json.encode(Batch { results }))
-}
-
-// Returns the message of the 409 that the batch has to get.
-pub fn refusal_of(api: web.Client, results: List<TestResult>) -> Text {
-  request = web.Request { method: "POST", body: :json(json.encode(Batch { results })) }
-  :response(reply) = api.send("/results", request) else panic("there was no reply")
-  if reply.status != 409 { panic("a batch that doesn't fit got {reply.status}") }
-  json.parse(reply.body).at("message").text()
-}
-
-pub fn record_copies(api: web.Client, count: Int, repeated: TestResult) {
-  for done in 0..count by 1_000 {
-    results = List.filled(min(count - done, 1_000), repeated)
-    post(api, "/results", json.encode(Batch { results }))
-  }
-}
-
-pub fn retract(api: web.Client, id: Str) {
-  post(api, "/results/{id}/retraction", `{"reason":"the lab's disk was bad"}`)
-}
-
 fn withdraws_b(api: web.Client) -> Bool {
-  json.parse(get(api, "/draft")).at("withdrawn").at("failed").decode<List<Versions>>()
-    == [Versions { hosts: ["ESXi 7"], guests: [a.guest], products: ["3.2"] }]
+  json.parse(get(api, "/draft")).at("withdrawn").at("failed").decode<List<Row>>()
+    == [Row { hosts: ["ESXi 7"], guests: [a.guest], products: ["3.2"] }]
 }
 
 fn drafts_c(api: web.Client) -> Bool {
-  rows = json.parse(get(api, "/draft")).at("rows").decode<List<Versions>>()
+  rows = json.parse(get(api, "/draft")).at("rows").decode<List<Row>>()
   rows.any(row => row.hosts.has(c.host) and row.products.has(c.product))
-}
-
-pub data Listed { id: Text, sent: format.Flat<TestResult>, retraction: Retraction? }
-pub data Retraction {}
-data Page is Json { items: List<Listed>, next: Text? }
-
-// The newest come first.
-pub fn each_stored(api: web.Client, visit: fn(Listed)) {
-  var from = ""
-  loop {
-    page = api.get_json<Page>("/results?limit=1000&from={from}")
-    for item in page.items { visit(item) }
-    from = page.next else break
-  }
-}
-
-fn newest_ids(api: web.Client, count: Int) -> List<Text> {
-  api.get_json<Page>("/results?limit={count}").items.map(item => item.id)
 }
 
 fn stored_count(api: web.Client) -> Int {
@@ -78,10 +38,10 @@ fn stored_count(api: web.Client) -> Int {
 }
 
 fn failures_are_still_saved() {
-  var server = run.start("failures")
+  var server = program.start("failures")
   api = set_up()
   record_copies(api, 500_000, a)
-  run.publish(api, "[]")
+  requests.publish(api, "[]")
 
   failures = record(api, [b_fails, b_fails])
   if failures.skipped != 0 or failures.ids[0] == failures.ids[1] { panic("a failure was skipped") }
@@ -89,14 +49,14 @@ fn failures_are_still_saved() {
 
   retract(api, failures.ids[0])
   _ = exec.stop(server, :kill, 0s)
-  server = run.start("failures")
+  server = program.start("failures")
   if not withdraws_b(api) { panic("the second failure was lost") }
   if record(api, [c]).skipped != 0 { panic("a new version's first pass was skipped") }
   _ = exec.stop(server, :kill, 0s)
 }
 
 fn repeated_passes_are_skipped() {
-  server = run.start("repeats")
+  server = program.start("repeats")
   api = set_up()
   record_copies(api, 499_999, a)
   reply = record(api, [a, a, c, c])
@@ -124,15 +84,15 @@ fn repeated_passes_are_skipped() {
 }
 
 fn the_last_places_are_for_failures() {
-  server = run.start("last")
+  server = program.start("last")
   api = set_up()
   record_copies(api, 500_000, a)
   record_copies(api, 199_999, b_fails)
   last_pass = TestResult { ..c, host: "ESXi 7" }
-  _ = refusal_of(api, [b_fails, last_pass])
+  _ = refusal_of_batch(api, [b_fails, last_pass])
   if record(api, [last_pass]).skipped != 0 { panic("the last place for a pass wasn't used") }
 
-  if not refusal_of(api, [b_fails, c]).contains("failures can be sent on their own") {
+  if not refusal_of_batch(api, [b_fails, c]).message.contains("failures can be sent on their own") {
     panic("the refusal doesn't say what to do")
   }
 
@@ -140,7 +100,10 @@ fn the_last_places_are_for_failures() {
   if record(api, [b_fails, a]).skipped != 1 { panic("a repeated pass was saved") }
 
   record_copies(api, 99_999, b_fails)
-  if refusal_of(api, [b_fails]).contains("on their own") { panic("the refusal gives bad advice") }
+  if refusal_of_batch(api, [b_fails]).message.contains("on their own") {
+    panic("the refusal gives bad advice")
+  }
+
   if record(api, [a]).skipped != 1 { panic("a repeated pass was saved in a full store") }
   _ = exec.stop(server, :kill, 0s)
 }

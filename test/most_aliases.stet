@@ -4,14 +4,12 @@ import exec
 import json { Json }
 import random
 import web
-import ./run { Batch, TestResult, Versions, combination_count, get, post, version_count }
+import ./helpers/program { combination_count, version_count }
+import ./helpers/requests {
+  Alias, Catalog, Edition, Identified, Row, TestResult, Verdict, get, post, record,
+}
 
-data Alias is Json { axis: Text, alias: Text, version: Text }
-data Identified is Json { id: Text }
-data Edition is Json { aliases: List<Alias>, dropped_aliases: List<Alias> }
-data Options is Json { rows: List<Versions> }
-data Withdrawn is Json { edition: Int }
-data Verdict is Json { withdrawn: Withdrawn?, unknown: List<Text> }
+data Options is Json { rows: List<Row> }
 
 fn alias_of(version: Int) -> Text { "{version}".pad_start(100, 'a') }
 
@@ -24,7 +22,7 @@ fn record_passes(api: web.Client) {
   for batch in pairs.keys().chunks(1_000) {
     results =
       batch.map(((host, guest)) => TestResult { host: "{host}", guest: "{guest}", product: "0" })
-    post(api, "/results", json.encode(Batch { results }))
+    _ = record(api, results)
   }
 }
 
@@ -37,25 +35,24 @@ fn fill_axis(api: web.Client, axis: Str, versions: Int) -> List<Text> {
   }
 
   one_more = json.encode(Alias { axis, alias: "one more", version: "0" })
-  refusal = api.send("/aliases", web.Request { method: "POST", body: :json(one_more) })
-  if refusal.status() != 409 { panic("the quota wasn't kept") }
+  _ = requests.refusal_of(api, "/aliases", one_more)
   ids
 }
 
 fn main() {
-  var server = run.start()
-  (customer, api) = run.clients()
+  var server = program.start()
+  (customer, api) = program.clients()
   names = List.filled_by(version_count, i => "{i}")
-  post(api, "/versions", json.encode(Versions { hosts: names, guests: names, products: ["0"] }))
+  requests.add_versions(api, Catalog { hosts: names, guests: names, products: ["0"] })
   record_passes(api)
   ids = fill_axis(api, "host", version_count)
     + fill_axis(api, "guest", version_count)
     + fill_axis(api, "product", 1)
-  run.publish(api, "[]")
+  requests.publish(api, "[]")
 
   last = alias_of(1_999)
   options = json.decode<Options>(get(customer, "/options?product={last}"))
-  if run.size_of(options.rows) != combination_count { panic("the options are wrong") }
+  if requests.size_of(options.rows) != combination_count { panic("the options are wrong") }
   _ = get(customer, "/find?product={last}")
   _ = get(customer, "/")
 
@@ -63,11 +60,11 @@ fn main() {
     _ = api.request("/aliases/{id}", web.Request { method: "DELETE" })
   }
 
-  approval = json.object().put("draft", json.decode<Identified>(get(api, "/draft")).id)
+  approval = json.object().put("draft", requests.draft_id(api))
   post(api, "/editions", approval.put("alias_reason", "r".repeat(1_000)).finish())
 
   _ = exec.stop(server, :kill, 0s)
-  server = run.start()
+  server = program.start()
   carried = json.decode<Edition>(get(customer, "/editions/1")).aliases
   dropped = json.decode<Edition>(get(customer, "/table")).dropped_aliases
   if carried.size != 6_000 or dropped != carried { panic("the editions' aliases are wrong") }

@@ -1,11 +1,10 @@
 // Fills the built server's store, and compares it with a plain model on batches that are drawn at
 // random around each quota of results. The model is written from NOTES.md.
 import exec
-import json
 import random
 import web
-import ./full_store { Recorded }
-import ./run { Batch, TestResult, Versions }
+import ./helpers/program
+import ./helpers/requests { Catalog, Recorded, TestResult }
 
 // `standing` has the results that aren't retracted, oldest first. Filler is only counted.
 data Model { count: Int = 0, standing: List<(Text, TestResult)> = [], ids: Set<Text> = Set() }
@@ -35,14 +34,15 @@ fn Model.record(edit self, results: [TestResult], new_ids: [Text]) -> Recorded {
 fn Model.send(edit self, api: web.Client, results: List<TestResult>) {
   var trial = copy self
   _ = trial.record(results, List.filled_by(results.size, i => "{i}")) catch misfit {
-    if full_store.refusal_of(api, results).contains("on their own") != (misfit.outcome == "pass") {
+    message = requests.refusal_of_batch(api, results).message
+    if message.contains("on their own") != (misfit.outcome == "pass") {
       panic("the refusal at {@count} is wrong")
     }
 
     return
   }
 
-  reply = full_store.record(api, results)
+  reply = requests.record(api, results)
   if reply != @record(results, reply.ids) { panic("the reply at {@count} is wrong") }
 }
 
@@ -62,7 +62,7 @@ fn draw_batch(edit rng: random.Rng) -> List<TestResult> {
 
 fn Model.compare_store(self, api: web.Client) {
   var count = 0, standing = List<(Text, TestResult)>()
-  full_store.each_stored(api, item => {
+  requests.each_stored(api, item => {
     count += 1
     sent = item.sent.value
     if item.retraction is none and sent != filler { standing.push((item.id, sent)) }
@@ -72,20 +72,20 @@ fn Model.compare_store(self, api: web.Client) {
 }
 
 fn main() {
-  server = run.start()
-  (_, api) = run.clients()
+  server = program.start()
+  (_, api) = program.clients()
   products = List.filled_by(product_count, i => "{i}")
-  versions = Versions { hosts: ["a", "filler"], guests: ["x"], products }
-  run.post(api, "/versions", json.encode(versions))
+  versions = Catalog { hosts: ["a", "filler"], guests: ["x"], products }
+  requests.add_versions(api, versions)
 
   var model = Model {}, rng = random.new(1)
   for quota in [500_000, 700_000, 800_000] {
-    full_store.record_copies(api, quota - 20 - model.count, filler)
+    requests.record_copies(api, quota - 20 - model.count, filler)
     model.count = quota - 20
     for _ in 0..200 {
       model.send(api, draw_batch(edit rng))
       if rng.below(8) == 0 {
-        full_store.retract(api, model.standing.remove(rng.below(model.standing.size)).0)
+        requests.retract(api, model.standing.remove(rng.below(model.standing.size)).0)
       }
     }
   }

@@ -1,18 +1,24 @@
 # Supported Configurations Table
 
-An HTTP service that turns private test results into a short public table of supported combinations of host, guest system and product version. Testers record results, engineers declare which versions stand in for others and what else they're called, a product manager publishes editions, and customers check their setup. NOTES.md has the rules, and the questions that SPEC.md left open.
+This HTTP service tells a software company's customers which setups it supports. A setup, or *combination*, is a host, a guest system and a product version. The service turns private test results into a short public table, and never claims a combination that lacks evidence.
 
-## Running it
-    stet build
-    ADMIN_NAME=admin ADMIN_PASSWORD='a long password' tmp/main
+Engineers list the versions, and declare which may stand in for others and what else they're called. Testers record passes and failures. A combination is *approved* if it passed or borrows a pass through a stand-in, hasn't failed, and isn't excluded by a product manager. The approved combinations make up the *draft*, which a product manager reads and publishes as the next *edition*, with a notice for whatever it withdraws. Customers see only editions, so a new failure reaches them with the next one. They can check their own setup, and are offered the nearest supported ones.
 
-It listens on `HOST` and `PORT` (127.0.0.1:8080), and keeps its data in `DATA` (data/). Set `HOSTS` to its public names when you deploy it. The two admin settings are only needed on the first start. To replace an admin who has left or lost their password, start it with a new name in them. The new admin can then remove any earlier one.
+NOTES.md has the exact rules and limits, and AGENTS.md is a guide to changing the code.
 
-This goes from nothing to a published table, with one person in all three roles:
+## Publishing a table
+Build the server and start it:
+
+```sh
+stet build
+ADMIN_NAME=admin ADMIN_PASSWORD='a long password' tmp/main
+```
+
+Then run this in another terminal. It adds one person with all three roles, records some evidence, publishes the draft, and checks a setup as a customer would.
 
 ```sh
 field() { sed -E "s/.*\"$1\":\"([^\"]*)\".*/\1/"; }
-api() { path=$1; shift; curl -s "127.0.0.1:8080$path" -H "Authorization: Bearer $token" "$@"; echo; }
+api() { route=$1; shift; curl -s "127.0.0.1:8080$route" -H "Authorization: Bearer $token" "$@"; echo; }
 log_in() { curl -s 127.0.0.1:8080/login --json "{\"name\":\"$1\",\"password\":\"$2\"}" | field token; }
 
 token=$(log_in admin 'a long password')
@@ -28,9 +34,18 @@ api /results --json '{"results":[
   {"host":"ESXi 7","guest":"Ubuntu 24.04","product":"3.2","outcome":"fail","note":"Restore hangs"}]}'
 api /editions --json "{\"draft\":\"$(api /draft | field id)\"}"
 
-curl '127.0.0.1:8080/check?host=esxi+7&guest=ubuntu+24.04&product=3.2'
-curl '127.0.0.1:8080/options?host=vsphere+7'
+curl '127.0.0.1:8080/check?host=vsphere+7&guest=ubuntu+22.04&product=3.2'
 ```
+
+The last command prints this:
+
+```json
+{"edition":1,"supported":true,"withdrawn":null,"alternatives":[],"unknown":[],"setup":{"host":"ESXi 7","guest":"Ubuntu 22.04","product":"3.2"}}
+```
+
+"vsphere 7" was read as ESXi 7, which borrows ESXi 8's pass. With Ubuntu 24.04 it isn't supported, since its own failure outweighs the borrowed pass. You can see the whole table at http://127.0.0.1:8080/.
+
+The server listens on `HOST` and `PORT`, which default to 127.0.0.1 and 8080. It keeps its data in the folder that `DATA` names, or else in data/. Set `HOSTS` to its public names when you deploy it. The two admin settings are only needed on the first start. To replace an admin who has left or lost their password, start it with a new name in them. The new admin can then remove any earlier one.
 
 ## Routes
 A *row* is `{hosts, guests, products}`, and stands for every combination of its three lists. A *selection* is `{host?, guest?, product?}`, where a part that's left out matches every version. An *alias* is `{axis, alias, version}`. Staff can use one at once wherever they refer to a version, and customers can once it's published.
@@ -41,7 +56,7 @@ A *row* is `{hosts, guests, products}`, and stands for every combination of its 
 | | `GET /find?host=&guest=&product=` | A page that answers as `/check` does, or as `/options` does if a field is blank |
 | | `GET /table`, `GET /editions/:number` | `{edition, published_at, rows, withdrawals: [{reason, rows}], aliases, dropped_aliases}`. A dropped alias also has the `reason` |
 | | `GET /editions` | Each edition's number, date and withdrawal notices |
-| | `GET /check?host=&guest=&product=` | `{edition, supported, withdrawn, alternatives: [{setup, changes}], unknown, setup}`. `unknown` lists the axes whose names the editions don't know, and `setup` has each part as it was read |
+| | `GET /check?host=&guest=&product=` | `{edition, supported, withdrawn, alternatives: [{setup, changes}], unknown, setup}`. There are up to five alternatives. `unknown` lists the axes whose names the editions don't know, and `setup` has each part as it was read |
 | | `GET /options` | Takes any of `host`, `guest` and `product`. Gives `{edition, setup, unknown, rows}`, with the supported combinations that match |
 | | `POST /login` | Takes `{name, password}`, and gives a bearer `token` |
 | Signed in | `POST /logout`, `PUT /me/password` | The second takes `{old_password, new_password}` |
@@ -71,70 +86,27 @@ In the table, the withdrawal notices and the matching rows on `/find`, a *run* o
 | Ubuntu 20.04, 22.04 and 24.04 | One each, since a range would seem to include 22.10 |
 | 3.1, 3.2 and 3.3, where some edition has listed 3.2.1 | One each, since a range would seem to include 3.2.1 |
 
-A range includes only the names that it counts through, and the pages say so. The JSON, the form and the alternatives always have single names.
+A range includes only the names that it counts through, and the pages say so. The JSON, the form and the alternatives always have single names, and a range that's typed in is read as one name.
 
 ## What's proved
-These hold for all inputs, within these limits:
-- They say nothing of a request that panics or runs out of time or memory.
-- They're about the code that works out an answer. Passing a request to that code, and writing its answer as JSON or as a page, are only tested.
-- Where they say that something is accepted, the store may still refuse to save it, as when an edition is too large or a check in the next section fails.
-- They trust the store for what it holds, and that a request never writes to older data than it read. Editions that are already on disk aren't checked again.
-- Which spellings count as the same name is only tested.
+`stet prove` shows that these hold for all inputs. They're about the code that works out an answer, and say nothing of a request that panics or runs out of time or memory. They trust the store for what it holds, and that a request never writes to older data than it read. Editions that are already on disk aren't checked again.
 
-**A batch of results** (src/batches.stet)
-- If it's accepted, each failure is saved as it was sent, under a new id that the reply gives. Each pass is saved likewise, or is answered with the id of an unretracted pass of the same combination. Which passes are skipped, and that the id is the newest such pass's, are only tested.
-- Skipping a pass leaves the draft with the same combinations as saving it would have, at that moment.
-- Failures that are sent on their own are accepted if they fit within 800,000 results.
+- **The draft's rows expand to exactly the approved combinations.** A failure or an exclusion counts under any spelling, and a pass only under its own. Each addition and withdrawal is shown under the right label, and there's a draft unless over 200,000 combinations have evidence.
+- **An edition has exactly the combinations that are approved when it's saved,** and the declared aliases of the versions that have been published. Its contents have the draft id that the manager sent. Only `POST /editions` adds one, and none is ever changed.
+- **An edition's notices name exactly the combinations that it withdraws,** each under the first notice that matches it. Every published alias keeps its meaning or is listed as dropped. A current draft that changes something is refused only if its notices or `alias_reason` are at fault, or the store can't save it.
+- **A check says "supported" exactly when the latest edition has the setup,** with aliases read as their versions. Otherwise it gives the latest notice, the unknown parts, and five different supported setups, or all if there are fewer. What was once called supported still is, or gets a later notice. The rows of `/options` are exactly the supported combinations that match.
+- **An accepted batch loses no failure,** and skipping a pass leaves the same combinations in the draft. A batch of failures is refused only if it doesn't fit, or the store can't save it. A result can only be retracted, once.
+- **A range adds and loses no name,** and never spans a published version that its cell lacks.
+- **Only the right role changes each kind of data.** Every route needs a sign-in, apart from logging in, the health check and the seven for customers. The routes in src/customers.stet can read only the editions.
 
-**The draft** (src/draft.stet, `view_draft` in src/publishing.stet)
-- Its rows expand to exactly the approved combinations: those that have no failure, aren't excluded, and either passed or are one declared stand-in away from one that passed and has no failure. Retracted results don't count. A failure or an exclusion counts under any spelling, and a pass only under its own. So grouping adds and loses nothing, and a direct failure outweighs any pass.
-- It shows every combination that it would add or withdraw, each under the right label. `tested` has a pass of its own and `borrowed` has none. `failed` has a failure, `excluded` still has evidence, and `without_evidence` has neither.
-- It's refused for its size exactly when over 200,000 combinations have evidence.
+## What's checked as it runs
+Before any change is saved, the server checks the quotas, that each name is spelled as in the catalog, that no name has two meanings, and that each new reason can be seen. Each draft is checked for an alias with a published version's name, and the proof that support never ends silently relies on that. Publishing checks that the notices were written against the latest edition.
 
-**Publishing** (src/approval.stet, src/withdrawals.stet, src/main.stet)
-- Only `POST /editions` adds an edition. It has exactly the combinations that are approved when it's saved, even if staff record something while it's being published. A later failure doesn't reach customers until the next edition.
-- Its rows and aliases, with the labels that its changes have as it's saved, have the draft id that the manager sent. That drafts with different rows, labels or aliases have different ids is only tested.
-- It carries exactly the declared aliases of the versions that it or an earlier edition lists. Each of the previous edition's aliases keeps its meaning, or is listed as dropped, with the version that it meant. Their order and spelling, that no other is listed as dropped, and the draft's lists of aliases are only tested.
-- Each withdrawn combination is in the first of the manager's notices that matches it, with that notice's reason.
-- Publishing is accepted if all of these hold:
-  - The id is the current draft's, and that draft adds or withdraws a combination, or changes the aliases.
-  - The notices name only cataloged versions or their aliases, cover every withdrawal, and are all used.
-  - There's an `alias_reason` if an alias is dropped, and none otherwise.
-- If it's refused for an unused or missing withdrawal notice, the refusal names the notice or the rows at fault.
+## What's only tested
+- **The edges of the service.** These are passing a request to the proved code, saving what it sent, and writing the JSON and the pages. So are who may read what, that no public reply says who published, that a removed person loses access, and that the seven customers' routes stay in src/customers.stet. Nothing checks what a reply's timing gives away.
+- **Names.** The tests cover which spellings are the same, how names are ordered, which ones count up, and that the pages make each run one range from all the published versions.
+- **Drafts.** The tests show that the rows are few and don't overlap, and that the id changes just when the draft does. They also cover which passes are skipped and with what id, and the lists of added and dropped aliases, with their order and spelling.
+- **Alternatives.** The search is proved to miss none that's nearer by the distances that it's given. Measuring those distances and keeping the reply in order are only tested, as are `setup` in a check and `setup` and `unknown` in `/options`.
+- **Races, retries, crashes, disk faults and stores from earlier releases.**
 
-**Every route** (`State.rules` in src/state.stet)
-- No edition's number is skipped. Each edition's notices name exactly the combinations that the one before had and it lacks.
-- Only testers change results, only engineers change stand-ins or aliases or add versions, only managers change exclusions or publish, and only admins change roles. No version or edition is ever changed or removed, and a result can only be retracted, once. These are also checked before each change is saved.
-
-**A check** (src/checks.stet, src/readings.stet, src/options.stet, src/nearest.stet)
-- It says "supported" exactly when the latest edition has the setup, with each of that edition's aliases read as its version.
-- Otherwise it gives the latest notice that names that setup or drops an alias that it was typed with, preferring the first kind within an edition. A drop doesn't count while that name again means the version that it did. It gives none only if there's none.
-- So if a check of what was typed ever said "supported", it still does, or gives a later edition's notice. This needs no alias to have the name of a published version, which is checked for every draft.
-- For an unsupported setup, `unknown` has just the parts that no edition has listed and that aren't aliases in the latest. For a supported one it's empty. `setup` is only tested.
-- An unsupported setup gets five different alternatives from the latest edition, or all that it has if there are fewer, each with the parts that it changes. Two spellings of one setup count as two.
-- The search for them misses none that's nearer, by the distances that it's given. Measuring those distances, what counts most in them, and that the reply keeps the nearest first are only tested.
-- The rows of `/options` expand to exactly the latest edition's combinations that have the given parts, with aliases read in the same way. Its `setup` and `unknown` are only tested.
-
-**Ranges** (src/ranges.stet)
-- Splitting a cell into lines adds, loses and reorders no name. Each line is one name, or a range of three or more that count up.
-- A range never spans a published version that its cell lacks. It can span one that was never published, even one that failed, as "3.1 to 3.3" does 3.2.1.
-- These are only tested: which names count up and how they're ordered, that each run becomes one whole range, and that the pages use the full list of published versions.
-
-**What outsiders can see** (src/main.stet, src/customers.stet)
-- Every route needs a sign-in, apart from logging in, the health check and the seven that show editions or check a setup.
-- The routes in src/customers.stet can read only the editions. So none of their replies or refusals can depend on results, stand-ins, exclusions, unpublished aliases, the draft or the catalog. This says nothing of how long a reply takes.
-- All seven are in that file today, but no proof keeps them there.
-
-## What's checked as it runs, or only tested
-- Every change is checked, before it's saved, for the quotas, including that passes leave the last 100,000 places free, that it spells each name as the catalog does, that no name is two aliases or both an alias and a version, and that each new reason has a visible character. Publishing also checks that the notices were written against the latest edition.
-- A plain model of the rules is compared with the whole server over generated histories, with crashes. It covers the draft's rows, labels and aliases, the table and its ranges, its notices, checks and options. Another is compared with the lines of drawn cells that have gaps.
-- The server is run with and without some unpublished data, and has to answer outsiders alike. That includes someone who's signed in but has no role.
-- Only tested: that each route saves what it was sent, with an alias read as its version, and passes its inputs to the proved code; that the table's routes send the stored edition, and don't say who published it; which staff may read what, and that removing someone ends their access; that a draft's id changes with its rows, labels or aliases and only then, which rests on SHA-256 and on the same combinations always giving the same rows; races, retries and disk failures; matching and ordering names; that the rows are few and don't overlap; and the JSON and the pages.
-- slow/republishing.sh adds a route that republishes old rows to a copy of the project, and checks that the copy isn't proved. Run it by hand after changing the claims in src/main.stet.
-- test/earlier_data is a store that an earlier release wrote, with invisible reasons. A test opens it and publishes again.
-- test/two_spellings is another, whose catalog has both "ESXi 8" and "ESXi8". The draft's labels are also compared with a plain model on drawn catalogs of that kind.
-- test/full_store.stet and test/quotas.stet fill the built server's store. The second compares it with a plain model on drawn batches around each quota of results.
-- test/run.stet runs the built server with the most results and combinations that it allows, and test/most_aliases.stet with the most aliases.
-- slow/largest_edition.stet publishes the largest editions, with the longest names. It takes over a minute, so run it by hand, after `stet build`:
-
-      DATA=$(mktemp -d) PROGRAM=$PWD/tmp/main URL=http://127.0.0.1:8080 stet run slow/largest_edition.stet
+`stet test` runs the tests, which include comparing the whole server with a plain model on generated histories. With `--scripts`, it also runs the built server at its limits.
